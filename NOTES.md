@@ -1,0 +1,13 @@
+# Notes
+
+## Open questions about the spec
+- **Can a game go on after an emergency or a power loss?** The spec doesn't say. Here either one ends the game, since carrying on would mean locking the exit again.
+- **Whose view decides that a clue is available?** Here it's the controller's, which has only its sensors' readings. A faulty sensor can fool it, as it would in the wired room, and a rehearsal should show that.
+- **How large is a room?** The spec gives no size. The package is timed on a room of ordinary size, and on one of 100,000 props.
+
+## Rules that must always hold
+1. The exit opens the moment that someone asks in an emergency or the power fails, whatever the room is doing, and it doesn't lock again.
+2. A hint is only about a puzzle that we haven't solved, and whose clues we can get at right now.
+3. A shortcut never takes away an object that we'll need for a required puzzle.
+4. My props do just what their rules say, at the right times. Packing them into tables and skipping the idle ones changes nothing.
+5. If I follow the checklist, the next team finds the room as this team did.

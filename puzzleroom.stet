@@ -1,0 +1,3 @@
+// Simulates an escape room, so that its designer can rehearse it before wiring the props.
+
+pub module
