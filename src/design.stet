@@ -1,0 +1,63 @@
+// The designer's description of a room. Each call checks what it's given, and changes nothing if it
+// fails, so a Design is always consistent.
+import ./signals { Condition, DesignError, Prop, Sensor, State, max_values }
+
+internal data Rule { from: u8, to: u8, when: List<Condition> }
+
+// A sensor is a signal with no states and no rules.
+internal data Signal {
+  name: Text,
+  value_count: Int,
+  start: u8,
+  states: List<Text> = [],
+  rules: List<Rule> = [],
+}
+
+pub type Design { internal readonly signals: List<Signal> = [] }
+
+internal fn Signal.is_prop(self) -> Bool { not @states.is_empty() }
+
+pub fn Design.new() -> Design { Design {} }
+
+// Adds a sensor whose levels are 0..levels. A reset room has it at `rest`.
+pub fn Design.sensor(edit self, name: Str, levels: Int = 2, rest: u8 = 0) -> Sensor
+    fails DesignError {
+  if not 1 <= levels <= max_values { fail :value_count(name) }
+  if rest >= levels { fail :bad_levels(name) }
+  @signals.push(Signal { name, value_count: levels, start: rest })
+  Sensor { signal: u32(@signals.size - 1) }
+}
+
+// Adds a state machine, which starts in the first of its states.
+pub fn Design.prop(edit self, name: Str, states: List<Text>) -> Prop fails DesignError {
+  if not 1 <= states.size <= max_values { fail :value_count(name) }
+  for at, state in states {
+    if states[..at].has(state) { fail :repeated_state(state) }
+  }
+
+  @signals.push(Signal { name, value_count: states.size, start: 0, states })
+  Prop { signal: u32(@signals.size - 1), states }
+}
+
+// Moves a prop from one state to another whenever all the conditions hold. If several rules match,
+// the one that was added first wins.
+pub fn Design.rule(edit self, prop: Prop, from: Str, to: Str, when: [Condition]) fails DesignError {
+  rule = Rule { from: @value_of(prop, from), to: @value_of(prop, to), when: copy when }
+  for condition in when { @check_condition(condition) }
+  @signals[prop.signal].rules.push(rule)
+}
+
+fn Design.value_of(self, prop: Prop, name: Str) -> u8 fails DesignError {
+  state = prop.state(name)
+  if not @has_state(state) { fail :foreign_handle }
+  state.value
+}
+
+internal fn Design.has_state(self, state: State) -> Bool {
+  @signals.get(state.signal) is some(signal) and state.value < signal.states.size
+}
+
+fn Design.check_condition(self, condition: Condition) fails DesignError {
+  signal = @signals.get(condition.signal) else fail :foreign_handle
+  if not condition.low <= condition.high < signal.value_count { fail :bad_levels(signal.name) }
+}

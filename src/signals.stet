@@ -1,0 +1,66 @@
+// Sensors and props are both signals: numbered things that hold one byte, which is a sensor's level
+// or a prop's state. Everything that the room decides is a Condition on one signal.
+
+// A signal's value is packed into a byte.
+internal const max_values = 256
+
+// Something that players move, such as a dial, a reed switch or a button. Its levels count from 0.
+pub type Sensor { internal signal: u32 }
+
+// A state machine. The handle carries its states' names, so that a wrong one is caught where it's
+// written.
+pub type Prop { internal signal: u32, internal states: List<Text> }
+
+// One state of one prop.
+pub type State { internal signal: u32, internal value: u8 }
+
+// Holds while a signal's value is in low..=high, or if it's negated, while the value is outside.
+pub type Condition {
+  internal signal: u32,
+  internal low: u8,
+  internal high: u8,
+  internal is_negated: Bool = false,
+}
+
+pub Sensor is Equal
+pub State is Equal
+
+pub type DesignError =
+  | value_count(Text)
+  | repeated_state(Text)
+  | unknown_state(Text)
+  | bad_levels(Text)
+  | foreign_handle
+
+pub DesignError is Shown {
+  fn text(self) -> Text {
+    match self {
+      :value_count(name) => "{name} needs from 1 to {max_values} levels or states"
+      :repeated_state(name) => "a prop has two states named {name}"
+      :unknown_state(name) => "the prop has no state named {name}"
+      :bad_levels(name) => "{name} has no such level or range of levels"
+      :foreign_handle => "a handle comes from another design"
+    }
+  }
+}
+
+pub fn Sensor.at(self, level: u8) -> Condition { @between(level, level) }
+
+// Includes both ends.
+pub fn Sensor.between(self, low: u8, high: u8) -> Condition {
+  Condition { signal: @signal, low, high }
+}
+
+pub fn Prop.state(self, name: Str) -> State fails DesignError {
+  value = @states.find_where(state => state == name) else fail :unknown_state(name)
+  State { signal: @signal, value: u8(value) }
+}
+
+pub fn Prop.is_in(self, name: Str) -> Condition fails DesignError {
+  value = @state(name).value
+  Condition { signal: @signal, low: value, high: value }
+}
+
+pub fn Condition.negated(self) -> Condition { Condition { ..self, is_negated: not @is_negated } }
+
+internal fn Condition.accepts(self, value: u8) -> Bool { (@low <= value <= @high) != @is_negated }
