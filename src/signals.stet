@@ -31,6 +31,7 @@ pub type DesignError =
   | unknown_state(Text)
   | bad_levels(Text)
   | foreign_handle
+  | table_too_large(Text)
 
 pub DesignError is Shown {
   fn text(self) -> Text {
@@ -40,6 +41,8 @@ pub DesignError is Shown {
       :unknown_state(name) => "the prop has no state named {name}"
       :bad_levels(name) => "{name} has no such level or range of levels"
       :foreign_handle => "a handle comes from another design"
+      :table_too_large(name) =>
+        "the table for {name} is too large, so split that prop or raise max_table_bytes"
     }
   }
 }
