@@ -11,3 +11,9 @@
 3. A shortcut never takes away an object that we'll need for a required puzzle.
 4. My props do just what their rules say, at the right times. Packing them into tables and skipping the idle ones changes nothing.
 5. If I follow the checklist, the next team finds the room as this team did.
+
+## Other rules
+- The exit is also released at the time limit, and when the watchdog stops props that never settle.
+- When a game ends that way, or by an emergency or a power loss, every latch is released too, since one may hold an inner door. A power loss also darkens the lamps.
+- A state that a prop leaves in the same instant still drives its lamps, sounds and latches.
+- A handle belongs to the design that made it. One from another design is refused if it fits nothing here, and otherwise means whatever has its place.

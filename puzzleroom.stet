@@ -3,11 +3,30 @@
 pub module
 
 import ./src/design
+import ./src/events
+import ./src/game
+import ./src/room
 import ./src/signals
 
+// Describing a room.
 pub type Design = design.Design
 pub type DesignError = signals.DesignError
 pub type Sensor = signals.Sensor
 pub type Prop = signals.Prop
 pub type State = signals.State
 pub type Condition = signals.Condition
+pub type Lamp = events.Lamp
+pub type Sound = events.Sound
+pub type Latch = events.Latch
+
+// Compiling it.
+pub type Room = room.Room
+pub type Settings = room.Settings
+
+// Playing it.
+pub type Game = game.Game
+pub type Action = events.Action
+pub type BadAction = events.BadAction
+pub type Event = events.Event
+pub type Happening = events.Happening
+pub type Ending = events.Ending

@@ -1,5 +1,6 @@
 // The designer's description of a room. Each call checks what it's given, and changes nothing if it
 // fails, so a Design is always consistent.
+import ./events { Lamp, Latch, Sound }
 import ./signals { Condition, DesignError, Prop, Sensor, State, max_values }
 
 internal data Rule { from: u8, to: u8, when: List<Condition> }
@@ -13,7 +14,14 @@ internal data Signal {
   rules: List<Rule> = [],
 }
 
-pub type Design { internal readonly signals: List<Signal> = [] }
+internal data Output { name: Text, when: Condition }
+
+pub type Design {
+  internal readonly signals: List<Signal> = [],
+  internal readonly lamps: List<Output> = [],
+  internal readonly sounds: List<Output> = [],
+  internal readonly latches: List<Output> = [],
+}
 
 internal fn Signal.is_prop(self) -> Bool { not @states.is_empty() }
 
@@ -45,6 +53,28 @@ pub fn Design.rule(edit self, prop: Prop, from: Str, to: Str, when: [Condition])
   rule = Rule { from: @value_of(prop, from), to: @value_of(prop, to), when: copy when }
   for condition in when { @check_condition(condition) }
   @signals[prop.signal].rules.push(rule)
+}
+
+// Adds a lamp that's lit while a condition holds.
+pub fn Design.lamp(edit self, name: Str, lit_when: Condition) -> Lamp fails DesignError {
+  @check_condition(lit_when)
+  @lamps.push(Output { name, when: lit_when })
+  Lamp { index: u32(@lamps.size - 1) }
+}
+
+// Adds a sound that plays each time a condition begins to hold.
+pub fn Design.sound(edit self, name: Str, plays_when: Condition) -> Sound fails DesignError {
+  @check_condition(plays_when)
+  @sounds.push(Output { name, when: plays_when })
+  Sound { index: u32(@sounds.size - 1) }
+}
+
+// Adds a latch that's released while a condition holds. The exit isn't one of these, so no mistake
+// in a design can hold it shut.
+pub fn Design.latch(edit self, name: Str, released_when: Condition) -> Latch fails DesignError {
+  @check_condition(released_when)
+  @latches.push(Output { name, when: released_when })
+  Latch { index: u32(@latches.size - 1) }
 }
 
 fn Design.value_of(self, prop: Prop, name: Str) -> u8 fails DesignError {

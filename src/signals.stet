@@ -32,6 +32,7 @@ pub type DesignError =
   | bad_levels(Text)
   | foreign_handle
   | table_too_large(Text)
+  | not_positive(Text)
 
 pub DesignError is Shown {
   fn text(self) -> Text {
@@ -43,6 +44,7 @@ pub DesignError is Shown {
       :foreign_handle => "a handle comes from another design"
       :table_too_large(name) =>
         "the table for {name} is too large, so split that prop or raise max_table_bytes"
+      :not_positive(what) => "{what} has to be more than zero"
     }
   }
 }

@@ -1,0 +1,48 @@
+// What goes into a game, and what comes out of it.
+import ./signals { Sensor, State }
+
+pub type Lamp { internal index: u32 }
+pub type Sound { internal index: u32 }
+pub type Latch { internal index: u32 }
+
+pub Lamp is Equal
+pub Sound is Equal
+pub Latch is Equal
+
+pub type Action =
+  // A player moves a sensor to a level.
+  | set(Sensor, u8)
+  // The game master puts a prop in a state by hand.
+  | force(State)
+  | emergency
+  | power_loss
+
+pub type BadAction = foreign_handle | no_such_level(Text)
+
+pub BadAction is Shown {
+  fn text(self) -> Text {
+    match self {
+      :foreign_handle => "an action has a handle from another design"
+      :no_such_level(name) => "an action gives {name} a level that it doesn't have"
+    }
+  }
+}
+
+pub type Ending =
+  | time_up
+  | emergency
+  | power_loss
+  // The props kept moving each other, so the watchdog stopped them. This one was about to move.
+  | runaway(State)
+
+// No case locks the exit. It's locked when a game starts, and its one event releases it.
+pub type Happening =
+  | lamp_on(Lamp)
+  | lamp_off(Lamp)
+  | sound(Sound)
+  | latch_released(Latch)
+  | latch_locked(Latch)
+  | exit_released(Ending)
+
+// `at` counts from the start of the game.
+pub data Event { at: Duration, what: Happening }

@@ -1,0 +1,73 @@
+// One team's time in a room. A game has no clock of its own, so the caller moves it through time.
+import ./events { Action, BadAction, Ending, Event }
+import ./rig { Rig }
+import ./room { Room, Wiring }
+import ./signals { Condition }
+
+pub type Game {
+  wiring: Frozen<Wiring>,
+  rig: Rig,
+  // The time since the game started.
+  pub readonly now: Duration = 0s,
+  // Why the exit was released, or none while it's locked.
+  pub readonly ending: Ending? = none,
+  // What has happened since the last call of `take_events`, oldest first.
+  pub readonly events: List<Event>,
+}
+
+// Starts a game in a reset room, with the exit locked.
+pub fn Game.new(room: Room) -> Game {
+  var events = List<Event>()
+  rig = Rig.new(room.wiring.value, edit events)
+  var game = Game { wiring: room.wiring, rig, events }
+  game.settle()
+  game
+}
+
+pub fn Game.take_events(edit self) -> List<Event> { replace(edit @events, []) }
+
+// Whether a condition holds, as far as the controller can tell. It has to be from this design.
+pub fn Game.sees(self, condition: Condition) -> Bool {
+  condition.accepts(@rig.scanner.values[condition.signal])
+}
+
+// Runs all that's due up to and including a time. Time never goes back, so an earlier one does
+// nothing.
+pub fn Game.run_until(edit self, time: Duration) {
+  if @ending is none and @wiring.settings.time_limit <= time {
+    @now = @wiring.settings.time_limit
+    @end(:time_up)
+  }
+
+  @now = max(@now, time)
+}
+
+// Takes an action now, and lets the room react. An action that's refused changes nothing.
+pub fn Game.apply(edit self, action: Action) fails BadAction {
+  @wiring.check(action)
+  if @ending is not none { return }
+  match action {
+    :emergency => @end(:emergency)
+    :power_loss => @end(:power_loss)
+    :set(sensor, level) => {
+      @rig.scanner.set_reading(@wiring.tables, sensor.signal, level)
+      @settle()
+    }
+    :force(state) => {
+      @rig.scanner.set_state(@wiring.tables, state.signal, state.value)
+      @settle()
+    }
+  }
+}
+
+fn Game.settle(edit self) {
+  if @rig.settle(@wiring.value, @now, edit @events) is some(state) { @end(:runaway(state)) }
+}
+
+// The exit goes first, and doesn't depend on any prop or sensor.
+fn Game.end(edit self, ending: Ending) {
+  @ending = ending
+  @events.push(Event { at: @now, what: :exit_released(ending) })
+  @rig.release_latches(@now, edit @events)
+  if ending is :power_loss { @rig.darken_lamps(@now, edit @events) }
+}

@@ -1,0 +1,91 @@
+// The room's hardware in one game. It turns the props' changes into lamp, sound and latch events.
+import ./events { Event, Lamp, Latch }
+import ./room { Effect, Wiring }
+import ./scanner { Scanner }
+import ./signals { State }
+
+internal data LampState { lamp: Lamp, is_lit: Bool = false }
+internal data LatchState { latch: Latch, is_released: Bool = false }
+
+internal type Rig {
+  internal scanner: Scanner,
+  internal readonly lamps: List<LampState>,
+  internal readonly latches: List<LatchState>,
+}
+
+// Lamps begin dark and latches locked, so there's an event for each condition that already holds.
+internal fn Rig.new(wiring: Wiring, edit events: List<Event>) -> Rig {
+  var rig = Rig {
+    scanner: Scanner.new(wiring.design.signals, wiring.tables),
+    lamps: List.filled_by(wiring.design.lamps.size, at => LampState {
+      lamp: Lamp { index: u32(at) },
+    }),
+    latches: List.filled_by(wiring.design.latches.size, at => {
+      LatchState { latch: Latch { index: u32(at) } }
+    }),
+  }
+
+  for tap in wiring.taps {
+    if tap.when.accepts(rig.scanner.values[tap.when.signal]) {
+      rig.drive(tap.effect, true, 0s, edit events)
+    }
+  }
+
+  rig
+}
+
+// Lets the props react to whatever has changed. If they never settle, it returns one that's moving.
+internal fn Rig.settle(
+  edit self,
+  wiring: Wiring,
+  now: Duration,
+  edit events: List<Event>,
+) -> State? {
+  runaway = @scanner.settle(wiring.tables, wiring.settings.max_scans)
+  for at in 0..@scanner.changes.size {
+    change = @scanner.changes[at]
+    span = wiring.taps_on[change.signal]
+    for tap in wiring.taps[span.start..span.end] {
+      holds = tap.when.accepts(change.to)
+      if holds != tap.when.accepts(change.from) { @drive(tap.effect, holds, now, edit events) }
+    }
+  }
+
+  @scanner.changes.clear()
+  runaway.map(prop => State { signal: prop, value: @scanner.values[prop] })
+}
+
+fn Rig.drive(edit self, effect: Effect, is_on: Bool, at: Duration, edit events: List<Event>) {
+  match effect {
+    :lamp(lamp) => {
+      @lamps[lamp.index].is_lit = is_on
+      events.push(Event { at, what: if is_on { :lamp_on(lamp) } else { :lamp_off(lamp) } })
+    }
+    :sound(sound) => if is_on { events.push(Event { at, what: :sound(sound) }) }
+    :latch(latch) => {
+      @latches[latch.index].is_released = is_on
+      events.push(Event {
+        at,
+        what: if is_on { :latch_released(latch) } else { :latch_locked(latch) },
+      })
+    }
+  }
+}
+
+// A latch may hold a door between the players and the exit.
+internal fn Rig.release_latches(edit self, at: Duration, edit events: List<Event>) {
+  for edit state in @latches {
+    if not state.is_released {
+      events.push(Event { at, what: :latch_released(state.latch) })
+    }
+
+    state.is_released = true
+  }
+}
+
+internal fn Rig.darken_lamps(edit self, at: Duration, edit events: List<Event>) {
+  for edit state in @lamps {
+    if state.is_lit { events.push(Event { at, what: :lamp_off(state.lamp) }) }
+    state.is_lit = false
+  }
+}

@@ -1,0 +1,76 @@
+// A design that has been compiled. It never changes, so any number of games can share it.
+import ./design { Design }
+import ./events { Action, BadAction, Lamp, Latch, Sound }
+import ./signals { Condition, DesignError }
+import ./tables { Span, Tables, flatten }
+
+pub data Settings {
+  time_limit: Duration = 1h,
+  // A prop's table doubles with each on/off input. This allows 19 of them, for two states.
+  max_table_bytes: Int = 1 << 20,
+  // The watchdog ends a game whose props are still moving after this many scans in one instant.
+  max_scans: Int = 1000,
+}
+
+internal type Effect = lamp(Lamp) | sound(Sound) | latch(Latch)
+
+// Something that has to be told when a condition begins or ceases to hold.
+internal data Tap { when: Condition, effect: Effect }
+
+internal data Wiring {
+  design: Design,
+  settings: Settings,
+  tables: Tables,
+  taps: List<Tap>,
+  // Each signal's part of `taps`.
+  taps_on: List<Span>,
+}
+
+pub type Room { internal readonly wiring: Frozen<Wiring> }
+
+pub fn Room.compile(design: Design, settings: Settings = Settings {}) -> Room fails DesignError {
+  settings.check()
+  tables = Tables.compile(design.signals, settings.max_table_bytes)
+
+  var by_signal = List.filled(design.signals.size, List<Tap>()), taps = List<Tap>()
+  for tap in taps_of(design) { by_signal[tap.when.signal].push(tap) }
+  taps_on = flatten(by_signal, edit taps)
+  Room { wiring: Frozen.of(Wiring { design, settings, tables, taps, taps_on }) }
+}
+
+fn Settings.check(self) fails DesignError {
+  if @time_limit <= 0s { fail :not_positive("time_limit") }
+  if @max_table_bytes <= 0 { fail :not_positive("max_table_bytes") }
+  if @max_scans <= 0 { fail :not_positive("max_scans") }
+}
+
+fn taps_of(design: Design) -> List<Tap> {
+  var taps = List<Tap>()
+  for at, lamp in design.lamps {
+    taps.push(Tap { when: lamp.when, effect: :lamp(Lamp { index: u32(at) }) })
+  }
+
+  for at, sound in design.sounds {
+    taps.push(Tap { when: sound.when, effect: :sound(Sound { index: u32(at) }) })
+  }
+
+  for at, latch in design.latches {
+    taps.push(Tap { when: latch.when, effect: :latch(Latch { index: u32(at) }) })
+  }
+
+  taps
+}
+
+internal fn Wiring.check(self, action: Action) fails BadAction {
+  match action {
+    :set(sensor, level) => @check_level(sensor.signal, level)
+    :force(state) => if not @design.has_state(state) { fail :foreign_handle }
+    :emergency | :power_loss => {}
+  }
+}
+
+fn Wiring.check_level(self, sensor: u32, level: u8) fails BadAction {
+  signal = @design.signals.get(sensor) else fail :foreign_handle
+  if signal.is_prop() { fail :foreign_handle }
+  if level >= signal.value_count { fail :no_such_level(signal.name) }
+}
