@@ -5,6 +5,8 @@ import ./signals { Condition, DesignError, Prop, Sensor, State, max_values }
 
 internal data Rule { from: u8, to: u8, when: List<Condition> }
 
+internal data Timeout { after: Duration, to: u8 }
+
 // A sensor is a signal with no states and no rules.
 internal data Signal {
   name: Text,
@@ -12,6 +14,8 @@ internal data Signal {
   start: u8,
   states: List<Text> = [],
   rules: List<Rule> = [],
+  // One for each state, or empty if no state has a timeout.
+  timeouts: List<Timeout?> = [],
 }
 
 internal data Output { name: Text, when: Condition }
@@ -53,6 +57,19 @@ pub fn Design.rule(edit self, prop: Prop, from: Str, to: Str, when: [Condition])
   rule = Rule { from: @value_of(prop, from), to: @value_of(prop, to), when: copy when }
   for condition in when { @check_condition(condition) }
   @signals[prop.signal].rules.push(rule)
+}
+
+// Moves a prop on once it has stayed in a state for a time. The wait starts again each time that
+// the prop enters the state.
+pub fn Design.timeout(edit self, prop: Prop, from: Str, to: Str, after: Duration)
+    fails DesignError {
+  state = @value_of(prop, from)
+  timeout = Timeout { after, to: @value_of(prop, to) }
+  if after <= 0s { fail :not_positive("a timeout") }
+  edit signal = @signals[prop.signal]
+  signal.timeouts.grow_to(signal.states.size, none)
+  if signal.timeouts[state] is not none { fail :second_timeout(from) }
+  signal.timeouts[state] = timeout
 }
 
 // Adds a lamp that's lit while a condition holds.

@@ -34,9 +34,18 @@ pub fn Game.sees(self, condition: Condition) -> Bool {
 // Runs all that's due up to and including a time. Time never goes back, so an earlier one does
 // nothing.
 pub fn Game.run_until(edit self, time: Duration) {
-  if @ending is none and @wiring.settings.time_limit <= time {
-    @now = @wiring.settings.time_limit
-    @end(:time_up)
+  limit = @wiring.settings.time_limit
+  while @ending is none {
+    if @rig.timers.first() is some(timer) and timer.due <= time and timer.due < limit {
+      @now = timer.due
+      @rig.expire(@wiring.value, timer.signal)
+      @settle()
+    } else if limit <= time {
+      @now = limit
+      @end(:time_up)
+    } else {
+      break
+    }
   }
 
   @now = max(@now, time)

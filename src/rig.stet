@@ -3,12 +3,14 @@ import ./events { Event, Lamp, Latch }
 import ./room { Effect, Wiring }
 import ./scanner { Scanner }
 import ./signals { State }
+import ./timers { Timers }
 
 internal data LampState { lamp: Lamp, is_lit: Bool = false }
 internal data LatchState { latch: Latch, is_released: Bool = false }
 
 internal type Rig {
   internal scanner: Scanner,
+  internal readonly timers: Timers,
   internal readonly lamps: List<LampState>,
   internal readonly latches: List<LatchState>,
 }
@@ -17,6 +19,7 @@ internal type Rig {
 internal fn Rig.new(wiring: Wiring, edit events: List<Event>) -> Rig {
   var rig = Rig {
     scanner: Scanner.new(wiring.design.signals, wiring.tables),
+    timers: Timers.new(wiring.design.signals.size),
     lamps: List.filled_by(wiring.design.lamps.size, at => LampState {
       lamp: Lamp { index: u32(at) },
     }),
@@ -25,6 +28,7 @@ internal fn Rig.new(wiring: Wiring, edit events: List<Event>) -> Rig {
     }),
   }
 
+  for at, signal in wiring.design.signals { rig.restart_timer(wiring, u32(at), signal.start, 0s) }
   for tap in wiring.taps {
     if tap.when.accepts(rig.scanner.values[tap.when.signal]) {
       rig.drive(tap.effect, true, 0s, edit events)
@@ -44,6 +48,7 @@ internal fn Rig.settle(
   runaway = @scanner.settle(wiring.tables, wiring.settings.max_scans)
   for at in 0..@scanner.changes.size {
     change = @scanner.changes[at]
+    @restart_timer(wiring, change.signal, change.to, now)
     span = wiring.taps_on[change.signal]
     for tap in wiring.taps[span.start..span.end] {
       holds = tap.when.accepts(change.to)
@@ -53,6 +58,23 @@ internal fn Rig.settle(
 
   @scanner.changes.clear()
   runaway.map(prop => State { signal: prop, value: @scanner.values[prop] })
+}
+
+fn Rig.restart_timer(edit self, wiring: Wiring, signal: u32, state: u8, now: Duration) {
+  span = wiring.timeouts_of[signal]
+  if span.start == span.end { return }
+  match wiring.timeouts[Int(span.start) + state] {
+    some(timeout) => @timers.start(signal, now + timeout.after)
+    none => @timers.stop(signal)
+  }
+}
+
+// Acts on a timer that has run out. The rig has to settle afterward.
+internal fn Rig.expire(edit self, wiring: Wiring, signal: u32) {
+  @timers.stop(signal)
+  at = Int(wiring.timeouts_of[signal].start) + @scanner.values[signal]
+  timeout = wiring.timeouts[at] else panic("a timer only runs in a state that has a timeout")
+  @scanner.set_state(wiring.tables, signal, timeout.to)
 }
 
 fn Rig.drive(edit self, effect: Effect, is_on: Bool, at: Duration, edit events: List<Event>) {

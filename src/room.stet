@@ -1,5 +1,5 @@
 // A design that has been compiled. It never changes, so any number of games can share it.
-import ./design { Design }
+import ./design { Design, Timeout }
 import ./events { Action, BadAction, Lamp, Latch, Sound }
 import ./signals { Condition, DesignError }
 import ./tables { Span, Tables, flatten }
@@ -22,8 +22,10 @@ internal data Wiring {
   settings: Settings,
   tables: Tables,
   taps: List<Tap>,
-  // Each signal's part of `taps`.
+  timeouts: List<Timeout?>,
+  // Each signal's parts of those two lists.
   taps_on: List<Span>,
+  timeouts_of: List<Span>,
 }
 
 pub type Room { internal readonly wiring: Frozen<Wiring> }
@@ -35,7 +37,11 @@ pub fn Room.compile(design: Design, settings: Settings = Settings {}) -> Room fa
   var by_signal = List.filled(design.signals.size, List<Tap>()), taps = List<Tap>()
   for tap in taps_of(design) { by_signal[tap.when.signal].push(tap) }
   taps_on = flatten(by_signal, edit taps)
-  Room { wiring: Frozen.of(Wiring { design, settings, tables, taps, taps_on }) }
+
+  var timeouts = List<Timeout?>()
+  timeouts_of = flatten(design.signals.map(signal => signal.timeouts), edit timeouts)
+  wiring = Wiring { design, settings, tables, taps, timeouts, taps_on, timeouts_of }
+  Room { wiring: Frozen.of(wiring) }
 }
 
 fn Settings.check(self) fails DesignError {

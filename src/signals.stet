@@ -33,6 +33,7 @@ pub type DesignError =
   | foreign_handle
   | table_too_large(Text)
   | not_positive(Text)
+  | second_timeout(Text)
 
 pub DesignError is Shown {
   fn text(self) -> Text {
@@ -45,6 +46,7 @@ pub DesignError is Shown {
       :table_too_large(name) =>
         "the table for {name} is too large, so split that prop or raise max_table_bytes"
       :not_positive(what) => "{what} has to be more than zero"
+      :second_timeout(name) => "the state {name} already has a timeout"
     }
   }
 }
