@@ -17,4 +17,5 @@
 - When a game ends that way, or by an emergency or a power loss, every latch is released too, since one may hold an inner door. A power loss also darkens the lamps.
 - A state that a prop leaves in the same instant still drives its lamps, sounds and latches.
 - A handle belongs to the design that made it. One from another design is refused if it fits nothing here, and otherwise means whatever has its place.
-- Of things that fall at the same instant, the time limit comes first, then timers in the order that their props were added, and then the caller's actions.
+- Of things that fall at the same instant, the time limit comes first, then timers in the order that their props and sensors were added, and then the caller's actions.
+- A sensor has one fault at a time, and a new one replaces the old.

@@ -26,6 +26,7 @@ pub type Settings = room.Settings
 // Playing it.
 pub type Game = game.Game
 pub type Action = events.Action
+pub type Fault = events.Fault
 pub type BadAction = events.BadAction
 pub type Event = events.Event
 pub type Happening = events.Happening

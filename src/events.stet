@@ -9,21 +9,33 @@ pub Lamp is Equal
 pub Sound is Equal
 pub Latch is Equal
 
+// A way for a sensor to report the wrong level. It lasts until the sensor is repaired.
+pub type Fault =
+  // It reports this level, as a shorted or cut wire would.
+  | stuck(u8)
+  // It keeps reporting what it last did.
+  | frozen
+  // It reports this level for a period, then the truth for a period, and so on.
+  | chatter(u8, Duration)
+
 pub type Action =
   // A player moves a sensor to a level.
   | set(Sensor, u8)
+  | fault(Sensor, Fault)
+  | repair(Sensor)
   // The game master puts a prop in a state by hand.
   | force(State)
   | emergency
   | power_loss
 
-pub type BadAction = foreign_handle | no_such_level(Text)
+pub type BadAction = foreign_handle | no_such_level(Text) | period_not_positive
 
 pub BadAction is Shown {
   fn text(self) -> Text {
     match self {
       :foreign_handle => "an action has a handle from another design"
       :no_such_level(name) => "an action gives {name} a level that it doesn't have"
+      :period_not_positive => "a sensor's chatter needs a period of more than zero"
     }
   }
 }

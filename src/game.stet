@@ -2,7 +2,7 @@
 import ./events { Action, BadAction, Ending, Event }
 import ./rig { Rig }
 import ./room { Room, Wiring }
-import ./signals { Condition }
+import ./signals { Condition, Sensor, State }
 
 pub type Game {
   wiring: Frozen<Wiring>,
@@ -38,7 +38,7 @@ pub fn Game.run_until(edit self, time: Duration) {
   while @ending is none {
     if @rig.timers.first() is some(timer) and timer.due <= time and timer.due < limit {
       @now = timer.due
-      @rig.expire(@wiring.value, timer.signal)
+      @rig.expire(@wiring.value, timer.signal, @now)
       @settle()
     } else if limit <= time {
       @now = limit
@@ -51,22 +51,43 @@ pub fn Game.run_until(edit self, time: Duration) {
   @now = max(@now, time)
 }
 
-// Takes an action now, and lets the room react. An action that's refused changes nothing.
+// Takes an action now, and lets the room react. An action that's refused changes nothing. Once the
+// game has ended, sensors can still be moved, broken and repaired, but nothing reacts.
 pub fn Game.apply(edit self, action: Action) fails BadAction {
   @wiring.check(action)
-  if @ending is not none { return }
   match action {
     :emergency => @end(:emergency)
     :power_loss => @end(:power_loss)
     :set(sensor, level) => {
-      @rig.scanner.set_reading(@wiring.tables, sensor.signal, level)
-      @settle()
+      @rig.sensors.move(sensor.signal, level)
+      @read(sensor)
     }
-    :force(state) => {
-      @rig.scanner.set_state(@wiring.tables, state.signal, state.value)
-      @settle()
+    :fault(sensor, fault) => {
+      @rig.damage(sensor.signal, fault, @now)
+      @read(sensor)
     }
+    :repair(sensor) => {
+      @rig.repair(sensor.signal)
+      @read(sensor)
+    }
+    :force(state) => @force([state])
   }
+}
+
+fn Game.read(edit self, sensor: Sensor) {
+  if @ending is not none { return }
+  @rig.read(@wiring.value, sensor.signal)
+  @settle()
+}
+
+// All of the props move before any rule reacts.
+fn Game.force(edit self, states: [State]) {
+  if @ending is not none { return }
+  for state in states {
+    @rig.scanner.set_state(@wiring.tables, state.signal, state.value)
+  }
+
+  @settle()
 }
 
 fn Game.settle(edit self) {
@@ -75,6 +96,7 @@ fn Game.settle(edit self) {
 
 // The exit goes first, and doesn't depend on any prop or sensor.
 fn Game.end(edit self, ending: Ending) {
+  if @ending is not none { return }
   @ending = ending
   @events.push(Event { at: @now, what: :exit_released(ending) })
   @rig.release_latches(@now, edit @events)

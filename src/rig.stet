@@ -1,7 +1,8 @@
 // The room's hardware in one game. It turns the props' changes into lamp, sound and latch events.
-import ./events { Event, Lamp, Latch }
+import ./events { Event, Fault, Lamp, Latch }
 import ./room { Effect, Wiring }
 import ./scanner { Scanner }
+import ./sensors { Sensors }
 import ./signals { State }
 import ./timers { Timers }
 
@@ -10,6 +11,7 @@ internal data LatchState { latch: Latch, is_released: Bool = false }
 
 internal type Rig {
   internal scanner: Scanner,
+  internal sensors: Sensors,
   internal readonly timers: Timers,
   internal readonly lamps: List<LampState>,
   internal readonly latches: List<LatchState>,
@@ -19,6 +21,7 @@ internal type Rig {
 internal fn Rig.new(wiring: Wiring, edit events: List<Event>) -> Rig {
   var rig = Rig {
     scanner: Scanner.new(wiring.design.signals, wiring.tables),
+    sensors: Sensors.new(wiring.design.signals),
     timers: Timers.new(wiring.design.signals.size),
     lamps: List.filled_by(wiring.design.lamps.size, at => LampState {
       lamp: Lamp { index: u32(at) },
@@ -70,11 +73,37 @@ fn Rig.restart_timer(edit self, wiring: Wiring, signal: u32, state: u8, now: Dur
 }
 
 // Acts on a timer that has run out. The rig has to settle afterward.
-internal fn Rig.expire(edit self, wiring: Wiring, signal: u32) {
-  @timers.stop(signal)
-  at = Int(wiring.timeouts_of[signal].start) + @scanner.values[signal]
-  timeout = wiring.timeouts[at] else panic("a timer only runs in a state that has a timeout")
-  @scanner.set_state(wiring.tables, signal, timeout.to)
+internal fn Rig.expire(edit self, wiring: Wiring, signal: u32, now: Duration) {
+  span = wiring.timeouts_of[signal]
+  if span.start == span.end {
+    // A signal with no timeouts only has a timer while it's a chattering sensor.
+    @timers.start(signal, now + @sensors.flip(signal))
+    @read(wiring, signal)
+  } else {
+    @timers.stop(signal)
+    at = Int(span.start) + @scanner.values[signal]
+    timeout = wiring.timeouts[at] else panic("a timer only runs in a state that has a timeout")
+    @scanner.set_state(wiring.tables, signal, timeout.to)
+  }
+}
+
+// Passes what a sensor reports to the props. The rig has to settle afterward.
+internal fn Rig.read(edit self, wiring: Wiring, sensor: u32) {
+  @scanner.set_reading(wiring.tables, sensor, @sensors.reading(sensor))
+}
+
+internal fn Rig.damage(edit self, sensor: u32, fault: Fault, now: Duration) {
+  @sensors.damage(sensor, fault)
+  if fault is :chatter(_, period) {
+    @timers.start(sensor, now + period)
+  } else {
+    @timers.stop(sensor)
+  }
+}
+
+internal fn Rig.repair(edit self, sensor: u32) {
+  @sensors.repair(sensor)
+  @timers.stop(sensor)
 }
 
 fn Rig.drive(edit self, effect: Effect, is_on: Bool, at: Duration, edit events: List<Event>) {

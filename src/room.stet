@@ -69,7 +69,13 @@ fn taps_of(design: Design) -> List<Tap> {
 
 internal fn Wiring.check(self, action: Action) fails BadAction {
   match action {
-    :set(sensor, level) => @check_level(sensor.signal, level)
+    :set(sensor, level) | :fault(sensor, :stuck(level)) => @check_level(sensor.signal, level)
+    :fault(sensor, :chatter(level, period)) => {
+      @check_level(sensor.signal, level)
+      if period <= 0s { fail :period_not_positive }
+    }
+    // Every sensor has a level 0.
+    :fault(sensor, :frozen) | :repair(sensor) => @check_level(sensor.signal, 0)
     :force(state) => if not @design.has_state(state) { fail :foreign_handle }
     :emergency | :power_loss => {}
   }
