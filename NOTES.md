@@ -13,9 +13,11 @@
 5. If I follow the checklist, the next team finds the room as this team did.
 
 ## Other rules
-- The exit is also released at the time limit, and when the watchdog stops props that never settle.
-- When a game ends that way, or by an emergency or a power loss, every latch is released too, since one may hold an inner door. A power loss also darkens the lamps.
+- The exit is also released when the last required puzzle is solved, at the time limit, and when the watchdog stops props that never settle.
+- However a game ends, every latch is released too, since one may hold an inner door. A power loss also darkens the lamps.
 - A state that a prop leaves in the same instant still drives its lamps, sounds and latches.
 - A handle belongs to the design that made it. One from another design is refused if it fits nothing here, and otherwise means whatever has its place.
 - Of things that fall at the same instant, the time limit comes first, then timers in the order that their props and sensors were added, and then the caller's actions.
 - A sensor has one fault at a time, and a new one replaces the old.
+- A puzzle counts as solved the first time that its condition holds, even by a guess or a sensor's fault, and it stays solved.
+- A room with no required puzzle runs until its time limit, so that props can be tried alone.

@@ -2,7 +2,9 @@
 
 pub module
 
+import ./src/chain
 import ./src/design
+import ./src/director
 import ./src/events
 import ./src/game
 import ./src/room
@@ -18,6 +20,9 @@ pub type Condition = signals.Condition
 pub type Lamp = events.Lamp
 pub type Sound = events.Sound
 pub type Latch = events.Latch
+pub type Object = events.Object
+pub type Puzzle = events.Puzzle
+pub type PuzzlePlan = chain.PuzzlePlan
 
 // Compiling it.
 pub type Room = room.Room
@@ -31,3 +36,5 @@ pub type BadAction = events.BadAction
 pub type Event = events.Event
 pub type Happening = events.Happening
 pub type Ending = events.Ending
+pub type Status = director.Status
+pub type Whereabouts = director.Whereabouts

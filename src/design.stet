@@ -1,6 +1,7 @@
 // The designer's description of a room. Each call checks what it's given, and changes nothing if it
 // fails, so a Design is always consistent.
-import ./events { Lamp, Latch, Sound }
+import ./chain { Chain, PuzzlePlan }
+import ./events { Lamp, Latch, Object, Puzzle, Sound }
 import ./signals { Condition, DesignError, Prop, Sensor, State, max_values }
 
 internal data Rule { from: u8, to: u8, when: List<Condition> }
@@ -25,6 +26,7 @@ pub type Design {
   internal readonly lamps: List<Output> = [],
   internal readonly sounds: List<Output> = [],
   internal readonly latches: List<Output> = [],
+  internal readonly chain: Chain = Chain.new(),
 }
 
 internal fn Signal.is_prop(self) -> Bool { not @states.is_empty() }
@@ -92,6 +94,16 @@ pub fn Design.latch(edit self, name: Str, released_when: Condition) -> Latch fai
   @check_condition(released_when)
   @latches.push(Output { name, when: released_when })
   Latch { index: u32(@latches.size - 1) }
+}
+
+// Adds something that players carry, such as a key. `home` says where it belongs in a reset room.
+// The team has it from the start, unless a puzzle gives it.
+pub fn Design.object(edit self, name: Str, home: Str) -> Object { @chain.add_object(name, home) }
+
+// Add puzzles in an order in which they could be solved.
+pub fn Design.puzzle(edit self, plan: PuzzlePlan) -> Puzzle fails DesignError {
+  @check_condition(plan.solved_when)
+  @chain.add_puzzle(plan)
 }
 
 fn Design.value_of(self, prop: Prop, name: Str) -> u8 fails DesignError {

@@ -4,10 +4,14 @@ import ./signals { Sensor, State }
 pub type Lamp { internal index: u32 }
 pub type Sound { internal index: u32 }
 pub type Latch { internal index: u32 }
+pub type Puzzle { internal index: u32 }
+pub type Object { internal index: u32 }
 
 pub Lamp is Equal
 pub Sound is Equal
 pub Latch is Equal
+pub Puzzle is Equal
+pub Object is Equal
 
 // A way for a sensor to report the wrong level. It lasts until the sensor is repaired.
 pub type Fault =
@@ -41,6 +45,7 @@ pub BadAction is Shown {
 }
 
 pub type Ending =
+  | escaped
   | time_up
   | emergency
   | power_loss
@@ -55,6 +60,7 @@ pub type Happening =
   | latch_released(Latch)
   | latch_locked(Latch)
   | exit_released(Ending)
+  | solved(Puzzle)
 
 // `at` counts from the start of the game.
 pub data Event { at: Duration, what: Happening }

@@ -1,5 +1,6 @@
 // One team's time in a room. A game has no clock of its own, so the caller moves it through time.
-import ./events { Action, BadAction, Ending, Event }
+import ./director { Director, Status, Whereabouts }
+import ./events { Action, BadAction, Ending, Event, Object, Puzzle }
 import ./rig { Rig }
 import ./room { Room, Wiring }
 import ./signals { Condition, Sensor, State }
@@ -7,6 +8,7 @@ import ./signals { Condition, Sensor, State }
 pub type Game {
   wiring: Frozen<Wiring>,
   rig: Rig,
+  director: Director,
   // The time since the game started.
   pub readonly now: Duration = 0s,
   // Why the exit was released, or none while it's locked.
@@ -19,17 +21,22 @@ pub type Game {
 pub fn Game.new(room: Room) -> Game {
   var events = List<Event>()
   rig = Rig.new(room.wiring.value, edit events)
-  var game = Game { wiring: room.wiring, rig, events }
+  var game = Game { wiring: room.wiring, rig, director: Director.new(room.chain), events }
   game.settle()
   game
 }
 
 pub fn Game.take_events(edit self) -> List<Event> { replace(edit @events, []) }
 
-// Whether a condition holds, as far as the controller can tell. It has to be from this design.
+// Whether a condition holds, as far as the controller can tell. This and the next two need a handle
+// from the game's own design.
 pub fn Game.sees(self, condition: Condition) -> Bool {
   condition.accepts(@rig.scanner.values[condition.signal])
 }
+
+pub fn Game.status(self, puzzle: Puzzle) -> Status { @director.status(puzzle.index) }
+
+pub fn Game.whereabouts(self, object: Object) -> Whereabouts { @director.objects[object.index] }
 
 // Runs all that's due up to and including a time. Time never goes back, so an earlier one does
 // nothing.
@@ -91,7 +98,18 @@ fn Game.force(edit self, states: [State]) {
 }
 
 fn Game.settle(edit self) {
-  if @rig.settle(@wiring.value, @now, edit @events) is some(state) { @end(:runaway(state)) }
+  runaway = @rig.settle(@wiring.value, @now, edit @events)
+  if not @rig.solves.is_empty() { @record_solves() }
+  if runaway is some(state) { @end(:runaway(state)) }
+}
+
+fn Game.record_solves(edit self) {
+  for puzzle in @rig.solves {
+    if @director.solve(puzzle) { @events.push(Event { at: @now, what: :solved(puzzle) }) }
+  }
+
+  @rig.solves.clear()
+  if @director.is_won() { @end(:escaped) }
 }
 
 // The exit goes first, and doesn't depend on any prop or sensor.

@@ -1,5 +1,5 @@
 // The room's hardware in one game. It turns the props' changes into lamp, sound and latch events.
-import ./events { Event, Fault, Lamp, Latch }
+import ./events { Event, Fault, Lamp, Latch, Puzzle }
 import ./room { Effect, Wiring }
 import ./scanner { Scanner }
 import ./sensors { Sensors }
@@ -15,6 +15,8 @@ internal type Rig {
   internal readonly timers: Timers,
   internal readonly lamps: List<LampState>,
   internal readonly latches: List<LatchState>,
+  // Puzzles whose conditions have begun to hold, since the owner last cleared this.
+  internal solves: List<Puzzle> = [],
 }
 
 // Lamps begin dark and latches locked, so there's an event for each condition that already holds.
@@ -113,6 +115,7 @@ fn Rig.drive(edit self, effect: Effect, is_on: Bool, at: Duration, edit events: 
       events.push(Event { at, what: if is_on { :lamp_on(lamp) } else { :lamp_off(lamp) } })
     }
     :sound(sound) => if is_on { events.push(Event { at, what: :sound(sound) }) }
+    :solve(puzzle) => if is_on { @solves.push(puzzle) }
     :latch(latch) => {
       @latches[latch.index].is_released = is_on
       events.push(Event {

@@ -1,6 +1,7 @@
 // A design that has been compiled. It never changes, so any number of games can share it.
+import ./chain { Chain }
 import ./design { Design, Timeout }
-import ./events { Action, BadAction, Lamp, Latch, Sound }
+import ./events { Action, BadAction, Lamp, Latch, Puzzle, Sound }
 import ./signals { Condition, DesignError }
 import ./tables { Span, Tables, flatten }
 
@@ -12,7 +13,7 @@ pub data Settings {
   max_scans: Int = 1000,
 }
 
-internal type Effect = lamp(Lamp) | sound(Sound) | latch(Latch)
+internal type Effect = lamp(Lamp) | sound(Sound) | latch(Latch) | solve(Puzzle)
 
 // Something that has to be told when a condition begins or ceases to hold.
 internal data Tap { when: Condition, effect: Effect }
@@ -28,7 +29,7 @@ internal data Wiring {
   timeouts_of: List<Span>,
 }
 
-pub type Room { internal readonly wiring: Frozen<Wiring> }
+pub type Room { internal readonly wiring: Frozen<Wiring>, internal readonly chain: Frozen<Chain> }
 
 pub fn Room.compile(design: Design, settings: Settings = Settings {}) -> Room fails DesignError {
   settings.check()
@@ -41,7 +42,7 @@ pub fn Room.compile(design: Design, settings: Settings = Settings {}) -> Room fa
   var timeouts = List<Timeout?>()
   timeouts_of = flatten(design.signals.map(signal => signal.timeouts), edit timeouts)
   wiring = Wiring { design, settings, tables, taps, timeouts, taps_on, timeouts_of }
-  Room { wiring: Frozen.of(wiring) }
+  Room { wiring: Frozen.of(wiring), chain: Frozen.of(design.chain) }
 }
 
 fn Settings.check(self) fails DesignError {
@@ -62,6 +63,10 @@ fn taps_of(design: Design) -> List<Tap> {
 
   for at, latch in design.latches {
     taps.push(Tap { when: latch.when, effect: :latch(Latch { index: u32(at) }) })
+  }
+
+  for at, link in design.chain.links {
+    taps.push(Tap { when: link.plan.solved_when, effect: :solve(Puzzle { index: u32(at) }) })
   }
 
   taps

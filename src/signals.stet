@@ -34,6 +34,8 @@ pub type DesignError =
   | table_too_large(Text)
   | not_positive(Text)
   | second_timeout(Text)
+  | given_twice(Text)
+  | needed_too_soon(Text)
 
 pub DesignError is Shown {
   fn text(self) -> Text {
@@ -47,6 +49,8 @@ pub DesignError is Shown {
         "the table for {name} is too large, so split that prop or raise max_table_bytes"
       :not_positive(what) => "{what} has to be more than zero"
       :second_timeout(name) => "the state {name} already has a timeout"
+      :given_twice(name) => "two puzzles give {name}"
+      :needed_too_soon(name) => "add the puzzle that gives {name} before any that needs it"
     }
   }
 }

@@ -1,4 +1,13 @@
-import puzzleroom { Game, Happening }
+import puzzleroom { Design, Game, Happening, PuzzlePlan, Sensor }
 
 // Takes the game's events, and leaves out their times.
 pub fn news(edit game: Game) -> List<Happening> { game.take_events().map(event => event.what) }
+
+// A puzzle that's solved by pulling a lever.
+pub fn lever_plan(lever: Sensor, takes: Duration = 10m) -> PuzzlePlan {
+  PuzzlePlan { name: "lever", solved_when: lever.at(1), takes }
+}
+
+pub fn add_levers(edit design: Design, count: Size) -> List<Sensor> {
+  List.filled_by(count, _ => design.sensor("lever"))
+}

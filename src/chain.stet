@@ -1,0 +1,68 @@
+// The puzzles, the objects that pass between them, and the order that those impose.
+//
+// A puzzle can only follow puzzles that were added before it. So there are no cycles, and one pass
+// over the list sees every puzzle before, or after, all of those that depend on it.
+import ./events { Object, Puzzle }
+import ./signals { Condition, DesignError }
+
+pub data PuzzlePlan {
+  name: Text,
+  // It's solved the first time that this holds, even if the team wasn't meant to be there yet.
+  solved_when: Condition,
+  // How long a team usually spends on it.
+  takes: Duration,
+  // Puzzles that come first, besides those that give what it needs.
+  after: List<Puzzle> = [],
+  needs: List<Object> = [],
+  gives: List<Object> = [],
+}
+
+// `leads_to` has the puzzles that wait for this one, and `follows` those that it waits for.
+internal data Link { plan: PuzzlePlan, follows: List<u32>, leads_to: List<u32> = [] }
+
+// An object with no source is in the room from the start.
+internal data Item { name: Text, home: Text, source: u32? = none, needed_by: List<u32> = [] }
+
+internal type Chain {
+  internal readonly links: List<Link> = [],
+  internal readonly items: List<Item> = [],
+}
+
+internal fn Chain.new() -> Chain { Chain {} }
+
+internal fn Chain.add_object(edit self, name: Str, home: Str) -> Object {
+  @items.push(Item { name, home })
+  Object { index: u32(@items.size - 1) }
+}
+
+internal fn Chain.add_puzzle(edit self, plan: PuzzlePlan) -> Puzzle fails DesignError {
+  @check(plan)
+  index = u32(@links.size)
+  follows = @predecessors(plan)
+  for earlier in follows { @links[earlier].leads_to.push(index) }
+  for object in plan.needs { @items[object.index].needed_by.push(index) }
+  for object in plan.gives { @items[object.index].source = index }
+  @links.push(Link { plan, follows })
+  Puzzle { index }
+}
+
+fn Chain.check(self, plan: PuzzlePlan) fails DesignError {
+  if plan.takes <= 0s { fail :not_positive("the time that {plan.name} takes") }
+  if plan.after.any(puzzle => puzzle.index >= @links.size) { fail :foreign_handle }
+  @check_objects(plan.needs)
+  @check_objects(plan.gives)
+  for object in plan.gives {
+    item = @items[object.index]
+    if item.source is not none { fail :given_twice(item.name) }
+    if not item.needed_by.is_empty() or plan.needs.has(object) { fail :needed_too_soon(item.name) }
+  }
+}
+
+fn Chain.check_objects(self, objects: [Object]) fails DesignError {
+  if objects.any(object => object.index >= @items.size) { fail :foreign_handle }
+}
+
+fn Chain.predecessors(self, plan: PuzzlePlan) -> List<u32> {
+  plan.after.map(puzzle => puzzle.index)
+    + plan.needs.filter_map(object => @items[object.index].source)
+}
