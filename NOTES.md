@@ -17,7 +17,9 @@
 - However a game ends, every latch is released too, since one may hold an inner door. A power loss also darkens the lamps.
 - A state that a prop leaves in the same instant still drives its lamps, sounds and latches.
 - A handle belongs to the design that made it. One from another design is refused if it fits nothing here, and otherwise means whatever has its place.
-- Of things that fall at the same instant, the time limit comes first, then timers in the order that their props and sensors were added, and then the caller's actions.
+- Of things that fall at the same instant, the time limit comes first, then timers in the order that their props and sensors were added, then the director's review, and then the caller's actions.
 - A sensor has one fault at a time, and a new one replaces the old.
 - A puzzle counts as solved the first time that its condition holds, even by a guess or a sensor's fault, and it stays solved.
 - A room with no required puzzle runs until its time limit, so that props can be tried alone.
+- The director expects a team to split up where the chain forks, so it goes by the longest chain and not the total. A puzzle that has overrun is taken to need a quarter of its usual time.
+- If a team asks for a hint and no puzzle can have one, nothing happens.

@@ -36,5 +36,6 @@ pub type BadAction = events.BadAction
 pub type Event = events.Event
 pub type Happening = events.Happening
 pub type Ending = events.Ending
+pub type Hint = events.Hint
 pub type Status = director.Status
 pub type Whereabouts = director.Whereabouts

@@ -15,6 +15,10 @@ pub data PuzzlePlan {
   after: List<Puzzle> = [],
   needs: List<Object> = [],
   gives: List<Object> = [],
+  // Each of these holds while one of its clues is available.
+  clues: List<Condition> = [],
+  // These are given in order, once each.
+  hints: List<Text> = [],
 }
 
 // `leads_to` has the puzzles that wait for this one, and `follows` those that it waits for.

@@ -103,6 +103,7 @@ pub fn Design.object(edit self, name: Str, home: Str) -> Object { @chain.add_obj
 // Add puzzles in an order in which they could be solved.
 pub fn Design.puzzle(edit self, plan: PuzzlePlan) -> Puzzle fails DesignError {
   @check_condition(plan.solved_when)
+  for clue in plan.clues { @check_condition(clue) }
   @chain.add_puzzle(plan)
 }
 

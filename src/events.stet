@@ -29,6 +29,7 @@ pub type Action =
   | repair(Sensor)
   // The game master puts a prop in a state by hand.
   | force(State)
+  | ask_for_hint
   | emergency
   | power_loss
 
@@ -52,6 +53,9 @@ pub type Ending =
   // The props kept moving each other, so the watchdog stopped them. This one was about to move.
   | runaway(State)
 
+// A puzzle's first hint is number 1.
+pub data Hint { puzzle: Puzzle, number: Int }
+
 // No case locks the exit. It's locked when a game starts, and its one event releases it.
 pub type Happening =
   | lamp_on(Lamp)
@@ -61,6 +65,7 @@ pub type Happening =
   | latch_locked(Latch)
   | exit_released(Ending)
   | solved(Puzzle)
+  | hint(Hint)
 
 // `at` counts from the start of the game.
 pub data Event { at: Duration, what: Happening }

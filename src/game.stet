@@ -9,6 +9,7 @@ pub type Game {
   wiring: Frozen<Wiring>,
   rig: Rig,
   director: Director,
+  next_review: Duration = 0s,
   // The time since the game started.
   pub readonly now: Duration = 0s,
   // Why the exit was released, or none while it's locked.
@@ -23,6 +24,7 @@ pub fn Game.new(room: Room) -> Game {
   rig = Rig.new(room.wiring.value, edit events)
   var game = Game { wiring: room.wiring, rig, director: Director.new(room.chain), events }
   game.settle()
+  game.run_until(0s)
   game
 }
 
@@ -43,15 +45,18 @@ pub fn Game.whereabouts(self, object: Object) -> Whereabouts { @director.objects
 pub fn Game.run_until(edit self, time: Duration) {
   limit = @wiring.settings.time_limit
   while @ending is none {
-    if @rig.timers.first() is some(timer) and timer.due <= time and timer.due < limit {
-      @now = timer.due
-      @rig.expire(@wiring.value, timer.signal, @now)
-      @settle()
-    } else if limit <= time {
-      @now = limit
+    timer = @rig.timers.first()
+    due = min(min(limit, @next_review), timer?.due else limit)
+    if due > time { break }
+    @now = due
+    if due == limit {
       @end(:time_up)
+    } else if timer is some(first) and first.due == due {
+      @rig.expire(@wiring.value, first.signal, due)
+      @settle()
     } else {
-      break
+      @next_review += @wiring.settings.review_every
+      @review()
     }
   }
 
@@ -78,6 +83,10 @@ pub fn Game.apply(edit self, action: Action) fails BadAction {
       @read(sensor)
     }
     :force(state) => @force([state])
+    :ask_for_hint => {
+      @director.survey(@now)
+      @hint(was_asked: true)
+    }
   }
 }
 
@@ -105,11 +114,22 @@ fn Game.settle(edit self) {
 
 fn Game.record_solves(edit self) {
   for puzzle in @rig.solves {
-    if @director.solve(puzzle) { @events.push(Event { at: @now, what: :solved(puzzle) }) }
+    if @director.solve(puzzle, @now) { @events.push(Event { at: @now, what: :solved(puzzle) }) }
   }
 
   @rig.solves.clear()
   if @director.is_won() { @end(:escaped) }
+}
+
+fn Game.review(edit self) {
+  @director.survey(@now)
+  @hint(was_asked: false)
+}
+
+fn Game.hint(edit self, was_asked: Bool) {
+  if @ending is not none { return }
+  hint = @director.give_hint(@rig.scanner.values, @now, @wiring.settings, was_asked) else return
+  @events.push(Event { at: @now, what: :hint(hint) })
 }
 
 // The exit goes first, and doesn't depend on any prop or sensor.

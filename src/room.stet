@@ -7,6 +7,11 @@ import ./tables { Span, Tables, flatten }
 
 pub data Settings {
   time_limit: Duration = 1h,
+  // How often the director looks at the team's progress.
+  review_every: Duration = 30s,
+  // A hint that wasn't asked for comes at least this long after the last, and after the team has
+  // come to its puzzle.
+  hint_gap: Duration = 3m,
   // A prop's table doubles with each on/off input. This allows 19 of them, for two states.
   max_table_bytes: Int = 1 << 20,
   // The watchdog ends a game whose props are still moving after this many scans in one instant.
@@ -47,6 +52,8 @@ pub fn Room.compile(design: Design, settings: Settings = Settings {}) -> Room fa
 
 fn Settings.check(self) fails DesignError {
   if @time_limit <= 0s { fail :not_positive("time_limit") }
+  if @review_every <= 0s { fail :not_positive("review_every") }
+  if @hint_gap <= 0s { fail :not_positive("hint_gap") }
   if @max_table_bytes <= 0 { fail :not_positive("max_table_bytes") }
   if @max_scans <= 0 { fail :not_positive("max_scans") }
 }
@@ -82,7 +89,7 @@ internal fn Wiring.check(self, action: Action) fails BadAction {
     // Every sensor has a level 0.
     :fault(sensor, :frozen) | :repair(sensor) => @check_level(sensor.signal, 0)
     :force(state) => if not @design.has_state(state) { fail :foreign_handle }
-    :emergency | :power_loss => {}
+    :ask_for_hint | :emergency | :power_loss => {}
   }
 }
 

@@ -5,7 +5,7 @@ pub fn news(edit game: Game) -> List<Happening> { game.take_events().map(event =
 
 // A puzzle that's solved by pulling a lever.
 pub fn lever_plan(lever: Sensor, takes: Duration = 10m) -> PuzzlePlan {
-  PuzzlePlan { name: "lever", solved_when: lever.at(1), takes }
+  PuzzlePlan { name: "lever", solved_when: lever.at(1), takes, hints: ["Look up.", "Pull it."] }
 }
 
 pub fn add_levers(edit design: Design, count: Size) -> List<Sensor> {

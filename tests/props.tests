@@ -48,5 +48,7 @@ test "an action that doesn't fit the room is refused" {
 test "settings have to be positive" {
   design = Design.new()
   expect Room.compile(design, Settings { time_limit: 0s }) fails :not_positive("time_limit")
+  expect Room.compile(design, Settings { review_every: 0s }) fails :not_positive("review_every")
+  expect Room.compile(design, Settings { hint_gap: -1s }) fails :not_positive("hint_gap")
   expect Room.compile(design, Settings { max_scans: 0 }) fails :not_positive("max_scans")
 }
