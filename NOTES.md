@@ -23,3 +23,5 @@
 - A room with no required puzzle runs until its time limit, so that props can be tried alone.
 - The director expects a team to split up where the chain forks, so it goes by the longest chain and not the total. A puzzle that has overrun is taken to need a quarter of its usual time.
 - If a team asks for a hint and no puzzle can have one, nothing happens.
+- A shortcut is only taken once the team has come to its puzzle. It isn't taken if it would remove an object from an optional puzzle that a required one is waiting for.
+- A side puzzle that has lost one of its objects to a shortcut is skipped too.

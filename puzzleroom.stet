@@ -23,6 +23,8 @@ pub type Latch = events.Latch
 pub type Object = events.Object
 pub type Puzzle = events.Puzzle
 pub type PuzzlePlan = chain.PuzzlePlan
+pub type Role = chain.Role
+pub type Shortcut = chain.Shortcut
 
 // Compiling it.
 pub type Room = room.Room

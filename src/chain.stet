@@ -3,7 +3,29 @@
 // A puzzle can only follow puzzles that were added before it. So there are no cycles, and one pass
 // over the list sees every puzzle before, or after, all of those that depend on it.
 import ./events { Object, Puzzle }
-import ./signals { Condition, DesignError }
+import ./signals { Condition, DesignError, State }
+
+// How the director gets a team past a puzzle. The team gets what the puzzle gives, apart from what
+// this removes.
+pub data Shortcut {
+  // The states to put props in, such as the one that opens the puzzle's box.
+  moves: List<State> = [],
+  // The objects that this puts out of the team's reach for good.
+  removes: List<Object> = [],
+}
+
+pub type Role =
+  // The exit opens when all of these are solved.
+  | required
+  // It's in play from the start, and is skipped if the team runs short of time.
+  | optional(Shortcut)
+
+internal fn Role.shortcut(self) -> read Shortcut? {
+  match self {
+    :required => none
+    :optional(shortcut) => shortcut
+  }
+}
 
 pub data PuzzlePlan {
   name: Text,
@@ -11,6 +33,7 @@ pub data PuzzlePlan {
   solved_when: Condition,
   // How long a team usually spends on it.
   takes: Duration,
+  role: Role = :required,
   // Puzzles that come first, besides those that give what it needs.
   after: List<Puzzle> = [],
   needs: List<Object> = [],
@@ -55,6 +78,7 @@ fn Chain.check(self, plan: PuzzlePlan) fails DesignError {
   if plan.after.any(puzzle => puzzle.index >= @links.size) { fail :foreign_handle }
   @check_objects(plan.needs)
   @check_objects(plan.gives)
+  if plan.role.shortcut() is some(shortcut) { @check_objects(shortcut.removes) }
   for object in plan.gives {
     item = @items[object.index]
     if item.source is not none { fail :given_twice(item.name) }

@@ -104,17 +104,22 @@ pub fn Design.object(edit self, name: Str, home: Str) -> Object { @chain.add_obj
 pub fn Design.puzzle(edit self, plan: PuzzlePlan) -> Puzzle fails DesignError {
   @check_condition(plan.solved_when)
   for clue in plan.clues { @check_condition(clue) }
+  if plan.role.shortcut() is some(shortcut) { @check_states(shortcut.moves) }
   @chain.add_puzzle(plan)
 }
 
 fn Design.value_of(self, prop: Prop, name: Str) -> u8 fails DesignError {
   state = prop.state(name)
-  if not @has_state(state) { fail :foreign_handle }
+  @check_states([state])
   state.value
 }
 
 internal fn Design.has_state(self, state: State) -> Bool {
   @signals.get(state.signal) is some(signal) and state.value < signal.states.size
+}
+
+fn Design.check_states(self, states: [State]) fails DesignError {
+  if not states.all(state => @has_state(state)) { fail :foreign_handle }
 }
 
 fn Design.check_condition(self, condition: Condition) fails DesignError {

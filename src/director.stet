@@ -1,12 +1,12 @@
 // Follows a team along the chain of puzzles, and decides when to help it.
 import ./chain { Chain }
-import ./events { Hint, Puzzle }
+import ./events { Event, Hint, Object, Puzzle }
 import ./room { Settings }
 
-pub type Status = in_play | solved
+pub type Status = in_play | solved | skipped
 
 // An object is hidden until the puzzle that gives it is finished.
-pub type Whereabouts = hidden | in_hand
+pub type Whereabouts = hidden | in_hand | removed
 
 type Progress {
   status: Status,
@@ -17,14 +17,23 @@ type Progress {
   hints_given: Int = 0,
 }
 
+type Outlook {
+  // Whether an unfinished required puzzle waits for this one, directly or through unfinished ones.
+  feeds_exit: Bool = false,
+  // The time for this puzzle, and for the longest chain from it to the exit if it has one.
+  time: Duration = 0s,
+}
+
 internal type Director {
   chain: Frozen<Chain>,
   progress: List<Progress>,
   internal readonly objects: List<Whereabouts>,
   required_left: Int,
+  internal readonly is_won: Bool = false,
   last_hint_at: Duration = 0s,
-  // As of the last survey, the time for the longest chain that starts with each puzzle.
-  chain_times: List<Duration>,
+  // These are as of the last survey.
+  outlooks: List<Outlook>,
+  time_to_exit: Duration = 0s,
 }
 
 internal fn Director.new(chain: Frozen<Chain>) -> Director {
@@ -35,16 +44,22 @@ internal fn Director.new(chain: Frozen<Chain>) -> Director {
       none => Whereabouts.in_hand
       some(_) => :hidden
     }),
-    required_left: chain.links.size,
-    chain_times: List.filled(chain.links.size, 0s),
+    required_left: chain.links.count(link => link.plan.role is :required),
+    outlooks: List.filled(chain.links.size, Outlook {}),
   }
 }
 
 internal fn Director.status(self, puzzle: Int) -> Status { @progress[puzzle].status }
 
-internal fn Director.is_finished(self, puzzle: Int) -> Bool { @status(puzzle) is :solved }
+internal fn Director.is_finished(self, puzzle: Int) -> Bool {
+  @status(puzzle) is :solved | :skipped
+}
 
-internal fn Director.is_won(self) -> Bool { @required_left == 0 }
+// Whether the team can't get out without finishing a puzzle. Any other is a side puzzle.
+fn Director.is_on_way_out(self, puzzle: Int) -> Bool {
+  not @is_finished(puzzle)
+    and (@chain.links[puzzle].plan.role is :required or @outlooks[puzzle].feeds_exit)
+}
 
 // Whether the team has come to a puzzle, and not yet finished it.
 fn Director.is_open(self, puzzle: Int) -> Bool {
@@ -59,7 +74,11 @@ fn Director.has_objects_for(self, puzzle: Int) -> Bool {
 internal fn Director.solve(edit self, puzzle: Puzzle, now: Duration) -> Bool {
   if @is_finished(puzzle.index) { return false }
   @finish(puzzle.index, :solved, now)
-  @required_left -= 1
+  if @chain.links[puzzle.index].plan.role is :required {
+    @required_left -= 1
+    @is_won = @required_left == 0
+  }
+
   true
 }
 
@@ -79,10 +98,19 @@ fn Director.finish(edit self, puzzle: Int, status: Status, now: Duration) {
 // Works out how long each remaining chain will take, supposing that the team splits up where the
 // chain forks. The decisions below rely on this having just been called.
 internal fn Director.survey(edit self, now: Duration) {
+  @time_to_exit = 0s
   for puzzle, link in reverse @chain.links {
-    var longest = 0s
-    for next in link.leads_to { longest = max(longest, @chain_times[next]) }
-    @chain_times[puzzle] = if @is_finished(puzzle) { 0s } else { @work_left(puzzle, now) + longest }
+    if @is_finished(puzzle) { continue }
+    var outlook = Outlook {}
+    for next in link.leads_to {
+      if @is_on_way_out(next) {
+        outlook = Outlook { feeds_exit: true, time: max(outlook.time, @outlooks[next].time) }
+      }
+    }
+
+    outlook.time += @work_left(puzzle, now)
+    @outlooks[puzzle] = outlook
+    if @is_on_way_out(puzzle) { @time_to_exit = max(@time_to_exit, outlook.time) }
   }
 }
 
@@ -92,8 +120,41 @@ fn Director.work_left(self, puzzle: Int, now: Duration) -> Duration {
   if @is_open(puzzle) { max(takes - (now - @progress[puzzle].opened_at), takes / 4) } else { takes }
 }
 
+// A side puzzle draws the team away from the way out, so its time is added to that.
 fn Director.is_late(self, puzzle: Int, now: Duration, settings: Settings) -> Bool {
-  @chain_times[puzzle] > settings.time_limit - now
+  delayed = if @is_on_way_out(puzzle) { 0s } else { @time_to_exit }
+  @outlooks[puzzle].time + delayed > settings.time_limit - now
+}
+
+// Takes a puzzle's shortcut if that's both called for and safe. The caller then moves the props.
+internal fn Director.try_shortcut(
+  edit self,
+  puzzle: Int,
+  now: Duration,
+  settings: Settings,
+  edit events: List<Event>,
+) -> Bool {
+  if not @is_open(puzzle) { return false }
+  shortcut = @chain.links[puzzle].plan.role.shortcut() else return false
+
+  // A side puzzle that has lost an object to another shortcut is closed, however much time is left.
+  if @has_objects_for(puzzle) and not @is_late(puzzle, now, settings) { return false }
+  if not shortcut.removes.all(object => @can_spare(object, puzzle)) { return false }
+
+  events.push(Event { at: now, what: :skipped(Puzzle { index: u32(puzzle) }) })
+  for object in shortcut.removes {
+    if @objects[object.index] is :removed { continue }
+    @objects[object.index] = :removed
+    events.push(Event { at: now, what: :removed(object) })
+  }
+
+  @finish(puzzle, :skipped, now)
+  true
+}
+
+// An optional puzzle on the way out is protected too, since a required one is waiting for it.
+fn Director.can_spare(self, object: Object, skipped: Int) -> Bool {
+  @chain.items[object.index].needed_by.all(user => user == skipped or not @is_on_way_out(user))
 }
 
 // Gives the next hint for the most urgent puzzle that's due one. If the team has asked, they all
@@ -135,5 +196,5 @@ fn Director.is_hint_due(self, puzzle: Int, now: Duration, settings: Settings) ->
 }
 
 fn Director.is_more_urgent(self, puzzle: Int, other: Int) -> Bool {
-  @chain_times[puzzle] > @chain_times[other]
+  (@is_on_way_out(puzzle), @outlooks[puzzle].time) > (@is_on_way_out(other), @outlooks[other].time)
 }

@@ -66,6 +66,9 @@ pub type Happening =
   | exit_released(Ending)
   | solved(Puzzle)
   | hint(Hint)
+  // The director took a puzzle's shortcut.
+  | skipped(Puzzle)
+  | removed(Object)
 
 // `at` counts from the start of the game.
 pub data Event { at: Duration, what: Happening }

@@ -118,11 +118,19 @@ fn Game.record_solves(edit self) {
   }
 
   @rig.solves.clear()
-  if @director.is_won() { @end(:escaped) }
+  if @director.is_won { @end(:escaped) }
 }
 
 fn Game.review(edit self) {
   @director.survey(@now)
+  for puzzle in 0..@wiring.design.chain.links.size {
+    if @director.try_shortcut(puzzle, @now, @wiring.settings, edit @events) {
+      role = @wiring.design.chain.links[puzzle].plan.role
+      @force((role.shortcut() else panic("the director took it")).moves)
+      if @ending is not none { return }
+    }
+  }
+
   @hint(was_asked: false)
 }
 
