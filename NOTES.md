@@ -25,3 +25,4 @@
 - If a team asks for a hint and no puzzle can have one, nothing happens.
 - A shortcut is only taken once the team has come to its puzzle. It isn't taken if it would remove an object from an optional puzzle that a required one is waiting for.
 - A side puzzle that has lost one of its objects to a shortcut is skipped too.
+- At most one bonus is offered in each review, and a bonus that was withdrawn isn't offered again.

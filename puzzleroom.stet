@@ -25,6 +25,7 @@ pub type Puzzle = events.Puzzle
 pub type PuzzlePlan = chain.PuzzlePlan
 pub type Role = chain.Role
 pub type Shortcut = chain.Shortcut
+pub type Bonus = chain.Bonus
 
 // Compiling it.
 pub type Room = room.Room

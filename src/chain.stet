@@ -14,16 +14,26 @@ pub data Shortcut {
   removes: List<Object> = [],
 }
 
+pub data Bonus {
+  // The states to put props in when it's offered.
+  opens: List<State> = [],
+  // How it's withdrawn if the team then runs short of time.
+  shortcut: Shortcut = Shortcut {},
+}
+
 pub type Role =
   // The exit opens when all of these are solved.
   | required
   // It's in play from the start, and is skipped if the team runs short of time.
   | optional(Shortcut)
+  // It's held back, and is offered if the team has time to spare.
+  | bonus(Bonus)
 
 internal fn Role.shortcut(self) -> read Shortcut? {
   match self {
     :required => none
     :optional(shortcut) => shortcut
+    :bonus(bonus) => bonus.shortcut
   }
 }
 
@@ -84,6 +94,9 @@ fn Chain.check(self, plan: PuzzlePlan) fails DesignError {
     if item.source is not none { fail :given_twice(item.name) }
     if not item.needed_by.is_empty() or plan.needs.has(object) { fail :needed_too_soon(item.name) }
   }
+
+  follows_bonus = @predecessors(plan).any(earlier => @links[earlier].plan.role is :bonus(_))
+  if follows_bonus and plan.role is not :bonus(_) { fail :waits_for_bonus(plan.name) }
 }
 
 fn Chain.check_objects(self, objects: [Object]) fails DesignError {

@@ -105,6 +105,7 @@ pub fn Design.puzzle(edit self, plan: PuzzlePlan) -> Puzzle fails DesignError {
   @check_condition(plan.solved_when)
   for clue in plan.clues { @check_condition(clue) }
   if plan.role.shortcut() is some(shortcut) { @check_states(shortcut.moves) }
+  if plan.role is :bonus(bonus) { @check_states(bonus.opens) }
   @chain.add_puzzle(plan)
 }
 

@@ -3,7 +3,7 @@ import ./chain { Chain }
 import ./events { Event, Hint, Object, Puzzle }
 import ./room { Settings }
 
-pub type Status = in_play | solved | skipped
+pub type Status = held_back | in_play | solved | skipped
 
 // An object is hidden until the puzzle that gives it is finished.
 pub type Whereabouts = hidden | in_hand | removed
@@ -12,7 +12,7 @@ type Progress {
   status: Status,
   // How many entries in the puzzle's `follows` are unfinished.
   blockers: Int,
-  // When the last of those was finished.
+  // When the last of those was finished, or when the puzzle was offered.
   opened_at: Duration = 0s,
   hints_given: Int = 0,
 }
@@ -34,12 +34,16 @@ internal type Director {
   // These are as of the last survey.
   outlooks: List<Outlook>,
   time_to_exit: Duration = 0s,
+  side_work: Duration = 0s,
 }
 
 internal fn Director.new(chain: Frozen<Chain>) -> Director {
   Director {
     chain,
-    progress: chain.links.map(link => Progress { status: :in_play, blockers: link.follows.size }),
+    progress: chain.links.map(link => Progress {
+      status: if link.plan.role is :bonus(_) { :held_back } else { :in_play },
+      blockers: link.follows.size,
+    }),
     objects: chain.items.map(item => match item.source {
       none => Whereabouts.in_hand
       some(_) => :hidden
@@ -99,6 +103,7 @@ fn Director.finish(edit self, puzzle: Int, status: Status, now: Duration) {
 // chain forks. The decisions below rely on this having just been called.
 internal fn Director.survey(edit self, now: Duration) {
   @time_to_exit = 0s
+  @side_work = 0s
   for puzzle, link in reverse @chain.links {
     if @is_finished(puzzle) { continue }
     var outlook = Outlook {}
@@ -110,7 +115,11 @@ internal fn Director.survey(edit self, now: Duration) {
 
     outlook.time += @work_left(puzzle, now)
     @outlooks[puzzle] = outlook
-    if @is_on_way_out(puzzle) { @time_to_exit = max(@time_to_exit, outlook.time) }
+    if @is_on_way_out(puzzle) {
+      @time_to_exit = max(@time_to_exit, outlook.time)
+    } else if @is_open(puzzle) {
+      @side_work += outlook.time
+    }
   }
 }
 
@@ -155,6 +164,21 @@ internal fn Director.try_shortcut(
 // An optional puzzle on the way out is protected too, since a required one is waiting for it.
 fn Director.can_spare(self, object: Object, skipped: Int) -> Bool {
   @chain.items[object.index].needed_by.all(user => user == skipped or not @is_on_way_out(user))
+}
+
+// Puts the first bonus that the team can reach and has time for in play. The caller then moves the
+// props.
+internal fn Director.offer_bonus(edit self, now: Duration, settings: Settings) -> Puzzle? {
+  spare = settings.time_limit - now - @time_to_exit - @side_work - settings.bonus_margin
+  for puzzle, link in @chain.links {
+    if @status(puzzle) is not :held_back or @progress[puzzle].blockers > 0 { continue }
+    if link.plan.takes > spare or not @has_objects_for(puzzle) { continue }
+    @progress[puzzle].status = :in_play
+    @progress[puzzle].opened_at = now
+    return Puzzle { index: u32(puzzle) }
+  }
+
+  none
 }
 
 // Gives the next hint for the most urgent puzzle that's due one. If the team has asked, they all

@@ -69,6 +69,8 @@ pub type Happening =
   // The director took a puzzle's shortcut.
   | skipped(Puzzle)
   | removed(Object)
+  // The director put a bonus puzzle in play.
+  | offered(Puzzle)
 
 // `at` counts from the start of the game.
 pub data Event { at: Duration, what: Happening }

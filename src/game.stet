@@ -131,6 +131,13 @@ fn Game.review(edit self) {
     }
   }
 
+  if @director.offer_bonus(@now, @wiring.settings) is some(puzzle) {
+    @events.push(Event { at: @now, what: :offered(puzzle) })
+    :bonus(bonus) =
+      @wiring.design.chain.links[puzzle.index].plan.role else panic("it was held back")
+    @force(bonus.opens)
+  }
+
   @hint(was_asked: false)
 }
 

@@ -12,6 +12,8 @@ pub data Settings {
   // A hint that wasn't asked for comes at least this long after the last, and after the team has
   // come to its puzzle.
   hint_gap: Duration = 3m,
+  // A bonus is only offered if it would still leave the team this much time to spare.
+  bonus_margin: Duration = 5m,
   // A prop's table doubles with each on/off input. This allows 19 of them, for two states.
   max_table_bytes: Int = 1 << 20,
   // The watchdog ends a game whose props are still moving after this many scans in one instant.
@@ -54,6 +56,7 @@ fn Settings.check(self) fails DesignError {
   if @time_limit <= 0s { fail :not_positive("time_limit") }
   if @review_every <= 0s { fail :not_positive("review_every") }
   if @hint_gap <= 0s { fail :not_positive("hint_gap") }
+  if @bonus_margin <= 0s { fail :not_positive("bonus_margin") }
   if @max_table_bytes <= 0 { fail :not_positive("max_table_bytes") }
   if @max_scans <= 0 { fail :not_positive("max_scans") }
 }

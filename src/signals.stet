@@ -36,6 +36,7 @@ pub type DesignError =
   | second_timeout(Text)
   | given_twice(Text)
   | needed_too_soon(Text)
+  | waits_for_bonus(Text)
 
 pub DesignError is Shown {
   fn text(self) -> Text {
@@ -51,6 +52,7 @@ pub DesignError is Shown {
       :second_timeout(name) => "the state {name} already has a timeout"
       :given_twice(name) => "two puzzles give {name}"
       :needed_too_soon(name) => "add the puzzle that gives {name} before any that needs it"
+      :waits_for_bonus(name) => "{name} would wait for a bonus puzzle, which may never be offered"
     }
   }
 }
