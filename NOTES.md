@@ -14,7 +14,7 @@
 
 ## Other rules
 - The exit is also released when the last required puzzle is solved, at the time limit, and when the watchdog stops props that never settle.
-- However a game ends, every latch is released too, since one may hold an inner door. A power loss also darkens the lamps.
+- However a game ends, every latch is released too, since one may hold an inner door. A power loss also darkens the lamps, even after the end.
 - A state that a prop leaves in the same instant still drives its lamps, sounds and latches.
 - A handle belongs to the design that made it. One from another design is refused if it fits nothing here, and otherwise means whatever has its place.
 - Of things that fall at the same instant, the time limit comes first, then timers in the order that their props and sensors were added, then the director's review, and then the caller's actions.
@@ -26,3 +26,4 @@
 - A shortcut is only taken once the team has come to its puzzle. It isn't taken if it would remove an object from an optional puzzle that a required one is waiting for.
 - A side puzzle that has lost one of its objects to a shortcut is skipped too.
 - At most one bonus is offered in each review, and a bonus that was withdrawn isn't offered again.
+- What the players move after the game has ended is on the checklist too.

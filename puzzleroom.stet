@@ -3,6 +3,7 @@
 pub module
 
 import ./src/chain
+import ./src/checklist
 import ./src/design
 import ./src/director
 import ./src/events
@@ -42,3 +43,4 @@ pub type Ending = events.Ending
 pub type Hint = events.Hint
 pub type Status = director.Status
 pub type Whereabouts = director.Whereabouts
+pub type Chore = checklist.Chore

@@ -1,4 +1,5 @@
 // One team's time in a room. A game has no clock of its own, so the caller moves it through time.
+import ./checklist { Chore, chores }
 import ./director { Director, Status, Whereabouts }
 import ./events { Action, BadAction, Ending, Event, Object, Puzzle }
 import ./rig { Rig }
@@ -40,6 +41,9 @@ pub fn Game.status(self, puzzle: Puzzle) -> Status { @director.status(puzzle.ind
 
 pub fn Game.whereabouts(self, object: Object) -> Whereabouts { @director.objects[object.index] }
 
+// What it would take to reset the room from where it stands now.
+pub fn Game.checklist(self) -> List<Chore> { chores(@wiring.design, @rig, @director.objects) }
+
 // Runs all that's due up to and including a time. Time never goes back, so an earlier one does
 // nothing.
 pub fn Game.run_until(edit self, time: Duration) {
@@ -68,8 +72,14 @@ pub fn Game.run_until(edit self, time: Duration) {
 pub fn Game.apply(edit self, action: Action) fails BadAction {
   @wiring.check(action)
   match action {
-    :emergency => @end(:emergency)
-    :power_loss => @end(:power_loss)
+    :emergency => {
+      @end(:emergency)
+      @rig.had_emergency = true
+    }
+    :power_loss => {
+      @end(:power_loss)
+      @rig.lose_power(@now, edit @events)
+    }
     :set(sensor, level) => {
       @rig.sensors.move(sensor.signal, level)
       @read(sensor)
@@ -153,5 +163,4 @@ fn Game.end(edit self, ending: Ending) {
   @ending = ending
   @events.push(Event { at: @now, what: :exit_released(ending) })
   @rig.release_latches(@now, edit @events)
-  if ending is :power_loss { @rig.darken_lamps(@now, edit @events) }
 }

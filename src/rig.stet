@@ -17,6 +17,8 @@ internal type Rig {
   internal readonly latches: List<LatchState>,
   // Puzzles whose conditions have begun to hold, since the owner last cleared this.
   internal solves: List<Puzzle> = [],
+  internal has_lost_power: Bool = false,
+  internal had_emergency: Bool = false,
 }
 
 // Lamps begin dark and latches locked, so there's an event for each condition that already holds.
@@ -137,7 +139,8 @@ internal fn Rig.release_latches(edit self, at: Duration, edit events: List<Event
   }
 }
 
-internal fn Rig.darken_lamps(edit self, at: Duration, edit events: List<Event>) {
+internal fn Rig.lose_power(edit self, at: Duration, edit events: List<Event>) {
+  @has_lost_power = true
   for edit state in @lamps {
     if state.is_lit { events.push(Event { at, what: :lamp_off(state.lamp) }) }
     state.is_lit = false

@@ -1,0 +1,56 @@
+import puzzleroom { Design, Game, PuzzlePlan, Room }
+import ./helpers { lever_plan, news }
+
+test "the checklist undoes a game, in an order that works" {
+  var design = Design.new()
+  dial = design.sensor("dial", 10, rest: 3)
+  lever = design.sensor("lever")
+  safe = design.prop("safe", ["shut", "open"])
+  _ = design.prop("idle", ["off", "on"])
+  design.rule(safe, "shut", "open", [dial.at(7)])
+  door = design.latch("inner door", lever.at(1))
+  lid = design.latch("safe door", safe.is_in("open"))
+  crown = design.object("crown", "vault")
+  key = design.object("key", "safe")
+  _ = design.puzzle(PuzzlePlan {
+    name: "safe",
+    solved_when: safe.is_in("open"),
+    takes: 9m,
+    gives: [key],
+  })
+
+  _ = design.puzzle(PuzzlePlan { ..lever_plan(lever), gives: [crown] })
+
+  var game = Game.new(Room.compile(design))
+  game.apply(:set(dial, 7))
+  game.apply(:fault(dial, :stuck(3)))
+  game.apply(:emergency)
+  game.apply(:power_loss)
+  expect game.checklist() == [
+    :restore_power,
+    :reset_emergency_button,
+    :repair(dial),
+    :put_back(key),
+    :check(crown),
+    :move(dial, 3),
+    :reset(safe.state("shut")),
+    :lock(lid),
+    :lock(door),
+    :lock_exit,
+  ]
+}
+
+test "it covers what happens after the game has ended" {
+  var design = Design.new()
+  lever = design.sensor("lever")
+  lamp = design.lamp("lamp", lever.at(0))
+  var game = Game.new(Room.compile(design))
+  game.apply(:fault(lever, :frozen))
+  game.run_until(2h)
+  _ = game.take_events()
+  game.apply(:repair(lever))
+  game.apply(:set(lever, 1))
+  game.apply(:power_loss)
+  expect news(edit game) == [:lamp_off(lamp)] and game.ending == :time_up
+  expect game.checklist() == [:restore_power, :move(lever, 0), :lock_exit]
+}
