@@ -8,6 +8,7 @@ import ./src/design
 import ./src/director
 import ./src/events
 import ./src/game
+import ./src/rehearsal
 import ./src/room
 import ./src/signals
 
@@ -44,3 +45,8 @@ pub type Hint = events.Hint
 pub type Status = director.Status
 pub type Whereabouts = director.Whereabouts
 pub type Chore = checklist.Chore
+
+// Playing it from a script.
+pub type Cue = rehearsal.Cue
+pub type BadCue = rehearsal.BadCue
+pub type Rehearsal = rehearsal.Rehearsal

@@ -15,6 +15,7 @@ pub type Game {
   pub readonly now: Duration = 0s,
   // Why the exit was released, or none while it's locked.
   pub readonly ending: Ending? = none,
+  internal readonly ended_at: Duration = 0s,
   // What has happened since the last call of `take_events`, oldest first.
   pub readonly events: List<Event>,
 }
@@ -161,6 +162,7 @@ fn Game.hint(edit self, was_asked: Bool) {
 fn Game.end(edit self, ending: Ending) {
   if @ending is not none { return }
   @ending = ending
+  @ended_at = @now
   @events.push(Event { at: @now, what: :exit_released(ending) })
   @rig.release_latches(@now, edit @events)
 }

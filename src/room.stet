@@ -1,9 +1,11 @@
 // A design that has been compiled. It never changes, so any number of games can share it.
 import ./chain { Chain }
+import ./checklist { Chore }
 import ./design { Design, Timeout }
-import ./events { Action, BadAction, Lamp, Latch, Puzzle, Sound }
+import ./events { Action, BadAction, Event, Hint, Lamp, Latch, Puzzle, Sound }
 import ./signals { Condition, DesignError }
 import ./tables { Span, Tables, flatten }
+import ./wording
 
 pub data Settings {
   time_limit: Duration = 1h,
@@ -50,6 +52,15 @@ pub fn Room.compile(design: Design, settings: Settings = Settings {}) -> Room fa
   timeouts_of = flatten(design.signals.map(signal => signal.timeouts), edit timeouts)
   wiring = Wiring { design, settings, tables, taps, timeouts, taps_on, timeouts_of }
   Room { wiring: Frozen.of(wiring), chain: Frozen.of(design.chain) }
+}
+
+// These three are for what came from a game in this room.
+pub fn Room.event_text(self, event: Event) -> Text { wording.event_text(@wiring.design, event) }
+
+pub fn Room.chore_text(self, chore: Chore) -> Text { wording.chore_text(@wiring.design, chore) }
+
+pub fn Room.hint_text(self, hint: Hint) -> Str {
+  @wiring.design.chain.links[hint.puzzle.index].plan.hints[hint.number - 1]
 }
 
 fn Settings.check(self) fails DesignError {

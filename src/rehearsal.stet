@@ -1,0 +1,43 @@
+// Plays a whole game from a script.
+import ./checklist { Chore }
+import ./events { Action, BadAction, Ending, Event }
+import ./game { Game }
+import ./room { Room }
+
+pub data Cue { at: Duration, action: Action }
+
+pub data Rehearsal {
+  events: List<Event>,
+  ending: Ending,
+  // When the exit was released.
+  ended_at: Duration,
+  checklist: List<Chore>,
+}
+
+// `cue` is a position in the script.
+pub data BadCue { cue: Int, problem: BadAction }
+
+pub BadCue is Shown {
+  fn text(self) -> Text { "cue {@cue}: {@problem}" }
+}
+
+// Plays the cues in order of time, and then lets the clock run out if nobody has left. Cues with
+// the same time keep their order, and one from before the start is played at the start.
+pub fn Rehearsal.play(room: Room, script: [Cue]) -> Rehearsal fails BadCue {
+  var game = Game.new(room)
+  var order = List.filled_by(script.size, cue => cue)
+  order.sort_by(cue => script[cue].at)
+  for cue in order {
+    game.run_until(script[cue].at)
+    game.apply(script[cue].action) catch problem { fail BadCue { cue, problem } }
+  }
+
+  game.run_until(room.wiring.settings.time_limit)
+  ending = game.ending else panic("a game ends at its time limit")
+  Rehearsal {
+    events: game.take_events(),
+    ending,
+    ended_at: game.ended_at,
+    checklist: game.checklist(),
+  }
+}
