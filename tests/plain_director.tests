@@ -1,0 +1,252 @@
+// Plays random teams through random chains of puzzles. The test knows only the chain and the
+// events, and from those it checks that no decision harms the team, and that each is the one that a
+// plain, recursive director would have made.
+import puzzleroom { Bonus, Design, Game, Happening, Hint, Object, Puzzle, PuzzlePlan, Role, Room }
+import puzzleroom { Sensor, Settings, Shortcut }
+import random
+
+const object_count = 5
+const hint_count = 2
+
+type Kind = required | optional | bonus
+
+type Task {
+  puzzle: Puzzle,
+  kind: Kind,
+  lever: Sensor,
+  clue: Sensor,
+  takes: Duration,
+  follows: List<Int>,
+  needs: List<Object>,
+  removes: List<Object>,
+  is_clue_shown: Bool = false,
+  offered_at: Duration? = none,
+  finished_at: Duration? = none,
+  hints: Int = 0,
+}
+
+type Story {
+  settings: Settings,
+  tasks: List<Task> = [],
+  removed: List<Object> = [],
+  now: Duration = 0s,
+  last_hint_at: Duration = 0s,
+}
+
+fn Story.random(edit rng: random.Rng, edit design: Design) -> Story {
+  var story = Story {
+    settings: Settings { time_limit: 5m * (2 + rng.below(10)), review_every: 1m },
+  }
+
+  objects = List.filled_by(object_count, _ => design.object("object", "shelf"))
+  count = 1 + rng.below(8)
+
+  // A source of -1 is the room itself.
+  sources = objects.map(_ => rng.below(count + 1) - 1)
+  for at in 0..count {
+    after = List.filled_by(at, n => n).filter(_ => rng.chance(0.25))
+    wanted = List.filled_by(object_count, n => n).filter(n => sources[n] < at and rng.chance(0.4))
+    follows = after + wanted.map(n => sources[n]).filter(source => source >= 0)
+    follows_bonus = follows.any(earlier => story.tasks[earlier].kind is :bonus)
+    kind = if follows_bonus {
+      Kind.bonus
+    } else {
+      [Kind.required, :required, :optional, :optional, :bonus][rng.below(5)]
+    }
+
+    removes = objects.filter(_ => rng.chance(0.25))
+    role: Role = match kind {
+      :required => :required
+      :optional => :optional(Shortcut { removes })
+      :bonus => :bonus(Bonus { shortcut: Shortcut { removes } })
+    }
+
+    lever = design.sensor("lever")
+    clue = design.sensor("clue")
+    takes = 1m * (1 + rng.below(12))
+    needs = wanted.map(n => objects[n])
+    puzzle = design.puzzle(PuzzlePlan {
+      name: "puzzle",
+      solved_when: lever.at(1),
+      takes,
+      role,
+      after: after.map(earlier => story.tasks[earlier].puzzle),
+      needs,
+      gives: List
+        .filled_by(object_count, n => n)
+        .filter(n => sources[n] == at)
+        .map(n => objects[n]),
+      clues: [clue.at(1)],
+      hints: List.filled(hint_count, "hint"),
+    })
+
+    story.tasks.push(Task { puzzle, kind, lever, clue, takes, follows, needs, removes })
+  }
+
+  story
+}
+
+fn Story.all(self) -> List<Int> { List.filled_by(@tasks.size, n => n) }
+
+fn Story.is_done(self, at: Int) -> Bool { @tasks[at].finished_at is not none }
+
+fn Story.is_reached(self, at: Int) -> Bool {
+  not @is_done(at) and @tasks[at].follows.all(earlier => @is_done(earlier))
+}
+
+fn Story.is_held(self, at: Int) -> Bool {
+  @tasks[at].kind is :bonus and @tasks[at].offered_at is none
+}
+
+fn Story.is_open(self, at: Int) -> Bool { @is_reached(at) and not @is_held(at) }
+
+fn Story.is_equipped(self, at: Int) -> Bool { not @tasks[at].needs.any(need => @removed.has(need)) }
+
+// Whether the team could still solve a puzzle, with no more shortcuts.
+fn Story.is_possible(self, at: Int) -> Bool {
+  @is_done(at) or (@is_equipped(at) and @tasks[at].follows.all(earlier => @is_possible(earlier)))
+}
+
+// The plain director.
+
+fn Story.time_on(self, at: Int) -> Duration {
+  times = @tasks[at].follows.filter_map(earlier => @tasks[earlier].finished_at)
+  @now - (@tasks[at].offered_at else (times.max() else 0s))
+}
+
+fn Story.work(self, at: Int) -> Duration {
+  takes = @tasks[at].takes
+  if @is_open(at) { max(takes - @time_on(at), takes / 4) } else { takes }
+}
+
+// The longest chain from a puzzle to the exit, if there's one.
+fn Story.way_out(self, at: Int) -> Duration? {
+  if @is_done(at) { return none }
+  rest =
+    @all().filter(next => @tasks[next].follows.has(at)).filter_map(next => @way_out(next)).max()
+  if rest is none and @tasks[at].kind is not :required { none } else { @work(at) + (rest else 0s) }
+}
+
+fn Story.time_to_exit(self) -> Duration { @all().filter_map(at => @way_out(at)).max() else 0s }
+
+fn Story.is_late(self, at: Int) -> Bool {
+  (@way_out(at) else (@time_to_exit() + @work(at))) > @settings.time_limit - @now
+}
+
+// Times are judged as they stood when the review began.
+fn Story.review(edit self) -> List<Happening> {
+  before = copy self
+  var decisions = List<Happening>()
+  for at, task in before.tasks {
+    if task.kind is :required or not @is_open(at) { continue }
+    if @is_equipped(at) and not before.is_late(at) { continue }
+    victims = @all()
+      .filter(other => other != at and @tasks[other].needs.any(need => task.removes.has(need)))
+    if victims.any(other => @way_out(other) is not none) { continue }
+    decisions.push(:skipped(task.puzzle))
+    @tasks[at].finished_at = @now
+    for object in task.removes {
+      if not @removed.has(object) { decisions.push(:removed(object)) }
+      @removed.push(object)
+    }
+  }
+
+  var spare = @settings.time_limit - @now - before.time_to_exit() - @settings.bonus_margin
+  for at in @all() {
+    if before.is_open(at) and before.way_out(at) is none { spare -= before.work(at) }
+  }
+
+  fitting = @all().filter(
+    at => @is_held(at) and @is_reached(at) and @is_equipped(at) and @tasks[at].takes <= spare
+  )
+  if fitting.first() is some(at) {
+    decisions.push(:offered(@tasks[at].puzzle))
+    @tasks[at].offered_at = @now
+  }
+
+  due = @all().filter(at => {
+    @is_open(at)
+      and min(@time_on(at), @now - @last_hint_at) >= @settings.hint_gap
+      and (@time_on(at) >= @tasks[at].takes or before.is_late(at))
+  })
+
+  decisions + @hint(due)
+}
+
+fn Story.hint(edit self, candidates: [Int]) -> List<Happening> {
+  ready = candidates.filter(at => {
+    @is_open(at) and @is_equipped(at) and @tasks[at].is_clue_shown and @tasks[at].hints < hint_count
+  })
+
+  at = copy ready.min_by(n => (@way_out(n) is none, -(@way_out(n) else @work(n)), n)) else return []
+  @last_hint_at = @now
+  @tasks[at].hints += 1
+  [:hint(Hint { puzzle: @tasks[at].puzzle, number: @tasks[at].hints })]
+}
+
+// Applies the game's own events to a story, and checks each for harm.
+fn Story.watch(edit self, happenings: [Happening]) {
+  for what in happenings {
+    match what {
+      :solved(puzzle) | :skipped(puzzle) => {
+        edit task = @tasks.first_where(other => other.puzzle == puzzle) else panic("it's listed")
+        expect task.finished_at is none and (what is :solved(_) or task.kind is not :required)
+        task.finished_at = @now
+      }
+      :removed(object) => @removed.push(object)
+      :hint(hint) => {
+        at = @tasks.find_where(task => task.puzzle == hint.puzzle) else panic("it's listed")
+        expect @is_reached(at) and @is_equipped(at) and @tasks[at].is_clue_shown
+      }
+      else => {}
+    }
+  }
+
+  expect @all().all(at => @tasks[at].kind is not :required or @is_possible(at))
+}
+
+// Checks that the game has just made these decisions, and that they did no harm.
+fn check(edit game: Game, edit witness: Story, expected: [Happening]) {
+  happenings = game.take_events().map(event => event.what)
+  witness.watch(happenings)
+  expect happenings == expected
+}
+
+test "the director does no harm, and agrees with a plain one" (seed: u32) {
+  var rng = random.new(seed), design = Design.new()
+  var story = Story.random(edit rng, edit design)
+  var witness = copy story, game = Game.new(Room.compile(design, story.settings))
+  pace = 0.1 + rng.float()
+  while story.now < story.settings.time_limit {
+    game.run_until(story.now)
+    check(edit game, edit witness, story.review())
+
+    at = rng.below(story.tasks.size)
+    is_shown = rng.chance(0.7)
+    game.apply(:set(story.tasks[at].clue, u8(Int(is_shown))))
+    story.tasks[at].is_clue_shown = is_shown
+    witness.tasks[at].is_clue_shown = is_shown
+    if rng.chance(0.1) {
+      game.apply(:ask_for_hint)
+      check(edit game, edit witness, story.hint(story.all()))
+    }
+
+    // Now and then, the team guesses an answer that it hasn't come to.
+    if not story.is_done(at) and rng.chance(if story.is_open(at) { pace / 2.0 } else { 0.03 }) {
+      game.apply(:set(story.tasks[at].lever, 1))
+      story.tasks[at].finished_at = story.now
+      var expected: List<Happening> = [:solved(story.tasks[at].puzzle)]
+      is_won = story.tasks[at].kind is :required and story.time_to_exit() == 0s
+      if is_won { expected.push(:exit_released(:escaped)) }
+      check(edit game, edit witness, expected)
+      if is_won { break }
+    }
+
+    story.now += 1m
+  }
+
+  // Every object is accounted for, once.
+  checklist = game.checklist()
+  expect checklist.count(chore => chore is :put_back(_) | :check(_)) == object_count
+  expect story.removed.all(object => checklist.has(:put_back(object)))
+}
