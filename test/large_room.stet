@@ -1,0 +1,81 @@
+// Times a room of ordinary size and one of 100,000 props, and checks what they do.
+import puzzleroom { Cue, Design, Puzzle, PuzzlePlan, Rehearsal, Room, Sensor, Shortcut }
+import random
+
+const props_per_puzzle = 10
+const answer: u8 = 17
+
+type Hall { room: Room, dials: List<Sensor>, levers: List<Sensor> }
+
+// Each prop has a dial, a timer and a lamp. The puzzles form chains of six, in which every other
+// one is optional.
+fn Hall.new(prop_count: Size) -> Hall {
+  var design = Design.new(), dials = List<Sensor>(), levers = List<Sensor>()
+  var puzzles = List<Puzzle>()
+  for _ in 0..prop_count {
+    dial = design.sensor("dial", 40)
+    lock = design.prop("lock", ["shut", "resting", "open"])
+    design.rule(lock, "shut", "resting", [dial.at(answer)])
+    design.rule(lock, "resting", "shut", [dial.at(answer).negated()])
+    design.timeout(lock, "resting", "open", after: 2s)
+    design.rule(lock, "open", "shut", [dial.at(answer).negated()])
+    _ = design.lamp("lamp", lock.is_in("shut").negated())
+    dials.push(dial)
+  }
+
+  for n in 0..prop_count / props_per_puzzle {
+    lever = design.sensor("lever")
+    token = design.object("token", "box")
+    puzzles.push(design.puzzle(PuzzlePlan {
+      name: "lever",
+      solved_when: lever.at(1),
+      takes: 12m,
+      role: if n % 2 == 0 { :optional(Shortcut { removes: [token] }) } else { :required },
+      after: if n % 6 == 0 { [] } else { [puzzles[n - 1]] },
+      needs: [token],
+      hints: ["Pull it."],
+    }))
+
+    levers.push(lever)
+  }
+
+  Hall { room: Room.compile(design), dials, levers }
+}
+
+// Turns dials for 50 minutes, half of the time to the answer, and then pulls every lever.
+fn Hall.script(self, turns: Size) -> List<Cue> {
+  var rng = random.new(1)
+  script = List.filled_by(turns, n => Cue {
+    at: 50m * n / turns,
+    action: :set(@dials[rng.below(@dials.size)], answer + u8(rng.below(2))),
+  })
+
+  script + @levers.map(lever => Cue { at: 55m, action: :set(lever, 1) })
+}
+
+fn time(prop_count: Size, turns: Size, games: Size) {
+  var start = Clock.monotonic()
+  hall = Hall.new(prop_count)
+  Console.print("{prop_count} props: built and compiled in {Clock.monotonic() - start}")
+
+  script = hall.script(turns)
+  var events = 0
+  start = Clock.monotonic()
+  for _ in 0..games {
+    rehearsal = Rehearsal.play(hall.room, script)
+    if rehearsal.ending is not :escaped or rehearsal.ended_at != 55m { panic("the team got out") }
+    events = rehearsal.events.size
+  }
+
+  elapsed = Clock.monotonic() - start
+  nanoseconds = elapsed.micros() * 1000 / (games * script.size)
+  Console.print(
+    "  {script.size} cues, {events} events: {elapsed / games} a game, {nanoseconds} ns a cue"
+  )
+  if events < turns / 4 { panic("about half of the turns switch a lamp") }
+}
+
+fn main() {
+  time(prop_count: 60, turns: 2000, games: 2000)
+  time(prop_count: 100_000, turns: 5_000_000, games: 1)
+}
