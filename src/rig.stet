@@ -56,7 +56,7 @@ internal fn Rig.settle(
   for at in 0..@scanner.changes.size {
     change = @scanner.changes[at]
     @restart_timer(wiring, change.signal, change.to, now)
-    span = wiring.taps_on[change.signal]
+    span = wiring.nodes[change.signal].taps
     for tap in wiring.taps[span.start..span.end] {
       holds = tap.when.accepts(change.to)
       if holds != tap.when.accepts(change.from) { @drive(tap.effect, holds, now, edit events) }
@@ -68,7 +68,7 @@ internal fn Rig.settle(
 }
 
 fn Rig.restart_timer(edit self, wiring: Wiring, signal: u32, state: u8, now: Duration) {
-  span = wiring.timeouts_of[signal]
+  span = wiring.nodes[signal].timeouts
   if span.start == span.end { return }
   match wiring.timeouts[Int(span.start) + state] {
     some(timeout) => @timers.start(signal, now + timeout.after)
@@ -78,7 +78,7 @@ fn Rig.restart_timer(edit self, wiring: Wiring, signal: u32, state: u8, now: Dur
 
 // Acts on a timer that has run out. The rig has to settle afterward.
 internal fn Rig.expire(edit self, wiring: Wiring, signal: u32, now: Duration) {
-  span = wiring.timeouts_of[signal]
+  span = wiring.nodes[signal].timeouts
   if span.start == span.end {
     // A signal with no timeouts only has a timer while it's a chattering sensor.
     @timers.start(signal, now + @sensors.flip(signal))

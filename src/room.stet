@@ -4,7 +4,7 @@ import ./checklist { Chore }
 import ./design { Design, Timeout }
 import ./events { Action, BadAction, Event, Hint, Lamp, Latch, Puzzle, Sound }
 import ./signals { Condition, DesignError }
-import ./tables { Span, Tables, flatten }
+import ./tables { Span, Tables, flatten, share }
 import ./wording
 
 pub data Settings {
@@ -27,15 +27,17 @@ internal type Effect = lamp(Lamp) | sound(Sound) | latch(Latch) | solve(Puzzle)
 // Something that has to be told when a condition begins or ceases to hold.
 internal data Tap { when: Condition, effect: Effect }
 
+// What a game needs to know about a signal, in one place so that it costs one cache miss. The spans
+// are of the wiring's lists, and `levels` is 0 for a prop.
+internal data Node { taps: Span, timeouts: Span, levels: u16 }
+
 internal data Wiring {
   design: Design,
   settings: Settings,
   tables: Tables,
   taps: List<Tap>,
   timeouts: List<Timeout?>,
-  // Each signal's parts of those two lists.
-  taps_on: List<Span>,
-  timeouts_of: List<Span>,
+  nodes: List<Node>,
 }
 
 pub type Room { internal readonly wiring: Frozen<Wiring>, internal readonly chain: Frozen<Chain> }
@@ -48,9 +50,17 @@ pub fn Room.compile(design: Design, settings: Settings = Settings {}) -> Room fa
   for tap in taps_of(design) { by_signal[tap.when.signal].push(tap) }
   taps_on = flatten(by_signal, edit taps)
 
-  var timeouts = List<Timeout?>()
-  timeouts_of = flatten(design.signals.map(signal => signal.timeouts), edit timeouts)
-  wiring = Wiring { design, settings, tables, taps, timeouts, taps_on, timeouts_of }
+  var nodes = List<Node>(), timeouts = List<Timeout?>(), known = Map<List<Timeout?>, u32>()
+  for at, signal in design.signals {
+    start = share(signal.timeouts, edit timeouts, edit known)
+    nodes.push(Node {
+      taps: taps_on[at],
+      timeouts: Span { start, end: start + u32(signal.timeouts.size) },
+      levels: if signal.is_prop() { 0 } else { u16(signal.value_count) },
+    })
+  }
+
+  wiring = Wiring { design, settings, tables, taps, timeouts, nodes }
   Room { wiring: Frozen.of(wiring), chain: Frozen.of(design.chain) }
 }
 
@@ -108,7 +118,7 @@ internal fn Wiring.check(self, action: Action) fails BadAction {
 }
 
 fn Wiring.check_level(self, sensor: u32, level: u8) fails BadAction {
-  signal = @design.signals.get(sensor) else fail :foreign_handle
-  if signal.is_prop() { fail :foreign_handle }
-  if level >= signal.value_count { fail :no_such_level(signal.name) }
+  node = @nodes.get(sensor) else fail :foreign_handle
+  if node.levels == 0 { fail :foreign_handle }
+  if level >= node.levels { fail :no_such_level(@design.signals[sensor].name) }
 }

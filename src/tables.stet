@@ -32,7 +32,7 @@ internal data Tables {
 type Input { signal: u32, class_of: List<u8>, samples: List<u8> }
 
 internal fn Tables.compile(signals: [Signal], max_table_bytes: Int) -> Tables fails DesignError {
-  var tables = Tables {}, known = Map<List<u8>, u32>()
+  var tables = Tables {}, known_tables = Map<List<u8>, u32>(), known_terms = Map<List<u32>, u32>()
   var edges_from = List.filled(signals.size, List<Edge>())
   var scratch = List.filled(signals.size, u8(0))
   for reader, prop in signals {
@@ -40,11 +40,11 @@ internal fn Tables.compile(signals: [Signal], max_table_bytes: Int) -> Tables fa
     room_left = Int(u32.max_value()) - tables.next.size
     if not fits(prop, inputs, min(max_table_bytes, room_left)) { fail :table_too_large(prop.name) }
 
-    var row = tables.share(table_of(prop, inputs, edit scratch), edit known)
+    var row = share(table_of(prop, inputs, edit scratch), edit tables.next, edit known_tables)
     var stride = u32(prop.states.size)
     for input in inputs {
-      first_term = u32(tables.terms.size)
-      for class in input.class_of { tables.terms.push(u32(class) * stride) }
+      terms = input.class_of.map(class => u32(class) * stride)
+      first_term = share(terms, edit tables.terms, edit known_terms)
       edges_from[input.signal].push(Edge { reader: u32(reader), first_term })
       row += tables.terms[first_term + signals[input.signal].start]
       stride *= u32(input.samples.size)
@@ -66,6 +66,20 @@ internal fn flatten<T: Copy + Owned>(groups: [List<T>], edit items: List<T>) -> 
   }
 
   spans
+}
+
+// Returns where a run of items starts in a pool, and adds it only if it wasn't added before. Rooms
+// repeat themselves, so this keeps much more of a large one in the cache.
+internal fn share<T: Copy + Key + Owned>(
+  run: [T],
+  edit pool: List<T>,
+  edit known: Map<List<T>, u32>,
+) -> u32 {
+  if known.get(run) is some(start) { return start }
+  start = u32(pool.size)
+  known.put(copy run, start)
+  pool.extend(run)
+  start
 }
 
 fn inputs_of(rules: [Rule], signals: [Signal]) -> List<Input> {
@@ -126,13 +140,4 @@ fn table_of(prop: Signal, inputs: [Input], edit values: [u8]) -> List<u8> {
   }
 
   table
-}
-
-// Returns where a table starts, and adds it only if there's none like it.
-fn Tables.share(edit self, table: [u8], edit known: Map<List<u8>, u32>) -> u32 {
-  if known.get(table) is some(start) { return start }
-  start = u32(@next.size)
-  known.put(copy table, start)
-  @next.extend(table)
-  start
 }
