@@ -19,6 +19,9 @@ pub type Game {
   // What has happened since the last call of `take_events`, oldest first.
   pub readonly events: List<Event>,
 }
+  // Once the exit is released, it stays released, and so does every latch.
+  claim if @ending is not none { every state in @rig.latches { state.is_released } }
+  claim every method { if old @ending is not none { @ending == old @ending } }
 
 // Starts a game in a reset room, with the exit locked.
 pub fn Game.new(room: Room) -> Game {
@@ -71,6 +74,15 @@ pub fn Game.run_until(edit self, time: Duration) {
 // Takes an action now, and lets the room react. An action that's refused changes nothing. Once the
 // game has ended, sensors can still be moved, broken and repaired, but nothing reacts.
 pub fn Game.apply(edit self, action: Action) fails BadAction {
+  // Whatever state the room is in, these are accepted, and the very next event releases the exit.
+  claim if action is :emergency | :power_loss { succeeds and @ending is not none }
+
+  claim if action is :emergency | :power_loss and old @ending is none {
+    @events.get(old @events.size) is some(event)
+      and event.at == old @now
+      and event.what is :exit_released(_)
+  }
+
   @wiring.check(action)
   match action {
     :emergency => {
@@ -118,6 +130,8 @@ fn Game.force(edit self, states: [State]) {
 }
 
 fn Game.settle(edit self) {
+  proved require @ending is none
+
   runaway = @rig.settle(@wiring.value, @now, edit @events)
   if not @rig.solves.is_empty() { @record_solves() }
   if runaway is some(state) { @end(:runaway(state)) }
@@ -160,6 +174,9 @@ fn Game.hint(edit self, was_asked: Bool) {
 
 // The exit goes first, and doesn't depend on any prop or sensor.
 fn Game.end(edit self, ending: Ending) {
+  claim never panics
+  claim terminates
+
   if @ending is not none { return }
   @ending = ending
   @ended_at = @now

@@ -140,6 +140,9 @@ internal fn Rig.release_latches(edit self, at: Duration, edit events: List<Event
 }
 
 internal fn Rig.lose_power(edit self, at: Duration, edit events: List<Event>) {
+  claim never panics
+  claim terminates
+
   @has_lost_power = true
   for edit state in @lamps {
     if state.is_lit { events.push(Event { at, what: :lamp_off(state.lamp) }) }
