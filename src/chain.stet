@@ -64,6 +64,10 @@ internal type Chain {
   internal readonly links: List<Link> = [],
   internal readonly items: List<Item> = [],
 }
+  // Each object lists every puzzle that needs it.
+  claim every puzzle, link in @links {
+    every object in link.plan.needs { lists_user(@items, object, puzzle) }
+  }
 
 internal fn Chain.new() -> Chain { Chain {} }
 
@@ -77,10 +81,30 @@ internal fn Chain.add_puzzle(edit self, plan: PuzzlePlan) -> Puzzle fails Design
   index = u32(@links.size)
   follows = @predecessors(plan)
   for earlier in follows { @links[earlier].leads_to.push(index) }
-  for object in plan.needs { @items[object.index].needed_by.push(index) }
   for object in plan.gives { @items[object.index].source = index }
+  note_needs(edit @items, plan.needs, index)
   @links.push(Link { plan, follows })
   Puzzle { index }
+}
+
+fn note_needs(edit items: [Item], needs: [Object], user: u32) {
+  claim every object in needs { lists_user(items, object, user) }
+  claim every at, item in old items {
+    every earlier in item.needed_by { items[at].needed_by.has(earlier) }
+  }
+
+  for done, object in needs {
+    invariant every noted in needs[..done] { lists_user(items, noted, user) }
+    invariant every at, item in old items {
+      every earlier in item.needed_by { items[at].needed_by.has(earlier) }
+    }
+
+    items[object.index].needed_by.push(user)
+  }
+}
+
+spec fn lists_user(items: [Item], object: Object, puzzle: Int) -> Bool {
+  object.index < items.size and any user in items[object.index].needed_by { user == puzzle }
 }
 
 fn Chain.check(self, plan: PuzzlePlan) fails DesignError {

@@ -25,7 +25,7 @@ type Outlook {
 }
 
 internal type Director {
-  chain: Frozen<Chain>,
+  internal readonly chain: Frozen<Chain>,
   progress: List<Progress>,
   internal readonly objects: List<Whereabouts>,
   required_left: Int,
@@ -36,6 +36,19 @@ internal type Director {
   time_to_exit: Duration = 0s,
   side_work: Duration = 0s,
 }
+  claim @progress.size == @chain.links.size and @objects.size == @chain.items.size
+
+  // No object is ever removed while a required puzzle that's unsolved needs it.
+  claim every puzzle, link in @chain.links {
+    if link.plan.role is :required and @progress[puzzle].status is not :solved {
+      every object in link.plan.needs { @objects.get(object.index) != some(:removed) }
+    }
+  }
+
+  // A required puzzle is never skipped or held back.
+  claim every puzzle, link in @chain.links {
+    if link.plan.role is :required { @progress[puzzle].status is :in_play | :solved }
+  }
 
 internal fn Director.new(chain: Frozen<Chain>) -> Director {
   Director {
@@ -87,6 +100,10 @@ internal fn Director.solve(edit self, puzzle: Puzzle, now: Duration) -> Bool {
 }
 
 fn Director.finish(edit self, puzzle: Int, status: Status, now: Duration) {
+  proved require 0 <= puzzle < @chain.links.size
+  proved require status is :solved
+    or (status is :skipped and @chain.links[puzzle].plan.role is not :required)
+
   @progress[puzzle].status = status
   link = @chain.links[puzzle]
   for object in link.plan.gives {
@@ -190,6 +207,22 @@ internal fn Director.give_hint(
   settings: Settings,
   was_asked: Bool,
 ) -> Hint? {
+  claim if result is some(hint) { (old self).is_fair_to_hint(hint.puzzle.index, values) }
+
+  // It's the puzzle's next hint, and one that the designer wrote.
+  claim if result is some(hint) {
+    hint.number == (old @progress)[hint.puzzle.index].hints_given + 1
+      and hint.number <= @chain.links[hint.puzzle.index].plan.hints.size
+  }
+
+  // A team that asks is only refused if there's nothing that it could fairly be told.
+  claim if was_asked and result is none {
+    every puzzle, progress in @progress {
+      not @is_fair_to_hint(puzzle, values)
+        or progress.hints_given >= @chain.links[puzzle].plan.hints.size
+    }
+  }
+
   var best: Int? = none
   for puzzle in 0..@progress.size {
     if not @can_hint(puzzle, values) { continue }
@@ -221,4 +254,21 @@ fn Director.is_hint_due(self, puzzle: Int, now: Duration, settings: Settings) ->
 
 fn Director.is_more_urgent(self, puzzle: Int, other: Int) -> Bool {
   (@is_on_way_out(puzzle), @outlooks[puzzle].time) > (@is_on_way_out(other), @outlooks[other].time)
+}
+
+// The rule for hints, written without the code's helpers.
+internal spec fn Director.is_fair_to_hint(self, puzzle: Int, values: [u8]) -> Bool {
+  progress = @progress.get(puzzle) else return false
+  link = @chain.links.get(puzzle) else return false
+  progress.status is :in_play
+    and progress.blockers == 0
+    and (every object in link.plan.needs { @objects.get(object.index) == some(:in_hand) })
+    and every clue in link.plan.clues {
+      values.get(clue.signal) is some(value)
+        and if clue.is_negated {
+          value < clue.low or value > clue.high
+        } else {
+          clue.low <= value <= clue.high
+        }
+    }
 }

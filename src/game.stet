@@ -20,8 +20,12 @@ pub type Game {
   pub readonly events: List<Event>,
 }
   // Once the exit is released, it stays released, and so does every latch.
-  claim if @ending is not none { every state in @rig.latches { state.is_released } }
-  claim every method { if old @ending is not none { @ending == old @ending } }
+  claim if @ending is not none {
+    every state in @rig.latches { state.is_released }
+  }
+  claim every method {
+    if old @ending is not none { @ending == old @ending }
+  }
 
 // Starts a game in a reset room, with the exit locked.
 pub fn Game.new(room: Room) -> Game {
@@ -167,6 +171,11 @@ fn Game.review(edit self) {
 }
 
 fn Game.hint(edit self, was_asked: Bool) {
+  // The hint is judged against the signals as they are at the moment that it's given.
+  claim every event in @events[old @events.size..] {
+    event.what is :hint(hint) and @director.is_fair_to_hint(hint.puzzle.index, @rig.scanner.values)
+  }
+
   if @ending is not none { return }
   hint = @director.give_hint(@rig.scanner.values, @now, @wiring.settings, was_asked) else return
   @events.push(Event { at: @now, what: :hint(hint) })
