@@ -23,12 +23,15 @@ pub type Game {
   claim if @ending is not none {
     every state in @rig.latches { state.is_released }
   }
+  claim if @ending is not none { @ended_at <= @now }
   claim every method {
-    if old @ending is not none { @ending == old @ending }
+    if old @ending is not none { @ending == old @ending and @ended_at == old @ended_at }
   }
 
 // Starts a game in a reset room, with the exit locked.
 pub fn Game.new(room: Room) -> Game {
+  claim result.now <= 0s
+
   var events = List<Event>()
   rig = Rig.new(room.wiring.value, edit events)
   var game = Game { wiring: room.wiring, rig, director: Director.new(room.chain), events }
@@ -55,6 +58,8 @@ pub fn Game.checklist(self) -> List<Chore> { chores(@wiring.design, @rig, @direc
 // Runs all that's due up to and including a time. Time never goes back, so an earlier one does
 // nothing.
 pub fn Game.run_until(edit self, time: Duration) {
+  claim @now <= max(old @now, time)
+
   limit = @wiring.settings.time_limit
   while @ending is none {
     timer = @rig.timers.first()
@@ -86,6 +91,8 @@ pub fn Game.apply(edit self, action: Action) fails BadAction {
       and event.at == old @now
       and event.what is :exit_released(_)
   }
+
+  claim @now == old @now
 
   @wiring.check(action)
   match action {

@@ -24,10 +24,24 @@ pub BadCue is Shown {
 // Plays the cues in order of time, and then lets the clock run out if nobody has left. Cues with
 // the same time keep their order, and one from before the start is played at the start.
 pub fn Rehearsal.play(room: Room, script: [Cue]) -> Rehearsal fails BadCue {
+  // The exit is released by the time of every emergency and power loss, wherever it's written.
+  claim if succeeds {
+    every cue in script {
+      if cue.action is :emergency | :power_loss { result.ended_at <= max(cue.at, 0s) }
+    }
+  }
+
   var game = Game.new(room)
   var order = List.filled_by(script.size, cue => cue)
   order.sort_by(cue => script[cue].at)
-  for cue in order {
+  for done, cue in order {
+    invariant game.now <= if done == 0 { 0s } else { max(script[order[done - 1]].at, 0s) }
+    invariant every earlier in order[..done] {
+      if script[earlier].action is :emergency | :power_loss {
+        game.ending is not none and game.ended_at <= max(script[earlier].at, 0s)
+      }
+    }
+
     game.run_until(script[cue].at)
     game.apply(script[cue].action) catch problem { fail BadCue { cue, problem } }
   }
