@@ -93,14 +93,7 @@ fn note_needs(edit items: [Item], needs: [Object], user: u32) {
     every earlier in item.needed_by { items[at].needed_by.has(earlier) }
   }
 
-  for done, object in needs {
-    invariant every noted in needs[..done] { lists_user(items, noted, user) }
-    invariant every at, item in old items {
-      every earlier in item.needed_by { items[at].needed_by.has(earlier) }
-    }
-
-    items[object.index].needed_by.push(user)
-  }
+  for object in needs { items[object.index].needed_by.push(user) }
 }
 
 spec fn lists_user(items: [Item], object: Object, puzzle: Int) -> Bool {
