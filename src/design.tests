@@ -25,6 +25,7 @@ test "a rule that names something missing is refused" {
 
   var other = Design.new()
   expect other.rule(safe, "shut", "open", []) fails :foreign_handle
+  expect other.lamp("lamp", dial.at(1)) fails :foreign_handle
 }
 
 test "a negated condition accepts just what the original refuses" {

@@ -50,5 +50,7 @@ test "settings have to be positive" {
   expect Room.compile(design, Settings { time_limit: 0s }) fails :not_positive("time_limit")
   expect Room.compile(design, Settings { review_every: 0s }) fails :not_positive("review_every")
   expect Room.compile(design, Settings { hint_gap: -1s }) fails :not_positive("hint_gap")
+  expect Room.compile(design, Settings { bonus_margin: 0s }) fails :not_positive("bonus_margin")
+  expect Room.compile(design, Settings { max_table_bytes: 0 }) fails :not_positive(_)
   expect Room.compile(design, Settings { max_scans: 0 }) fails :not_positive("max_scans")
 }

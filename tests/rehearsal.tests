@@ -1,4 +1,4 @@
-import puzzleroom { BadCue, Cue, Design, Event, PuzzlePlan, Rehearsal, Room }
+import puzzleroom { BadCue, Cue, Design, Event, PuzzlePlan, Rehearsal, Room, Settings }
 import ./helpers { lever_plan }
 
 test "cues are played in order of time, and ties in the order written" {
@@ -55,4 +55,51 @@ test "events and chores are put into words" {
   expect rehearsal.events[0].what is :hint(hint) and room.hint_text(hint) == "Look up."
   expect rehearsal.checklist.map(chore => room.chore_text(chore))
     == ["put back the key (on its hook)", "set the lever to 0", "lock the exit"]
+}
+
+test "a game that goes wrong is put into words too" {
+  var design = Design.new()
+  button = design.sensor("the button")
+  relay = design.prop("the relay", ["off", "on"])
+  design.rule(relay, "off", "on", [button.at(1)])
+  design.rule(relay, "on", "off", [])
+  _ = design.latch("the hatch", button.at(0))
+  key = design.object("the key", "in the hatch")
+  _ = design.puzzle(PuzzlePlan { ..lever_plan(design.sensor("the lever")), gives: [key] })
+  room = Room.compile(design, Settings { max_scans: 3 })
+  rehearsal = Rehearsal.play(room, [
+    Cue { at: 1s, action: :fault(button, :stuck(1)) },
+    Cue { at: 2s, action: :emergency },
+    Cue { at: 3s, action: :power_loss },
+  ])
+
+  expect rehearsal.events.map(event => room.event_text(event)) == [
+    "00:00.000  latch released: the hatch",
+    "00:01.000  latch locked: the hatch",
+    "00:01.000  EXIT RELEASED: the relay never settles",
+    "00:01.000  latch released: the hatch",
+  ]
+
+  expect rehearsal.checklist.map(chore => room.chore_text(chore)) == [
+    "restore the power",
+    "reset the emergency button",
+    "repair the button",
+    "check the key (in the hatch)",
+    "reset the relay to off",
+    "close and lock the hatch",
+    "lock the exit",
+  ]
+}
+
+test "a failure says what's wrong" {
+  var design = Design.new()
+  lever = design.sensor("the lever")
+  var messages = List<Text>()
+  _ = design.lamp("lamp", lever.at(2)) catch e { messages.push("{e}") }
+  script = [Cue { at: 0s, action: :set(lever, 2) }]
+  _ = Rehearsal.play(Room.compile(design), script) catch e { messages.push("{e}") }
+  expect messages == [
+    "the lever has no such level or range of levels",
+    "cue 0: an action gives the lever a level that it doesn't have",
+  ]
 }
