@@ -1,4 +1,5 @@
 // Simulates an escape room, so that its designer can rehearse it before wiring the props.
+// README.md has an example, and each type is described where it's declared.
 
 pub module
 

@@ -49,3 +49,14 @@ test "a chain that no team could follow is refused" {
   expect other.puzzle(PuzzlePlan { ..plan, needs: [key] }) fails :foreign_handle
   expect other.puzzle(PuzzlePlan { ..plan, gives: [key] }) fails :foreign_handle
 }
+
+test "a copy of a game has a future of its own" {
+  var design = Design.new()
+  lever = design.sensor("lever")
+  _ = design.puzzle(lever_plan(lever))
+  var game = Game.new(Room.compile(design))
+  var other = copy game
+  game.apply(:set(lever, 1))
+  other.run_until(1h)
+  expect game.ending == :escaped and other.ending == :time_up
+}
