@@ -3,6 +3,7 @@
 ## Open questions about the spec
 - **Can a game go on after an emergency or a power loss?** The spec doesn't say. Here either one ends the game, since carrying on would mean locking the exit again.
 - **Whose view decides that a clue is available?** Here it's the controller's, which has only its sensors' readings. A faulty sensor can fool it, as it would in the wired room, and a rehearsal should show that.
+- **Are the props live during a reset?** The spec doesn't say. Here they aren't, since no order of chores can reset two live props that hold each other open. They stop when a game ends, and stay stopped until the next one starts, even if the power is restored. So the checklist of a game that's still running begins with "stop the game", and the wired room needs a way to do that.
 - **How large is a room?** The spec gives no size. The package is timed on a room of ordinary size, and on one of 100,000 props.
 
 ## Rules that must always hold
@@ -27,3 +28,4 @@
 - A side puzzle that has lost one of its objects to a shortcut is skipped too.
 - At most one bonus is offered in each review, and a bonus that was withdrawn isn't offered again.
 - What the players move after the game has ended is on the checklist too.
+- A lamp stays as it was when the game ended, so the checklist switches off each one that's lit.

@@ -1,12 +1,15 @@
 // What the staff have to do before the next team comes in.
 import ./design { Design }
 import ./director { Whereabouts }
-import ./events { Latch, Object }
+import ./events { Lamp, Latch, Object }
 import ./rig { Rig }
 import ./signals { Sensor, State }
 
 // A checklist has these in the order that they're listed here.
 pub type Chore =
+  // The game was still running. Live props would react to the other chores, and no order of those
+  // suits every room. They stop when a game ends, and stay stopped until the next one starts.
+  | stop_game
   | restore_power
   | reset_emergency_button
   | repair(Sensor)
@@ -14,15 +17,22 @@ pub type Chore =
   | put_back(Object)
   // The team never earned this, but every latch opens when a game ends.
   | check(Object)
-  // Sensors come before props, or a dial that was left on its answer would open the safe again.
   | move(Sensor, u8)
   | reset(State)
+  // A lamp stays as the game left it, and the next game only lights those that start lit.
+  | switch_off(Lamp)
   // The last latch that was added comes first, so add a door before the boxes behind it.
   | lock(Latch)
   | lock_exit
 
-internal fn chores(design: Design, rig: Rig, objects: [Whereabouts]) -> List<Chore> {
+internal fn chores(
+  design: Design,
+  rig: Rig,
+  objects: [Whereabouts],
+  is_running: Bool,
+) -> List<Chore> {
   var list = List<Chore>()
+  if is_running { list.push(:stop_game) }
   if rig.has_lost_power { list.push(:restore_power) }
   if rig.had_emergency { list.push(:reset_emergency_button) }
   for signal in rig.sensors.faults.keys().sorted() { list.push(:repair(Sensor { signal })) }
@@ -45,6 +55,10 @@ internal fn chores(design: Design, rig: Rig, objects: [Whereabouts]) -> List<Cho
     if signal.is_prop() and rig.scanner.values[at] != signal.start {
       list.push(:reset(State { signal: u32(at), value: signal.start }))
     }
+  }
+
+  for state in rig.lamps {
+    if state.is_lit { list.push(:switch_off(state.lamp)) }
   }
 
   for state in reverse rig.latches { list.push(:lock(state.latch)) }

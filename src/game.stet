@@ -53,7 +53,9 @@ pub fn Game.status(self, puzzle: Puzzle) -> Status { @director.status(puzzle.ind
 pub fn Game.whereabouts(self, object: Object) -> Whereabouts { @director.objects[object.index] }
 
 // What it would take to reset the room from where it stands now.
-pub fn Game.checklist(self) -> List<Chore> { chores(@wiring.design, @rig, @director.objects) }
+pub fn Game.checklist(self) -> List<Chore> {
+  chores(@wiring.design, @rig, @director.objects, is_running: @ending is none)
+}
 
 // Runs all that's due up to and including a time. Time never goes back, so an earlier one does
 // nothing.

@@ -43,6 +43,7 @@ fn puzzle_name(design: Design, puzzle: Puzzle) -> Str { design.chain.links[puzzl
 
 internal fn chore_text(design: Design, chore: Chore) -> Text {
   match chore {
+    :stop_game => "stop the game"
     :restore_power => "restore the power"
     :reset_emergency_button => "reset the emergency button"
     :repair(sensor) => "repair {design.signals[sensor.signal].name}"
@@ -53,6 +54,7 @@ internal fn chore_text(design: Design, chore: Chore) -> Text {
       prop = design.signals[state.signal]
       "reset {prop.name} to {prop.states[state.value]}"
     }
+    :switch_off(lamp) => "switch off {design.lamps[lamp.index].name}"
     :lock(latch) => "close and lock {design.latches[latch.index].name}"
     :lock_exit => "lock the exit"
   }

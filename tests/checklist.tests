@@ -54,3 +54,15 @@ test "it covers what happens after the game has ended" {
   expect news(edit game) == [:lamp_off(lamp)] and game.ending == :time_up
   expect game.checklist() == [:restore_power, :move(lever, 0), :lock_exit]
 }
+
+test "a game that's still running is stopped first, and its lit lamps are switched off" {
+  var design = Design.new()
+  torch = design.sensor("the torch")
+  _ = design.lamp("the secret writing", torch.at(1))
+  _ = design.lamp("the chandelier", torch.at(0))
+  room = Room.compile(design)
+  var game = Game.new(room)
+  game.apply(:set(torch, 1))
+  expect game.checklist().map(chore => room.chore_text(chore))
+    == ["stop the game", "set the torch to 0", "switch off the secret writing", "lock the exit"]
+}

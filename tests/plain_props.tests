@@ -1,6 +1,8 @@
 // Compares the packed tables with a plain model, on random rooms. The model reads every rule of
 // every prop in every scan, and goes through time a second at a time.
-import puzzleroom { Condition, Design, Event, Fault, Game, Happening, Lamp, Latch, Prop, Room }
+import puzzleroom {
+  Chore, Condition, Design, Event, Fault, Game, Happening, Lamp, Latch, Prop, Room,
+}
 import puzzleroom { Sensor, Settings, Sound }
 import random
 
@@ -31,6 +33,8 @@ type Model {
   outputs: List<Output> = [],
   now: Int = 0,
   is_over: Bool = false,
+  has_power: Bool = true,
+  is_emergency_button_in: Bool = false,
   events: List<Event> = [],
 }
 
@@ -41,6 +45,15 @@ fn Model.holds(self, check: Check) -> Bool {
   } else {
     check.low <= value <= check.high
   }
+}
+
+fn Model.condition(self, check: Check) -> Condition {
+  condition = match @parts[check.part].kind {
+    :prop(prop) => prop.is_in("{check.low}")
+    :sensor(sensor) => sensor.between(check.low, check.high)
+  }
+
+  if check.is_negated { condition.negated() } else { condition }
 }
 
 fn Model.emit(edit self, what: Happening) { @events.push(Event { at: 1s * @now, what }) }
@@ -84,10 +97,25 @@ fn Model.settle(edit self) {
 }
 
 fn Model.end(edit self, release: Happening) {
-  @is_over = true
+  if @is_over { return }
   @emit(release)
-  for output in copy @outputs {
-    if output.device is :latch(latch) and not output.is_on { @emit(:latch_released(latch)) }
+  @stop()
+}
+
+fn Model.stop(edit self) {
+  @is_over = true
+  for at, output in copy @outputs {
+    :latch(latch) = output.device else continue
+    if not replace(edit @outputs[at].is_on, true) { @emit(:latch_released(latch)) }
+  }
+}
+
+fn Model.lose_power(edit self) {
+  @end(:exit_released(:power_loss))
+  @has_power = false
+  for at, output in copy @outputs {
+    :lamp(lamp) = output.device else continue
+    if replace(edit @outputs[at].is_on, false) { @emit(:lamp_off(lamp)) }
   }
 }
 
@@ -111,7 +139,7 @@ fn Model.read(edit self, at: Int) {
 
 fn Model.tick(edit self) {
   @now += 1
-  if @now == time_limit and not @is_over { @end(:exit_released(:time_up)) }
+  if @now == time_limit { @end(:exit_released(:time_up)) }
   for at in 0..@parts.size {
     if @is_over { return }
     part = @parts[at]
@@ -124,37 +152,93 @@ fn Model.tick(edit self) {
   }
 }
 
+// Does a chore by hand. Until the game is over, the props react to it as they would to a player.
+fn Model.do_chore(edit self, chore: Chore) {
+  match chore {
+    :stop_game => @stop()
+    :restore_power => @has_power = true
+    :reset_emergency_button => @is_emergency_button_in = false
+    :repair(sensor) => {
+      at = @place_of(sensor)
+      @parts[at].fault = none
+      @read(at)
+    }
+    :move(sensor, level) => {
+      at = @place_of(sensor)
+      @parts[at].position = level
+      @read(at)
+    }
+    :reset(state) => {
+      at = @parts.find_where(part => part.kind is :prop(prop) and prop.state("0") == state)
+        else panic("a prop is reset to its first state")
+      if @is_over {
+        @parts[at].value = 0
+      } else {
+        @set(at, 0)
+        @settle()
+      }
+    }
+    :switch_off(lamp) => @turn_off(:lamp(lamp))
+    :lock(latch) => @turn_off(:latch(latch))
+    :put_back(_) | :check(_) | :lock_exit => {}
+  }
+}
+
+fn Model.place_of(self, sensor: Sensor) -> Int {
+  @parts.find_where(part => part.kind is :sensor(own) and own == sensor) else panic("it's listed")
+}
+
+fn Model.turn_off(edit self, device: Device) {
+  for edit output in @outputs {
+    if output.device == device { output.is_on = false }
+  }
+}
+
+// Whether the room is as every new game takes it to be, and will stay so until one starts.
+fn Model.is_reset(self) -> Bool {
+  @is_over
+    and @has_power
+    and not @is_emergency_button_in
+    and @parts.all(part => match part.kind {
+      :sensor(_) => part.fault is none and part.position == part.start
+      :prop(_) => part.value == part.start
+    })
+    and @outputs.all(output => output.device is :sound(_) or not output.is_on)
+}
+
 // The same random room, as a design and as a model.
 type Pair { rng: random.Rng, design: Design = Design.new(), model: Model = Model {} }
 
 fn Pair.any_value(edit self, part: Int) -> u8 { u8(@rng.below(@model.parts[part].size)) }
 
-fn Pair.any_check(edit self) -> (Check, Condition) {
+fn Pair.any_check(edit self) -> Check {
   part = @rng.below(@model.parts.size)
   low = @any_value(part)
-  (high, condition) = match @model.parts[part].kind {
-    :prop(prop) => (low, prop.is_in("{low}"))
-    :sensor(sensor) => {
-      top = max(low, @any_value(part))
-      (top, sensor.between(low, top))
-    }
-  }
+  high = if @model.parts[part].kind is :prop(_) { low } else { max(low, @any_value(part)) }
+  Check { part, low, high, is_negated: @rng.chance(0.3) }
+}
 
-  is_negated = @rng.chance(0.3)
-  (Check { part, low, high, is_negated }, if is_negated { condition.negated() } else { condition })
+fn Pair.add_sensor(edit self, size: Size = 2, start: u8 = 0) -> Int {
+  sensor = @design.sensor("sensor", size, start)
+  @model.parts.push(Part { kind: :sensor(sensor), size, start, value: start, position: start })
+  @model.parts.size - 1
+}
+
+fn Pair.add_prop(edit self, size: Size = 2) -> Int {
+  prop = @design.prop("prop", List.filled_by(size, n => "{n}"))
+  @model.parts.push(Part { kind: :prop(prop), size, start: 0, value: 0, position: 0 })
+  @model.parts.size - 1
+}
+
+fn Pair.add_rule(edit self, at: Int, from: u8, to: u8, when: List<Check>) {
+  :prop(prop) = copy @model.parts[at].kind else panic("only a prop has rules")
+  @design.rule(prop, "{from}", "{to}", when.map(check => @model.condition(check)))
+  @model.parts[at].rules.push(Rule { from, to, when })
 }
 
 fn Pair.add_part(edit self) {
   size = 2 + @rng.below(3)
-  is_sensor = @rng.chance(0.4)
-  start = if is_sensor { u8(@rng.below(size)) } else { 0 }
-  kind: Kind = if is_sensor {
-    :sensor(@design.sensor("sensor", size, start))
-  } else {
-    :prop(@design.prop("prop", List.filled_by(size, n => "{n}")))
-  }
-
-  @model.parts.push(Part { kind, size, start, value: start, position: start })
+  _ = if @rng.chance(0.4) { @add_sensor(size, u8(@rng.below(size))) } else { @add_prop(size) }
 }
 
 fn Pair.add_behavior(edit self, at: Int) {
@@ -163,8 +247,7 @@ fn Pair.add_behavior(edit self, at: Int) {
     from = @any_value(at)
     to = @any_value(at)
     checks = List.filled_by(1 + @rng.below(3), _ => @any_check())
-    @design.rule(prop, "{from}", "{to}", checks.map(pair => pair.1))
-    @model.parts[at].rules.push(Rule { from, to, when: checks.map(pair => pair.0) })
+    @add_rule(at, from, to, checks)
   }
 
   for from in 0..@model.parts[at].size {
@@ -181,7 +264,8 @@ fn Pair.new(seed: Int) -> Pair {
   for _ in 0..2 + pair.rng.below(8) { pair.add_part() }
   for at in 0..pair.model.parts.size { pair.add_behavior(at) }
   for n in 0..9 {
-    (when, condition) = pair.any_check()
+    when = pair.any_check()
+    condition = pair.model.condition(when)
     device: Device = match n / 3 {
       0 => :lamp(pair.design.lamp("lamp", condition))
       1 => :sound(pair.design.sound("sound", condition))
@@ -192,6 +276,13 @@ fn Pair.new(seed: Int) -> Pair {
   }
 
   pair
+}
+
+fn Pair.move(edit self, edit game: Game, at: Int, level: u8) {
+  :sensor(sensor) = copy @model.parts[at].kind else panic("only a sensor has levels")
+  game.apply(:set(sensor, level))
+  @model.parts[at].position = level
+  @model.read(at)
 }
 
 fn Pair.act(edit self, edit game: Game) {
@@ -205,24 +296,18 @@ fn Pair.act(edit self, edit game: Game) {
       @model.settle()
     }
     :sensor(sensor) => {
-      if @rng.chance(0.75) {
-        game.apply(:set(sensor, value))
-        @model.parts[at].position = value
-      } else {
-        faults: List<Fault> = [:stuck(value), :frozen, :chatter(value, 1s * (1 + @rng.below(3)))]
-        fault = if @rng.chance(0.5) { @rng.choice(faults) } else { none }
-        game.apply(if fault is some(kind) { :fault(sensor, kind) } else { :repair(sensor) })
-        @model.parts[at].fault = fault
-        @model.parts[at].since = @model.now
-      }
-
+      if @rng.chance(0.75) { return @move(edit game, at, value) }
+      faults: List<Fault> = [:stuck(value), :frozen, :chatter(value, 1s * (1 + @rng.below(3)))]
+      fault = if @rng.chance(0.5) { @rng.choice(faults) } else { none }
+      game.apply(if fault is some(kind) { :fault(sensor, kind) } else { :repair(sensor) })
+      @model.parts[at].fault = fault
+      @model.parts[at].since = @model.now
       @model.read(at)
     }
   }
 }
 
-// Plays a game in both, and checks that they agree all the way.
-fn Pair.play(edit self) -> Game {
+fn Pair.start(edit self) -> Game {
   var game = Game.new(Room.compile(@design, Settings { time_limit: 1s * time_limit, max_scans }))
   @model.drive_outputs()
   @model.settle()
@@ -231,13 +316,24 @@ fn Pair.play(edit self) -> Game {
   opening = game.take_events()
   expect opening.size == @model.events.size and opening.all(event => @model.events.has(event))
   @model.events.clear()
+  game
+}
 
-  while @model.now <= time_limit {
+// Plays a game in both, and checks that they agree all the way.
+fn Pair.play(edit self, until: Int = time_limit) -> Game {
+  var game = @start()
+  while @model.now <= until {
     for _ in 0..@rng.below(3) { @model.tick() }
     game.run_until(1s * @model.now)
     if @rng.chance(0.005) {
       game.apply(:emergency)
-      if not @model.is_over { @model.end(:exit_released(:emergency)) }
+      @model.end(:exit_released(:emergency))
+      @model.is_emergency_button_in = true
+    }
+
+    if @rng.chance(0.005) {
+      game.apply(:power_loss)
+      @model.lose_power()
     }
 
     @act(edit game)
@@ -258,9 +354,58 @@ test "packed props do just what their rules say" (seed: u32) {
   _ = pair.play()
 }
 
-test "doing the chores leaves every sensor and prop as it started, and none is needless" (
-  seed: u32,
-) {
+test "doing the chores resets the room, whether or not its game has ended" (seed: u32) {
+  var pair = Pair.new(seed)
+  game = pair.play(until: pair.rng.below(2 * time_limit))
+  for chore in game.checklist() { pair.model.do_chore(chore) }
+  expect pair.model.is_reset()
+}
+
+fn is_at(part: Int, value: u8) -> Check {
+  Check { part, low: value, high: value, is_negated: false }
+}
+
+// Moves each sensor to 1 in turn, and then does the chores while the game is still running.
+fn Pair.reset_after_pulling(edit self, sensors: [Int]) {
+  var game = @start()
+  for at in sensors { @move(edit game, at, 1) }
+  expect game.ending is none
+  for chore in game.checklist() { @model.do_chore(chore) }
+}
+
+test "a door that was added before its lock doesn't open again during a reset" {
+  var pair = Pair { rng: random.new(0) }
+  door = pair.add_prop()
+  lock = pair.add_prop()
+  lever = pair.add_sensor()
+  pair.add_rule(door, 0, 1, [is_at(lock, 1)])
+  pair.add_rule(lock, 0, 1, [is_at(lever, 1)])
+  pair.reset_after_pulling([lever])
+  expect pair.model.is_reset()
+}
+
+test "a panel doesn't open as its switches are put back" {
+  var pair = Pair { rng: random.new(0) }
+  switches = [pair.add_sensor(), pair.add_sensor()]
+  panel = pair.add_prop()
+  pair.add_rule(panel, 0, 1, [is_at(switches[0], 0), is_at(switches[1], 1)])
+  pair.reset_after_pulling(switches)
+  expect pair.model.is_reset()
+}
+
+// No order of chores could reset these while they're live.
+test "two props that hold each other open are reset" {
+  var pair = Pair { rng: random.new(0) }
+  lever = pair.add_sensor()
+  relays = [pair.add_prop(), pair.add_prop()]
+  pair.add_rule(relays[0], 0, 1, [is_at(lever, 1)])
+  pair.add_rule(relays[0], 0, 1, [is_at(relays[1], 1)])
+  pair.add_rule(relays[1], 0, 1, [is_at(relays[0], 1)])
+  pair.reset_after_pulling([lever])
+  expect pair.model.is_reset()
+}
+
+test "the checklist has a chore for each thing that is out of place, and for no other" (seed: u32) {
   var pair = Pair.new(seed)
   checklist = pair.play().checklist()
   for part in pair.model.parts {
@@ -276,5 +421,6 @@ test "doing the chores leaves every sensor and prop as it started, and none is n
 
   for output in pair.model.outputs {
     if output.device is :latch(latch) { expect checklist.has(:lock(latch)) }
+    if output.device is :lamp(lamp) { expect checklist.has(:switch_off(lamp)) == output.is_on }
   }
 }
