@@ -2,22 +2,29 @@
 // events, and from those it checks that no decision harms the team, and that each is the one that a
 // plain, recursive director would have made.
 import puzzleroom { Bonus, Design, Game, Happening, Hint, Object, Puzzle, PuzzlePlan, Role, Room }
-import puzzleroom { Sensor, Settings, Shortcut }
+import puzzleroom { Chore, Condition, Settings, Shortcut, State }
 import random
 
 const object_count = 5
 const hint_count = 2
 
-type Kind = required | optional | bonus
+pub type Kind = required | optional | bonus
 
-type Task {
+// How a puzzle is connected to the sensors and props.
+pub data Wires {
+  solved_when: Condition,
+  clues: List<Condition>,
+  moves: List<State> = [],
+  opens: List<State> = [],
+}
+
+pub data Task {
   puzzle: Puzzle,
   kind: Kind,
-  lever: Sensor,
-  clue: Sensor,
   takes: Duration,
   follows: List<Int>,
   needs: List<Object>,
+  gives: List<Object>,
   removes: List<Object>,
   is_clue_shown: Bool = false,
   offered_at: Duration? = none,
@@ -25,21 +32,25 @@ type Task {
   hints: Int = 0,
 }
 
-type Story {
+pub data Story {
   settings: Settings,
+  objects: List<Object> = [],
   tasks: List<Task> = [],
   removed: List<Object> = [],
   now: Duration = 0s,
   last_hint_at: Duration = 0s,
 }
 
-fn Story.random(edit rng: random.Rng, edit design: Design) -> Story {
-  var story = Story {
-    settings: Settings { time_limit: 5m * (2 + rng.below(10)), review_every: 1m },
-  }
-
+// Adds a puzzle for each of `wires`. Their usual times are multiples of the time between reviews.
+pub fn Story.random(
+  edit rng: random.Rng,
+  edit design: Design,
+  settings: Settings,
+  wires: [Wires],
+) -> Story {
   objects = List.filled_by(object_count, _ => design.object("object", "shelf"))
-  count = 1 + rng.below(8)
+  var story = Story { settings, objects }
+  count = wires.size
 
   // A source of -1 is the room itself.
   sources = objects.map(_ => rng.below(count + 1) - 1)
@@ -55,38 +66,35 @@ fn Story.random(edit rng: random.Rng, edit design: Design) -> Story {
     }
 
     removes = objects.filter(_ => rng.chance(0.25))
+    shortcut = Shortcut { moves: wires[at].moves, removes }
     role: Role = match kind {
       :required => :required
-      :optional => :optional(Shortcut { removes })
-      :bonus => :bonus(Bonus { shortcut: Shortcut { removes } })
+      :optional => :optional(shortcut)
+      :bonus => :bonus(Bonus { opens: wires[at].opens, shortcut })
     }
 
-    lever = design.sensor("lever")
-    clue = design.sensor("clue")
-    takes = 1m * (1 + rng.below(12))
+    takes = settings.review_every * (1 + rng.below(12))
     needs = wanted.map(n => objects[n])
+    gives = List.filled_by(object_count, n => n).filter(n => sources[n] == at).map(n => objects[n])
     puzzle = design.puzzle(PuzzlePlan {
       name: "puzzle",
-      solved_when: lever.at(1),
+      solved_when: wires[at].solved_when,
       takes,
       role,
       after: after.map(earlier => story.tasks[earlier].puzzle),
       needs,
-      gives: List
-        .filled_by(object_count, n => n)
-        .filter(n => sources[n] == at)
-        .map(n => objects[n]),
-      clues: [clue.at(1)],
+      gives,
+      clues: wires[at].clues,
       hints: List.filled(hint_count, "hint"),
     })
 
-    story.tasks.push(Task { puzzle, kind, lever, clue, takes, follows, needs, removes })
+    story.tasks.push(Task { puzzle, kind, takes, follows, needs, gives, removes })
   }
 
   story
 }
 
-fn Story.all(self) -> List<Int> { List.filled_by(@tasks.size, n => n) }
+pub fn Story.all(self) -> List<Int> { List.filled_by(@tasks.size, n => n) }
 
 fn Story.is_done(self, at: Int) -> Bool { @tasks[at].finished_at is not none }
 
@@ -133,55 +141,82 @@ fn Story.is_late(self, at: Int) -> Bool {
   (@way_out(at) else (@time_to_exit() + @work(at))) > @settings.time_limit - @now
 }
 
-// Times are judged as they stood when the review began.
-fn Story.review(edit self) -> List<Happening> {
-  before = copy self
-  var decisions = List<Happening>()
-  for at, task in before.tasks {
-    if task.kind is :required or not @is_open(at) { continue }
-    if @is_equipped(at) and not before.is_late(at) { continue }
-    victims = @all()
-      .filter(other => other != at and @tasks[other].needs.any(need => task.removes.has(need)))
-    if victims.any(other => @way_out(other) is not none) { continue }
-    decisions.push(:skipped(task.puzzle))
-    @tasks[at].finished_at = @now
-    for object in task.removes {
-      if not @removed.has(object) { decisions.push(:removed(object)) }
-      @removed.push(object)
-    }
+pub fn Story.solve(edit self, at: Int) -> List<Happening> {
+  if @is_done(at) { return [] }
+  @tasks[at].finished_at = @now
+  [:solved(@tasks[at].puzzle)]
+}
+
+pub fn Story.is_won(self) -> Bool {
+  required = @tasks.filter(task => task.kind is :required)
+  not required.is_empty() and required.all(task => task.finished_at is not none)
+}
+
+// Times and chains are judged as they stood when the review began, which is `before`.
+pub fn Story.try_shortcut(edit self, before: Story, at: Int) -> List<Happening> {
+  task = before.tasks[at]
+  if task.kind is :required or not @is_open(at) { return [] }
+  if @is_equipped(at) and not before.is_late(at) { return [] }
+  victims =
+    @all().filter(other => other != at and @tasks[other].needs.any(need => task.removes.has(need)))
+  if victims.any(other => not @is_done(other) and before.way_out(other) is not none) { return [] }
+  var decisions: List<Happening> = [:skipped(task.puzzle)]
+  @tasks[at].finished_at = @now
+  for object in task.removes {
+    if not @removed.has(object) { decisions.push(:removed(object)) }
+    @removed.push(object)
   }
 
+  decisions
+}
+
+pub fn Story.offer_bonus(edit self, before: Story) -> Int? {
   var spare = @settings.time_limit - @now - before.time_to_exit() - @settings.bonus_margin
   for at in @all() {
     if before.is_open(at) and before.way_out(at) is none { spare -= before.work(at) }
   }
 
-  fitting = @all().filter(
+  offered = try @all().find_where(
     at => @is_held(at) and @is_reached(at) and @is_equipped(at) and @tasks[at].takes <= spare
   )
-  if fitting.first() is some(at) {
-    decisions.push(:offered(@tasks[at].puzzle))
-    @tasks[at].offered_at = @now
-  }
+  @tasks[offered].offered_at = @now
+  offered
+}
 
-  due = @all().filter(at => {
+pub fn Story.due_for_hint(self, before: Story) -> List<Int> {
+  @all().filter(at => {
     @is_open(at)
       and min(@time_on(at), @now - @last_hint_at) >= @settings.hint_gap
       and (@time_on(at) >= @tasks[at].takes or before.is_late(at))
   })
-
-  decisions + @hint(due)
 }
 
-fn Story.hint(edit self, candidates: [Int]) -> List<Happening> {
+// A whole review, in a room where no decision moves a prop.
+fn Story.review(edit self) -> List<Happening> {
+  before = copy self
+  var decisions = List<Happening>()
+  for at in before.all() { decisions += @try_shortcut(before, at) }
+  if @offer_bonus(before) is some(at) { decisions.push(:offered(@tasks[at].puzzle)) }
+  decisions + @hint(before, @due_for_hint(before))
+}
+
+pub fn Story.hint(edit self, before: Story, candidates: [Int]) -> List<Happening> {
   ready = candidates.filter(at => {
     @is_open(at) and @is_equipped(at) and @tasks[at].is_clue_shown and @tasks[at].hints < hint_count
   })
 
-  at = copy ready.min_by(n => (@way_out(n) is none, -(@way_out(n) else @work(n)), n)) else return []
+  at = copy ready.min_by(
+    n => (before.way_out(n) is none, -(before.way_out(n) else before.work(n)), n)
+  ) else return []
   @last_hint_at = @now
   @tasks[at].hints += 1
   [:hint(Hint { puzzle: @tasks[at].puzzle, number: @tasks[at].hints })]
+}
+
+// An object only has to be checked if the team never earned it, and no shortcut removed it.
+pub fn Story.chore_for(self, object: Object) -> Chore {
+  is_hidden = @tasks.any(task => task.gives.has(object) and task.finished_at is none)
+  if is_hidden and not @removed.has(object) { :check(object) } else { :put_back(object) }
 }
 
 // Applies the game's own events to a story, and checks each for harm.
@@ -214,7 +249,15 @@ fn check(edit game: Game, edit witness: Story, expected: [Happening]) {
 
 test "the director does no harm, and agrees with a plain one" (seed: u32) {
   var rng = random.new(seed), design = Design.new()
-  var story = Story.random(edit rng, edit design)
+  settings = Settings { time_limit: 5m * (2 + rng.below(10)), review_every: 1m }
+  levers = List.filled_by(1 + rng.below(8), _ => design.sensor("lever"))
+  clues = levers.map(_ => design.sensor("clue"))
+  wires = List.filled_by(levers.size, at => Wires {
+    solved_when: levers[at].at(1),
+    clues: [clues[at].at(1)],
+  })
+
+  var story = Story.random(edit rng, edit design, settings, wires)
   var witness = copy story, game = Game.new(Room.compile(design, story.settings))
   pace = 0.1 + rng.float()
   while story.now < story.settings.time_limit {
@@ -223,17 +266,17 @@ test "the director does no harm, and agrees with a plain one" (seed: u32) {
 
     at = rng.below(story.tasks.size)
     is_shown = rng.chance(0.7)
-    game.apply(:set(story.tasks[at].clue, u8(Int(is_shown))))
+    game.apply(:set(clues[at], u8(Int(is_shown))))
     story.tasks[at].is_clue_shown = is_shown
     witness.tasks[at].is_clue_shown = is_shown
     if rng.chance(0.1) {
       game.apply(:ask_for_hint)
-      check(edit game, edit witness, story.hint(story.all()))
+      check(edit game, edit witness, story.hint(story, story.all()))
     }
 
     // Now and then, the team guesses an answer that it hasn't come to.
     if not story.is_done(at) and rng.chance(if story.is_open(at) { pace / 2.0 } else { 0.03 }) {
-      game.apply(:set(story.tasks[at].lever, 1))
+      game.apply(:set(levers[at], 1))
       story.tasks[at].finished_at = story.now
       var expected: List<Happening> = [:solved(story.tasks[at].puzzle)]
       is_won = story.tasks[at].kind is :required and story.time_to_exit() == 0s

@@ -1,18 +1,35 @@
-// Compares the packed tables with a plain model, on random rooms. The model reads every rule of
-// every prop in every scan, and goes through time a second at a time.
+// Compares whole games with a plain model, on random rooms. The model reads every rule of every
+// prop in every scan, and goes through time a second at a time. If the room has puzzles, the plain
+// director follows its props, and moves them too.
 import puzzleroom {
   Chore, Condition, Design, Event, Fault, Game, Happening, Lamp, Latch, Prop, Room,
 }
 import puzzleroom { Sensor, Settings, Sound }
+import puzzleroom { State }
 import random
+import ./plain_director { Story, Wires }
 
 const time_limit = 50
 const max_scans = 6
 
+const settings = Settings {
+  time_limit: 1s * time_limit,
+  review_every: 4s,
+  hint_gap: 5s,
+  bonus_margin: 2s,
+  max_table_bytes: 256 << 15,  // A prop can have 256 states, and 15 conditions.
+  max_scans,
+}
+
+// The most that a random room may have of each thing.
+type Shape { parts: Int, values: Int, puzzles: Int }
+
+const small = Shape { parts: 9, values: 4, puzzles: 0 }
+
 type Check { part: Int, low: u8, high: u8, is_negated: Bool }
 type Rule { from: u8, to: u8, when: List<Check> }
 type Kind = sensor(Sensor) | prop(Prop)
-type Device = lamp(Lamp) | sound(Sound) | latch(Latch)
+type Device = lamp(Lamp) | sound(Sound) | latch(Latch) | puzzle(Int)
 type Output { device: Device, when: Check, is_on: Bool = false }
 
 // A sensor or a prop. `since` is when it entered its state, or got its fault.
@@ -28,9 +45,16 @@ type Part {
   timeouts: Map<u8, (Int, u8)> = Map(),
 }
 
+// The model's side of a puzzle's wires. A move is a prop and the state to put it in.
+type Hookup { clues: List<Check>, moves: List<(Int, u8)>, opens: List<(Int, u8)> }
+
 type Model {
   parts: List<Part> = [],
   outputs: List<Output> = [],
+  story: Story = Story { settings },
+  hookups: List<Hookup> = [],
+  // Puzzles whose conditions have begun to hold since the props last settled.
+  solves: List<Int> = [],
   now: Int = 0,
   is_over: Bool = false,
   has_power: Bool = true,
@@ -56,6 +80,11 @@ fn Model.condition(self, check: Check) -> Condition {
   if check.is_negated { condition.negated() } else { condition }
 }
 
+fn Model.state(self, at: Int, value: u8) -> State {
+  :prop(prop) = @parts[at].kind else panic("only a prop has states")
+  prop.state("{value}")
+}
+
 fn Model.emit(edit self, what: Happening) { @events.push(Event { at: 1s * @now, what }) }
 
 fn Model.drive_outputs(edit self) {
@@ -66,6 +95,7 @@ fn Model.drive_outputs(edit self) {
       :lamp(lamp) => @emit(if is_on { :lamp_on(lamp) } else { :lamp_off(lamp) })
       :sound(sound) => if is_on { @emit(:sound(sound)) }
       :latch(latch) => @emit(if is_on { :latch_released(latch) } else { :latch_locked(latch) })
+      :puzzle(puzzle) => if is_on { @solves.push(puzzle) }
     }
   }
 }
@@ -78,22 +108,65 @@ fn Model.set(edit self, at: Int, value: u8) {
 }
 
 fn Model.settle(edit self) {
+  runaway = @scan()
+  for puzzle in replace(edit @solves, []) {
+    for what in @story.solve(puzzle) { @emit(what) }
+  }
+
+  if @story.is_won() { @end(:exit_released(:escaped)) }
+  if runaway is some(state) { @end(:exit_released(:runaway(state))) }
+}
+
+fn Model.scan(edit self) -> State? {
   for scan in 0..=max_scans {
     var has_moved = false
     for at in 0..@parts.size {
       value = @parts[at].value
-      :prop(prop) = @parts[at].kind else continue
       next = @parts[at].rules.first_where(
         rule => rule.from == value and rule.when.all(check => @holds(check))
       )?.to else value
       if next == value { continue }
-      if scan == max_scans { return @end(:exit_released(:runaway(prop.state("{value}")))) }
+      if scan == max_scans { return @state(at, value) }
       @set(at, next)
       has_moved = true
     }
 
-    if not has_moved { return }
+    if not has_moved { break }
   }
+
+  none
+}
+
+fn Model.force(edit self, moves: [(Int, u8)]) {
+  if @is_over { return }
+  for (at, value) in moves { @set(at, value) }
+  @settle()
+}
+
+fn Model.review(edit self) {
+  before = copy @story
+  for at in before.all() {
+    decisions = @story.try_shortcut(before, at)
+    for what in decisions { @emit(what) }
+    if not decisions.is_empty() { @force(@hookups[at].moves) }
+    if @is_over { return }
+  }
+
+  if @story.offer_bonus(before) is some(at) {
+    @emit(:offered(@story.tasks[at].puzzle))
+    @force(@hookups[at].opens)
+  }
+
+  @hint(before, @story.due_for_hint(before))
+}
+
+fn Model.hint(edit self, before: Story, candidates: [Int]) {
+  if @is_over { return }
+  for at in before.all() {
+    @story.tasks[at].is_clue_shown = @hookups[at].clues.all(clue => @holds(clue))
+  }
+
+  for what in @story.hint(before, candidates) { @emit(what) }
 }
 
 fn Model.end(edit self, release: Happening) {
@@ -139,6 +212,7 @@ fn Model.read(edit self, at: Int) {
 
 fn Model.tick(edit self) {
   @now += 1
+  @story.now += 1s
   if @now == time_limit { @end(:exit_released(:time_up)) }
   for at in 0..@parts.size {
     if @is_over { return }
@@ -146,10 +220,11 @@ fn Model.tick(edit self) {
     if part.kind is :sensor(_) {
       @read(at)
     } else if part.timeouts.get(part.value) is some((after, to)) and @now - part.since == after {
-      @set(at, to)
-      @settle()
+      @force([(at, to)])
     }
   }
+
+  if not @is_over and @story.now % settings.review_every == 0s { @review() }
 }
 
 // Does a chore by hand. Until the game is over, the props react to it as they would to a player.
@@ -171,12 +246,7 @@ fn Model.do_chore(edit self, chore: Chore) {
     :reset(state) => {
       at = @parts.find_where(part => part.kind is :prop(prop) and prop.state("0") == state)
         else panic("a prop is reset to its first state")
-      if @is_over {
-        @parts[at].value = 0
-      } else {
-        @set(at, 0)
-        @settle()
-      }
+      if @is_over { @parts[at].value = 0 } else { @force([(at, 0)]) }
     }
     :switch_off(lamp) => @turn_off(:lamp(lamp))
     :lock(latch) => @turn_off(:latch(latch))
@@ -203,13 +273,18 @@ fn Model.is_reset(self) -> Bool {
       :sensor(_) => part.fault is none and part.position == part.start
       :prop(_) => part.value == part.start
     })
-    and @outputs.all(output => output.device is :sound(_) or not output.is_on)
+    and @outputs.all(output => output.device is :sound(_) | :puzzle(_) or not output.is_on)
 }
 
 // The same random room, as a design and as a model.
 type Pair { rng: random.Rng, design: Design = Design.new(), model: Model = Model {} }
 
-fn Pair.any_value(edit self, part: Int) -> u8 { u8(@rng.below(@model.parts[part].size)) }
+// Among many values, a few are favored, or rules would seldom match.
+fn Pair.any_value(edit self, part: Int) -> u8 {
+  size = @model.parts[part].size
+  favorites = [0, size / 2, size - 1]
+  u8(if size > 4 and @rng.chance(0.8) { favorites[@rng.below(3)] } else { @rng.below(size) })
+}
 
 fn Pair.any_check(edit self) -> Check {
   part = @rng.below(@model.parts.size)
@@ -236,8 +311,8 @@ fn Pair.add_rule(edit self, at: Int, from: u8, to: u8, when: List<Check>) {
   @model.parts[at].rules.push(Rule { from, to, when })
 }
 
-fn Pair.add_part(edit self) {
-  size = 2 + @rng.below(3)
+fn Pair.add_part(edit self, shape: Shape) {
+  size = if @rng.chance(0.1) { shape.values } else { 2 + @rng.below(3) }
   _ = if @rng.chance(0.4) { @add_sensor(size, u8(@rng.below(size))) } else { @add_prop(size) }
 }
 
@@ -259,9 +334,36 @@ fn Pair.add_behavior(edit self, at: Int) {
   }
 }
 
-fn Pair.new(seed: Int) -> Pair {
+fn Pair.any_moves(edit self) -> List<(Int, u8)> {
+  picks = List.filled_by(@rng.below(5), _ => @rng.below(@model.parts.size))
+  picks.filter(at => @model.parts[at].kind is :prop(_)).map(at => (at, @any_value(at)))
+}
+
+fn Pair.add_puzzles(edit self, count: Size) {
+  var wires = List<Wires>()
+  for at in 0..count {
+    // Most puzzles start unsolved, or few games would last.
+    var when = @any_check()
+    if @model.holds(when) and @rng.chance(0.9) { when.is_negated = not when.is_negated }
+    clues = List.filled_by(@rng.below(3), _ => @any_check())
+    hookup = Hookup { clues, moves: @any_moves(), opens: @any_moves() }
+    wires.push(Wires {
+      solved_when: @model.condition(when),
+      clues: clues.map(clue => @model.condition(clue)),
+      moves: hookup.moves.map(((prop, value)) => @model.state(prop, value)),
+      opens: hookup.opens.map(((prop, value)) => @model.state(prop, value)),
+    })
+
+    @model.outputs.push(Output { device: :puzzle(at), when })
+    @model.hookups.push(hookup)
+  }
+
+  @model.story = Story.random(edit @rng, edit @design, settings, wires)
+}
+
+fn Pair.new(seed: Int, shape: Shape = small) -> Pair {
   var pair = Pair { rng: random.new(seed) }
-  for _ in 0..2 + pair.rng.below(8) { pair.add_part() }
+  for _ in 0..2 + pair.rng.below(shape.parts - 1) { pair.add_part(shape) }
   for at in 0..pair.model.parts.size { pair.add_behavior(at) }
   for n in 0..9 {
     when = pair.any_check()
@@ -275,6 +377,7 @@ fn Pair.new(seed: Int) -> Pair {
     pair.model.outputs.push(Output { device, when })
   }
 
+  if shape.puzzles > 0 { pair.add_puzzles(1 + pair.rng.below(shape.puzzles)) }
   pair
 }
 
@@ -291,9 +394,7 @@ fn Pair.act(edit self, edit game: Game) {
   match @model.parts[at].kind {
     :prop(prop) => if @rng.chance(0.2) {
       game.apply(:force(prop.state("{value}")))
-      if @model.is_over { return }
-      @model.set(at, value)
-      @model.settle()
+      @model.force([(at, value)])
     }
     :sensor(sensor) => {
       if @rng.chance(0.75) { return @move(edit game, at, value) }
@@ -308,9 +409,10 @@ fn Pair.act(edit self, edit game: Game) {
 }
 
 fn Pair.start(edit self) -> Game {
-  var game = Game.new(Room.compile(@design, Settings { time_limit: 1s * time_limit, max_scans }))
+  var game = Game.new(Room.compile(@design, settings))
   @model.drive_outputs()
   @model.settle()
+  if not @model.is_over { @model.review() }
 
   // Outputs that are on at the start may be announced in any order.
   opening = game.take_events()
@@ -336,6 +438,11 @@ fn Pair.play(edit self, until: Int = time_limit) -> Game {
       @model.lose_power()
     }
 
+    if @rng.chance(0.1) {
+      game.apply(:ask_for_hint)
+      @model.hint(@model.story, @model.story.all())
+    }
+
     @act(edit game)
     expect game.take_events() == replace(edit @model.events, [])
     for part in @model.parts {
@@ -352,6 +459,20 @@ fn Pair.play(edit self, until: Int = time_limit) -> Game {
 test "packed props do just what their rules say" (seed: u32) {
   var pair = Pair.new(seed)
   _ = pair.play()
+}
+
+test "so do many props, with up to 256 values each" (seed: u32) {
+  var pair = Pair.new(seed, Shape { parts: 150, values: 256, puzzles: 0 })
+  _ = pair.play()
+}
+
+test "the props and the director act on each other as the plain ones do" (seed: u32) {
+  for round in 0..10 {
+    var pair = Pair.new(Int(seed) * 10 + round, Shape { parts: 20, values: 8, puzzles: 8 })
+    checklist = pair.play().checklist()
+    story = pair.model.story
+    expect story.objects.all(object => checklist.has(story.chore_for(object)))
+  }
 }
 
 test "doing the chores resets the room, whether or not its game has ended" (seed: u32) {
