@@ -28,6 +28,7 @@ pub type Design {
   internal readonly latches: List<Output> = [],
   internal readonly chain: Chain = Chain.new(),
 }
+  claim are_sound(@signals)
 
 internal fn Signal.is_prop(self) -> Bool { not @states.is_empty() }
 
@@ -39,7 +40,7 @@ pub fn Design.sensor(edit self, name: Str, levels: Int = 2, rest: u8 = 0) -> Sen
   if not 1 <= levels <= max_values { fail :value_count(name) }
   if rest >= levels { fail :bad_levels(name) }
   @signals.push(Signal { name, value_count: levels, start: rest })
-  Sensor { signal: u32(@signals.size - 1) }
+  Sensor { signal: u32(@signals.size) - 1 }
 }
 
 // Adds a state machine, which starts in the first of its states.
@@ -50,7 +51,7 @@ pub fn Design.prop(edit self, name: Str, states: List<Text>) -> Prop fails Desig
   }
 
   @signals.push(Signal { name, value_count: states.size, start: 0, states })
-  Prop { signal: u32(@signals.size - 1), states }
+  Prop { signal: u32(@signals.size) - 1, states }
 }
 
 // Moves a prop from one state to another whenever all the conditions hold. If several rules match,
@@ -126,4 +127,40 @@ fn Design.check_states(self, states: [State]) fails DesignError {
 fn Design.check_condition(self, condition: Condition) fails DesignError {
   signal = @signals.get(condition.signal) else fail :foreign_handle
   if not condition.low <= condition.high < signal.value_count { fail :bad_levels(signal.name) }
+}
+
+// Every rule and timeout stays among its prop's states, and reads signals that exist.
+internal spec fn are_sound(signals: [Signal]) -> Bool {
+  signals.size <= u32.max_value() and every signal in signals { signal.is_sound(signals.size) }
+}
+
+internal spec fn Signal.is_sound(self, signal_count: Int) -> Bool {
+  @start < @value_count <= max_values
+    and (@states.size == 0 or @states.size == @value_count)
+    and (@timeouts.size == 0 or @timeouts.size == @states.size)
+    and (every rule in @rules {
+      rule.from < @states.size
+        and rule.to < @states.size
+        and every condition in rule.when { condition.signal < signal_count }
+    })
+    and every slot in @timeouts {
+      if slot is some(timeout) { timeout.after > 0s and timeout.to < @states.size }
+    }
+}
+
+// Whether there's a value for every signal, and it's one that the signal can have.
+internal spec fn are_possible(values: [u8], signals: [Signal]) -> Bool {
+  values.size == signals.size and every at, value in values { value < signals[at].value_count }
+}
+
+// What the rules mean: the first that matches wins, and a prop with no match stays put.
+internal spec fn next_by_rules(rules: [Rule], state: u8, values: [u8]) -> u8 {
+  claim result == state or any rule in rules { result == rule.to }
+
+  rule = rules.first() else return state
+  if rule.from == state and every condition in rule.when { condition.holds(values) } {
+    rule.to
+  } else {
+    next_by_rules(rules[1..], state, values)
+  }
 }

@@ -77,3 +77,9 @@ pub fn Prop.is_in(self, name: Str) -> Condition fails DesignError {
 pub fn Condition.negated(self) -> Condition { Condition { ..self, is_negated: not @is_negated } }
 
 internal fn Condition.accepts(self, value: u8) -> Bool { (@low <= value <= @high) != @is_negated }
+
+// Whether a condition holds, given the value of every signal. It's written without `accepts`.
+internal spec fn Condition.holds(self, values: [u8]) -> Bool {
+  value = values.get(@signal) else return false
+  if @is_negated { value < @low or value > @high } else { @low <= value <= @high }
+}

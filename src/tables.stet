@@ -6,7 +6,9 @@
 //
 // The number of a row is a sum, with a term for each input. So when an input changes, its readers'
 // rows are adjusted by a difference, and none of their other inputs is looked at.
-import ./design { Rule, Signal }
+part proofs/tables
+
+import ./design { Rule, Signal, are_possible, are_sound, next_by_rules }
 import ./signals { Condition, DesignError }
 
 // A part of a longer list.
@@ -25,42 +27,177 @@ internal data Tables {
   readers: List<Span> = [],
   edges: List<Edge> = [],
   terms: List<u32> = [],
+  layouts: ProofOnly<List<Layout>> = proof_only([]),
 }
+
+// A signal's table, where in `next` it went, and the inputs that number its rows.
+internal data Layout { table: List<u8>, base: u32, state_count: Size, inputs: List<Input> }
 
 // A signal as one prop sees it. Values that none of the prop's conditions tell apart are in the
 // same class, and `samples` has one value from each class.
-type Input { signal: u32, class_of: List<u8>, samples: List<u8> }
+internal data Input { signal: u32, class_of: List<u8>, samples: List<u8> }
 
 internal fn Tables.compile(signals: [Signal], max_table_bytes: Int) -> Tables fails DesignError {
+  proved require are_sound(signals)
+  claim if succeeds { result.are_compiled_from(signals) }
+
   var tables = Tables {}, known_tables = Map<List<u8>, u32>(), known_terms = Map<List<u32>, u32>()
   var edges_from = List.filled(signals.size, List<Edge>())
   var scratch = List.filled(signals.size, u8(0))
   for reader, prop in signals {
+    invariant tables.layouts.size == reader and tables.start_rows.size == reader
+    invariant edges_from.size == signals.size and scratch.size == signals.size
+    invariant is_pooled(tables.next, known_tables)
+    invariant is_pooled(tables.terms, known_terms)
+    invariant tables.next.size <= u32.max_value()
+    invariant every at, layout in tables.layouts { layout.is_right(signals, at) }
+    invariant every layout in tables.layouts { appears_at(tables.next, layout.table, layout.base) }
+    invariant every at, layout in tables.layouts {
+      tables.start_rows[at] == layout.row(starts(signals))
+    }
+
+    invariant every signal, edges in edges_from {
+      are_edges_from(signal, signals[signal].value_count, edges, tables.layouts, tables.terms)
+    }
+
     inputs = inputs_of(prop.rules, signals)
     room_left = Int(u32.max_value()) - tables.next.size
     if not fits(prop, inputs, min(max_table_bytes, room_left)) { fail :table_too_large(prop.name) }
 
-    var row = share(table_of(prop, inputs, edit scratch), edit tables.next, edit known_tables)
-    var stride = u32(prop.states.size)
-    for input in inputs {
-      terms = input.class_of.map(class => u32(class) * stride)
-      first_term = share(terms, edit tables.terms, edit known_terms)
-      edges_from[input.signal].push(Edge { reader: u32(reader), first_term })
-      row += tables.terms[first_term + signals[input.signal].start]
-      stride *= u32(input.samples.size)
+    table = table_of(prop, inputs, edit scratch, proof_only(signals))
+    base = share(table, edit tables.next, edit known_tables)
+    spec layout = Layout { table, base, state_count: prop.states.size, inputs }
+    prove layout.is_right(signals, reader)
+    spec old_edges = edges_from
+    spec old_terms = tables.terms
+    offset =
+      connect(signals, u32(reader), inputs, edit edges_from, edit tables.terms, edit known_terms)
+    prove every signal, edges in edges_from {
+      are_edges_from(
+        signal,
+        signals[signal].value_count,
+        edges,
+        tables.layouts + [layout],
+        tables.terms,
+      )
+    } by {
+      edges_grow(
+        signal,
+        signals[signal].value_count,
+        old_edges[signal],
+        edges,
+        tables.layouts,
+        layout,
+        old_terms,
+        tables.terms,
+      )
     }
 
-    tables.start_rows.push(row)
+    tables.start_rows.push(base + offset)
+    tables.layouts = proof_only(tables.layouts + [layout])
   }
 
   tables.readers = flatten(edges_from, edit tables.edges)
+  prove every signal, span in tables.readers {
+    tables.edges[span.start..span.end] == edges_from[signal]
+  }
+
   tables
+}
+
+// Adds an edge to a prop from each of its inputs, and returns the sum of their terms in a reset
+// room.
+fn connect(
+  signals: [Signal],
+  reader: u32,
+  inputs: [Input],
+  edit edges_from: [List<Edge>],
+  edit terms: List<u32>,
+  edit known: Map<List<u32>, u32>,
+) -> u32 {
+  proved require are_sound(signals) and reader < signals.size and edges_from.size == signals.size
+  proved require are_inputs(inputs, signals) and is_pooled(terms, known)
+  spec state_count = signals[reader].states.size
+  claim result == offset_of(inputs, inputs.size, state_count, starts(signals))
+  claim is_pooled(terms, known) and (old terms).is_prefix_of(terms)
+  claim every signal, edges in edges_from {
+    if reads(inputs, inputs.size, signal) {
+      has_new_edge((old edges_from)[signal], edges, reader)
+        and has_terms(
+          terms,
+          edges[edges.size - 1],
+          inputs,
+          state_count,
+          signal,
+          signals[signal].value_count,
+        )
+    } else {
+      edges == (old edges_from)[signal]
+    }
+  }
+
+  var offset = u32(0), stride = u32(signals[reader].states.size)
+  for done, input in inputs {
+    invariant stride == stride_of(inputs, done, state_count)
+    invariant offset == offset_of(inputs, done, state_count, starts(signals))
+    invariant is_pooled(terms, known) and (old terms).is_prefix_of(terms)
+    invariant every signal, edges in edges_from {
+      reads(inputs, done, signal) or edges == (old edges_from)[signal]
+    }
+
+    invariant every signal, edges in edges_from {
+      if reads(inputs, done, signal) {
+        has_new_edge((old edges_from)[signal], edges, reader)
+          and has_terms(
+            terms,
+            edges[edges.size - 1],
+            inputs,
+            state_count,
+            signal,
+            signals[signal].value_count,
+          )
+      }
+    }
+
+    run = input.class_of.map(class => u32(class) * stride)
+    prove every value, term in run {
+      term == term_of(inputs, inputs.size, state_count, input.signal, value)
+    } by {
+      term_of_input(inputs, inputs.size, state_count, done, value)
+    }
+
+    first_term = share(run, edit terms, edit known)
+    prove has_terms(
+      terms,
+      Edge { reader, first_term },
+      inputs,
+      state_count,
+      input.signal,
+      signals[input.signal].value_count,
+    )
+    prove not reads(inputs, done, input.signal)
+    edges_from[input.signal].push(Edge { reader, first_term })
+    offset += run[signals[input.signal].start]
+    stride *= u32(input.samples.size)
+  }
+
+  offset
 }
 
 // Adds each group's items to one list, and returns where each group went.
 internal fn flatten<T: Copy + Owned>(groups: [List<T>], edit items: List<T>) -> List<Span> {
+  claim result.size == groups.size
+  claim every at, span in result {
+    span.start <= span.end <= items.size and identical(items[span.start..span.end], groups[at])
+  }
+
   var spans = List<Span>()
-  for group in groups {
+  for done, group in groups {
+    invariant spans.size == done
+    invariant every at, span in spans {
+      span.start <= span.end <= items.size and identical(items[span.start..span.end], groups[at])
+    }
+
     spans.push(Span { start: u32(items.size), end: u32(items.size + group.size) })
     items.extend(group)
   }
@@ -75,6 +212,11 @@ internal fn share<T: Copy + Key + Owned>(
   edit pool: List<T>,
   edit known: Map<List<T>, u32>,
 ) -> u32 {
+  proved require is_pooled(pool, known)
+  claim is_pooled(pool, known)
+  claim result + run.size <= pool.size and every at, item in run { pool[result + at] == item }
+  claim (old pool).is_prefix_of(pool) and pool.size <= old pool.size + run.size
+
   if known.get(run) is some(start) { return start }
   start = u32(pool.size)
   known.put(copy run, start)
@@ -82,18 +224,65 @@ internal fn share<T: Copy + Key + Owned>(
   start
 }
 
+internal spec fn is_pooled<T: Copy + Key + Owned>(pool: [T], known: Map<List<T>, u32>) -> Bool {
+  every run, start in known {
+    start + run.size <= pool.size and every at, item in run { pool[start + at] == item }
+  }
+}
+
 fn inputs_of(rules: [Rule], signals: [Signal]) -> List<Input> {
+  proved require are_sound(signals)
+  claim are_inputs(result, signals)
+  claim tell_apart(result, rules)
+  claim if rules.is_empty() { result.is_empty() }
+
   var tests = Map<u32, List<Condition>>()
-  for rule in rules {
-    for condition in rule.when { tests.get_or_insert(condition.signal, []).push(condition) }
+  for done, rule in rules {
+    invariant every earlier in rules[..done] {
+      every condition in earlier.when { is_listed(tests, condition) }
+    }
+
+    for at, condition in rule.when {
+      invariant every earlier in rules[..done] {
+        every other in earlier.when { is_listed(tests, other) }
+      }
+
+      invariant every other in rule.when[..at] { is_listed(tests, other) }
+
+      tests.get_or_insert(condition.signal, []).push(condition)
+    }
   }
 
-  tests.map((signal, conditions) => classify(signal, signals[signal].value_count, conditions))
+  var inputs = List<Input>()
+  for signal, conditions in tests {
+    invariant are_inputs(inputs, signals)
+    invariant every input in inputs { not _rest.has(input.signal) }
+    invariant every key, listed in tests {
+      _rest.has(key) or any input in inputs {
+        input.signal == key and every condition in listed { input.tells(condition) }
+      }
+    }
+
+    inputs.push(classify(signal, signals[signal].value_count, conditions))
+  }
+
+  inputs
+}
+
+spec fn is_listed(tests: Map<u32, List<Condition>>, condition: Condition) -> Bool {
+  tests.get(condition.signal) is some(listed) and listed.has(condition)
 }
 
 fn classify(signal: u32, value_count: Int, conditions: [Condition]) -> Input {
+  proved require value_count >= 1
+  claim result.signal == signal and result.class_of.size == value_count and result.is_sound()
+  claim every condition in conditions { result.tells(condition) }
+
   var input = Input { signal, class_of: [], samples: [] }
   for n in 0..value_count {
+    invariant input.signal == signal and input.class_of.size == n and input.is_sound()
+    invariant every condition in conditions { input.tells(condition) }
+
     value = u8(n)
     class = input.samples.find_where(sample => {
       conditions.all(condition => condition.accepts(sample) == condition.accepts(value))
@@ -108,8 +297,12 @@ fn classify(signal: u32, value_count: Int, conditions: [Condition]) -> Input {
 
 // The size can double with each input, so it's checked before anything is allocated.
 fn fits(prop: Signal, inputs: [Input], limit: Int) -> Bool {
+  claim if result { stride_of(inputs, inputs.size, prop.states.size) <= limit }
+
   var size = prop.states.size
-  for input in inputs {
+  for done, input in inputs {
+    invariant size == stride_of(inputs, done, prop.states.size)
+
     if size > limit { return false }
     size *= input.samples.size
   }
@@ -118,26 +311,219 @@ fn fits(prop: Signal, inputs: [Input], limit: Int) -> Bool {
 }
 
 // `values` has a place for every signal, and is only scratch space.
-fn table_of(prop: Signal, inputs: [Input], edit values: [u8]) -> List<u8> {
+fn table_of(
+  prop: Signal,
+  inputs: [Input],
+  edit values: [u8],
+  signals: ProofOnly<List<Signal>>,
+) -> List<u8> {
+  proved require are_inputs(inputs, signals) and values.size == signals.size
+  proved require tell_apart(inputs, prop.rules) and prop.is_sound(signals.size)
+  claim result.size == stride_of(inputs, inputs.size, prop.states.size)
+  claim every real: List<u8> {
+    if are_possible(real, signals) { has_row_for(result, prop, inputs, real) }
+  }
+
   var row_count = 1, table = List<u8>()
-  for input in inputs { row_count *= input.samples.size }
+  for done, input in inputs {
+    invariant row_count == stride_of(inputs, done, 1)
+
+    row_count *= input.samples.size
+  }
+
   for row in 0..row_count {
-    var digits = row
-    for input in inputs {
-      values[input.signal] = input.samples[digits % input.samples.size]
-      digits /= input.samples.size
+    invariant table.size == row * prop.states.size
+    invariant every real: List<u8> {
+      if are_possible(real, signals) and offset_of(inputs, inputs.size, 1, real) < row {
+        has_row_for(table, prop, inputs, real)
+      }
     }
 
-    start = table.size
-    for state in 0..prop.states.size { table.push(u8(state)) }
-
-    // Going backward lets an earlier rule overwrite a later one.
-    for rule in reverse prop.rules {
-      if rule.when.all(condition => condition.accepts(values[condition.signal])) {
-        table[start + rule.from] = rule.to
+    sample_row(inputs, row, edit values, signals)
+    spec before = table
+    add_row(prop, values, edit table)
+    prove every real: List<u8> {
+      if are_possible(real, signals) and offset_of(inputs, inputs.size, 1, real) <= row {
+        has_row_for(table, prop, inputs, real)
       }
+    } by {
+      rows_grow(before, table, prop, inputs, signals, row, values, real)
     }
   }
 
+  proof strides_scale(inputs, inputs.size, prop.states.size)
+  prove every real: List<u8> {
+    if are_possible(real, signals) { offset_of(inputs, inputs.size, 1, real) < row_count }
+  } by {
+    offset_is_in_table(inputs, inputs.size, 1, real)
+  }
+
   table
+}
+
+// Gives each input a value that belongs in this row.
+fn sample_row(inputs: [Input], row: Int, edit values: [u8], signals: ProofOnly<List<Signal>>) {
+  proved require are_inputs(inputs, signals) and values.size == signals.size
+  proved require 0 <= row < stride_of(inputs, inputs.size, 1)
+  claim are_readable(inputs, inputs.size, values)
+    and offset_of(inputs, inputs.size, 1, values) == row
+
+  var digits = row
+  for done, input in inputs {
+    invariant digits >= 0 and are_readable(inputs, done, values)
+    invariant row == digits * stride_of(inputs, done, 1) + offset_of(inputs, done, 1, values)
+
+    spec before = values
+    values[input.signal] = input.samples[digits % input.samples.size]
+    proof offset_changes(inputs, done, 1, before, input.signal, values[input.signal])
+    prove not reads(inputs, done, input.signal)
+    prove offset_of(inputs, done, 1, values) == offset_of(inputs, done, 1, before)
+    prove input.class_in(values) == digits % input.samples.size
+    proof next_digit(digits, input.samples.size, stride_of(inputs, done, 1))
+    digits /= input.samples.size
+  }
+
+  proof no_digits_left(digits, stride_of(inputs, inputs.size, 1))
+}
+
+// Adds the next state for each of a prop's states, while the signals have these values.
+fn add_row(prop: Signal, values: [u8], edit table: List<u8>) {
+  proved require prop.is_sound(values.size)
+  claim table.size == old table.size + prop.states.size and (old table).is_prefix_of(table)
+  claim every state in 0..prop.states.size {
+    table[old table.size + state] == next_by_rules(prop.rules, u8(state), values)
+  }
+
+  start = table.size
+  for state in 0..prop.states.size {
+    invariant table.size == start + state and (old table).is_prefix_of(table)
+    invariant every earlier in 0..state { table[start + earlier] == earlier }
+
+    table.push(u8(state))
+  }
+
+  // Going backward lets an earlier rule overwrite a later one.
+  for at, rule in reverse prop.rules {
+    invariant table.size == start + prop.states.size and (old table).is_prefix_of(table)
+    invariant every state in 0..prop.states.size {
+      table[start + state] == next_by_rules(prop.rules[at..], u8(state), values)
+    }
+
+    if rule.when.all(condition => condition.accepts(values[condition.signal])) {
+      table[start + rule.from] = rule.to
+    }
+  }
+}
+
+// Where in `next` a prop's row is, while the signals have these values.
+internal spec fn Tables.row(self, prop: Int, values: [u8]) -> Int {
+  opaque
+  layout = @layouts.get(prop) else return 0
+  layout.row(values)
+}
+
+// What a prop's row gains from a signal, by way of an edge.
+internal spec fn Tables.term(self, edge: Edge, value: u8) -> Int {
+  @terms.get(edge.first_term + value) else 0
+}
+
+internal spec fn starts(signals: [Signal]) -> List<u8> { signals.map(signal => signal.start) }
+
+// Other modules use this through the three lemmas below.
+internal spec fn Tables.are_compiled_from(self, signals: [Signal]) -> Bool {
+  opaque
+  are_sound(signals)
+    and @layouts.size == signals.size
+    and @start_rows.size == signals.size
+    and @readers.size == signals.size
+    and @next.size <= u32.max_value()
+    and (every at, layout in @layouts {
+      layout.is_right(signals, at)
+        and appears_at(@next, layout.table, layout.base)
+        and @start_rows[at] == layout.row(starts(signals))
+    })
+    and every signal, span in @readers {
+      span.start <= span.end <= @edges.size
+        and are_edges_from(
+          signal,
+          signals[signal].value_count,
+          @edges[span.start..span.end],
+          @layouts,
+          @terms,
+        )
+    }
+}
+
+internal proof fn start_rows_are_right(tables: Tables, signals: [Signal]) {
+  require tables.are_compiled_from(signals)
+  claim are_sound(signals) and tables.start_rows.size == signals.size
+  claim every prop, row in tables.start_rows { row == tables.row(prop, starts(signals)) }
+}
+
+// A table gives the state that the rules do, whatever values the signals have.
+internal proof fn lookup_follows_rules(
+  tables: Tables,
+  signals: [Signal],
+  values: List<u8>,
+  prop: Int,
+) {
+  require tables.are_compiled_from(signals), are_possible(values, signals)
+  require 0 <= prop < signals.size, signals[prop].is_prop()
+
+  spec at = tables.row(prop, values) + values[prop]
+  claim 0 <= tables.row(prop, values) and at < tables.next.size <= u32.max_value()
+  claim tables.next[at] == next_by_rules(signals[prop].rules, values[prop], values)
+
+  prove tables.layouts[prop].is_right(signals, prop)
+  prove has_row_for(tables.layouts[prop].table, signals[prop], tables.layouts[prop].inputs, values)
+}
+
+// When a signal changes, its edges say just how each prop's row does.
+internal proof fn edges_track_rows(
+  tables: Tables,
+  signals: [Signal],
+  values: [u8],
+  signal: Int,
+  to: u8,
+) {
+  require tables.are_compiled_from(signals), are_possible(values, signals)
+  require 0 <= signal < signals.size, to < signals[signal].value_count
+  claim signal < tables.readers.size
+    and tables.readers[signal].start <= tables.readers[signal].end <= tables.edges.size
+
+  spec edges = tables.edges[tables.readers[signal].start..tables.readers[signal].end]
+  spec after = values.with_item_at(signal, to)
+  claim every later in 0..edges.size {
+    every at in 0..later { edges[at].reader < edges[later].reader }
+  }
+
+  claim every edge in edges {
+    edge.reader < signals.size
+      and signals[edge.reader].is_prop()
+      and edge.first_term + signals[signal].value_count <= tables.terms.size
+      and tables.row(edge.reader, values) >= tables.term(edge, values[signal])
+      and tables.row(edge.reader, after)
+        == tables.row(edge.reader, values)
+          - tables.term(edge, values[signal])
+          + tables.term(edge, to)
+  }
+
+  claim every prop in 0..signals.size {
+    tables.row(prop, after) == tables.row(prop, values) or any edge in edges { edge.reader == prop }
+  }
+
+  prove are_edges_from(signal, signals[signal].value_count, edges, tables.layouts, tables.terms)
+  prove every prop, layout in tables.layouts {
+    tables.row(prop, values) >= layout.term(signal, values[signal])
+      and tables.row(prop, after)
+        == tables.row(prop, values) - layout.term(signal, values[signal]) + layout.term(signal, to)
+  } by {
+    offset_changes(layout.inputs, layout.inputs.size, layout.state_count, values, signal, to)
+  }
+
+  prove every prop, layout in tables.layouts {
+    layout.inputs.is_empty() or signals[prop].is_prop()
+  } by {
+    prove layout.is_right(signals, prop)
+  }
 }
