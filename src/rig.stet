@@ -63,7 +63,7 @@ internal fn Rig.settle(
     }
   }
 
-  @scanner.changes.clear()
+  @scanner.clear_changes(proof_only(wiring.tables))
   runaway.map(prop => State { signal: prop, value: @scanner.values[prop] })
 }
 
