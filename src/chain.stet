@@ -77,6 +77,13 @@ internal fn Chain.add_object(edit self, name: Str, home: Str) -> Object {
 }
 
 internal fn Chain.add_puzzle(edit self, plan: PuzzlePlan) -> Puzzle fails DesignError {
+  claim if fails { identical(self, old self) }
+  claim if succeeds {
+    @links.size == old @links.size + 1
+      and identical(@links[@links.size - 1].plan, plan)
+      and every at, link in old @links { identical(@links[at].plan, link.plan) }
+  }
+
   @check(plan)
   index = u32(@links.size)
   follows = @predecessors(plan)

@@ -29,6 +29,7 @@ pub type Design {
   internal readonly chain: Chain = Chain.new(),
 }
   claim are_sound(@signals)
+  claim every link in @chain.links { is_wired_to(@signals, link.plan) }
 
 internal fn Signal.is_prop(self) -> Bool { not @states.is_empty() }
 
@@ -146,6 +147,21 @@ internal spec fn Signal.is_sound(self, signal_count: Int) -> Bool {
     and every slot in @timeouts {
       if slot is some(timeout) { timeout.after > 0s and timeout.to < @states.size }
     }
+}
+
+// A puzzle's clues and moves name signals and states that exist.
+internal spec fn is_wired_to(signals: [Signal], plan: PuzzlePlan) -> Bool {
+  (every clue in plan.clues { clue.signal < signals.size }) and match plan.role {
+    :required => true
+    :optional(shortcut) => are_states(signals, shortcut.moves)
+    :bonus(bonus) => are_states(signals, bonus.shortcut.moves) and are_states(signals, bonus.opens)
+  }
+}
+
+internal spec fn are_states(signals: [Signal], states: [State]) -> Bool {
+  every state in states {
+    state.signal < signals.size and state.value < signals[state.signal].states.size
+  }
 }
 
 // Whether there's a value for every signal, and it's one that the signal can have.

@@ -1,10 +1,10 @@
 // A design that has been compiled. It never changes, so any number of games can share it.
 import ./chain { Chain }
 import ./checklist { Chore }
-import ./design { Design, Timeout }
+import ./design { Design, Signal, Timeout, are_sound }
 import ./events { Action, BadAction, Event, Hint, Lamp, Latch, Puzzle, Sound }
 import ./signals { Condition, DesignError }
-import ./tables { Span, Tables, flatten, share }
+import ./tables { Span, Tables, flatten, is_pooled, share }
 import ./wording
 
 pub data Settings {
@@ -41,17 +41,27 @@ internal data Wiring {
 }
 
 pub type Room { internal readonly wiring: Frozen<Wiring>, internal readonly chain: Frozen<Chain> }
+  claim @wiring.is_sound() and identical(@chain.value, @wiring.design.chain)
 
 pub fn Room.compile(design: Design, settings: Settings = Settings {}) -> Room fails DesignError {
+  claim if succeeds {
+    identical(result.wiring.design, design) and result.wiring.settings == settings
+  }
+
   settings.check()
   tables = Tables.compile(design.signals, settings.max_table_bytes)
 
-  var by_signal = List.filled(design.signals.size, List<Tap>()), taps = List<Tap>()
-  for tap in taps_of(design) { by_signal[tap.when.signal].push(tap) }
+  var taps = List<Tap>()
+  by_signal = taps_by_signal(design)
   taps_on = flatten(by_signal, edit taps)
 
   var nodes = List<Node>(), timeouts = List<Timeout?>(), known = Map<List<Timeout?>, u32>()
   for at, signal in design.signals {
+    invariant nodes.size == at and is_pooled(timeouts, known)
+    invariant every done, node in nodes {
+      node.taps == taps_on[done] and node.describes(design.signals[done], timeouts)
+    }
+
     start = share(signal.timeouts, edit timeouts, edit known)
     nodes.push(Node {
       taps: taps_on[at],
@@ -60,7 +70,13 @@ pub fn Room.compile(design: Design, settings: Settings = Settings {}) -> Room fa
     })
   }
 
+  prove every at, span in taps_on {
+    every place in span.start..span.end { taps[place] == by_signal[at][place - span.start] }
+  }
+
   wiring = Wiring { design, settings, tables, taps, timeouts, nodes }
+  prove every at in 0..design.signals.size { identical(wiring.taps_on(at), by_signal[at]) }
+  prove wiring.has_right_taps()
   Room { wiring: Frozen.of(wiring), chain: Frozen.of(design.chain) }
 }
 
@@ -82,28 +98,83 @@ fn Settings.check(self) fails DesignError {
   if @max_scans <= 0 { fail :not_positive("max_scans") }
 }
 
+fn taps_by_signal(design: Design) -> List<List<Tap>> {
+  claim result.size == design.signals.size
+  claim max(design.lamps.size, max(design.latches.size, design.chain.links.size)) <= 1 << 32
+  claim every signal, taps in result {
+    every tap in taps {
+      tap.when.signal == signal and condition_of(design, tap.effect) == tap.when
+    }
+  }
+
+  claim every effect: Effect {
+    if condition_of(design, effect) is some(when) {
+      when.signal < result.size and result[when.signal].has(Tap { when, effect })
+    }
+  }
+
+  var by_signal = List.filled(design.signals.size, List<Tap>())
+  all = taps_of(design)
+  for done, tap in all {
+    invariant by_signal.size == design.signals.size
+    invariant every signal, taps in by_signal {
+      every other in taps {
+        other.when.signal == signal and condition_of(design, other.effect) == other.when
+      }
+    }
+
+    invariant every other in all[..done] {
+      other.when.signal < by_signal.size and by_signal[other.when.signal].has(other)
+    }
+
+    by_signal[tap.when.signal].push(tap)
+  }
+
+  by_signal
+}
+
 fn taps_of(design: Design) -> List<Tap> {
-  var taps = List<Tap>()
-  for at, lamp in design.lamps {
-    taps.push(Tap { when: lamp.when, effect: :lamp(Lamp { index: u32(at) }) })
+  claim max(design.lamps.size, max(design.latches.size, design.chain.links.size)) <= 1 << 32
+  claim every tap in result { condition_of(design, tap.effect) == tap.when }
+  claim every effect: Effect {
+    if condition_of(design, effect) is some(when) { result.has(Tap { when, effect }) }
   }
 
-  for at, sound in design.sounds {
-    taps.push(Tap { when: sound.when, effect: :sound(Sound { index: u32(at) }) })
+  lamps = List.filled_by(design.lamps.size, at => {
+    Tap { when: design.lamps[at].when, effect: :lamp(Lamp { index: u32(at) }) }
+  })
+
+  sounds = List.filled_by(design.sounds.size, at => {
+    Tap { when: design.sounds[at].when, effect: :sound(Sound { index: u32(at) }) }
+  })
+
+  latches = List.filled_by(design.latches.size, at => {
+    Tap { when: design.latches[at].when, effect: :latch(Latch { index: u32(at) }) }
+  })
+
+  solves = List.filled_by(design.chain.links.size, at => {
+    Tap { when: design.chain.links[at].plan.solved_when, effect: :solve(Puzzle { index: u32(at) }) }
+  })
+
+  prove every effect: Effect {
+    if condition_of(design, effect) is some(when) {
+      Tap { when, effect } == match effect {
+        :lamp(lamp) => lamps[lamp.index]
+        :sound(sound) => sounds[sound.index]
+        :latch(latch) => latches[latch.index]
+        :solve(puzzle) => solves[puzzle.index]
+      }
+    }
   }
 
-  for at, latch in design.latches {
-    taps.push(Tap { when: latch.when, effect: :latch(Latch { index: u32(at) }) })
-  }
-
-  for at, link in design.chain.links {
-    taps.push(Tap { when: link.plan.solved_when, effect: :solve(Puzzle { index: u32(at) }) })
-  }
-
-  taps
+  lamps + sounds + latches + solves
 }
 
 internal fn Wiring.check(self, action: Action) fails BadAction {
+  proved require @is_sound()
+  claim succeeds == is_valid_in(@design, action)
+  claim never panics
+
   match action {
     :set(sensor, level) | :fault(sensor, :stuck(level)) => @check_level(sensor.signal, level)
     :fault(sensor, :chatter(level, period)) => {
@@ -121,4 +192,74 @@ fn Wiring.check_level(self, sensor: u32, level: u8) fails BadAction {
   node = @nodes.get(sensor) else fail :foreign_handle
   if node.levels == 0 { fail :foreign_handle }
   if level >= node.levels { fail :no_such_level(@design.signals[sensor].name) }
+}
+
+// Whether an action names things that the design has.
+internal spec fn is_valid_in(design: Design, action: Action) -> Bool {
+  match action {
+    :set(sensor, level) | :fault(sensor, :stuck(level)) => has_level(design, sensor.signal, level)
+    :fault(sensor, :chatter(level, period)) =>
+      has_level(design, sensor.signal, level) and period > 0s
+    :fault(sensor, :frozen) | :repair(sensor) => has_level(design, sensor.signal, 0)
+    :force(state) =>
+      design.signals.get(state.signal) is some(prop) and state.value < prop.states.size
+    :ask_for_hint | :emergency | :power_loss => true
+  }
+}
+
+spec fn has_level(design: Design, sensor: u32, level: u8) -> Bool {
+  design.signals.get(sensor) is some(signal)
+    and signal.states.is_empty()
+    and level < signal.value_count
+}
+
+// The condition that the designer gave for an effect.
+internal spec fn condition_of(design: Design, effect: Effect) -> Condition? {
+  match effect {
+    :lamp(lamp) => design.lamps.get(lamp.index)?.when
+    :sound(sound) => design.sounds.get(sound.index)?.when
+    :latch(latch) => design.latches.get(latch.index)?.when
+    :solve(puzzle) => design.chain.links.get(puzzle.index)?.plan.solved_when
+  }
+}
+
+internal spec fn Wiring.is_sound(self) -> Bool {
+  are_sound(@design.signals)
+    and @tables.are_compiled_from(@design.signals)
+    and @settings.time_limit > 0s
+    and @settings.review_every > 0s
+    and @settings.max_scans > 0
+    and max(@design.lamps.size, max(@design.latches.size, @design.chain.links.size)) <= 1 << 32
+    and @nodes.size == @design.signals.size
+    and (every at, node in @nodes { node.describes(@design.signals[at], @timeouts) })
+    and @has_right_taps()
+}
+
+spec fn Node.describes(self, signal: Signal, timeouts: [Timeout?]) -> Bool {
+  @levels == (if signal.is_prop() { 0 } else { signal.value_count })
+    and @timeouts.end == @timeouts.start + signal.timeouts.size
+    and @timeouts.end <= timeouts.size
+    and every state, timeout in signal.timeouts { timeouts[@timeouts.start + state] == timeout }
+}
+
+internal spec fn Wiring.taps_on(self, signal: Int) -> [Tap] {
+  span = @nodes.get(signal)?.taps else return []
+  if span.start <= span.end <= @taps.size { @taps[span.start..span.end] } else { [] }
+}
+
+// Each output and puzzle has a tap on its condition's signal, and there are no others.
+internal spec fn Wiring.has_right_taps(self) -> Bool {
+  opaque
+  (every tap in @taps {
+    tap.when.signal < @nodes.size and condition_of(@design, tap.effect) == tap.when
+  })
+    and (every signal, node in @nodes {
+      node.taps.start <= node.taps.end <= @taps.size
+        and every tap in @taps_on(signal) { tap.when.signal == signal }
+    })
+    and every effect: Effect {
+      if condition_of(@design, effect) is some(when) {
+        @taps_on(when.signal).has(Tap { when, effect })
+      }
+    }
 }

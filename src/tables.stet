@@ -186,7 +186,12 @@ fn connect(
 
 // Adds each group's items to one list, and returns where each group went.
 internal fn flatten<T: Copy + Owned>(groups: [List<T>], edit items: List<T>) -> List<Span> {
+  proved require items.is_empty()
   claim result.size == groups.size
+  claim every at in 0..items.size {
+    any span in result { span.start <= at < span.end }
+  }
+
   claim every at, span in result {
     span.start <= span.end <= items.size and identical(items[span.start..span.end], groups[at])
   }
@@ -194,6 +199,10 @@ internal fn flatten<T: Copy + Owned>(groups: [List<T>], edit items: List<T>) -> 
   var spans = List<Span>()
   for done, group in groups {
     invariant spans.size == done
+    invariant every at in 0..items.size {
+      any span in spans { span.start <= at < span.end }
+    }
+
     invariant every at, span in spans {
       span.start <= span.end <= items.size and identical(items[span.start..span.end], groups[at])
     }
