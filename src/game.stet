@@ -111,11 +111,11 @@ pub fn Game.apply(edit self, action: Action) fails BadAction {
       @read(sensor)
     }
     :fault(sensor, fault) => {
-      @rig.damage(sensor.signal, fault, @now)
+      @rig.damage(proof_only(@wiring.value), sensor.signal, fault, @now)
       @read(sensor)
     }
     :repair(sensor) => {
-      @rig.repair(sensor.signal)
+      @rig.repair(proof_only(@wiring.value), sensor.signal, proof_only(@now))
       @read(sensor)
     }
     :force(state) => @force([state])
@@ -128,17 +128,14 @@ pub fn Game.apply(edit self, action: Action) fails BadAction {
 
 fn Game.read(edit self, sensor: Sensor) {
   if @ending is not none { return }
-  @rig.read(@wiring.value, sensor.signal)
+  @rig.read(@wiring.value, sensor.signal, proof_only(@now))
   @settle()
 }
 
 // All of the props move before any rule reacts.
 fn Game.force(edit self, states: [State]) {
   if @ending is not none { return }
-  for state in states {
-    @rig.scanner.set_state(@wiring.tables, state.signal, state.value)
-  }
-
+  @rig.force(@wiring.value, states, proof_only(@now))
   @settle()
 }
 

@@ -45,3 +45,24 @@ internal fn Sensors.flip(edit self, sensor: u32) -> Duration {
   @false_readings[sensor] = if @false_readings[sensor] is none { level } else { none }
   period
 }
+
+// Whether every level that a sensor has, or may report, is one that it can have.
+internal spec fn Sensors.suit(self, signals: [Signal]) -> Bool {
+  @positions.size == signals.size
+    and @false_readings.size == signals.size
+    and (every at, position in @positions { position < signals[at].value_count })
+    and (every at, reading in @false_readings {
+      if reading is some(level) { level < signals[at].value_count }
+    })
+    and every sensor, fault in @faults {
+      sensor < signals.size and is_possible(fault, signals[sensor])
+    }
+}
+
+internal spec fn is_possible(fault: Fault, sensor: Signal) -> Bool {
+  match fault {
+    :stuck(level) => level < sensor.value_count
+    :frozen => true
+    :chatter(level, period) => level < sensor.value_count and period > 0s
+  }
+}
