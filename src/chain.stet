@@ -68,6 +68,38 @@ internal type Chain {
   claim every puzzle, link in @links {
     every object in link.plan.needs { lists_user(@items, object, puzzle) }
   }
+  claim @links.size <= 1 << 32
+  claim every item in @items {
+    (every user in item.needed_by { user < @links.size })
+      and if item.source is some(source) { source < @links.size }
+  }
+  claim every link in @links {
+    if link.plan.role.shortcut() is some(shortcut) {
+      every object in shortcut.removes { object.index < @items.size }
+    }
+  }
+  claim every puzzle, link in @links {
+    every object in link.plan.gives {
+      @items.get(object.index) is some(item) and item.source is some(source) and source == puzzle
+    }
+  }
+
+  // A puzzle follows each one that its plan makes it wait for, and those were added before it.
+  claim every later, link in @links {
+    (every earlier in link.follows { earlier < later })
+      and (every earlier in link.plan.after { link.follows.has(earlier.index) })
+      and every object in link.plan.needs {
+        if @items.get(object.index)?.source is some(source) { link.follows.has(source) }
+      }
+  }
+
+  // `leads_to` mirrors `follows`, repeats and all.
+  claim every earlier, link in @links {
+    (every later in link.leads_to { earlier < later < @links.size })
+      and every later, other in @links {
+        times(link.leads_to, later) == times(other.follows, earlier)
+      }
+  }
 
 internal fn Chain.new() -> Chain { Chain {} }
 
@@ -87,17 +119,68 @@ internal fn Chain.add_puzzle(edit self, plan: PuzzlePlan) -> Puzzle fails Design
   @check(plan)
   index = u32(@links.size)
   follows = @predecessors(plan)
-  for earlier in follows { @links[earlier].leads_to.push(index) }
-  for object in plan.gives { @items[object.index].source = index }
+  note_follower(edit @links, follows, index)
+  note_source(edit @items, plan.gives, index)
   note_needs(edit @items, plan.needs, index)
   @links.push(Link { plan, follows })
   Puzzle { index }
+}
+
+fn note_follower(edit links: [Link], follows: [u32], follower: u32) {
+  claim every at, link in links {
+    identical(link.plan, (old links)[at].plan)
+      and link.follows == (old links)[at].follows
+      and (every later in link.leads_to {
+        later == follower or (old links)[at].leads_to.has(later)
+      })
+      and every later in 0..=links.size {
+        times(link.leads_to, later)
+          == times((old links)[at].leads_to, later)
+            + if later == follower { times(follows, at) } else { 0 }
+      }
+  }
+
+  for done, earlier in follows {
+    invariant every at, link in links {
+      identical(link.plan, (old links)[at].plan)
+        and link.follows == (old links)[at].follows
+        and (every later in link.leads_to {
+          later == follower or (old links)[at].leads_to.has(later)
+        })
+        and every later in 0..=links.size {
+          times(link.leads_to, later)
+            == times((old links)[at].leads_to, later)
+              + if later == follower { times(follows[..done], at) } else { 0 }
+        }
+    }
+
+    links[earlier].leads_to.push(follower)
+  }
+}
+
+fn note_source(edit items: [Item], gives: [Object], source: u32) {
+  claim every at, item in items {
+    item.needed_by == (old items)[at].needed_by
+      and item.source
+        == if any object in gives { object.index == at } {
+          some(source)
+        } else {
+          (old items)[at].source
+        }
+  }
+
+  for object in gives { items[object.index].source = source }
 }
 
 fn note_needs(edit items: [Item], needs: [Object], user: u32) {
   claim every object in needs { lists_user(items, object, user) }
   claim every at, item in old items {
     every earlier in item.needed_by { items[at].needed_by.has(earlier) }
+  }
+
+  claim every at, item in items {
+    item.source == (old items)[at].source
+      and every other in item.needed_by { other == user or (old items)[at].needed_by.has(other) }
   }
 
   for object in needs { items[object.index].needed_by.push(user) }
@@ -107,7 +190,43 @@ spec fn lists_user(items: [Item], object: Object, puzzle: Int) -> Bool {
   object.index < items.size and any user in items[object.index].needed_by { user == puzzle }
 }
 
+internal spec fn times(puzzles: [u32], puzzle: Int) -> Int {
+  puzzles.count(other => other == puzzle)
+}
+
+// Whether the designer's plans put one puzzle directly before another.
+internal spec fn Chain.puts_before(self, earlier: Int, later: Int) -> Bool {
+  first = @links.get(earlier) else return false
+  second = @links.get(later) else return false
+  (any puzzle in second.plan.after { puzzle.index == earlier })
+    or any object in second.plan.needs { first.plan.gives.has(object) }
+}
+
+internal proof fn links_follow_plans(chain: Chain, earlier: Int, later: Int) {
+  claim if chain.puts_before(earlier, later) {
+    earlier < later
+      and (any puzzle in chain.links[later].follows { puzzle == earlier })
+      and any puzzle in chain.links[earlier].leads_to { puzzle == later }
+  }
+
+  if chain.puts_before(earlier, later) { prove times(chain.links[later].follows, earlier) > 0 }
+}
+
 fn Chain.check(self, plan: PuzzlePlan) fails DesignError {
+  claim if succeeds {
+    (every puzzle in plan.after { puzzle.index < @links.size })
+      and (every object in plan.needs { object.index < @items.size })
+      and (if plan.role.shortcut() is some(shortcut) {
+        every object in shortcut.removes { object.index < @items.size }
+      })
+      and every object in plan.gives {
+        @items.get(object.index) is some(item)
+          and item.source is none
+          and item.needed_by.is_empty()
+          and not plan.needs.has(object)
+      }
+  }
+
   if plan.takes <= 0s { fail :not_positive("the time that {plan.name} takes") }
   if plan.after.any(puzzle => puzzle.index >= @links.size) { fail :foreign_handle }
   @check_objects(plan.needs)
@@ -128,6 +247,15 @@ fn Chain.check_objects(self, objects: [Object]) fails DesignError {
 }
 
 fn Chain.predecessors(self, plan: PuzzlePlan) -> List<u32> {
+  claim every earlier in plan.after { result.has(earlier.index) }
+  claim every object in plan.needs {
+    if @items.get(object.index)?.source is some(source) { result.has(source) }
+  }
+
+  claim every earlier in result {
+    earlier < @links.size or any puzzle in plan.after { puzzle.index == earlier }
+  }
+
   plan.after.map(puzzle => puzzle.index)
     + plan.needs.filter_map(object => @items[object.index].source)
 }

@@ -1,6 +1,8 @@
 // Follows a team along the chain of puzzles, and decides when to help it.
-import ./chain { Chain }
+import ./chain { Chain, links_follow_plans, times }
 import ./events { Event, Hint, Object, Puzzle }
+import ./history { has_ended, is_needed, is_ready, keeps_rules, rules_are_kept }
+import ./history { was_finished, was_offered, was_removed }
 import ./room { Settings }
 
 pub type Status = held_back | in_play | solved | skipped
@@ -37,6 +39,15 @@ internal type Director {
   side_work: Duration = 0s,
 }
   claim @progress.size == @chain.links.size and @objects.size == @chain.items.size
+  claim @outlooks.size == @chain.links.size
+
+  // The running counts are right.
+  claim every puzzle, link in @chain.links {
+    @progress[puzzle].blockers == count_unfinished(link.follows, @progress)
+      and 0 <= @progress[puzzle].hints_given <= link.plan.hints.size
+  }
+  claim @required_left == count_required(@chain, @progress)
+  claim if @is_won { @required_left == 0 }
 
   // No object is ever removed while a required puzzle that's unsolved needs it.
   claim every puzzle, link in @chain.links {
@@ -49,14 +60,23 @@ internal type Director {
   claim every puzzle, link in @chain.links {
     if link.plan.role is :required { @progress[puzzle].status is :in_play | :solved }
   }
+  claim every puzzle, link in @chain.links {
+    if @progress[puzzle].status is :held_back { link.plan.role is :bonus(_) }
+  }
 
 internal fn Director.new(chain: Frozen<Chain>) -> Director {
+  claim identical(result.chain, chain) and result.agrees_with([])
+  claim never panics
+
+  progress = chain.links.map(link => Progress {
+    status: if link.plan.role is :bonus(_) { :held_back } else { :in_play },
+    blockers: link.follows.size,
+  })
+
+  prove count_required(chain, progress) == chain.links.count(link => link.plan.role is :required)
   Director {
     chain,
-    progress: chain.links.map(link => Progress {
-      status: if link.plan.role is :bonus(_) { :held_back } else { :in_play },
-      blockers: link.follows.size,
-    }),
+    progress,
     objects: chain.items.map(item => match item.source {
       none => Whereabouts.in_hand
       some(_) => :hidden
@@ -84,47 +104,99 @@ fn Director.is_open(self, puzzle: Int) -> Bool {
 }
 
 fn Director.has_objects_for(self, puzzle: Int) -> Bool {
+  proved require 0 <= puzzle < @chain.links.size
+  claim never panics
+
   @chain.links[puzzle].plan.needs.all(object => @objects[object.index] is :in_hand)
 }
 
 // Returns false if the puzzle was already finished.
 internal fn Director.solve(edit self, puzzle: Puzzle, now: Duration) -> Bool {
-  if @is_finished(puzzle.index) { return false }
-  @finish(puzzle.index, :solved, now)
-  if @chain.links[puzzle.index].plan.role is :required {
-    @required_left -= 1
-    @is_won = @required_left == 0
+  proved require puzzle.index < @chain.links.size
+  claim result == not (old self).is_finished(puzzle.index)
+  claim if result {
+    @has_moved_on(old self, puzzle.index, :solved)
+  } else {
+    identical(self, old self)
   }
 
+  claim never panics
+
+  if @is_finished(puzzle.index) { return false }
+  @finish(puzzle.index, :solved, now)
   true
 }
 
 fn Director.finish(edit self, puzzle: Int, status: Status, now: Duration) {
-  proved require 0 <= puzzle < @chain.links.size
+  proved require 0 <= puzzle < @chain.links.size and not @is_finished(puzzle)
   proved require status is :solved
     or (status is :skipped and @chain.links[puzzle].plan.role is not :required)
+  claim @has_moved_on(old self, puzzle, status)
+  claim never panics
 
   @progress[puzzle].status = status
   link = @chain.links[puzzle]
   for object in link.plan.gives {
+    invariant @objects.size == old @objects.size
+    invariant every at, place in @objects {
+      (place is :removed) == ((old @objects)[at] is :removed)
+    }
+
     if @objects[object.index] is :hidden { @objects[object.index] = :in_hand }
   }
 
-  for next in link.leads_to {
+  for done, next in link.leads_to {
+    invariant @progress.size == old @progress.size
+    invariant every at, progress in @progress {
+      progress.blockers == (old @progress)[at].blockers - times(link.leads_to[..done], at)
+        and progress.status == (if at == puzzle { status } else { (old @progress)[at].status })
+        and progress.hints_given == (old @progress)[at].hints_given
+    }
+
     @progress[next].blockers -= 1
     @progress[next].opened_at = now
+  }
+
+  prove every at, other in @chain.links {
+    @progress[at].blockers == count_unfinished(other.follows, @progress)
+  } by {
+    one_less_unfinished(other.follows, old @progress, @progress, puzzle)
+  }
+
+  prove count_required(@chain, @progress)
+      == old @required_left - Int(link.plan.role is :required) by {
+    count_differs_at(
+      range_list(0, @chain.links.size),
+      puzzle,
+      other => is_owed(@chain, old @progress, other),
+      other => is_owed(@chain, @progress, other),
+    )
+  }
+
+  if link.plan.role is :required {
+    @required_left -= 1
+    @is_won = @required_left == 0
   }
 }
 
 // Works out how long each remaining chain will take, supposing that the team splits up where the
 // chain forks. The decisions below rely on this having just been called.
 internal fn Director.survey(edit self, now: Duration) {
+  claim @is_surveyed()
+  claim never panics
+
   @time_to_exit = 0s
   @side_work = 0s
   for puzzle, link in reverse @chain.links {
+    invariant @outlooks.size == @chain.links.size
+    invariant every later in puzzle..@chain.links.size { @is_surveyed_at(later) }
+
     if @is_finished(puzzle) { continue }
     var outlook = Outlook {}
-    for next in link.leads_to {
+    for done, next in link.leads_to {
+      invariant outlook.feeds_exit
+        or every later in link.leads_to[..done] { not @is_on_way_out(later) }
+
       if @is_on_way_out(next) {
         outlook = Outlook { feeds_exit: true, time: max(outlook.time, @outlooks[next].time) }
       }
@@ -159,7 +231,25 @@ internal fn Director.try_shortcut(
   now: Duration,
   settings: Settings,
   edit events: List<Event>,
+  taken: ProofOnly<List<Event>>,
 ) -> Bool {
+  proved require 0 <= puzzle < @chain.links.size and @is_surveyed()
+  proved require @agrees_with(taken + events)
+    and keeps_rules(@chain, taken + events)
+    and not has_ended(taken + events)
+  claim @is_surveyed() and @agrees_with(taken + events) and keeps_rules(@chain, taken + events)
+  claim (old events).is_prefix_of(events)
+  claim every event in events[old events.size..] { event.what is :skipped(_) | :removed(_) }
+  claim every other in 0..@chain.links.size {
+    @status(other) == if result and other == puzzle { :skipped } else { (old self).status(other) }
+  }
+
+  claim if result {
+    (old self).status(puzzle) is :in_play and @chain.links[puzzle].plan.role is not :required
+  }
+
+  claim never panics
+
   if not @is_open(puzzle) { return false }
   shortcut = @chain.links[puzzle].plan.role.shortcut() else return false
 
@@ -168,10 +258,34 @@ internal fn Director.try_shortcut(
   if not shortcut.removes.all(object => @can_spare(object, puzzle)) { return false }
 
   events.push(Event { at: now, what: :skipped(Puzzle { index: u32(puzzle) }) })
+  proof rules_are_kept(@chain, taken + old events, taken + events)
   for object in shortcut.removes {
+    invariant @objects.size == @chain.items.size
+    invariant (old events).is_prefix_of(events)
+    invariant every event in events[old events.size..] { event.what is :skipped(_) | :removed(_) }
+    invariant keeps_rules(@chain, taken + events) and not has_ended(taken + events)
+    invariant every other in 0..@chain.links.size {
+      was_finished(taken + events, other) == (other == puzzle or (old self).is_finished(other))
+        and if was_offered(taken + old events, other) { was_offered(taken + events, other) }
+    }
+
+    invariant every at, place in @objects { (place is :removed) == was_removed(taken + events, at) }
+    invariant every at, place in @objects {
+      place == (old @objects)[at] or any other in shortcut.removes { other.index == at }
+    }
+
     if @objects[object.index] is :removed { continue }
+    spec before = taken + events
+    prove every other, link in @chain.links {
+      not (link.plan.needs.has(object) and is_needed(@chain, before, other))
+    } by {
+      survey_finds_needed(old self, before, other)
+    }
+
     @objects[object.index] = :removed
     events.push(Event { at: now, what: :removed(object) })
+    prove (taken + events)[..before.size] == before
+    proof rules_are_kept(@chain, before, taken + events)
   }
 
   @finish(puzzle, :skipped, now)
@@ -180,12 +294,23 @@ internal fn Director.try_shortcut(
 
 // An optional puzzle on the way out is protected too, since a required one is waiting for it.
 fn Director.can_spare(self, object: Object, skipped: Int) -> Bool {
+  proved require object.index < @chain.items.size
+  claim never panics
+
   @chain.items[object.index].needed_by.all(user => user == skipped or not @is_on_way_out(user))
 }
 
 // Puts the first bonus that the team can reach and has time for in play. The caller then moves the
 // props.
 internal fn Director.offer_bonus(edit self, now: Duration, settings: Settings) -> Puzzle? {
+  claim match result {
+    some(puzzle) => @has_moved_on(old self, puzzle.index, :in_play)
+      and (old self).status(puzzle.index) is :held_back
+    none => identical(self, old self)
+  }
+
+  claim never panics
+
   spare = settings.time_limit - now - @time_to_exit - @side_work - settings.bonus_margin
   for puzzle, link in @chain.links {
     if @status(puzzle) is not :held_back or @progress[puzzle].blockers > 0 { continue }
@@ -207,6 +332,13 @@ internal fn Director.give_hint(
   settings: Settings,
   was_asked: Bool,
 ) -> Hint? {
+  proved require every link in @chain.links {
+    every clue in link.plan.clues { clue.signal < values.size }
+  }
+
+  claim every puzzle in 0..@chain.links.size { @status(puzzle) == (old self).status(puzzle) }
+  claim never panics
+
   claim if result is some(hint) { (old self).is_fair_to_hint(hint.puzzle.index, values) }
 
   // It's the puzzle's next hint, and one that the designer wrote.
@@ -271,4 +403,110 @@ internal spec fn Director.is_fair_to_hint(self, puzzle: Int, values: [u8]) -> Bo
           clue.low <= value <= clue.high
         }
     }
+}
+
+spec fn count_unfinished(puzzles: [u32], progress: [Progress]) -> Int {
+  puzzles.count(puzzle => is_unfinished(progress, puzzle))
+}
+
+spec fn count_required(chain: Chain, progress: [Progress]) -> Int {
+  range_list(0, chain.links.size).count(puzzle => is_owed(chain, progress, puzzle))
+}
+
+spec fn is_owed(chain: Chain, progress: [Progress], puzzle: Int) -> Bool {
+  chain.links.get(puzzle)?.plan.role is some(:required) and is_unfinished(progress, puzzle)
+}
+
+spec fn is_unfinished(progress: [Progress], puzzle: Int) -> Bool {
+  progress.get(puzzle)?.status is some(:held_back | :in_play)
+}
+
+// Whether one puzzle has a new status, and nothing else that events report has changed.
+internal spec fn Director.has_moved_on(
+  self,
+  earlier: Director,
+  puzzle: Int,
+  status: Status,
+) -> Bool {
+  identical(@chain, earlier.chain)
+    and 0 <= puzzle < @progress.size
+    and @outlooks == earlier.outlooks
+    and (every at, progress in @progress {
+      progress.status == if at == puzzle { status } else { earlier.progress[at].status }
+    })
+    and every at, place in @objects { (place is :removed) == (earlier.objects[at] is :removed) }
+}
+
+// Whether the director's records say what a game's events do.
+internal spec fn Director.agrees_with(self, events: [Event]) -> Bool {
+  (every puzzle, link in @chain.links {
+    @is_finished(puzzle) == was_finished(events, puzzle)
+      and if link.plan.role is :bonus(_) and @status(puzzle) is :in_play {
+        was_offered(events, puzzle)
+      }
+  }) and every object, place in @objects { (place is :removed) == was_removed(events, object) }
+}
+
+// A survey's `feeds_exit` may go stale as puzzles are finished, but only on the safe side.
+internal spec fn Director.is_surveyed(self) -> Bool {
+  every puzzle in 0..@chain.links.size { @is_surveyed_at(puzzle) }
+}
+
+spec fn Director.is_surveyed_at(self, puzzle: Int) -> Bool {
+  link = @chain.links.get(puzzle) else return false
+  @is_finished(puzzle)
+    or @outlooks[puzzle].feeds_exit
+    or every next in link.leads_to { not @is_on_way_out(next) }
+}
+
+proof fn one_less_unfinished(puzzles: [u32], before: [Progress], after: [Progress], puzzle: Int) {
+  require is_unfinished(before, puzzle), not is_unfinished(after, puzzle)
+  require every other in puzzles {
+    other == puzzle or is_unfinished(before, other) == is_unfinished(after, other)
+  }
+
+  claim count_unfinished(puzzles, after)
+    == count_unfinished(puzzles, before) - times(puzzles, puzzle)
+}
+
+proof fn survey_finds_needed(director: Director, events: [Event], puzzle: Int) {
+  require director.is_surveyed(), 0 <= puzzle < director.chain.links.size
+  require every other in 0..director.chain.links.size {
+    if director.is_finished(other) { was_finished(events, other) }
+  }
+
+  claim if is_needed(director.chain, events, puzzle) { director.is_on_way_out(puzzle) }
+  decreases director.chain.links.size - puzzle
+
+  prove director.is_surveyed_at(puzzle)
+  prove every later in puzzle + 1..director.chain.links.size {
+    if director.chain.puts_before(puzzle, later) and is_needed(director.chain, events, later) {
+      director.is_finished(puzzle) or director.outlooks[puzzle].feeds_exit
+    }
+  } by {
+    survey_finds_needed(director, events, later)
+    links_follow_plans(director.chain, puzzle, later)
+  }
+}
+
+// A hint that's fair by the director's records is fair by the events and the designer's plans.
+internal proof fn fair_hint_is_ready(
+  director: Director,
+  events: [Event],
+  puzzle: Int,
+  values: [u8],
+) {
+  require director.agrees_with(events), director.is_fair_to_hint(puzzle, values)
+  claim is_ready(director.chain, events, puzzle)
+  claim every clue in director.chain.links[puzzle].plan.clues { clue.holds(values) }
+
+  prove every earlier in director.chain.links[puzzle].follows {
+    not is_unfinished(director.progress, earlier)
+  }
+
+  prove every earlier in 0..director.chain.links.size {
+    if director.chain.puts_before(earlier, puzzle) { was_finished(events, earlier) }
+  } by {
+    links_follow_plans(director.chain, earlier, puzzle)
+  }
 }

@@ -18,6 +18,7 @@ pub type Game {
   internal readonly ended_at: Duration = 0s,
   // What has happened since the last call of `take_events`, oldest first.
   pub readonly events: List<Event>,
+  taken: ProofOnly<List<Event>> = proof_only([]),
 }
   // Once the exit is released, it stays released, and so does every latch.
   claim if @ending is not none {
@@ -159,7 +160,7 @@ fn Game.record_solves(edit self) {
 fn Game.review(edit self) {
   @director.survey(@now)
   for puzzle in 0..@wiring.design.chain.links.size {
-    if @director.try_shortcut(puzzle, @now, @wiring.settings, edit @events) {
+    if @director.try_shortcut(puzzle, @now, @wiring.settings, edit @events, @taken) {
       role = @wiring.design.chain.links[puzzle].plan.role
       @force((role.shortcut() else panic("the director took it")).moves)
       if @ending is not none { return }
