@@ -68,7 +68,7 @@ internal type Chain {
   claim every puzzle, link in @links {
     every object in link.plan.needs { lists_user(@items, object, puzzle) }
   }
-  claim @links.size <= 1 << 32
+  claim @links.size <= 1 << 32 and @items.size <= 1 << 32
   claim every item in @items {
     (every user in item.needed_by { user < @links.size })
       and if item.source is some(source) { source < @links.size }

@@ -1,5 +1,5 @@
 // What the staff have to do before the next team comes in.
-import ./design { Design }
+import ./design { Design, are_sound }
 import ./director { Whereabouts }
 import ./events { Lamp, Latch, Object }
 import ./rig { Rig }
@@ -31,6 +31,11 @@ internal fn chores(
   objects: [Whereabouts],
   is_running: Bool,
 ) -> List<Chore> {
+  proved require are_sound(design.signals) and objects.size <= 1 << 32
+  proved require rig.sensors.positions.size == design.signals.size
+    and rig.scanner.values.size == design.signals.size
+  claim never panics
+
   var list = List<Chore>()
   if is_running { list.push(:stop_game) }
   if rig.has_lost_power { list.push(:restore_power) }

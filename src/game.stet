@@ -1,13 +1,19 @@
 // One team's time in a room. A game has no clock of its own, so the caller moves it through time.
+part proofs/game
+
 import ./checklist { Chore, chores }
-import ./director { Director, Status, Whereabouts }
-import ./events { Action, BadAction, Ending, Event, Object, Puzzle }
-import ./rig { Rig }
-import ./room { Room, Wiring }
+import ./design { are_states }
+import ./director { Director, Status, Whereabouts, fair_hint_is_ready }
+import ./events { Action, BadAction, Ending, Event, Hint, Object, Puzzle }
+import ./history { has_ended, is_on_after, is_output, keeps_rules, may_follow }
+import ./history { others_switch_nothing, rules_are_kept, switches_add_up }
+import ./rig { Rig, is_sensor }
+import ./room { Effect, Room, Wiring, is_valid_in }
+import ./scanner { are_steady }
 import ./signals { Condition, Sensor, State }
 
 pub type Game {
-  wiring: Frozen<Wiring>,
+  internal readonly wiring: Frozen<Wiring>,
   rig: Rig,
   director: Director,
   next_review: Duration = 0s,
@@ -18,7 +24,10 @@ pub type Game {
   internal readonly ended_at: Duration = 0s,
   // What has happened since the last call of `take_events`, oldest first.
   pub readonly events: List<Event>,
-  taken: ProofOnly<List<Event>> = proof_only([]),
+  // The events before those.
+  internal readonly taken: ProofOnly<List<Event>> = proof_only([]),
+  // Each hint, with the value that every signal had as it was given.
+  hinted: ProofOnly<List<(Hint, List<u8>)>> = proof_only([]),
 }
   // Once the exit is released, it stays released, and so does every latch.
   claim if @ending is not none {
@@ -29,23 +38,73 @@ pub type Game {
     if old @ending is not none { @ending == old @ending and @ended_at == old @ended_at }
   }
 
+  // The caller is told of the exit, and of each lamp and latch, and every event keeps the rules.
+  claim has_ended(@taken + @events) == (@ending is not none)
+  claim if @ending is some(ending) {
+    (@taken + @events).has(Event { at: @ended_at, what: :exit_released(ending) })
+  }
+  claim is_told(@rig, @director, @taken + @events)
+
+  // No event is lost or changed before it's taken.
+  claim every method except [take_events] {
+    @taken == old @taken and (old @events).is_prefix_of(@events)
+  }
+
+  // Every hint was given while all of its clues held.
+  claim every event in @taken + @events {
+    if event.what is :hint(hint) { had_clues(@wiring, @hinted, hint) }
+  }
+
+  // A puzzle whose condition has ever held is finished, and no other is counted as solved.
+  claim are_solves_right(@wiring, @rig, @director) and @rig.solves.is_empty()
+
+  // Between calls, no prop has a move to make.
+  claim every method {
+    if (old self).is_steady() { @is_steady() }
+  }
+
+  // The parts belong together, and nothing in a running game is overdue.
+  claim are_parts(@wiring, @rig, @director)
+  claim every method { identical(@wiring, old @wiring) }
+  claim if @ending is none {
+    @rig.is_running(@wiring, @now)
+      and @rig.scanner.changes.is_empty()
+      and 0s <= @now <= min(@next_review, @wiring.settings.time_limit)
+  }
+
+// What the props have to react to.
+type Cause = reading(u32) | timer(u32) | moves([State])
+
 // Starts a game in a reset room, with the exit locked.
 pub fn Game.new(room: Room) -> Game {
-  claim result.now <= 0s
+  claim result.now == 0s and result.taken.is_empty() and result.is_steady()
+  claim identical(result.wiring, room.wiring)
+  claim never panics
+  claim terminates
 
-  var events = List<Event>()
-  rig = Rig.new(room.wiring.value, edit events)
-  var game = Game { wiring: room.wiring, rig, director: Director.new(room.chain), events }
-  game.settle()
+  var events = List<Event>(), director = Director.new(room.chain)
+  var rig = Rig.new(room.wiring.value, edit events)
+  proof opening_is_told(rig, director, events)
+  ending = settle(room.wiring.value, edit rig, edit director, 0s, edit events, proof_only([]))
+  var game = Game { wiring: room.wiring, rig, director, events }
+  if ending is some(reason) { game.end(reason) }
   game.run_until(0s)
   game
 }
 
-pub fn Game.take_events(edit self) -> List<Event> { replace(edit @events, []) }
+pub fn Game.take_events(edit self) -> List<Event> {
+  claim result == old @events and @events.is_empty() and @taken == old @taken + result
+  claim never panics
+
+  @taken = proof_only(@taken + @events)
+  replace(edit @events, [])
+}
 
 // Whether a condition holds, as far as the controller can tell. This and the next two need a handle
 // from the game's own design.
 pub fn Game.sees(self, condition: Condition) -> Bool {
+  claim result == condition.holds(@rig.scanner.values)
+
   condition.accepts(@rig.scanner.values[condition.signal])
 }
 
@@ -55,25 +114,55 @@ pub fn Game.whereabouts(self, object: Object) -> Whereabouts { @director.objects
 
 // What it would take to reset the room from where it stands now.
 pub fn Game.checklist(self) -> List<Chore> {
+  claim never panics
+  claim terminates
+
   chores(@wiring.design, @rig, @director.objects, is_running: @ending is none)
 }
 
 // Runs all that's due up to and including a time. Time never goes back, so an earlier one does
 // nothing.
 pub fn Game.run_until(edit self, time: Duration) {
-  claim @now <= max(old @now, time)
+  claim @now == max(old @now, time)
+  claim if time >= @wiring.settings.time_limit { @ending is not none }
+  claim if old @ending is none and @ending is not none { @ended_at <= @wiring.settings.time_limit }
+  claim if @ending is none {
+    every deadline in @rig.timers.deadlines {
+      if deadline is some(due) { due > time }
+    }
+  }
+
+  claim never panics
+  claim terminates
 
   limit = @wiring.settings.time_limit
+
+  // Each pass ends the game, moves the clock on, takes a later signal's timer or holds the review.
+  spec var next_signal = 0
   while @ending is none {
+    invariant old @now <= @now <= max(old @now, time) and identical(@wiring, old @wiring)
+    invariant @taken == old @taken and (old @events).is_prefix_of(@events)
+    invariant if old @ending is none and @ending is not none { @ended_at <= limit }
+    invariant 0 <= next_signal <= @rig.timers.deadlines.size
+    invariant @ending is not none
+      or every signal in 0..next_signal { @rig.timers.deadlines[signal] != some(@now) }
+    decreases (
+      Int(@ending is none),
+      (limit - @now).micros(),
+      @wiring.nodes.size - next_signal,
+      Int(@next_review == @now),
+    )
+
     timer = @rig.timers.first()
     due = min(min(limit, @next_review), timer?.due else limit)
     if due > time { break }
+    spec next_signal = if due > @now { 0 } else { next_signal }
     @now = due
     if due == limit {
       @end(:time_up)
     } else if timer is some(first) and first.due == due {
-      @rig.expire(@wiring.value, first.signal, due)
-      @settle()
+      @react(:timer(first.signal))
+      spec next_signal = first.signal + 1
     } else {
       @next_review += @wiring.settings.review_every
       @review()
@@ -95,7 +184,16 @@ pub fn Game.apply(edit self, action: Action) fails BadAction {
       and event.what is :exit_released(_)
   }
 
+  // Every latch that was still locked is released in the same instant.
+  claim if action is :emergency | :power_loss {
+    every event in @events[old @events.size..] { event.at == @now }
+  }
+
+  claim succeeds == is_valid_in(@wiring.design, action)
+  claim if fails { identical(self, old self) }
   claim @now == old @now
+  claim never panics
+  claim terminates
 
   @wiring.check(action)
   match action {
@@ -105,21 +203,21 @@ pub fn Game.apply(edit self, action: Action) fails BadAction {
     }
     :power_loss => {
       @end(:power_loss)
-      @rig.lose_power(@now, edit @events)
+      @darken()
     }
     :set(sensor, level) => {
       @rig.sensors.move(sensor.signal, level)
-      @read(sensor)
+      @react(:reading(sensor.signal))
     }
     :fault(sensor, fault) => {
       @rig.damage(proof_only(@wiring.value), sensor.signal, fault, @now)
-      @read(sensor)
+      @react(:reading(sensor.signal))
     }
     :repair(sensor) => {
       @rig.repair(proof_only(@wiring.value), sensor.signal, proof_only(@now))
-      @read(sensor)
+      @react(:reading(sensor.signal))
     }
-    :force(state) => @force([state])
+    :force(state) => @react(:moves([state]))
     :ask_for_hint => {
       @director.survey(@now)
       @hint(was_asked: true)
@@ -127,54 +225,170 @@ pub fn Game.apply(edit self, action: Action) fails BadAction {
   }
 }
 
-fn Game.read(edit self, sensor: Sensor) {
-  if @ending is not none { return }
-  @rig.read(@wiring.value, sensor.signal, proof_only(@now))
-  @settle()
-}
-
-// All of the props move before any rule reacts.
-fn Game.force(edit self, states: [State]) {
-  if @ending is not none { return }
-  @rig.force(@wiring.value, states, proof_only(@now))
-  @settle()
-}
-
-fn Game.settle(edit self) {
-  proved require @ending is none
-
-  runaway = @rig.settle(@wiring.value, @now, edit @events)
-  if not @rig.solves.is_empty() { @record_solves() }
-  if runaway is some(state) { @end(:runaway(state)) }
-}
-
-fn Game.record_solves(edit self) {
-  for puzzle in @rig.solves {
-    if @director.solve(puzzle, @now) { @events.push(Event { at: @now, what: :solved(puzzle) }) }
+inline fn Game.react(edit self, cause: Cause) {
+  proved require match cause {
+    :reading(sensor) => is_sensor(@wiring, sensor)
+    :timer(signal) =>
+      @now < @wiring.settings.time_limit and @rig.timers.deadlines.get(signal) is some(some(_))
+    :moves(states) => are_states(@wiring.design.signals, states)
   }
 
-  @rig.solves.clear()
-  if @director.is_won { @end(:escaped) }
+  claim @is_steady() and @starts_nothing_due(old self)
+  claim if cause is :timer(signal) and @ending is none {
+    @rig.timers.deadlines[signal] != some(@now)
+  }
+
+  claim if (old @director).is_surveyed() { @director.is_surveyed() }
+  claim never panics
+  claim terminates
+
+  if @ending is not none { return }
+  match cause {
+    :reading(sensor) => @rig.read(@wiring.value, sensor, proof_only(@now))
+    :timer(signal) => @rig.expire(@wiring.value, signal, @now)
+    :moves(states) => @rig.force(@wiring.value, states, proof_only(@now))
+  }
+
+  ending = settle(@wiring.value, edit @rig, edit @director, @now, edit @events, @taken)
+  if ending is some(reason) { @end(reason) }
+}
+
+// Lets the props come to rest, and tells the director what they've solved. Returns an ending if the
+// game has to end.
+inline fn settle(
+  wiring: Wiring,
+  edit rig: Rig,
+  edit director: Director,
+  now: Duration,
+  edit events: List<Event>,
+  taken: ProofOnly<List<Event>>,
+) -> Ending? {
+  proved require are_parts(wiring, rig, director) and rig.is_running(wiring, now)
+  proved require is_told(rig, director, taken + events) and not has_ended(taken + events)
+  proved require are_solves_right(wiring, rig, director)
+  claim are_parts(wiring, rig, director)
+    and rig.is_running(wiring, now)
+    and rig.scanner.changes.is_empty()
+  claim is_told(rig, director, taken + events)
+    and are_solves_right(wiring, rig, director)
+    and rig.solves.is_empty()
+  claim (old events).is_prefix_of(events)
+  claim every event in events[old events.size..] {
+    is_output(event.what) or event.what is :solved(_)
+  }
+
+  claim result is not none or are_steady(wiring.design.signals, rig.scanner.values)
+  claim if now < wiring.settings.time_limit { rig.starts_nothing_due(old rig, now) }
+  claim if (old director).is_surveyed() { director.is_surveyed() }
+  claim never panics
+  claim terminates
+
+  runaway = rig.settle(wiring, now, edit events)
+  proof outputs_are_told(old rig, rig, director, taken, old events, events)
+  prove are_solves_right(wiring, rig, director)
+  if not rig.solves.is_empty() {
+    record_solves(proof_only(wiring), edit rig, edit director, now, edit events, taken)
+    if director.is_won { return :escaped }
+  }
+
+  :runaway(try runaway)
+}
+
+fn record_solves(
+  wiring: ProofOnly<Wiring>,
+  edit rig: Rig,
+  edit director: Director,
+  now: Duration,
+  edit events: List<Event>,
+  taken: ProofOnly<List<Event>>,
+) {
+  proved require are_parts(wiring, rig, director) and are_solves_right(wiring, rig, director)
+  proved require is_told(rig, director, taken + events) and not has_ended(taken + events)
+  claim are_parts(wiring, rig, director)
+    and are_solves_right(wiring, rig, director)
+    and rig.solves.is_empty()
+  claim is_told(rig, director, taken + events) and (old events).is_prefix_of(events)
+  claim every event in events[old events.size..] { event.what is :solved(_) }
+  claim if (old director).is_surveyed() { director.is_surveyed() }
+  claim never panics
+
+  for done, puzzle in rig.solves {
+    invariant identical(director.chain, (old director).chain)
+      and are_solves_right(wiring, rig, director)
+    invariant every earlier in rig.solves[..done] { director.is_finished(earlier.index) }
+    invariant is_told(rig, director, taken + events) and (old events).is_prefix_of(events)
+    invariant not has_ended(taken + events)
+    invariant every event in events[old events.size..] { event.what is :solved(_) }
+    invariant if (old director).is_surveyed() { director.is_surveyed() }
+
+    spec earlier = director
+    spec told = events
+    if director.solve(puzzle, now) {
+      events.push(Event { at: now, what: :solved(puzzle) })
+      proof news_is_told(rig, earlier, director, taken, told, events[told.size])
+    }
+  }
+
+  rig.solves.clear()
 }
 
 fn Game.review(edit self) {
+  proved require @ending is none
+  claim @starts_nothing_due(old self)
+  claim never panics
+  claim terminates
+
+  chain = copy @director.chain
   @director.survey(@now)
-  for puzzle in 0..@wiring.design.chain.links.size {
-    if @director.try_shortcut(puzzle, @now, @wiring.settings, edit @events, @taken) {
-      role = @wiring.design.chain.links[puzzle].plan.role
-      @force((role.shortcut() else panic("the director took it")).moves)
+  for puzzle in 0..chain.links.size {
+    invariant @ending is none and @director.is_surveyed() and identical(@wiring, old @wiring)
+    invariant @starts_nothing_due(old self)
+    invariant @taken == old @taken and (old @events).is_prefix_of(@events)
+    invariant if (old self).is_steady() { @is_steady() }
+
+    if @try_shortcut(puzzle) {
+      role = chain.links[puzzle].plan.role
+      @react(:moves((role.shortcut() else panic("the director took it")).moves))
       if @ending is not none { return }
     }
   }
 
-  if @director.offer_bonus(@now, @wiring.settings) is some(puzzle) {
-    @events.push(Event { at: @now, what: :offered(puzzle) })
-    :bonus(bonus) =
-      @wiring.design.chain.links[puzzle.index].plan.role else panic("it was held back")
-    @force(bonus.opens)
+  if @offer_bonus() is some(puzzle) {
+    :bonus(bonus) = chain.links[puzzle.index].plan.role else panic("it was held back")
+    @react(:moves(bonus.opens))
   }
 
   @hint(was_asked: false)
+}
+
+inline fn Game.try_shortcut(edit self, puzzle: Int) -> Bool {
+  proved require @ending is none
+    and @director.is_surveyed()
+    and 0 <= puzzle < @wiring.design.chain.links.size
+  claim @director.is_surveyed()
+  claim if result {
+    @wiring.design.chain.links[puzzle].plan.role is not :required
+  }
+
+  claim never panics
+
+  is_taken = @director.try_shortcut(puzzle, @now, @wiring.settings, edit @events, @taken)
+  proof outputs_stay_told(@rig, @taken, old @events, @events)
+  is_taken
+}
+
+fn Game.offer_bonus(edit self) -> Puzzle? {
+  proved require @ending is none
+  claim if result is some(puzzle) {
+    @wiring.design.chain.links.get(puzzle.index)?.plan.role is some(:bonus(_))
+  }
+
+  claim never panics
+
+  puzzle = try @director.offer_bonus(@now, @wiring.settings)
+  @events.push(Event { at: @now, what: :offered(puzzle) })
+  proof news_is_told(@rig, old @director, @director, @taken, old @events, @events[old @events.size])
+  puzzle
 }
 
 fn Game.hint(edit self, was_asked: Bool) {
@@ -183,13 +397,31 @@ fn Game.hint(edit self, was_asked: Bool) {
     event.what is :hint(hint) and @director.is_fair_to_hint(hint.puzzle.index, @rig.scanner.values)
   }
 
+  claim never panics
+
   if @ending is not none { return }
   hint = @director.give_hint(@rig.scanner.values, @now, @wiring.settings, was_asked) else return
   @events.push(Event { at: @now, what: :hint(hint) })
+  @hinted = proof_only(@hinted + [(hint, @rig.scanner.values)])
+  proof fair_hint_is_ready(
+    old @director,
+    @taken + old @events,
+    hint.puzzle.index,
+    @rig.scanner.values,
+  )
+  proof news_is_told(@rig, old @director, @director, @taken, old @events, @events[old @events.size])
+  prove had_clues(@wiring, @hinted, hint) by { prove @hinted[old @hinted.size].0 == hint }
 }
 
 // The exit goes first, and doesn't depend on any prop or sensor.
 fn Game.end(edit self, ending: Ending) {
+  claim @ending is not none
+  claim if old @ending is none {
+    @ended_at == @now
+      and @events.get(old @events.size) == Event { at: @now, what: :exit_released(ending) }
+  }
+
+  claim every event in @events[old @events.size..] { event.at == @now }
   claim never panics
   claim terminates
 
@@ -197,5 +429,61 @@ fn Game.end(edit self, ending: Ending) {
   @ending = ending
   @ended_at = @now
   @events.push(Event { at: @now, what: :exit_released(ending) })
+  spec told = @events
+  proof news_is_told(@rig, @director, @director, @taken, old @events, @events[old @events.size])
   @rig.release_latches(@now, edit @events)
+  proof outputs_are_told(old @rig, @rig, @director, @taken, told, @events)
+  prove (@taken + @events)[@taken.size + old @events.size]
+    == Event { at: @now, what: :exit_released(ending) }
+}
+
+fn Game.darken(edit self) {
+  proved require @ending is not none
+  claim every event in @events[old @events.size..] { event.at == @now }
+  claim never panics
+  claim terminates
+
+  @rig.lose_power(@now, edit @events)
+  proof outputs_are_told(old @rig, @rig, @director, @taken, old @events, @events)
+}
+
+spec fn Game.is_steady(self) -> Bool {
+  @ending is not none or are_steady(@wiring.design.signals, @rig.scanner.values)
+}
+
+spec fn Game.starts_nothing_due(self, earlier: Game) -> Bool {
+  @ending is not none
+    or @now >= @wiring.settings.time_limit
+    or @rig.starts_nothing_due(earlier.rig, @now)
+}
+
+spec fn are_parts(wiring: Wiring, rig: Rig, director: Director) -> Bool {
+  wiring.is_sound() and rig.fits(wiring) and identical(director.chain.value, wiring.design.chain)
+}
+
+// Whether the events keep the rules, and leave the caller knowing what the rig and the director do.
+spec fn is_told(rig: Rig, director: Director, events: [Event]) -> Bool {
+  keeps_rules(director.chain, events)
+    and director.agrees_with(events)
+    and every output: Effect { rig.is_on(output) == is_on_after(events, output, false) }
+}
+
+// The rig's `solves` are those that the director has yet to hear of.
+spec fn are_solves_right(wiring: Wiring, rig: Rig, director: Director) -> Bool {
+  (every puzzle in rig.solves { rig.has_met(wiring, puzzle) }) and every puzzle: Puzzle {
+    if puzzle.index < director.chain.links.size {
+      if rig.has_met(wiring, puzzle) {
+        director.is_finished(puzzle.index) or rig.solves.has(puzzle)
+      } else {
+        director.status(puzzle.index) is not :solved
+      }
+    }
+  }
+}
+
+spec fn had_clues(wiring: Wiring, hinted: [(Hint, List<u8>)], hint: Hint) -> Bool {
+  link = wiring.design.chain.links.get(hint.puzzle.index) else return false
+  any entry in hinted {
+    entry.0 == hint and every clue in link.plan.clues { clue.holds(entry.1) }
+  }
 }

@@ -103,3 +103,12 @@ internal proof fn rules_are_kept(chain: Chain, before: [Event], events: [Event])
 
   prove every at in 0..before.size { events[..at] == before[..at] and events[at] == before[at] }
 }
+
+internal proof fn others_switch_nothing(events: [Event], output: Effect, was_on: Bool) {
+  require every event in events { not is_output(event.what) }
+  claim is_on_after(events, output, was_on) == was_on
+
+  if events.size > 0 {
+    others_switch_nothing(events[..events.size - 1], output, was_on)
+  }
+}

@@ -90,11 +90,11 @@ internal fn Rig.settle(
   now: Duration,
   edit events: List<Event>,
 ) -> State? {
-  proved require wiring.is_sound() and @is_running(wiring, now) and now < wiring.settings.time_limit
+  proved require wiring.is_sound() and @is_running(wiring, now)
   claim @is_running(wiring, now) and @scanner.changes.is_empty()
   claim result is not none or are_steady(wiring.design.signals, @scanner.values)
   claim @has_announced(old self, old events, events)
-  claim @starts_nothing_due(old self, now)
+  claim if now < wiring.settings.time_limit { @starts_nothing_due(old self, now) }
 
   // It notices each puzzle whose condition holds for the first time, and no others.
   claim every puzzle: Puzzle {
@@ -111,7 +111,8 @@ internal fn Rig.settle(
   prove trail[0] == (old @scanner.trail)[0]
   for at in 0..@scanner.changes.size {
     invariant @fits(wiring) and @has_right_outputs(wiring, trail[at])
-    invariant @has_right_timers(wiring, trail[at], now) and @starts_nothing_due(old self, now)
+    invariant @has_right_timers(wiring, trail[at], now)
+    invariant if now < wiring.settings.time_limit { @starts_nothing_due(old self, now) }
     invariant @has_announced(old self, old events, events)
     invariant (old @solves).is_prefix_of(@solves)
     invariant every puzzle: Puzzle {
@@ -384,7 +385,7 @@ internal fn Rig.lose_power(edit self, at: Duration, edit events: List<Event>) {
   claim @has_own_handles() and @lamps.size == old @lamps.size
   claim every state in @lamps { not state.is_lit }
   claim @has_announced(old self, old events, events)
-  claim every event in events[old events.size..] { event.what is :lamp_off(_) }
+  claim every event in events[old events.size..] { event.at == at and event.what is :lamp_off(_) }
   claim never panics
   claim terminates
 
@@ -393,7 +394,9 @@ internal fn Rig.lose_power(edit self, at: Duration, edit events: List<Event>) {
     invariant @has_own_handles() and @lamps.size == old @lamps.size
     invariant every state in @lamps[..done] { not state.is_lit }
     invariant @has_announced(old self, old events, events)
-    invariant every event in events[old events.size..] { event.what is :lamp_off(_) }
+    invariant every event in events[old events.size..] {
+      event.at == at and event.what is :lamp_off(_)
+    }
 
     if not @lamps[done].is_lit { continue }
     spec earlier = self
