@@ -1,7 +1,7 @@
 // One team's time in a room. A game has no clock of its own, so the caller moves it through time.
 part proofs/game
 
-import ./checklist { Chore, chores }
+import ./checklist { Chore, chores, is_complete }
 import ./design { are_states }
 import ./director { Director, Status, Whereabouts, fair_hint_is_ready }
 import ./events { Action, BadAction, Ending, Event, Hint, Object, Puzzle }
@@ -33,7 +33,7 @@ pub type Game {
   claim if @ending is not none {
     every state in @rig.latches { state.is_released }
   }
-  claim if @ending is not none { @ended_at <= @now }
+  claim if @ending is not none { @ended_at <= min(@now, @wiring.settings.time_limit) }
   claim every method {
     if old @ending is not none { @ending == old @ending and @ended_at == old @ended_at }
   }
@@ -114,6 +114,8 @@ pub fn Game.whereabouts(self, object: Object) -> Whereabouts { @director.objects
 
 // What it would take to reset the room from where it stands now.
 pub fn Game.checklist(self) -> List<Chore> {
+  claim if @ending is none { result.first() == :stop_game }
+  claim is_complete(result, @wiring.design, @rig)
   claim never panics
   claim terminates
 
@@ -125,7 +127,6 @@ pub fn Game.checklist(self) -> List<Chore> {
 pub fn Game.run_until(edit self, time: Duration) {
   claim @now == max(old @now, time)
   claim if time >= @wiring.settings.time_limit { @ending is not none }
-  claim if old @ending is none and @ending is not none { @ended_at <= @wiring.settings.time_limit }
   claim if @ending is none {
     every deadline in @rig.timers.deadlines {
       if deadline is some(due) { due > time }
@@ -142,7 +143,6 @@ pub fn Game.run_until(edit self, time: Duration) {
   while @ending is none {
     invariant old @now <= @now <= max(old @now, time) and identical(@wiring, old @wiring)
     invariant @taken == old @taken and (old @events).is_prefix_of(@events)
-    invariant if old @ending is none and @ending is not none { @ended_at <= limit }
     invariant 0 <= next_signal <= @rig.timers.deadlines.size
     invariant @ending is not none
       or every signal in 0..next_signal { @rig.timers.deadlines[signal] != some(@now) }

@@ -1,8 +1,9 @@
 // Plays a whole game from a script.
 import ./checklist { Chore }
-import ./events { Action, BadAction, Ending, Event }
+import ./events { Action, BadAction, Ending, Event, Latch }
 import ./game { Game }
-import ./room { Room }
+import ./history { is_on_after, keeps_rules }
+import ./room { Room, is_valid_in }
 
 pub data Cue { at: Duration, action: Action }
 
@@ -31,10 +32,32 @@ pub fn Rehearsal.play(room: Room, script: [Cue]) -> Rehearsal fails BadCue {
     }
   }
 
+  // Every script of valid cues plays to its end, by the time limit.
+  claim succeeds == every cue in script { is_valid_in(room.wiring.design, cue.action) }
+  claim if succeeds { result.ended_at <= room.wiring.settings.time_limit }
+  claim never panics
+  claim terminates
+
+  // The events release the exit at that time, and leave every latch released.
+  claim if succeeds {
+    result.events.has(Event { at: result.ended_at, what: :exit_released(result.ending) })
+      and every latch: Latch {
+        latch.index >= room.wiring.design.latches.size
+          or is_on_after(result.events, :latch(latch), false)
+      }
+  }
+
+  claim if succeeds { keeps_rules(room.wiring.design.chain, result.events) }
+
   var game = Game.new(room)
   var order = List.filled_by(script.size, cue => cue)
   order.sort_by(cue => script[cue].at)
   for done, cue in order {
+    invariant identical(game.wiring, room.wiring) and game.taken.is_empty()
+    invariant every earlier in order[..done] {
+      is_valid_in(room.wiring.design, script[earlier].action)
+    }
+
     invariant game.now <= if done == 0 { 0s } else { max(script[order[done - 1]].at, 0s) }
     invariant every earlier in order[..done] {
       if script[earlier].action is :emergency | :power_loss {
