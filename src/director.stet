@@ -437,11 +437,13 @@ internal spec fn Director.has_moved_on(
     and every at, place in @objects { (place is :removed) == (earlier.objects[at] is :removed) }
 }
 
+internal spec fn Director.status_of(self, puzzle: Int) -> Status? { @progress.get(puzzle)?.status }
+
 // Whether the director's records say what a game's events do.
 internal spec fn Director.agrees_with(self, events: [Event]) -> Bool {
   (every puzzle, link in @chain.links {
-    @is_finished(puzzle) == was_finished(events, puzzle)
-      and if link.plan.role is :bonus(_) and @status(puzzle) is :in_play {
+    (@status_of(puzzle) is some(:solved | :skipped)) == was_finished(events, puzzle)
+      and if link.plan.role is :bonus(_) and @status_of(puzzle) is some(:in_play) {
         was_offered(events, puzzle)
       }
   }) and every object, place in @objects { (place is :removed) == was_removed(events, object) }

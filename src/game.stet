@@ -26,8 +26,7 @@ pub type Game {
   pub readonly events: List<Event>,
   // The events before those.
   internal readonly taken: ProofOnly<List<Event>> = proof_only([]),
-  // Each hint, with the value that every signal had as it was given.
-  hinted: ProofOnly<List<(Hint, List<u8>)>> = proof_only([]),
+  hinted: ProofOnly<List<HintGiven>> = proof_only([]),
 }
   // Once the exit is released, it stays released, and so does every latch.
   claim if @ending is not none {
@@ -50,9 +49,9 @@ pub type Game {
     @taken == old @taken and (old @events).is_prefix_of(@events)
   }
 
-  // Every hint was given while all of its clues held.
+  // Every hint was given while all of its clues held, and before its puzzle's condition ever had.
   claim every event in @taken + @events {
-    if event.what is :hint(hint) { had_clues(@wiring, @hinted, hint) }
+    if event.what is :hint(hint) { was_timely(@wiring, @hinted, hint) }
   }
 
   // A puzzle whose condition has ever held is finished, and no other is counted as solved.
@@ -71,6 +70,9 @@ pub type Game {
       and @rig.scanner.changes.is_empty()
       and 0s <= @now <= min(@next_review, @wiring.settings.time_limit)
   }
+
+// A hint, with the values that the signals had as it was given, and all that they'd had until then.
+spec data HintGiven { hint: Hint, values: List<u8>, past: List<List<u8>> }
 
 // What the props have to react to.
 type Cause = reading(u32) | timer(u32) | moves([State])
@@ -187,6 +189,15 @@ pub fn Game.apply(edit self, action: Action) fails BadAction {
   // Every latch that was still locked is released in the same instant.
   claim if action is :emergency | :power_loss {
     every event in @events[old @events.size..] { event.at == @now }
+  }
+
+  // A hint that was asked for has its clues in view now.
+  claim if action is :ask_for_hint {
+    every event in @events[old @events.size..] {
+      event.what is :hint(hint)
+        and @wiring.design.chain.links.get(hint.puzzle.index) is some(link)
+        and every clue in link.plan.clues { clue.holds(@rig.scanner.values) }
+    }
   }
 
   claim succeeds == is_valid_in(@wiring.design, action)
@@ -402,7 +413,7 @@ fn Game.hint(edit self, was_asked: Bool) {
   if @ending is not none { return }
   hint = @director.give_hint(@rig.scanner.values, @now, @wiring.settings, was_asked) else return
   @events.push(Event { at: @now, what: :hint(hint) })
-  @hinted = proof_only(@hinted + [(hint, @rig.scanner.values)])
+  @hinted = proof_only(@hinted + [HintGiven { hint, values: @rig.scanner.values, past: @rig.past }])
   proof fair_hint_is_ready(
     old @director,
     @taken + old @events,
@@ -410,7 +421,7 @@ fn Game.hint(edit self, was_asked: Bool) {
     @rig.scanner.values,
   )
   proof news_is_told(@rig, old @director, @director, @taken, old @events, @events[old @events.size])
-  prove had_clues(@wiring, @hinted, hint) by { prove @hinted[old @hinted.size].0 == hint }
+  prove was_timely(@wiring, @hinted, hint) by { prove @hinted[old @hinted.size].hint == hint }
 }
 
 // The exit goes first, and doesn't depend on any prop or sensor.
@@ -473,17 +484,19 @@ spec fn are_solves_right(wiring: Wiring, rig: Rig, director: Director) -> Bool {
   (every puzzle in rig.solves { rig.has_met(wiring, puzzle) }) and every puzzle: Puzzle {
     if puzzle.index < director.chain.links.size {
       if rig.has_met(wiring, puzzle) {
-        director.is_finished(puzzle.index) or rig.solves.has(puzzle)
+        director.status_of(puzzle.index) is some(:solved | :skipped) or rig.solves.has(puzzle)
       } else {
-        director.status(puzzle.index) is not :solved
+        director.status_of(puzzle.index) is not some(:solved)
       }
     }
   }
 }
 
-spec fn had_clues(wiring: Wiring, hinted: [(Hint, List<u8>)], hint: Hint) -> Bool {
+spec fn was_timely(wiring: Wiring, hinted: [HintGiven], hint: Hint) -> Bool {
   link = wiring.design.chain.links.get(hint.puzzle.index) else return false
-  any entry in hinted {
-    entry.0 == hint and every clue in link.plan.clues { clue.holds(entry.1) }
+  any given in hinted {
+    given.hint == hint
+      and (every clue in link.plan.clues { clue.holds(given.values) })
+      and every values in given.past { not link.plan.solved_when.holds(values) }
   }
 }

@@ -53,3 +53,18 @@ test "props that never settle can't keep the players in" {
   game.apply(:set(button, 1))
   expect news(edit game) == [:exit_released(:runaway(buzzer.state("off")))]
 }
+
+test "times as long as a Duration can be don't keep the clock from running out" {
+  forever = Duration.from_ms(Int.max_value())
+  var design = Design.new()
+  button = design.sensor("button")
+  candle = design.prop("candle", ["lit", "out"])
+  design.timeout(candle, "lit", "out", after: forever - 1s)
+  design.timeout(candle, "out", "lit", after: forever)
+  var game =
+    Game.new(Room.compile(design, Settings { time_limit: forever, review_every: forever - 1us }))
+  game.apply(:fault(button, :chatter(1, forever - 2s)))
+  game.run_until(forever)
+  expect game.take_events() == [Event { at: forever, what: :exit_released(:time_up) }]
+  expect game.sees(candle.is_in("out")) and game.sees(button.at(0))
+}
