@@ -1,4 +1,6 @@
 // Follows a team along the chain of puzzles, and decides when to help it.
+part proofs/director
+
 import ./chain { Chain, links_follow_plans, times }
 import ./events { Event, Hint, Object, Puzzle }
 import ./history { has_ended, is_needed, is_ready, keeps_rules, rules_are_kept }
@@ -459,36 +461,6 @@ spec fn Director.is_surveyed_at(self, puzzle: Int) -> Bool {
   @is_finished(puzzle)
     or @outlooks[puzzle].feeds_exit
     or every next in link.leads_to { not @is_on_way_out(next) }
-}
-
-proof fn one_less_unfinished(puzzles: [u32], before: [Progress], after: [Progress], puzzle: Int) {
-  require is_unfinished(before, puzzle), not is_unfinished(after, puzzle)
-  require every other in puzzles {
-    other == puzzle or is_unfinished(before, other) == is_unfinished(after, other)
-  }
-
-  claim count_unfinished(puzzles, after)
-    == count_unfinished(puzzles, before) - times(puzzles, puzzle)
-}
-
-proof fn survey_finds_needed(director: Director, events: [Event], puzzle: Int) {
-  require director.is_surveyed(), 0 <= puzzle < director.chain.links.size
-  require every other in 0..director.chain.links.size {
-    if director.is_finished(other) { was_finished(events, other) }
-  }
-
-  claim if is_needed(director.chain, events, puzzle) { director.is_on_way_out(puzzle) }
-  decreases director.chain.links.size - puzzle
-
-  prove director.is_surveyed_at(puzzle)
-  prove every later in puzzle + 1..director.chain.links.size {
-    if director.chain.puts_before(puzzle, later) and is_needed(director.chain, events, later) {
-      director.is_finished(puzzle) or director.outlooks[puzzle].feeds_exit
-    }
-  } by {
-    survey_finds_needed(director, events, later)
-    links_follow_plans(director.chain, puzzle, later)
-  }
 }
 
 // A hint that's fair by the director's records is fair by the events and the designer's plans.

@@ -3,6 +3,8 @@
 // It behaves like a PLC, which scans the props in the order that they were added, lets each take
 // one step, and scans again until nothing moves. But it only visits a prop whose row or state has
 // changed, since any other would stay where it is.
+part proofs/scanner
+
 import ./design { Signal, are_possible, are_sound, next_by_rules }
 import ./pending { Pending }
 import ./tables { Tables, edges_track_rows, lookup_follows_rules, start_rows_are_right, starts }
@@ -299,40 +301,4 @@ spec fn Scanner.has_made(self, earlier: Scanner, signal: u32, to: u8) -> Bool {
     and signal < earlier.values.size
     and @values == earlier.values.with_item_at(signal, to)
     and @changes == earlier.changes + [Change { signal, from: earlier.values[signal], to }]
-}
-
-proof fn skip_steady(
-  signals: [Signal],
-  values: [u8],
-  changes: [Change],
-  from: u32,
-  to: u32,
-  scans_left: Int,
-) {
-  require from <= to <= signals.size, every at in from..to { is_steady(signals, values, at) }
-  claim plain_scan(signals, values, changes, from, scans_left)
-    == plain_scan(signals, values, changes, to, scans_left)
-  decreases to - from
-
-  if from < to {
-    skip_steady(signals, values, changes, from + 1, to, scans_left)
-  }
-}
-
-proof fn stop_when_steady(
-  signals: [Signal],
-  values: [u8],
-  changes: [Change],
-  at: u32,
-  scans_left: Int,
-) {
-  require at <= signals.size <= u32.max_value()
-  claim if are_steady(signals, values) {
-    plain_scan(signals, values, changes, at, scans_left)
-      == Outcome { values, changes, runaway: none }
-  }
-
-  if are_steady(signals, values) {
-    skip_steady(signals, values, changes, at, u32(signals.size), scans_left)
-  }
 }
