@@ -208,8 +208,6 @@ internal proof fn links_follow_plans(chain: Chain, earlier: Int, later: Int) {
       and (any puzzle in chain.links[later].follows { puzzle == earlier })
       and any puzzle in chain.links[earlier].leads_to { puzzle == later }
   }
-
-  if chain.puts_before(earlier, later) { prove times(chain.links[later].follows, earlier) > 0 }
 }
 
 fn Chain.check(self, plan: PuzzlePlan) fails DesignError {

@@ -85,18 +85,12 @@ fn signal_chores(design: Design, rig: Rig) -> List<Chore> {
   // This goes by where a sensor really is, since a faulty one may claim to be at rest.
   var list = List<Chore>()
   for at, signal in design.signals {
-    invariant every chore in list { does_no_harm(chore, design) }
-    invariant every earlier in 0..at {
-      design.signals[earlier].is_prop() or is_seen_to(list, design, rig, earlier)
-    }
-
     if not signal.is_prop() and rig.sensors.positions[at] != signal.start {
       list.push(:move(Sensor { signal: u32(at) }, signal.start))
     }
   }
 
   for at, signal in design.signals {
-    invariant every chore in list { does_no_harm(chore, design) }
     invariant every other in 0..design.signals.size {
       (other >= at and design.signals[other].is_prop()) or is_seen_to(list, design, rig, other)
     }

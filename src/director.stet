@@ -75,7 +75,6 @@ internal fn Director.new(chain: Frozen<Chain>) -> Director {
     blockers: link.follows.size,
   })
 
-  prove count_required(chain, progress) == chain.links.count(link => link.plan.role is :required)
   Director {
     chain,
     progress,
@@ -190,7 +189,6 @@ internal fn Director.survey(edit self, now: Duration) {
   @time_to_exit = 0s
   @side_work = 0s
   for puzzle, link in reverse @chain.links {
-    invariant @outlooks.size == @chain.links.size
     invariant every later in puzzle..@chain.links.size { @is_surveyed_at(later) }
 
     if @is_finished(puzzle) { continue }
@@ -473,14 +471,4 @@ internal proof fn fair_hint_is_ready(
   require director.agrees_with(events), director.is_fair_to_hint(puzzle, values)
   claim is_ready(director.chain, events, puzzle)
   claim every clue in director.chain.links[puzzle].plan.clues { clue.holds(values) }
-
-  prove every earlier in director.chain.links[puzzle].follows {
-    not is_unfinished(director.progress, earlier)
-  }
-
-  prove every earlier in 0..director.chain.links.size {
-    if director.chain.puts_before(earlier, puzzle) { was_finished(events, earlier) }
-  } by {
-    links_follow_plans(director.chain, earlier, puzzle)
-  }
 }

@@ -6,7 +6,7 @@ import ./design { are_states }
 import ./director { Director, Status, Whereabouts, fair_hint_is_ready }
 import ./events { Action, BadAction, Ending, Event, Hint, Object, Puzzle }
 import ./history { has_ended, is_on_after, is_output, keeps_rules, may_follow }
-import ./history { others_switch_nothing, rules_are_kept, switches_add_up }
+import ./history { switches_add_up }
 import ./rig { Rig, is_sensor }
 import ./room { Effect, Room, Wiring, is_valid_in }
 import ./scanner { are_steady }
@@ -86,7 +86,6 @@ pub fn Game.new(room: Room) -> Game {
 
   var events = List<Event>(), director = Director.new(room.chain)
   var rig = Rig.new(room.wiring.value, edit events)
-  proof opening_is_told(rig, director, events)
   ending = settle(room.wiring.value, edit rig, edit director, 0s, edit events, proof_only([]))
   var game = Game { wiring: room.wiring, rig, director, events }
   if ending is some(reason) { game.end(reason) }
@@ -296,7 +295,6 @@ inline fn settle(
 
   runaway = rig.settle(wiring, now, edit events)
   proof outputs_are_told(old rig, rig, director, taken, old events, events)
-  prove are_solves_right(wiring, rig, director)
   if not rig.solves.is_empty() {
     record_solves(proof_only(wiring), edit rig, edit director, now, edit events, taken)
     if director.is_won { return :escaped }
@@ -327,10 +325,6 @@ fn record_solves(
     invariant identical(director.chain, (old director).chain)
       and are_solves_right(wiring, rig, director)
     invariant every earlier in rig.solves[..done] { director.is_finished(earlier.index) }
-    invariant is_told(rig, director, taken + events) and (old events).is_prefix_of(events)
-    invariant not has_ended(taken + events)
-    invariant every event in events[old events.size..] { event.what is :solved(_) }
-    invariant if (old director).is_surveyed() { director.is_surveyed() }
 
     spec earlier = director
     spec told = events
@@ -352,11 +346,6 @@ fn Game.review(edit self) {
   chain = copy @director.chain
   @director.survey(@now)
   for puzzle in 0..chain.links.size {
-    invariant @ending is none and @director.is_surveyed() and identical(@wiring, old @wiring)
-    invariant @starts_nothing_due(old self)
-    invariant @taken == old @taken and (old @events).is_prefix_of(@events)
-    invariant if (old self).is_steady() { @is_steady() }
-
     if @try_shortcut(puzzle) {
       role = chain.links[puzzle].plan.role
       @react(:moves((role.shortcut() else panic("the director took it")).moves))
@@ -421,7 +410,6 @@ fn Game.hint(edit self, was_asked: Bool) {
     @rig.scanner.values,
   )
   proof news_is_told(@rig, old @director, @director, @taken, old @events, @events[old @events.size])
-  prove was_timely(@wiring, @hinted, hint) by { prove @hinted[old @hinted.size].hint == hint }
 }
 
 // The exit goes first, and doesn't depend on any prop or sensor.
@@ -441,11 +429,8 @@ fn Game.end(edit self, ending: Ending) {
   @ended_at = @now
   @events.push(Event { at: @now, what: :exit_released(ending) })
   spec told = @events
-  proof news_is_told(@rig, @director, @director, @taken, old @events, @events[old @events.size])
   @rig.release_latches(@now, edit @events)
   proof outputs_are_told(old @rig, @rig, @director, @taken, told, @events)
-  prove (@taken + @events)[@taken.size + old @events.size]
-    == Event { at: @now, what: :exit_released(ending) }
 }
 
 fn Game.darken(edit self) {

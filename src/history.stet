@@ -91,7 +91,6 @@ internal proof fn switches_add_up(first: [Event], second: [Event], output: Effec
     == is_on_after(second, output, is_on_after(first, output, was_on))
 
   if second.size > 0 {
-    prove (first + second)[..first.size + second.size - 1] == first + second[..second.size - 1]
     switches_add_up(first, second[..second.size - 1], output, was_on)
   }
 }
@@ -100,15 +99,4 @@ internal proof fn rules_are_kept(chain: Chain, before: [Event], events: [Event])
   require keeps_rules(chain, before), before.is_prefix_of(events)
   require every at in before.size..events.size { may_follow(chain, events[..at], events[at].what) }
   claim keeps_rules(chain, events)
-
-  prove every at in 0..before.size { events[..at] == before[..at] and events[at] == before[at] }
-}
-
-internal proof fn others_switch_nothing(events: [Event], output: Effect, was_on: Bool) {
-  require every event in events { not is_output(event.what) }
-  claim is_on_after(events, output, was_on) == was_on
-
-  if events.size > 0 {
-    others_switch_nothing(events[..events.size - 1], output, was_on)
-  }
 }

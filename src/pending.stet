@@ -24,7 +24,6 @@ internal fn Pending.new(size: Size) -> Pending {
   proved require size <= u32.max_value()
   claim result.flags.size == size and every flag in result.flags { not flag }
 
-  proof zero_has_no_bits()
   Pending {
     words: List.filled(size / 64 + 1, u64(0)),
     summary: List.filled(size / 4096 + 2, u64(0)),
@@ -44,7 +43,6 @@ internal fn Pending.add(edit self, item: u32) {
   claim never panics
 
   word = item / 64
-  prove (@words[word] & bit(item) == 0) == not is_set(@words, item)
   @count += Int(@words[word] & bit(item) == 0)
   set_bit(edit @words, item)
   set_bit(edit @summary, word)
@@ -77,7 +75,6 @@ internal fn Pending.take_from(edit self, start: u32) -> u32? {
 
   item = word * 64 + lowest_bit(bits)
   prove is_set(@words, item)
-  prove every other in start..item { not is_set(@words, other) }
   clear_bit(edit @words, item)
   if @words[word] == 0 { clear_bit(edit @summary, word) }
   @count -= 1
@@ -106,15 +103,12 @@ fn Pending.first_busy_word(self, start: u32) -> u32? {
     invariant every word in start..64 * at { not is_set(@summary, word) }
     decreases @summary.size - at
 
-    proof zero_has_no_bits()
-    prove every word in start..64 * (at + 1) { not is_set(@summary, word) }
     at += 1
     bits = try @summary.get(at)
   }
 
   found = at * 64 + lowest_bit(bits)
   prove is_set(@summary, found)
-  prove every word in start..found { not is_set(@summary, word) }
   found
 }
 
@@ -134,7 +128,6 @@ inline fn set_bit(edit words: [u64], n: u32) {
     if at == n / 64 { word != 0 } else { word == (old words)[at] }
   }
 
-  proof with_bit(words[n / 64], n % 64)
   words[n / 64] |= bit(n)
 }
 
@@ -146,15 +139,7 @@ inline fn clear_bit(edit words: [u64], n: u32) {
 
   claim every at, word in words { at == n / 64 or word == (old words)[at] }
 
-  proof with_bit(words[n / 64], n % 64)
   words[n / 64] &= ~bit(n)
-}
-
-proof fn with_bit(word: u64, n: u32) {
-  require n < 64
-  claim word | bit(n) != 0
-  claim every k in 0..64 { has_bit(word | bit(n), k) == (k == n or has_bit(word, k)) }
-  claim every k in 0..64 { has_bit(word & ~bit(n), k) == (k != n and has_bit(word, k)) }
 }
 
 // The word that holds bit `n`, without the bits before that one.

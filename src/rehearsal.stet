@@ -53,7 +53,6 @@ pub fn Rehearsal.play(room: Room, script: [Cue]) -> Rehearsal fails BadCue {
   var order = List.filled_by(script.size, cue => cue)
   order.sort_by(cue => script[cue].at)
   for done, cue in order {
-    invariant identical(game.wiring, room.wiring) and game.taken.is_empty()
     invariant every earlier in order[..done] {
       is_valid_in(room.wiring.design, script[earlier].action)
     }

@@ -108,13 +108,10 @@ internal fn Rig.settle(
 
   runaway = @scanner.settle(wiring.tables, wiring.settings.max_scans)
   spec trail = @scanner.trail
-  prove trail[0] == (old @scanner.trail)[0]
   for at in 0..@scanner.changes.size {
     invariant @fits(wiring) and @has_right_outputs(wiring, trail[at])
     invariant @has_right_timers(wiring, trail[at], now)
     invariant if now < wiring.settings.time_limit { @starts_nothing_due(old self, now) }
-    invariant @has_announced(old self, old events, events)
-    invariant (old @solves).is_prefix_of(@solves)
     invariant every puzzle: Puzzle {
       if is_met(wiring, puzzle, trail[..at + 1]) {
         (old self).has_met(wiring, puzzle) or @solves.has(puzzle)
@@ -161,7 +158,6 @@ inline fn Rig.announce(
 
   claim never panics
 
-  prove wiring.has_right_taps()
   span = wiring.nodes[change.signal].taps
   taps = wiring.taps[span.start..span.end]
   prove every tap in taps {
@@ -176,8 +172,6 @@ inline fn Rig.announce(
   }
 
   for done, tap in taps {
-    invariant @fits(wiring) and (old @solves).is_prefix_of(@solves)
-    invariant @has_announced(old self, old events, events)
     invariant every effect: Effect {
       if effect is :lamp(_) | :latch(_) and condition_of(wiring.design, effect) is some(when) {
         @is_on(effect) == when.holds(
@@ -221,7 +215,6 @@ fn Rig.restart_timer(edit self, wiring: Wiring, signal: u32, state: u8, now: Dur
 
   span = wiring.nodes[signal].timeouts
   if span.start == span.end { return }
-  prove wiring.timeouts[span.start + state] == wiring.design.signals[signal].timeouts[state]
   match wiring.timeouts[Int(span.start) + state] {
     some(timeout) => @timers.start(signal, now + timeout.after)
     none => @timers.stop(signal)
@@ -245,7 +238,6 @@ internal fn Rig.expire(edit self, wiring: Wiring, signal: u32, now: Duration) {
   } else {
     @timers.stop(signal)
     at = Int(span.start) + @scanner.values[signal]
-    prove wiring.timeouts[at] == wiring.design.signals[signal].timeouts[@scanner.values[signal]]
     timeout = wiring.timeouts[at] else panic("a timer only runs in a state that has a timeout")
     @scanner.set_state(wiring.tables, signal, timeout.to)
   }
@@ -270,11 +262,7 @@ internal fn Rig.force(edit self, wiring: Wiring, states: [State], now: ProofOnly
   claim never panics
   claim terminates
 
-  for state in states {
-    invariant @scanner.is_running(wiring.tables) and @scanner.follows(old @scanner)
-
-    @scanner.set_state(wiring.tables, state.signal, state.value)
-  }
+  for state in states { @scanner.set_state(wiring.tables, state.signal, state.value) }
 }
 
 internal fn Rig.damage(
@@ -364,19 +352,9 @@ internal fn Rig.release_latches(edit self, at: Duration, edit events: List<Event
   claim terminates
 
   for done in 0..@latches.size {
-    invariant @has_own_handles() and @latches.size == old @latches.size
-    invariant every state in @latches[..done] { state.is_released }
-    invariant @has_announced(old self, old events, events)
-    invariant every event in events[old events.size..] {
-      event.at == at and event.what is :latch_released(_)
-    }
-
     if @latches[done].is_released { continue }
-    spec earlier = self
-    spec told = events
     @latches[done].is_released = true
     events.push(Event { at, what: :latch_released(@latches[done].latch) })
-    proof announcements_add_up(old self, earlier, self, old events, told, events)
   }
 }
 
@@ -391,19 +369,9 @@ internal fn Rig.lose_power(edit self, at: Duration, edit events: List<Event>) {
 
   @has_lost_power = true
   for done in 0..@lamps.size {
-    invariant @has_own_handles() and @lamps.size == old @lamps.size
-    invariant every state in @lamps[..done] { not state.is_lit }
-    invariant @has_announced(old self, old events, events)
-    invariant every event in events[old events.size..] {
-      event.at == at and event.what is :lamp_off(_)
-    }
-
     if not @lamps[done].is_lit { continue }
-    spec earlier = self
-    spec told = events
     @lamps[done].is_lit = false
     events.push(Event { at, what: :lamp_off(@lamps[done].lamp) })
-    proof announcements_add_up(old self, earlier, self, old events, told, events)
   }
 }
 
@@ -513,9 +481,4 @@ proof fn announcements_add_up(
   claim c.has_announced(a, first, third)
 
   prove third[first.size..] == second[first.size..] + third[second.size..]
-  prove every output: Effect {
-    c.is_on(output) == is_on_after(third[first.size..], output, a.is_on(output))
-  } by {
-    switches_add_up(second[first.size..], third[second.size..], output, a.is_on(output))
-  }
 }

@@ -70,12 +70,7 @@ pub fn Room.compile(design: Design, settings: Settings = Settings {}) -> Room fa
     })
   }
 
-  prove every at, span in taps_on {
-    every place in span.start..span.end { taps[place] == by_signal[at][place - span.start] }
-  }
-
   wiring = Wiring { design, settings, tables, taps, timeouts, nodes }
-  prove every at in 0..design.signals.size { identical(wiring.taps_on(at), by_signal[at]) }
   prove wiring.has_right_taps()
   Room { wiring: Frozen.of(wiring), chain: Frozen.of(design.chain) }
 }
@@ -116,13 +111,6 @@ fn taps_by_signal(design: Design) -> List<List<Tap>> {
   var by_signal = List.filled(design.signals.size, List<Tap>())
   all = taps_of(design)
   for done, tap in all {
-    invariant by_signal.size == design.signals.size
-    invariant every signal, taps in by_signal {
-      every other in taps {
-        other.when.signal == signal and condition_of(design, other.effect) == other.when
-      }
-    }
-
     invariant every other in all[..done] {
       other.when.signal < by_signal.size and by_signal[other.when.signal].has(other)
     }
@@ -155,17 +143,6 @@ fn taps_of(design: Design) -> List<Tap> {
   solves = List.filled_by(design.chain.links.size, at => {
     Tap { when: design.chain.links[at].plan.solved_when, effect: :solve(Puzzle { index: u32(at) }) }
   })
-
-  prove every effect: Effect {
-    if condition_of(design, effect) is some(when) {
-      Tap { when, effect } == match effect {
-        :lamp(lamp) => lamps[lamp.index]
-        :sound(sound) => sounds[sound.index]
-        :latch(latch) => latches[latch.index]
-        :solve(puzzle) => solves[puzzle.index]
-      }
-    }
-  }
 
   lamps + sounds + latches + solves
 }

@@ -43,7 +43,6 @@ internal fn Scanner.new(signals: [Signal], tables: Tables) -> Scanner {
   }
 
   values = signals.map(signal => signal.start)
-  prove values == starts(signals)
   Scanner {
     values,
     rows: tables.start_rows,
@@ -91,7 +90,6 @@ internal fn Scanner.settle(edit self, tables: Tables, max_scans: Int) -> u32? {
   var scans = 0, position = u32(0)
   while not @pending.is_empty() {
     invariant @is_running(tables) and @follows(old self)
-    invariant 0 <= scans <= max_scans and position <= @signals.size
     invariant scans < max_scans or every at in 0..position { not @pending.flags[at] }
     invariant plain_scan(@signals, @values, @changes, position, max_scans - scans) == plain
     decreases (max_scans - scans, @values.size - position)
@@ -105,7 +103,6 @@ internal fn Scanner.settle(edit self, tables: Tables, max_scans: Int) -> u32? {
         u32(@signals.size),
         max_scans - scans,
       )
-      proof stop_when_steady(@signals, @values, @changes, 0, max_scans - scans - 1)
       scans += 1
       position = 0
       continue
@@ -141,8 +138,7 @@ fn Scanner.next_state(edit self, tables: Tables, prop: u32) -> u8 {
   claim result < @signals[prop].states.size
   claim never panics
 
-  proof lookup_follows_rules(tables, @signals, @values, prop)
-  proof start_rows_are_right(tables, @signals)
+  proof lookup_follows_rules(tables, @signals, @values, prop)  // This is why one load is enough.
   @lookups +%= 1
   tables.next[Int(@rows[prop]) + @values[prop]]
 }
@@ -154,7 +150,6 @@ inline fn Scanner.enter(edit self, tables: Tables, prop: u32, state: u8) {
   claim @is_running(tables) and @has_made(old self, prop, state)
   claim never panics
 
-  proof start_rows_are_right(tables, @signals)
   @change(tables, prop, state)
   if @next_state(tables, prop) != state { @pending.add(prop) }
 }

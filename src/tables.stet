@@ -46,14 +46,11 @@ internal fn Tables.compile(signals: [Signal], max_table_bytes: Int) -> Tables fa
   var scratch = List.filled(signals.size, u8(0))
   for reader, prop in signals {
     invariant tables.layouts.size == reader and tables.start_rows.size == reader
-    invariant edges_from.size == signals.size and scratch.size == signals.size
-    invariant is_pooled(tables.next, known_tables)
-    invariant is_pooled(tables.terms, known_terms)
     invariant tables.next.size <= u32.max_value()
-    invariant every at, layout in tables.layouts { layout.is_right(signals, at) }
-    invariant every layout in tables.layouts { appears_at(tables.next, layout.table, layout.base) }
+
+    // Each table so far is right, and stays where it was put, since the pool only grows.
     invariant every at, layout in tables.layouts {
-      tables.start_rows[at] == layout.row(starts(signals))
+      layout.is_right(signals, at) and appears_at(tables.next, layout.table, layout.base)
     }
 
     invariant every signal, edges in edges_from {
@@ -68,39 +65,14 @@ internal fn Tables.compile(signals: [Signal], max_table_bytes: Int) -> Tables fa
     base = share(table, edit tables.next, edit known_tables)
     spec layout = Layout { table, base, state_count: prop.states.size, inputs }
     prove layout.is_right(signals, reader)
-    spec old_edges = edges_from
-    spec old_terms = tables.terms
     offset =
       connect(signals, u32(reader), inputs, edit edges_from, edit tables.terms, edit known_terms)
-    prove every signal, edges in edges_from {
-      are_edges_from(
-        signal,
-        signals[signal].value_count,
-        edges,
-        tables.layouts + [layout],
-        tables.terms,
-      )
-    } by {
-      edges_grow(
-        signal,
-        signals[signal].value_count,
-        old_edges[signal],
-        edges,
-        tables.layouts,
-        layout,
-        old_terms,
-        tables.terms,
-      )
-    }
 
     tables.start_rows.push(base + offset)
     tables.layouts = proof_only(tables.layouts + [layout])
   }
 
   tables.readers = flatten(edges_from, edit tables.edges)
-  prove every signal, span in tables.readers {
-    tables.edges[span.start..span.end] == edges_from[signal]
-  }
 
   tables
 }
@@ -140,7 +112,6 @@ fn connect(
   for done, input in inputs {
     invariant stride == stride_of(inputs, done, state_count)
     invariant offset == offset_of(inputs, done, state_count, starts(signals))
-    invariant is_pooled(terms, known) and (old terms).is_prefix_of(terms)
     invariant every signal, edges in edges_from {
       reads(inputs, done, signal) or edges == (old edges_from)[signal]
     }
@@ -167,15 +138,6 @@ fn connect(
     }
 
     first_term = share(run, edit terms, edit known)
-    prove has_terms(
-      terms,
-      Edge { reader, first_term },
-      inputs,
-      state_count,
-      input.signal,
-      signals[input.signal].value_count,
-    )
-    prove not reads(inputs, done, input.signal)
     edges_from[input.signal].push(Edge { reader, first_term })
     offset += run[signals[input.signal].start]
     stride *= u32(input.samples.size)
@@ -197,16 +159,7 @@ internal fn flatten<T: Copy + Owned>(groups: [List<T>], edit items: List<T>) -> 
   }
 
   var spans = List<Span>()
-  for done, group in groups {
-    invariant spans.size == done
-    invariant every at in 0..items.size {
-      any span in spans { span.start <= at < span.end }
-    }
-
-    invariant every at, span in spans {
-      span.start <= span.end <= items.size and identical(items[span.start..span.end], groups[at])
-    }
-
+  for group in groups {
     spans.push(Span { start: u32(items.size), end: u32(items.size + group.size) })
     items.extend(group)
   }
@@ -290,7 +243,6 @@ fn classify(signal: u32, value_count: Int, conditions: [Condition]) -> Input {
   var input = Input { signal, class_of: [], samples: [] }
   for n in 0..value_count {
     invariant input.signal == signal and input.class_of.size == n and input.is_sound()
-    invariant every condition in conditions { input.tells(condition) }
 
     value = u8(n)
     class = input.samples.find_where(sample => {
@@ -309,9 +261,7 @@ fn fits(prop: Signal, inputs: [Input], limit: Int) -> Bool {
   claim if result { stride_of(inputs, inputs.size, prop.states.size) <= limit }
 
   var size = prop.states.size
-  for done, input in inputs {
-    invariant size == stride_of(inputs, done, prop.states.size)
-
+  for input in inputs {
     if size > limit { return false }
     size *= input.samples.size
   }
@@ -341,7 +291,6 @@ fn table_of(
   }
 
   for row in 0..row_count {
-    invariant table.size == row * prop.states.size
     invariant every real: List<u8> {
       if are_possible(real, signals) and offset_of(inputs, inputs.size, 1, real) < row {
         has_row_for(table, prop, inputs, real)
@@ -385,14 +334,8 @@ fn sample_row(inputs: [Input], row: Int, edit values: [u8], signals: ProofOnly<L
     spec before = values
     values[input.signal] = input.samples[digits % input.samples.size]
     proof offset_changes(inputs, done, 1, before, input.signal, values[input.signal])
-    prove not reads(inputs, done, input.signal)
-    prove offset_of(inputs, done, 1, values) == offset_of(inputs, done, 1, before)
-    prove input.class_in(values) == digits % input.samples.size
-    proof next_digit(digits, input.samples.size, stride_of(inputs, done, 1))
     digits /= input.samples.size
   }
-
-  proof no_digits_left(digits, stride_of(inputs, inputs.size, 1))
 }
 
 // Adds the next state for each of a prop's states, while the signals have these values.
@@ -405,7 +348,6 @@ fn add_row(prop: Signal, values: [u8], edit table: List<u8>) {
 
   start = table.size
   for state in 0..prop.states.size {
-    invariant table.size == start + state and (old table).is_prefix_of(table)
     invariant every earlier in 0..state { table[start + earlier] == earlier }
 
     table.push(u8(state))
@@ -413,7 +355,6 @@ fn add_row(prop: Signal, values: [u8], edit table: List<u8>) {
 
   // Going backward lets an earlier rule overwrite a later one.
   for at, rule in reverse prop.rules {
-    invariant table.size == start + prop.states.size and (old table).is_prefix_of(table)
     invariant every state in 0..prop.states.size {
       table[start + state] == next_by_rules(prop.rules[at..], u8(state), values)
     }
@@ -482,9 +423,6 @@ internal proof fn lookup_follows_rules(
   spec at = tables.row(prop, values) + values[prop]
   claim 0 <= tables.row(prop, values) and at < tables.next.size <= u32.max_value()
   claim tables.next[at] == next_by_rules(signals[prop].rules, values[prop], values)
-
-  prove tables.layouts[prop].is_right(signals, prop)
-  prove has_row_for(tables.layouts[prop].table, signals[prop], tables.layouts[prop].inputs, values)
 }
 
 // When a signal changes, its edges say just how each prop's row does.
@@ -521,18 +459,11 @@ internal proof fn edges_track_rows(
     tables.row(prop, after) == tables.row(prop, values) or any edge in edges { edge.reader == prop }
   }
 
-  prove are_edges_from(signal, signals[signal].value_count, edges, tables.layouts, tables.terms)
   prove every prop, layout in tables.layouts {
     tables.row(prop, values) >= layout.term(signal, values[signal])
       and tables.row(prop, after)
         == tables.row(prop, values) - layout.term(signal, values[signal]) + layout.term(signal, to)
   } by {
     offset_changes(layout.inputs, layout.inputs.size, layout.state_count, values, signal, to)
-  }
-
-  prove every prop, layout in tables.layouts {
-    layout.inputs.is_empty() or signals[prop].is_prop()
-  } by {
-    prove layout.is_right(signals, prop)
   }
 }

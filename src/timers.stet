@@ -40,9 +40,7 @@ internal fn Timers.first(self) -> Timer? {
     }
   }
 
-  prove every at in 0..@heap.size { not @heap[at].is_before(@heap[0]) } by {
-    top_is_first(@heap, at)
-  }
+  prove every at in 0..@heap.size { not @heap[at].is_before(@heap[0]) }
 
   try @heap.first()
 }
@@ -100,7 +98,7 @@ fn sift(
   var hole = start
   while hole > 0 and timer.is_before(heap[(hole - 1) / 2]) {
     invariant is_indexed_but(heap, places, deadlines, hole, timer)
-    invariant is_heap_but(heap, hole)
+    invariant is_heap_but(heap, hole)  // Only the hole can be out of order.
 
     parent = (hole - 1) / 2
     put(edit heap, edit places, hole, heap[parent])
@@ -191,11 +189,4 @@ spec fn is_heap_but(heap: [Timer], hole: Int) -> Bool {
       at == hole or not heap[at].is_before(heap[(at - 1) / 2])
     }
   }
-}
-
-proof fn top_is_first(heap: [Timer], at: Int) {
-  require is_heap(heap), 0 <= at < heap.size
-  claim not heap[at].is_before(heap[0])
-
-  if at > 0 { top_is_first(heap, (at - 1) / 2) }
 }

@@ -20,7 +20,6 @@ proof fn survey_finds_needed(director: Director, events: [Event], puzzle: Int) {
   claim if is_needed(director.chain, events, puzzle) { director.is_on_way_out(puzzle) }
   decreases director.chain.links.size - puzzle
 
-  prove director.is_surveyed_at(puzzle)
   prove every later in puzzle + 1..director.chain.links.size {
     if director.chain.puts_before(puzzle, later) and is_needed(director.chain, events, later) {
       director.is_finished(puzzle) or director.outlooks[puzzle].feeds_exit

@@ -31,8 +31,4 @@ proof fn stop_when_steady(
     plain_scan(signals, values, changes, at, scans_left)
       == Outcome { values, changes, runaway: none }
   }
-
-  if are_steady(signals, values) {
-    skip_steady(signals, values, changes, at, u32(signals.size), scans_left)
-  }
 }

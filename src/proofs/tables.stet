@@ -160,37 +160,6 @@ spec fn are_edges_from(
     }
 }
 
-proof fn edges_grow(
-  signal: Int,
-  value_count: Int,
-  before: [Edge],
-  edges: [Edge],
-  layouts: [Layout],
-  layout: Layout,
-  old_terms: [u32],
-  terms: [u32],
-) {
-  require are_edges_from(signal, value_count, before, layouts, old_terms),
-    old_terms.is_prefix_of(terms)
-  require if reads(layout.inputs, layout.inputs.size, signal) {
-    has_new_edge(before, edges, layouts.size)
-      and has_terms(
-        terms,
-        edges[edges.size - 1],
-        layout.inputs,
-        layout.state_count,
-        signal,
-        value_count,
-      )
-  } else {
-    edges == before
-  }
-
-  claim are_edges_from(signal, value_count, edges, layouts + [layout], terms)
-
-  prove every at, edge in before { edges[at] == edge }
-}
-
 proof fn term_of_input(inputs: [Input], count: Int, unit: Size, at: Int, value: Int) {
   require 0 <= at < count <= inputs.size
   require every other, input in inputs { other == at or input.signal != inputs[at].signal }
@@ -240,24 +209,7 @@ proof fn offset_is_in_table(inputs: [Input], count: Int, unit: Size, values: [u8
   require 0 <= count <= inputs.size, are_readable(inputs, count, values)
   claim offset_of(inputs, count, unit, values) + unit <= stride_of(inputs, count, unit)
 
-  if count > 0 {
-    offset_is_in_table(inputs, count - 1, unit, values)
-    mul_monotonic(
-      inputs[count - 1].class_in(values) + 1,
-      inputs[count - 1].samples.size,
-      stride_of(inputs, count - 1, unit),
-    )
-  }
-}
-
-proof fn next_digit(digits: Int, base: Int, stride: Int) {
-  require digits >= 0, base > 0
-  claim digits * stride == digits / base * (stride * base) + digits % base * stride
-}
-
-proof fn no_digits_left(digits: Int, stride: Int) {
-  require digits >= 0, stride >= 0
-  claim digits == 0 or digits * stride >= stride
+  if count > 0 { offset_is_in_table(inputs, count - 1, unit, values) }
 }
 
 proof fn same_row_same_classes(inputs: [Input], count: Int, a: [u8], b: [u8]) {
@@ -266,19 +218,8 @@ proof fn same_row_same_classes(inputs: [Input], count: Int, a: [u8], b: [u8]) {
   claim every at in 0..count { inputs[at].class_in(a) == inputs[at].class_in(b) }
 
   if count > 0 {
-    offset_is_in_table(inputs, count - 1, 1, a)
     offset_is_in_table(inputs, count - 1, 1, b)
-    spec input = inputs[count - 1]
-    spec stride = stride_of(inputs, count - 1, 1)
-    if input.class_in(a) < input.class_in(b) {
-      mul_monotonic(input.class_in(a) + 1, input.class_in(b), stride)
-    }
 
-    if input.class_in(b) < input.class_in(a) {
-      mul_monotonic(input.class_in(b) + 1, input.class_in(a), stride)
-    }
-
-    prove input.class_in(a) == input.class_in(b)
     same_row_same_classes(inputs, count - 1, a, b)
   }
 }
@@ -305,9 +246,6 @@ proof fn same_row_same_step(inputs: [Input], rules: [Rule], a: [u8], b: [u8]) {
   }
 
   same_row_same_classes(inputs, inputs.size, a, b)
-  prove every rule in rules {
-    every condition in rule.when { condition.holds(a) == condition.holds(b) }
-  }
 }
 
 // Adding the row for some sampled values keeps the earlier rows, and serves all that share it.
