@@ -50,8 +50,8 @@ pub type Game {
   }
 
   // Every hint was given while all of its clues held, and before its puzzle's condition ever had.
-  claim every event in @taken + @events {
-    if event.what is :hint(hint) { was_timely(@wiring, @hinted, hint) }
+  claim every place, event in @taken + @events {
+    if event.what is :hint(hint) { was_timely(@wiring, @hinted, place, hint) }
   }
 
   // A puzzle whose condition has ever held is finished, and no other is counted as solved.
@@ -71,8 +71,9 @@ pub type Game {
       and 0s <= @now <= min(@next_review, @wiring.settings.time_limit)
   }
 
-// A hint, with the values that the signals had as it was given, and all that they'd had until then.
-spec data HintGiven { hint: Hint, values: List<u8>, past: List<List<u8>> }
+// A hint's place among the events, the values that the signals had as it was given, and all that
+// they'd had until then.
+spec data HintGiven { place: Int, values: List<u8>, past: List<List<u8>> }
 
 // What the props have to react to.
 type Cause = reading(u32) | timer(u32) | moves([State])
@@ -402,7 +403,15 @@ fn Game.hint(edit self, was_asked: Bool) {
   if @ending is not none { return }
   hint = @director.give_hint(@rig.scanner.values, @now, @wiring.settings, was_asked) else return
   @events.push(Event { at: @now, what: :hint(hint) })
-  @hinted = proof_only(@hinted + [HintGiven { hint, values: @rig.scanner.values, past: @rig.past }])
+  @hinted = proof_only(
+    @hinted + [
+      HintGiven {
+        place: @taken.size + old @events.size,
+        values: @rig.scanner.values,
+        past: @rig.past,
+      },
+    ]
+  )
   proof fair_hint_is_ready(
     old @director,
     @taken + old @events,
@@ -477,10 +486,10 @@ spec fn are_solves_right(wiring: Wiring, rig: Rig, director: Director) -> Bool {
   }
 }
 
-spec fn was_timely(wiring: Wiring, hinted: [HintGiven], hint: Hint) -> Bool {
+spec fn was_timely(wiring: Wiring, hinted: [HintGiven], place: Int, hint: Hint) -> Bool {
   link = wiring.design.chain.links.get(hint.puzzle.index) else return false
   any given in hinted {
-    given.hint == hint
+    given.place == place
       and (every clue in link.plan.clues { clue.holds(given.values) })
       and every values in given.past { not link.plan.solved_when.holds(values) }
   }
