@@ -71,6 +71,8 @@ Every 30 seconds, the director compares the longest remaining chain of puzzles w
 - **Bonuses.** It offers a `:bonus` puzzle if that leaves 5 minutes to spare, and withdraws it if time gets short.
 - **Hints.** It gives one when the team asks, and otherwise at most every 3 minutes, when a puzzle has overrun or its chain is late. The longest chain comes first.
 
+Do the checklist in order, with the props stopped. They stop when a game ends, so only the checklist of a game that's still running begins with `:stop_game`.
+
 ## Speed
 A prop's step is one load from a table of bytes, and a prop is only visited if its state or an input that matters to it has changed. Its table has a row for each combination of inputs that its rules tell apart, so one with more than about 19 inputs has to be split, or given a larger `max_table_bytes`.
 
@@ -80,12 +82,40 @@ A prop's step is one load from a table of bytes, and a prop is only visited if i
 | 100,000 props, 5 million actions | 0.1 s | About 1 s |
 
 ## What's proved
-- In any state of a game, `apply` accepts an emergency or a power loss, and if the exit was locked, the very next event releases it, with no delay. A game that has ended stays ended, with every latch released.
-- If a script plays to its end, the exit was released by the time of each emergency and power loss in it, in whatever order they were written.
-- The director only gives a hint for a puzzle that it has as in play and unsolved, whose objects the team has, and all of whose clues hold at that moment. Noticing that a puzzle has been solved, or that the team has come to one, is only tested.
-- No object is ever removed while a required puzzle that's unsolved needs it, and a required puzzle is never skipped. Sparing the objects of an optional puzzle that a required one waits for is only tested.
+These hold for every compiled room, and for any order of calls on a `Game`, which is also what `Rehearsal.play` uses. src/history.stet has the rules on events, and src/game.stet has most of the others.
+
+**The exit**
+- `apply` always accepts an emergency or a power loss. If the exit was locked, the very next event releases it, and each latch that was locked gets its release event in the same instant. After that, no event locks anything.
+- `Game.new`, `apply`, `run_until`, `take_events`, `checklist` and `Rehearsal.play` never panic or loop forever, unless memory runs out. That doesn't say how long they take: a sensor that chatters every microsecond for an hour is billions of steps.
+- A script plays to its end unless one of its cues is invalid. Its events then include the exit's release, no later than the time limit or any emergency or power loss in the script, and they leave every latch released.
+
+**Hints**
+- A hint is never about a puzzle that was skipped, or whose condition has ever held, however briefly.
+- At that moment, all of the puzzle's clues hold by the sensors' readings. Earlier events show that every puzzle in its `after`, or that gives something it needs, was solved or skipped, that none of its objects was removed, and that it was offered if it's a bonus.
+
+**Shortcuts**
+- No `:removed` event takes an object from an unfinished puzzle that's required, or that a required one is waiting for through other unfinished ones. A required puzzle is never skipped, and none counts as solved unless its condition has held.
+- The proof stops at objects. A shortcut's `moves` are the designer's, and could still put a prop where its puzzle can't be solved.
+
+**Props**
+- From any readings and states, the packed tables make just the moves, in just the order, of a plain PLC that reads every rule of every prop in every scan. The watchdog trips just when that PLC's would.
+- Between calls in a running game, no prop has a move left to make, each lamp is lit and each latch released just if its condition holds, and the events so far say the same.
+
+**The checklist**
+- It stops a running game first, and has a chore for every fault, every sensor and prop that's out of place, every lit lamp, every latch and the exit. No chore moves a sensor or a prop to anywhere but its start.
+
+The proofs rely on the claims of Stet's standard library, a few of which aren't proved themselves.
 
 ## What's only tested
-The packed tables, timers, faults, output events and checklist are compared with a plain model on random rooms. The director's decisions are compared with a plain director's on random chains, where every required puzzle also has to stay solvable.
+Whole games are compared, event by event, with a plain model on random rooms. Some have up to 150 sensors and props, of up to 256 values each. Others have up to 8 puzzles, which the props solve and whose shortcuts and bonuses move the props. That covers what the proofs leave out:
+- That a `Design` records the rules, outputs and puzzles that it was given, and that `Room.compile` accepts it.
+- What a moved or faulty sensor reports, and that `:force`, `moves` and `opens` put the props in their states.
+- That timeouts and chatter fall at the right times and in the right order. The heap that holds them is proved, and so is that none is left overdue.
+- Sounds, and the order and times of the other outputs' events.
+- That the director does give hints, take shortcuts and offer bonuses, which it picks, and when. On random chains, every required puzzle also has to stay solvable.
+- That solving the last required puzzle releases the exit.
+- The chores for objects, the power and the emergency button, and that doing the chores in order resets the room, whether or not its game had ended.
 
-Indexes and arithmetic are checked at run time. Only the step that releases the exit and the latches is proved not to panic. A call that only reads, such as `status` or `event_text`, may panic if it's given a handle from another design.
+The wording of events, chores and errors is tested by examples.
+
+Indexes and arithmetic in `Design`, `Room.compile` and the calls that only read are checked at run time. One such as `status` or `event_text` may panic if it's given a handle from another design.
