@@ -87,7 +87,7 @@ These hold for every compiled room, and for any order of calls on a `Game`, whic
 **The exit**
 - `apply` always accepts an emergency or a power loss. If the exit was locked, the very next event releases it, and each latch that was locked gets its release event in the same instant. After that, no event locks anything.
 - `Game.new`, `apply`, `run_until`, `take_events`, `checklist` and `Rehearsal.play` never panic or loop forever, unless memory runs out. That doesn't say how long they take: a sensor that chatters every microsecond for an hour is billions of steps.
-- A script plays to its end unless one of its cues is invalid. Its events then include the exit's release, no later than the time limit or any emergency or power loss in the script, and they leave every latch released.
+- A script plays to its end unless one of its cues is invalid. Its events then include the exit's release, no later than the time limit or any emergency or power loss in the script, and they leave every latch released. A cue from before the start counts as at the start.
 
 **Hints**
 - A hint is never about a puzzle that was skipped, or whose condition has ever held, however briefly.

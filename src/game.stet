@@ -97,6 +97,7 @@ pub fn Game.new(room: Room) -> Game {
 pub fn Game.take_events(edit self) -> List<Event> {
   claim result == old @events and @events.is_empty() and @taken == old @taken + result
   claim never panics
+  claim terminates
 
   @taken = proof_only(@taken + @events)
   replace(edit @events, [])
