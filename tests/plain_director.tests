@@ -152,14 +152,15 @@ pub fn Story.is_won(self) -> Bool {
   not required.is_empty() and required.all(task => task.finished_at is not none)
 }
 
-// Times and chains are judged as they stood when the review began, which is `before`.
-pub fn Story.try_shortcut(edit self, before: Story, at: Int) -> List<Happening> {
-  task = before.tasks[at]
+// A review tries the puzzles on the way out, and then the side puzzles.
+pub fn Story.try_shortcut(edit self, at: Int, is_way_out: Bool) -> List<Happening> {
+  task = copy @tasks[at]
   if task.kind is :required or not @is_open(at) { return [] }
-  if @is_equipped(at) and not before.is_late(at) { return [] }
+  if (@way_out(at) is not none) != is_way_out { return [] }
+  if @is_equipped(at) and not @is_late(at) { return [] }
   victims =
     @all().filter(other => other != at and @tasks[other].needs.any(need => task.removes.has(need)))
-  if victims.any(other => not @is_done(other) and before.way_out(other) is not none) { return [] }
+  if victims.any(other => @way_out(other) is not none) { return [] }
   var decisions: List<Happening> = [:skipped(task.puzzle)]
   @tasks[at].finished_at = @now
   for object in task.removes {
@@ -170,10 +171,10 @@ pub fn Story.try_shortcut(edit self, before: Story, at: Int) -> List<Happening> 
   decisions
 }
 
-pub fn Story.offer_bonus(edit self, before: Story) -> Int? {
-  var spare = @settings.time_limit - @now - before.time_to_exit() - @settings.bonus_margin
+pub fn Story.offer_bonus(edit self) -> Int? {
+  var spare = @settings.time_limit - @now - @time_to_exit() - @settings.bonus_margin
   for at in @all() {
-    if before.is_open(at) and before.way_out(at) is none { spare -= before.work(at) }
+    if @is_open(at) and @way_out(at) is none { spare -= @work(at) }
   }
 
   offered = try @all().find_where(
@@ -183,31 +184,31 @@ pub fn Story.offer_bonus(edit self, before: Story) -> Int? {
   offered
 }
 
-pub fn Story.due_for_hint(self, before: Story) -> List<Int> {
+pub fn Story.due_for_hint(self) -> List<Int> {
   @all().filter(at => {
     @is_open(at)
       and min(@time_on(at), @now - @last_hint_at) >= @settings.hint_gap
-      and (@time_on(at) >= @tasks[at].takes or before.is_late(at))
+      and (@time_on(at) >= @tasks[at].takes or @is_late(at))
   })
 }
 
 // A whole review, in a room where no decision moves a prop.
 fn Story.review(edit self) -> List<Happening> {
-  before = copy self
   var decisions = List<Happening>()
-  for at in before.all() { decisions += @try_shortcut(before, at) }
-  if @offer_bonus(before) is some(at) { decisions.push(:offered(@tasks[at].puzzle)) }
-  decisions + @hint(before, @due_for_hint(before))
+  for is_way_out in [true, false] {
+    for at in @all() { decisions += @try_shortcut(at, is_way_out) }
+  }
+
+  if @offer_bonus() is some(at) { decisions.push(:offered(@tasks[at].puzzle)) }
+  decisions + @hint(@due_for_hint())
 }
 
-pub fn Story.hint(edit self, before: Story, candidates: [Int]) -> List<Happening> {
+pub fn Story.hint(edit self, candidates: [Int]) -> List<Happening> {
   ready = candidates.filter(at => {
     @is_open(at) and @is_equipped(at) and @tasks[at].is_clue_shown and @tasks[at].hints < hint_count
   })
 
-  at = copy ready.min_by(
-    n => (before.way_out(n) is none, -(before.way_out(n) else before.work(n)), n)
-  ) else return []
+  at = copy ready.min_by(n => (@way_out(n) is none, -(@way_out(n) else @work(n)), n)) else return []
   @last_hint_at = @now
   @tasks[at].hints += 1
   [:hint(Hint { puzzle: @tasks[at].puzzle, number: @tasks[at].hints })]
@@ -221,16 +222,23 @@ pub fn Story.chore_for(self, object: Object) -> Chore {
 
 // Applies the game's own events to a story, and checks each for harm.
 fn Story.watch(edit self, happenings: [Happening]) {
+  var dropped_side_work = List<Duration>()
   for what in happenings {
     match what {
       :solved(puzzle) | :skipped(puzzle) => {
-        edit task = @tasks.first_where(other => other.puzzle == puzzle) else panic("it's listed")
-        expect task.finished_at is none and (what is :solved(_) or task.kind is not :required)
-        task.finished_at = @now
+        at = @place_of(puzzle)
+        expect not @is_done(at) and (what is :solved(_) or @tasks[at].kind is not :required)
+        if what is :skipped(_) and @is_equipped(at) {
+          expect @is_late(at)
+          if @way_out(at) is none { dropped_side_work.push(@work(at)) }
+        }
+
+        @tasks[at].finished_at = @now
       }
       :removed(object) => @removed.push(object)
+      :offered(puzzle) => @tasks[@place_of(puzzle)].offered_at = @now
       :hint(hint) => {
-        at = @tasks.find_where(task => task.puzzle == hint.puzzle) else panic("it's listed")
+        at = @place_of(hint.puzzle)
         expect @is_reached(at) and @is_equipped(at) and @tasks[at].is_clue_shown
       }
       else => {}
@@ -238,6 +246,13 @@ fn Story.watch(edit self, happenings: [Happening]) {
   }
 
   expect @all().all(at => @tasks[at].kind is not :required or @is_possible(at))
+
+  // The team hasn't lost a side puzzle that it's now left with time for.
+  expect dropped_side_work.all(work => @time_to_exit() + work > @settings.time_limit - @now)
+}
+
+fn Story.place_of(self, puzzle: Puzzle) -> Int {
+  @tasks.find_where(task => task.puzzle == puzzle) else panic("it's listed")
 }
 
 // Checks that the game has just made these decisions, and that they did no harm.
@@ -248,6 +263,11 @@ fn check(edit game: Game, edit witness: Story, expected: [Happening]) {
 }
 
 test "the director does no harm, and agrees with a plain one" (seed: u32) {
+  // Few games have a review that skips puzzles both on the way out and off it.
+  for round in 0..20 { play(Int(seed) * 20 + round) }
+}
+
+fn play(seed: Int) {
   var rng = random.new(seed), design = Design.new()
   settings = Settings { time_limit: 5m * (2 + rng.below(10)), review_every: 1m }
   levers = List.filled_by(1 + rng.below(8), _ => design.sensor("lever"))
@@ -271,7 +291,7 @@ test "the director does no harm, and agrees with a plain one" (seed: u32) {
     witness.tasks[at].is_clue_shown = is_shown
     if rng.chance(0.1) {
       game.apply(:ask_for_hint)
-      check(edit game, edit witness, story.hint(story, story.all()))
+      check(edit game, edit witness, story.hint(story.all()))
     }
 
     // Now and then, the team guesses an answer that it hasn't come to.
@@ -286,6 +306,7 @@ test "the director does no harm, and agrees with a plain one" (seed: u32) {
     }
 
     story.now += 1m
+    witness.now += 1m
   }
 
   // Every object is accounted for, once.

@@ -144,29 +144,30 @@ fn Model.force(edit self, moves: [(Int, u8)]) {
 }
 
 fn Model.review(edit self) {
-  before = copy @story
-  for at in before.all() {
-    decisions = @story.try_shortcut(before, at)
-    for what in decisions { @emit(what) }
-    if not decisions.is_empty() { @force(@hookups[at].moves) }
-    if @is_over { return }
+  for is_way_out in [true, false] {
+    for at in @story.all() {
+      decisions = @story.try_shortcut(at, is_way_out)
+      for what in decisions { @emit(what) }
+      if not decisions.is_empty() { @force(@hookups[at].moves) }
+      if @is_over { return }
+    }
   }
 
-  if @story.offer_bonus(before) is some(at) {
+  if @story.offer_bonus() is some(at) {
     @emit(:offered(@story.tasks[at].puzzle))
     @force(@hookups[at].opens)
   }
 
-  @hint(before, @story.due_for_hint(before))
+  @hint(@story.due_for_hint())
 }
 
-fn Model.hint(edit self, before: Story, candidates: [Int]) {
+fn Model.hint(edit self, candidates: [Int]) {
   if @is_over { return }
-  for at in before.all() {
+  for at in @story.all() {
     @story.tasks[at].is_clue_shown = @hookups[at].clues.all(clue => @holds(clue))
   }
 
-  for what in @story.hint(before, candidates) { @emit(what) }
+  for what in @story.hint(candidates) { @emit(what) }
 }
 
 fn Model.end(edit self, release: Happening) {
@@ -440,7 +441,7 @@ fn Pair.play(edit self, until: Int = time_limit) -> Game {
 
     if @rng.chance(0.1) {
       game.apply(:ask_for_hint)
-      @model.hint(@model.story, @model.story.all())
+      @model.hint(@model.story.all())
     }
 
     @act(edit game)
