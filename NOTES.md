@@ -26,7 +26,7 @@
 - If a team asks for a hint and no puzzle can have one, nothing happens.
 - A shortcut is only taken once the team has come to its puzzle. It isn't taken if it would remove an object from an optional puzzle that a required one is waiting for.
 - A side puzzle that has lost one of its objects to a shortcut is skipped too.
-- A review judges times and chains as they stood when it began, even if a shortcut's moves solve a puzzle partway through it.
+- A review takes the shortcuts on the way out, then those of side puzzles, then offers a bonus and then gives a hint. Each decision goes by the chain that the earlier ones have left.
 - At most one bonus is offered in each review, and a bonus that was withdrawn isn't offered again.
 - What the players move after the game has ended is on the checklist too.
 - A lamp stays as it was when the game ended, so the checklist switches off each one that's lit.

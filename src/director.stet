@@ -94,7 +94,7 @@ internal fn Director.is_finished(self, puzzle: Int) -> Bool {
 }
 
 // Whether the team can't get out without finishing a puzzle. Any other is a side puzzle.
-fn Director.is_on_way_out(self, puzzle: Int) -> Bool {
+internal fn Director.is_on_way_out(self, puzzle: Int) -> Bool {
   not @is_finished(puzzle)
     and (@chain.links[puzzle].plan.role is :required or @outlooks[puzzle].feeds_exit)
 }
@@ -181,7 +181,7 @@ fn Director.finish(edit self, puzzle: Int, status: Status, now: Duration) {
 }
 
 // Works out how long each remaining chain will take, supposing that the team splits up where the
-// chain forks. The decisions below rely on this having just been called.
+// chain forks. The decisions below go by the last survey.
 internal fn Director.survey(edit self, now: Duration) {
   claim @is_surveyed()
   claim never panics

@@ -345,22 +345,52 @@ fn Game.review(edit self) {
   claim never panics
   claim terminates
 
-  chain = copy @director.chain
   @director.survey(@now)
-  for puzzle in 0..chain.links.size {
-    if @try_shortcut(puzzle) {
-      role = chain.links[puzzle].plan.role
-      @react(:moves((role.shortcut() else panic("the director took it")).moves))
-      if @ending is not none { return }
-    }
-  }
 
+  // The way out goes first, since shortening it may leave time for a side puzzle.
+  @take_shortcuts(is_way_out: true)
+  @take_shortcuts(is_way_out: false)
+  if @ending is not none { return }
   if @offer_bonus() is some(puzzle) {
+    chain = copy @director.chain
     :bonus(bonus) = chain.links[puzzle.index].plan.role else panic("it was held back")
-    @react(:moves(bonus.opens))
+    @move_props(bonus.opens)
   }
 
   @hint(was_asked: false)
+}
+
+// Takes the shortcuts that are due on the way out, or those off it. A skip changes the time to the
+// exit, but nothing that the others in its group are judged by, so one survey at the end will do.
+fn Game.take_shortcuts(edit self, is_way_out: Bool) {
+  proved require @director.is_surveyed()
+  claim @director.is_surveyed() and @starts_nothing_due(old self)
+  claim never panics
+  claim terminates
+
+  chain = copy @director.chain
+  var has_skipped = false
+  for puzzle, link in chain.links {
+    if @ending is not none { return }
+    if @director.is_on_way_out(puzzle) == is_way_out and @try_shortcut(puzzle) {
+      @move_props((link.plan.role.shortcut() else panic("the director took it")).moves)
+      has_skipped = true
+    }
+  }
+
+  if has_skipped { @director.survey(@now) }
+}
+
+// Makes the director's moves. If they solve a puzzle, any chain may have become shorter.
+fn Game.move_props(edit self, states: [State]) {
+  proved require @director.is_surveyed() and are_states(@wiring.design.signals, states)
+  claim @director.is_surveyed() and @starts_nothing_due(old self)
+  claim never panics
+  claim terminates
+
+  earlier = @events.size
+  @react(:moves(states))
+  if @events[earlier..].any(event => event.what is :solved(_)) { @director.survey(@now) }
 }
 
 inline fn Game.try_shortcut(edit self, puzzle: Int) -> Bool {
