@@ -55,6 +55,18 @@ test "it covers what happens after the game has ended" {
   expect game.checklist() == [:restore_power, :move(lever, 0), :lock_exit]
 }
 
+test "it covers a prop that the game master moves after the game has ended" {
+  var design = Design.new()
+  chest = design.prop("chest", ["shut", "open"])
+  _ = design.lamp("treasure", chest.is_in("open"))
+  var game = Game.new(Room.compile(design))
+  game.run_until(61m)
+  _ = game.take_events()
+  game.apply(:force(chest.state("open")))
+  expect news(edit game) == []
+  expect game.checklist() == [:reset(chest.state("shut")), :lock_exit]
+}
+
 test "a game that's still running is stopped first, and its lit lamps are switched off" {
   var design = Design.new()
   torch = design.sensor("the torch")
