@@ -201,6 +201,20 @@ pub fn Game.apply(edit self, action: Action) fails BadAction {
     }
   }
 
+  // The checklist hears of whatever is moved or broken, even once the game has ended. Until then, a
+  // prop's rules may move it on again.
+  claim if succeeds {
+    match action {
+      :set(sensor, level) => @rig.sensors.positions[sensor.signal] == level
+      :fault(sensor, _) => @rig.sensors.faults.has(sensor.signal)
+      :repair(sensor) => not @rig.sensors.faults.has(sensor.signal)
+      :force(state) => old @ending is none or @rig.scanner.values[state.signal] == state.value
+      :emergency => @rig.had_emergency
+      :power_loss => @rig.has_lost_power
+      :ask_for_hint => true
+    }
+  }
+
   claim succeeds == is_valid_in(@wiring.design, action)
   claim if fails { identical(self, old self) }
   claim @now == old @now
@@ -475,6 +489,7 @@ fn Game.end(edit self, ending: Ending) {
 
 fn Game.darken(edit self) {
   proved require @ending is not none
+  claim @rig.has_lost_power
   claim every event in @events[old @events.size..] { event.at == @now }
   claim never panics
   claim terminates

@@ -275,6 +275,7 @@ internal fn Rig.damage(
   proved require @fits(wiring)
     and is_sensor(wiring, sensor)
     and is_possible(fault, wiring.design.signals[sensor])
+  claim @sensors.faults.has(sensor)
   claim @fits(wiring) and if (old self).is_running(wiring, now) { @is_running(wiring, now) }
   claim never panics
   claim terminates
@@ -294,6 +295,7 @@ internal fn Rig.repair(
   now: ProofOnly<Duration>,
 ) {
   proved require @fits(wiring) and is_sensor(wiring, sensor)
+  claim not @sensors.faults.has(sensor)
   claim @fits(wiring) and if (old self).is_running(wiring, now) { @is_running(wiring, now) }
   claim never panics
   claim terminates
@@ -361,7 +363,7 @@ internal fn Rig.release_latches(edit self, at: Duration, edit events: List<Event
 internal fn Rig.lose_power(edit self, at: Duration, edit events: List<Event>) {
   proved require @has_own_handles()
   claim @has_own_handles() and @lamps.size == old @lamps.size
-  claim every state in @lamps { not state.is_lit }
+  claim @has_lost_power and every state in @lamps { not state.is_lit }
   claim @has_announced(old self, old events, events)
   claim every event in events[old events.size..] { event.at == at and event.what is :lamp_off(_) }
   claim never panics

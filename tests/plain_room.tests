@@ -137,10 +137,13 @@ fn Model.scan(edit self) -> State? {
   none
 }
 
+// A prop can still be moved once the game is over, but nothing reacts.
 fn Model.force(edit self, moves: [(Int, u8)]) {
-  if @is_over { return }
-  for (at, value) in moves { @set(at, value) }
-  @settle()
+  for (at, value) in moves {
+    if @is_over { @parts[at].value = value } else { @set(at, value) }
+  }
+
+  if not @is_over { @settle() }
 }
 
 fn Model.review(edit self) {
@@ -247,7 +250,7 @@ fn Model.do_chore(edit self, chore: Chore) {
     :reset(state) => {
       at = @parts.find_where(part => part.kind is :prop(prop) and prop.state("0") == state)
         else panic("a prop is reset to its first state")
-      if @is_over { @parts[at].value = 0 } else { @force([(at, 0)]) }
+      @force([(at, 0)])
     }
     :switch_off(lamp) => @turn_off(:lamp(lamp))
     :lock(latch) => @turn_off(:latch(latch))
