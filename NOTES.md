@@ -28,5 +28,5 @@
 - A side puzzle that has lost one of its objects to a shortcut is skipped too.
 - A review takes the shortcuts on the way out, then those of side puzzles, then offers a bonus and then gives a hint. Each decision goes by the chain that the earlier ones have left.
 - At most one bonus is offered in each review, and a bonus that was withdrawn isn't offered again.
-- What the players move after the game has ended is on the checklist too.
+- What the players or the game master move after the game has ended is on the checklist too.
 - A lamp stays as it was when the game ended, so the checklist switches off each one that's lit.

@@ -176,7 +176,7 @@ pub fn Game.run_until(edit self, time: Duration) {
 }
 
 // Takes an action now, and lets the room react. An action that's refused changes nothing. Once the
-// game has ended, sensors can still be moved, broken and repaired, but nothing reacts.
+// game has ended, props and sensors can still be moved, broken or repaired, but nothing reacts.
 pub fn Game.apply(edit self, action: Action) fails BadAction {
   // Whatever state the room is in, these are accepted, and the very next event releases the exit.
   claim if action is :emergency | :power_loss { succeeds and @ending is not none }
@@ -243,6 +243,8 @@ pub fn Game.apply(edit self, action: Action) fails BadAction {
       @rig.repair(proof_only(@wiring.value), sensor.signal, proof_only(@now))
       @react(:reading(sensor.signal))
     }
+    :force(state) if @ending is not none =>
+      @rig.scanner.set_while_stopped(state.signal, state.value)
     :force(state) => @react(:moves([state]))
     :ask_for_hint => {
       @director.survey(@now)

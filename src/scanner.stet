@@ -74,6 +74,14 @@ internal fn Scanner.set_state(edit self, tables: Tables, prop: u32, state: u8) {
   if @values[prop] != state { @enter(tables, prop, state) }
 }
 
+// Only records a prop's state, so the scanner can't be run afterward.
+internal fn Scanner.set_while_stopped(edit self, prop: u32, state: u8) {
+  proved require prop < @values.size
+  claim @values == (old @values).with_item_at(prop, state)
+
+  @values[prop] = state
+}
+
 // Returns none once the room is steady, or a prop that's still moving after `max_scans` scans.
 internal fn Scanner.settle(edit self, tables: Tables, max_scans: Int) -> u32? {
   proved require @is_running(tables) and max_scans >= 0
