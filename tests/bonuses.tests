@@ -1,4 +1,4 @@
-import puzzleroom { Bonus, Design, Event, Game, PuzzlePlan, Room, Sensor, Settings, Shortcut }
+import puzzleroom { Bonus, Design, Event, Game, Hint, PuzzlePlan, Room, Sensor, Settings, Shortcut }
 import ./helpers { add_levers, lever_plan, news }
 
 fn quiet(lever: Sensor, takes: Duration) -> PuzzlePlan {
@@ -75,4 +75,30 @@ test "only another bonus may wait for a bonus" {
   expect design.puzzle(PuzzlePlan { ..quiet(lever, 1m), after: [extra] }) fails :waits_for_bonus(_)
   expect design.puzzle(PuzzlePlan { ..quiet(lever, 1m), needs: [gem] }) fails :waits_for_bonus(_)
   expect design.puzzle(PuzzlePlan { ..bonus(lever, 1m), needs: [gem] }) succeeds
+}
+
+test "if a bonus's opening solves a puzzle, the hint goes to the chain that's then the longest" {
+  var design = Design.new()
+  levers = add_levers(edit design, 4)
+  vault = design.prop("vault", ["shut", "open"])
+  before_vault = design.puzzle(lever_plan(levers[0], 1m))
+  crack = design.puzzle(PuzzlePlan {
+    name: "vault",
+    solved_when: vault.is_in("open"),
+    takes: 20m,
+    after: [before_vault],
+  })
+
+  riddle = design.puzzle(lever_plan(levers[1], 2m))
+  gate = design.puzzle(quiet(levers[2], 5m))
+  role = Bonus { opens: [vault.state("open")] }
+  extra = design.puzzle(PuzzlePlan { ..quiet(levers[3], 5m), role: :bonus(role), after: [gate] })
+
+  // The bonus is offered in the review at which both hints fall due.
+  var game = Game.new(Room.compile(design))
+  game.run_until(2m + 45s)
+  game.apply(:set(levers[2], 1))
+  game.run_until(3m)
+  hint = Hint { puzzle: riddle, number: 1 }
+  expect news(edit game) == [:solved(gate), :offered(extra), :solved(crack), :hint(hint)]
 }
