@@ -1,10 +1,15 @@
 # Notes
 
 ## Open questions about the spec
+- **Should a glitch count as solving a puzzle?** Here it does, for good. So after a sensor shorts for 1 ms, a shortcut may remove an object that the team still needs to open that required puzzle's latch, and they're stuck. The controller can't tell that from a real solve. The alternative is never to remove what any required puzzle needs, solved or not, which would block more shortcuts.
+- **Should a shortcut's `moves`, or a bonus's `opens`, be checked?** The spec only protects objects. Here they may jam a required puzzle's prop, and nothing warns of it. The alternative is to refuse moves on any prop that a required puzzle depends on, which would also refuse harmless ones.
+- **Should the director plan on skipping the puzzles further on?** Here it counts them in full. With 30 minutes for optional puzzles of 1 and 25 minutes and then a required one of 10, it skips both, though the first would fit. The alternative is to count only the required ones, so that it's the later puzzles that go.
+- **Do side puzzles add up?** These are the ones that the exit isn't waiting for. Here they're added up before a bonus is offered, but each is skipped only once it no longer fits by itself. The alternative is to drop some until all fit together.
+- **Should a handle from another design always be refused?** Here it's refused if it fits nothing, and otherwise means whatever has its place. So a script can be replayed on a rebuilt room, but if a sensor was inserted, it moves the wrong one without warning. Refusing it would need each design to have an identity.
 - **Can a game go on after an emergency or a power loss?** The spec doesn't say. Here either one ends the game, since carrying on would mean locking the exit again.
 - **Whose view decides that a clue is available?** Here it's the controller's, which has only its sensors' readings. A faulty sensor can fool it, as it would in the wired room, and a rehearsal should show that.
 - **Are the props live during a reset?** The spec doesn't say. Here they aren't, since no order of chores can reset two live props that hold each other open. They stop when a game ends, and stay stopped until the next one starts, even if the power is restored. So the checklist of a game that's still running begins with "stop the game", and the wired room needs a way to do that.
-- **How large is a room?** The spec gives no size. The package is timed on a room of ordinary size, and on one of 100,000 props.
+- **How large is a room?** The spec gives no size. The package is timed on a room of ordinary size, and on one of 100,000 props. Nothing limits the work that a game takes: every flip of a chatter and every review is a step, and thousands of shortcuts that wait on one object take seconds.
 
 ## Rules that must always hold
 1. The exit opens the moment that someone asks in an emergency or the power fails, whatever the room is doing, and it doesn't lock again.
@@ -14,10 +19,11 @@
 5. If I follow the checklist, the next team finds the room as this team did.
 
 ## Other rules
-- The exit is also released when the last required puzzle is solved, at the time limit, and when the watchdog stops props that never settle.
+- The exit is also released when the last required puzzle is solved, at the time limit, and when the watchdog stops the props.
 - However a game ends, every latch is released too, since one may hold an inner door. A power loss also darkens the lamps, even after the end.
 - A state that a prop leaves in the same instant still drives its lamps, sounds and latches.
-- A handle belongs to the design that made it. One from another design is refused if it fits nothing here, and otherwise means whatever has its place.
+- A sound whose condition holds in a reset room plays as the game starts.
+- Putting a prop in the state that it's already in doesn't restart its timeout.
 - Of things that fall at the same instant, the time limit comes first, then timers in the order that their props and sensors were added, then the director's review, and then the caller's actions.
 - A sensor has one fault at a time, and a new one replaces the old.
 - A puzzle counts as solved the first time that its condition holds, even by a guess or a sensor's fault, and it stays solved.

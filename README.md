@@ -59,7 +59,7 @@ demo/study.stet is a whole room to start from, with a dial, magnets, a drawer, a
 | `object(name, home)` | Something that puzzles give and need. |
 | `puzzle(plan)` | A puzzle, with its usual time, objects, clues, hints and role. Add them in an order in which they could be solved. |
 
-Props react as on a PLC. Each takes one step, in the order that they were added, and that repeats until none moves. A watchdog ends a game whose props never settle. The exit is built in, so no design can hold it shut.
+Props react as on a PLC. Each takes one step, in the order that they were added, and that repeats until none moves. A watchdog ends a game whose props are still moving after 1,000 scans in one instant, which `max_scans` can change. The exit is built in, so no design can hold it shut.
 
 ## Playing it
 `Rehearsal.play(room, script)` plays a whole script. To react to events as they come, make a `Game.new(room)`, and call `run_until(time)`, `apply(action)`, `take_events()` and `checklist()`. A game is a plain value, so you can copy one to try two futures.
@@ -67,7 +67,7 @@ Props react as on a PLC. Each takes one step, in the order that they were added,
 The actions are `:set`, `:fault` (`:stuck`, `:frozen` or `:chatter`), `:repair`, `:force` (the game master moves a prop), `:ask_for_hint`, `:emergency` and `:power_loss`.
 
 Every 30 seconds, the director compares the longest remaining chain of puzzles with the time that's left. `Settings` can change each of these times.
-- **Shortcuts.** It skips an `:optional` puzzle that the team has come to, if keeping it would make them late.
+- **Shortcuts.** It skips an `:optional` puzzle that the team has come to, if keeping it would make them late. The puzzles further on count at their usual times, even if they're optional too.
 - **Bonuses.** It offers a `:bonus` puzzle if that leaves 5 minutes to spare, and withdraws it if time gets short.
 - **Hints.** It gives one when the team asks, and otherwise at most every 3 minutes, when a puzzle has overrun or its chain is late. The longest chain comes first.
 
@@ -84,36 +84,40 @@ A prop's step is one load from a table of bytes, and a prop is only visited if i
 ## What's proved
 These hold for every compiled room, and for any order of calls on a `Game`, which is also what `Rehearsal.play` uses. src/history.stet has the rules on events, and src/game.stet has most of the others.
 
+The rules for hints and shortcuts go by what the sensors report. A faulty sensor can make a clue seem to be in view, or a puzzle seem solved, and a shortcut may then remove that puzzle's objects.
+
 **The exit**
 - `apply` always accepts an emergency or a power loss. If the exit was locked, the very next event releases it, and each latch that was locked gets its release event in the same instant. After that, no event locks anything.
 - `Game.new`, `apply`, `run_until`, `take_events`, `checklist` and `Rehearsal.play` never panic or loop forever, unless memory runs out. That doesn't say how long they take: a sensor that chatters every microsecond for an hour is billions of steps.
-- A script plays to its end unless one of its cues is invalid. Its events then include the exit's release, no later than the time limit or any emergency or power loss in the script, and they leave every latch released. A cue from before the start counts as at the start.
+- A script is only refused if one of its cues is invalid. Otherwise its events include the exit's release, no later than the time limit or any emergency or power loss in the script, and they leave every latch released. A cue from before the start counts as at the start.
 
 **Hints**
 - A hint is never about a puzzle that was skipped, or whose condition has ever held, however briefly.
-- At that moment, all of the puzzle's clues hold by the sensors' readings. Earlier events show that every puzzle in its `after`, or that gives something it needs, was solved or skipped, that none of its objects was removed, and that it was offered if it's a bonus.
+- At that moment, all of the puzzle's clues hold. Earlier events show that every puzzle in its `after`, or that gives something it needs, was solved or skipped, that none of its objects was removed, and that it was offered if it's a bonus.
 
 **Shortcuts**
 - No `:removed` event takes an object from an unfinished puzzle that's required, or that a required one is waiting for through other unfinished ones. A required puzzle is never skipped, and none counts as solved unless its condition has held.
 - The proof stops at objects. A shortcut's `moves` are the designer's, and could still put a prop where its puzzle can't be solved.
 
 **Props**
-- From any readings and states, the packed tables make just the moves, in just the order, of a plain PLC that reads every rule of every prop in every scan. The watchdog trips just when that PLC's would.
+- From any readings and states, the packed tables make just the moves, in just the order, of a plain PLC that reads every rule of every prop in every scan. Given the same limit on scans, the watchdog trips just when that PLC's would.
 - Between calls in a running game, no prop has a move left to make, each lamp is lit and each latch released just if its condition holds, and the events so far say the same.
 
 **The checklist**
 - It stops a running game first, and has a chore for every fault, every sensor and prop that's out of place, every lit lamp, every latch and the exit. No chore moves a sensor or a prop to anywhere but its start.
+- It goes by the game's records. `apply` records each sensor's move, fault and repair, and each prop that's forced after the end. That the rest of the game keeps those records right is only tested.
 
 The proofs rely on the claims of Stet's standard library, a few of which aren't proved themselves.
 
 ## What's only tested
 Whole games are compared, event by event, with a plain model on random rooms. Some have up to 150 sensors and props, of up to 256 values each. Others have up to 8 puzzles, which the props solve and whose shortcuts and bonuses move the props. That covers what the proofs leave out:
 - That a `Design` records the rules, outputs and puzzles that it was given, and that `Room.compile` accepts it.
-- What a moved or faulty sensor reports, and that `:force`, `moves` and `opens` put the props in their states.
+- What a moved or faulty sensor reports, and that `:force`, `moves` and `opens` put a running game's props in their states.
 - That timeouts and chatter fall at the right times and in the right order. The heap that holds them is proved, and so is that none is left overdue.
 - Sounds, and the order and times of the other outputs' events.
-- That the director does give hints, take shortcuts and offer bonuses, which it picks, and when. On random chains, every required puzzle also has to stay solvable.
-- That solving the last required puzzle releases the exit.
+- That the director does give hints, take shortcuts and offer bonuses, which it picks, and when. On random chains, every required puzzle also has to stay solvable, and no puzzle may be skipped while the remaining chain has time for it, unless it has lost an object.
+- That the team gets the objects that a solved or skipped puzzle gives.
+- That solving the last required puzzle releases the exit, that the exit stays locked until there's a reason to release it, and that its event gives the right reason. That includes the watchdog's keeping to `max_scans`.
 - The chores for objects, the power and the emergency button, and that doing the chores in order resets the room, whether or not its game had ended.
 
 The wording of events, chores and errors is tested by examples.
