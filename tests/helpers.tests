@@ -1,4 +1,4 @@
-import puzzleroom { Design, Game, Happening, PuzzlePlan, Sensor }
+import puzzleroom { Design, Game, Happening, Object, PuzzlePlan, Sensor, Shortcut }
 
 // Takes the game's events, and leaves out their times.
 pub fn news(edit game: Game) -> List<Happening> { game.take_events().map(event => event.what) }
@@ -6,6 +6,14 @@ pub fn news(edit game: Game) -> List<Happening> { game.take_events().map(event =
 // A puzzle that's solved by pulling a lever.
 pub fn lever_plan(lever: Sensor, takes: Duration = 10m) -> PuzzlePlan {
   PuzzlePlan { name: "lever", solved_when: lever.at(1), takes, hints: ["Look up.", "Pull it."] }
+}
+
+pub fn required(lever: Sensor, needs: List<Object> = []) -> PuzzlePlan {
+  PuzzlePlan { ..lever_plan(lever), hints: [], needs }
+}
+
+pub fn optional(lever: Sensor, removes: List<Object> = []) -> PuzzlePlan {
+  PuzzlePlan { ..required(lever), role: :optional(Shortcut { removes }) }
 }
 
 pub fn add_levers(edit design: Design, count: Size) -> List<Sensor> {

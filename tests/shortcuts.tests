@@ -1,13 +1,5 @@
-import puzzleroom { Design, Event, Game, Object, PuzzlePlan, Room, Sensor, Settings, Shortcut }
-import ./helpers { add_levers, lever_plan, news }
-
-fn required(lever: Sensor, needs: List<Object> = []) -> PuzzlePlan {
-  PuzzlePlan { ..lever_plan(lever), hints: [], needs }
-}
-
-fn optional(lever: Sensor, removes: List<Object> = []) -> PuzzlePlan {
-  PuzzlePlan { ..required(lever), role: :optional(Shortcut { removes }) }
-}
+import puzzleroom { Design, Event, Game, PuzzlePlan, Room, Settings, Shortcut }
+import ./helpers { add_levers, lever_plan, news, optional, required }
 
 fn start(design: Design, time_limit: Duration) -> Game {
   Game.new(Room.compile(design, Settings { time_limit }))
