@@ -27,6 +27,7 @@ pub type Game {
   // The events before those.
   internal readonly taken: ProofOnly<List<Event>> = proof_only([]),
   hinted: ProofOnly<List<HintGiven>> = proof_only([]),
+  shortcuts: ProofOnly<List<ShortcutTried>> = proof_only([]),
 }
   // Once the exit is released, it stays released, and so does every latch.
   claim if @ending is not none {
@@ -54,6 +55,11 @@ pub type Game {
     if event.what is :hint(hint) { was_timely(@wiring, @hinted, place, hint) }
   }
 
+  // An object was only removed while every required puzzle that needs it had its condition met.
+  claim every place, event in @taken + @events {
+    if event.what is :removed(object) { was_spare(@wiring, @shortcuts, place, object) }
+  }
+
   // A puzzle whose condition has ever held is finished, and no other is counted as solved.
   claim are_solves_right(@wiring, @rig, @director) and @rig.solves.is_empty()
 
@@ -74,6 +80,9 @@ pub type Game {
 // A hint's place among the events, the values that the signals had as it was given, and all that
 // they'd had until then.
 spec data HintGiven { place: Int, values: List<u8>, past: List<List<u8>> }
+
+// The places of a shortcut's events, and the values that the signals had as it was tried.
+spec data ShortcutTried { start: Int, end: Int, values: List<u8> }
 
 // What the props have to react to.
 type Cause = reading(u32) | timer(u32) | moves([State])
@@ -421,6 +430,15 @@ inline fn Game.try_shortcut(edit self, puzzle: Int) -> Bool {
   claim never panics
 
   is_taken = @director.try_shortcut(puzzle, @now, @wiring.settings, edit @events, @taken)
+  @shortcuts = proof_only(
+    @shortcuts + [
+      ShortcutTried {
+        start: @taken.size + old @events.size,
+        end: @taken.size + @events.size,
+        values: @rig.scanner.values,
+      },
+    ]
+  )
   proof outputs_stay_told(@rig, @taken, old @events, @events)
   is_taken
 }
@@ -540,5 +558,15 @@ spec fn was_timely(wiring: Wiring, hinted: [HintGiven], place: Int, hint: Hint) 
     given.place == place
       and (every clue in link.plan.clues { clue.holds(given.values) })
       and every values in given.past { not link.plan.solved_when.holds(values) }
+  }
+}
+
+spec fn was_spare(wiring: Wiring, shortcuts: [ShortcutTried], place: Int, object: Object) -> Bool {
+  any tried in shortcuts {
+    tried.start <= place < tried.end and every link in wiring.design.chain.links {
+      if link.plan.role is :required and link.plan.needs.has(object) {
+        link.plan.solved_when.holds(tried.values)
+      }
+    }
   }
 }

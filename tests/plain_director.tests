@@ -27,6 +27,9 @@ pub data Task {
   gives: List<Object>,
   removes: List<Object>,
   is_clue_shown: Bool = false,
+  // Whether its condition holds now.
+  is_met: Bool = false,
+  is_solved: Bool = false,
   offered_at: Duration? = none,
   finished_at: Duration? = none,
   hints: Int = 0,
@@ -115,6 +118,16 @@ fn Story.is_possible(self, at: Int) -> Bool {
   @is_done(at) or (@is_equipped(at) and @tasks[at].follows.all(earlier => @is_possible(earlier)))
 }
 
+fn Story.is_vital(self, at: Int) -> Bool {
+  @tasks[at].kind is :required
+    or @all().any(next => @tasks[next].follows.has(at) and @is_vital(next))
+}
+
+// Whether a vital puzzle counts as solved, though the team may still have it to do.
+fn Story.is_in_doubt(self, at: Int) -> Bool {
+  @tasks[at].is_solved and not @tasks[at].is_met and @is_vital(at)
+}
+
 // The plain director.
 
 fn Story.time_on(self, at: Int) -> Duration {
@@ -144,6 +157,7 @@ fn Story.is_late(self, at: Int) -> Bool {
 pub fn Story.solve(edit self, at: Int) -> List<Happening> {
   if @is_done(at) { return [] }
   @tasks[at].finished_at = @now
+  @tasks[at].is_solved = true
   [:solved(@tasks[at].puzzle)]
 }
 
@@ -158,9 +172,10 @@ pub fn Story.try_shortcut(edit self, at: Int, is_way_out: Bool) -> List<Happenin
   if task.kind is :required or not @is_open(at) { return [] }
   if (@way_out(at) is not none) != is_way_out { return [] }
   if @is_equipped(at) and not @is_late(at) { return [] }
+  losses = task.removes.filter(object => not @removed.has(object))
   victims =
-    @all().filter(other => other != at and @tasks[other].needs.any(need => task.removes.has(need)))
-  if victims.any(other => @way_out(other) is not none) { return [] }
+    @all().filter(other => other != at and @tasks[other].needs.any(need => losses.has(need)))
+  if victims.any(other => @way_out(other) is not none or @is_in_doubt(other)) { return [] }
   var decisions: List<Happening> = [:skipped(task.puzzle)]
   @tasks[at].finished_at = @now
   for object in task.removes {
@@ -234,8 +249,13 @@ fn Story.watch(edit self, happenings: [Happening]) {
         }
 
         @tasks[at].finished_at = @now
+        @tasks[at].is_solved = what is :solved(_)
       }
-      :removed(object) => @removed.push(object)
+      :removed(object) => {
+        users = @tasks.filter(task => task.kind is :required and task.needs.has(object))
+        expect users.all(task => task.is_solved and task.is_met)
+        @removed.push(object)
+      }
       :offered(puzzle) => @tasks[@place_of(puzzle)].offered_at = @now
       :hint(hint) => {
         at = @place_of(hint.puzzle)
@@ -294,11 +314,20 @@ fn play(seed: Int) {
       check(edit game, edit witness, story.hint(story.all()))
     }
 
+    // A solved puzzle's lever may go back, as after a glitch, and be pulled again later.
+    if story.tasks[at].is_solved {
+      is_met = rng.chance(0.5)
+      game.apply(:set(levers[at], u8(Int(is_met))))
+      story.tasks[at].is_met = is_met
+      witness.tasks[at].is_met = is_met
+    }
+
     // Now and then, the team guesses an answer that it hasn't come to.
     if not story.is_done(at) and rng.chance(if story.is_open(at) { pace / 2.0 } else { 0.03 }) {
       game.apply(:set(levers[at], 1))
-      story.tasks[at].finished_at = story.now
-      var expected: List<Happening> = [:solved(story.tasks[at].puzzle)]
+      story.tasks[at].is_met = true
+      witness.tasks[at].is_met = true
+      var expected = story.solve(at)
       is_won = story.tasks[at].kind is :required and story.time_to_exit() == 0s
       if is_won { expected.push(:exit_released(:escaped)) }
       check(edit game, edit witness, expected)

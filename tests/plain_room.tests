@@ -95,7 +95,10 @@ fn Model.drive_outputs(edit self) {
       :lamp(lamp) => @emit(if is_on { :lamp_on(lamp) } else { :lamp_off(lamp) })
       :sound(sound) => if is_on { @emit(:sound(sound)) }
       :latch(latch) => @emit(if is_on { :latch_released(latch) } else { :latch_locked(latch) })
-      :puzzle(puzzle) => if is_on { @solves.push(puzzle) }
+      :puzzle(puzzle) => {
+        @story.tasks[puzzle].is_met = is_on
+        if is_on { @solves.push(puzzle) }
+      }
     }
   }
 }
