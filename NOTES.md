@@ -1,7 +1,6 @@
 # Notes
 
 ## Open questions about the spec
-- **Should a glitch count as solving a puzzle?** Here it does, for good. So after a sensor shorts for 1 ms, a shortcut may remove an object that the team still needs to open that required puzzle's latch, and they're stuck. The controller can't tell that from a real solve. The alternative is never to remove what any required puzzle needs, solved or not, which would block more shortcuts.
 - **Should a shortcut's `moves`, or a bonus's `opens`, be checked?** The spec only protects objects. Here they may jam a required puzzle's prop, and nothing warns of it. The alternative is to refuse moves on any prop that a required puzzle depends on, which would also refuse harmless ones.
 - **Should the director plan on skipping the puzzles further on?** Here it counts them in full. With 30 minutes for optional puzzles of 1 and 25 minutes and then a required one of 10, it skips both, though the first would fit. The alternative is to count only the required ones, so that it's the later puzzles that go.
 - **Do side puzzles add up?** These are the ones that the exit isn't waiting for. Here they're added up before a bonus is offered, but each is skipped only once it no longer fits by itself. The alternative is to drop some until all fit together.
@@ -14,7 +13,7 @@
 ## Rules that must always hold
 1. The exit opens the moment that someone asks in an emergency or the power fails, whatever the room is doing, and it doesn't lock again.
 2. A hint is only about a puzzle that we haven't solved, and whose clues we can get at right now.
-3. A shortcut never takes away an object that we'll need for a required puzzle.
+3. A shortcut never takes away an object that we'll need for a required puzzle. So it never removes one that a required puzzle needs, unless that puzzle is solved and its condition holds at that moment.
 4. My props do just what their rules say, at the right times. Packing them into tables and skipping the idle ones changes nothing.
 5. If I follow the checklist, the next team finds the room as this team did.
 
@@ -26,11 +25,12 @@
 - Putting a prop in the state that it's already in doesn't restart its timeout.
 - Of things that fall at the same instant, the time limit comes first, then timers in the order that their props and sensors were added, then the director's review, and then the caller's actions.
 - A sensor has one fault at a time, and a new one replaces the old.
-- A puzzle counts as solved the first time that its condition holds, even by a guess or a sensor's fault, and it stays solved.
+- A puzzle counts as solved the first time that its condition holds, even by a guess or a sensor's fault, and it stays solved for hints, the chain and the exit.
 - A room with no required puzzle runs until its time limit, so that props can be tried alone.
 - The director expects a team to split up where the chain forks, so it goes by the longest chain and not the total. A puzzle that has overrun is taken to need a quarter of its usual time.
 - If a team asks for a hint and no puzzle can have one, nothing happens.
-- A shortcut is only taken once the team has come to its puzzle. It isn't taken if it would remove an object from an optional puzzle that a required one is waiting for.
+- A shortcut is only taken once the team has come to its puzzle. One that has to wait is considered again at each review.
+- A skipped puzzle keeps no objects, and a shortcut doesn't wait for an object that's already been removed.
 - A side puzzle that has lost one of its objects to a shortcut is skipped too.
 - A review takes the shortcuts on the way out, then those of side puzzles, then offers a bonus and then gives a hint. Each decision goes by the chain that the earlier ones have left.
 - At most one bonus is offered in each review, and a bonus that was withdrawn isn't offered again.

@@ -71,6 +71,10 @@ Every 30 seconds, the director compares the longest remaining chain of puzzles w
 - **Bonuses.** It offers a `:bonus` puzzle if that leaves 5 minutes to spare, and withdraws it if time gets short.
 - **Hints.** It gives one when the team asks, and otherwise at most every 3 minutes, when a puzzle has overrun or its chain is late. The longest chain comes first.
 
+A puzzle is *vital* if it's required, or if a required one comes after it, directly or through others, by order or by objects. A shortcut, or the withdrawal of a bonus, waits while it would remove an object that another vital puzzle needs, if that puzzle is still on the team's way out, or is solved but its condition doesn't hold at that moment. So a glitch that solves a puzzle doesn't cost the team its objects. That has two limits:
+- A sensor that's wrong at the moment of the review still fools the director.
+- A puzzle whose condition only holds briefly, like a button's, keeps its objects unless a prop remembers the press.
+
 Do the checklist in order, with the props stopped. They stop when a game ends, so only the checklist of a game that's still running begins with `:stop_game`.
 
 ## Speed
@@ -84,7 +88,7 @@ A prop's step is one load from a table of bytes, and a prop is only visited if i
 ## What's proved
 These hold for every compiled room, and for any order of calls on a `Game`, which is also what `Rehearsal.play` uses. src/history.stet has the rules on events, and src/game.stet has most of the others.
 
-The rules for hints and shortcuts go by what the sensors report. A faulty sensor can make a clue seem to be in view, or a puzzle seem solved, and a shortcut may then remove that puzzle's objects.
+The rules for hints and shortcuts go by what the sensors report. A faulty sensor can make a clue seem to be in view, or a puzzle seem solved, and while it does, a shortcut may remove that puzzle's objects.
 
 **The exit**
 - `apply` always accepts an emergency or a power loss. If the exit was locked, the very next event releases it, and each latch that was locked gets its release event in the same instant. After that, no event locks anything.
@@ -96,7 +100,9 @@ The rules for hints and shortcuts go by what the sensors report. A faulty sensor
 - At that moment, all of the puzzle's clues hold. Earlier events show that every puzzle in its `after`, or that gives something it needs, was solved or skipped, that none of its objects was removed, and that it was offered if it's a bonus.
 
 **Shortcuts**
-- No `:removed` event takes an object from an unfinished puzzle that's required, or that a required one is waiting for through other unfinished ones. A required puzzle is never skipped, and none counts as solved unless its condition has held.
+- No `:removed` event takes an object that a required puzzle needs, unless that puzzle is solved and its condition holds at that moment.
+- Nor does one take an object from a solved vital puzzle whose condition doesn't hold, or from an unfinished puzzle that a required one is waiting for through other unfinished ones.
+- A required puzzle is never skipped, and none counts as solved unless its condition has held.
 - The proof stops at objects. A shortcut's `moves` are the designer's, and could still put a prop where its puzzle can't be solved.
 
 **Props**

@@ -126,6 +126,36 @@ internal fn Chain.add_puzzle(edit self, plan: PuzzlePlan) -> Puzzle fails Design
   Puzzle { index }
 }
 
+// Says of each puzzle whether it's vital: it's required, or a required one comes after it.
+internal fn Chain.find_vital(self) -> List<Bool> {
+  claim result.size == @links.size
+  claim every puzzle, is_marked in result {
+    if @is_vital(puzzle) { is_marked }
+  }
+
+  claim never panics
+
+  var vital = List.filled(@links.size, false)
+  for puzzle, link in reverse @links {
+    invariant vital.size == @links.size
+    invariant every later in puzzle..@links.size {
+      if @is_vital(later) { vital[later] }
+    }
+
+    prove every later in puzzle + 1..@links.size {
+      if @puts_before(puzzle, later) {
+        any next in link.leads_to { next == later }
+      }
+    } by {
+      links_follow_plans(self, puzzle, later)
+    }
+
+    vital[puzzle] = link.plan.role is :required or link.leads_to.any(next => vital[next])
+  }
+
+  vital
+}
+
 fn note_follower(edit links: [Link], follows: [u32], follower: u32) {
   claim every at, link in links {
     identical(link.plan, (old links)[at].plan)
@@ -200,6 +230,15 @@ internal spec fn Chain.puts_before(self, earlier: Int, later: Int) -> Bool {
   second = @links.get(later) else return false
   (any puzzle in second.plan.after { puzzle.index == earlier })
     or any object in second.plan.needs { first.plan.gives.has(object) }
+}
+
+// Whether a puzzle is required, or the designer's plans put it before one that's vital.
+internal spec fn Chain.is_vital(self, puzzle: Int) -> Bool {
+  decreases @links.size - puzzle
+
+  if not 0 <= puzzle < @links.size { return false }
+  @links[puzzle].plan.role is :required
+    or any later in puzzle + 1..@links.size { @puts_before(puzzle, later) and @is_vital(later) }
 }
 
 internal proof fn links_follow_plans(chain: Chain, earlier: Int, later: Int) {

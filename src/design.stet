@@ -149,13 +149,16 @@ internal spec fn Signal.is_sound(self, signal_count: Int) -> Bool {
     }
 }
 
-// A puzzle's clues and moves name signals and states that exist.
+// A puzzle's conditions and moves name signals and states that exist.
 internal spec fn is_wired_to(signals: [Signal], plan: PuzzlePlan) -> Bool {
-  (every clue in plan.clues { clue.signal < signals.size }) and match plan.role {
-    :required => true
-    :optional(shortcut) => are_states(signals, shortcut.moves)
-    :bonus(bonus) => are_states(signals, bonus.shortcut.moves) and are_states(signals, bonus.opens)
-  }
+  plan.solved_when.signal < signals.size
+    and (every clue in plan.clues { clue.signal < signals.size })
+    and match plan.role {
+      :required => true
+      :optional(shortcut) => are_states(signals, shortcut.moves)
+      :bonus(bonus) =>
+        are_states(signals, bonus.shortcut.moves) and are_states(signals, bonus.opens)
+    }
 }
 
 internal spec fn are_states(signals: [Signal], states: [State]) -> Bool {

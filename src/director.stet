@@ -30,6 +30,8 @@ type Outlook {
 
 internal type Director {
   internal readonly chain: Frozen<Chain>,
+  // For each puzzle, by the design alone.
+  is_vital: List<Bool>,
   progress: List<Progress>,
   internal readonly objects: List<Whereabouts>,
   required_left: Int,
@@ -41,7 +43,10 @@ internal type Director {
   side_work: Duration = 0s,
 }
   claim @progress.size == @chain.links.size and @objects.size == @chain.items.size
-  claim @outlooks.size == @chain.links.size
+  claim @outlooks.size == @chain.links.size and @is_vital.size == @chain.links.size
+  claim every puzzle, is_marked in @is_vital {
+    if @chain.is_vital(puzzle) { is_marked }
+  }
 
   // The running counts are right.
   claim every puzzle, link in @chain.links {
@@ -77,6 +82,7 @@ internal fn Director.new(chain: Frozen<Chain>) -> Director {
 
   Director {
     chain,
+    is_vital: chain.find_vital(),
     progress,
     objects: chain.items.map(item => match item.source {
       none => Whereabouts.in_hand
@@ -225,15 +231,18 @@ fn Director.is_late(self, puzzle: Int, now: Duration, settings: Settings) -> Boo
 }
 
 // Takes a puzzle's shortcut if that's both called for and safe. The caller then moves the props.
+// `values` has the value of every signal.
 internal fn Director.try_shortcut(
   edit self,
   puzzle: Int,
+  values: [u8],
   now: Duration,
   settings: Settings,
   edit events: List<Event>,
   taken: ProofOnly<List<Event>>,
 ) -> Bool {
   proved require 0 <= puzzle < @chain.links.size and @is_surveyed()
+  proved require every link in @chain.links { link.plan.solved_when.signal < values.size }
   proved require @agrees_with(taken + events)
     and keeps_rules(@chain, taken + events)
     and not has_ended(taken + events)
@@ -248,6 +257,11 @@ internal fn Director.try_shortcut(
     (old self).status(puzzle) is :in_play and @chain.links[puzzle].plan.role is not :required
   }
 
+  // It takes nothing from a solved, vital puzzle unless that one's condition holds now.
+  claim every event in events[old events.size..] {
+    if event.what is :removed(object) { (old self).is_done_with(object, values) }
+  }
+
   claim never panics
 
   if not @is_open(puzzle) { return false }
@@ -255,7 +269,7 @@ internal fn Director.try_shortcut(
 
   // A side puzzle that has lost an object to another shortcut is closed, however much time is left.
   if @has_objects_for(puzzle) and not @is_late(puzzle, now, settings) { return false }
-  if not shortcut.removes.all(object => @can_spare(object, puzzle)) { return false }
+  if not shortcut.removes.all(object => @can_spare(object, puzzle, values)) { return false }
 
   events.push(Event { at: now, what: :skipped(Puzzle { index: u32(puzzle) }) })
   proof rules_are_kept(@chain, taken + old events, taken + events)
@@ -263,6 +277,10 @@ internal fn Director.try_shortcut(
     invariant @objects.size == @chain.items.size
     invariant (old events).is_prefix_of(events)
     invariant every event in events[old events.size..] { event.what is :skipped(_) | :removed(_) }
+    invariant every event in events[old events.size..] {
+      if event.what is :removed(gone) { (old self).is_done_with(gone, values) }
+    }
+
     invariant keeps_rules(@chain, taken + events) and not has_ended(taken + events)
     invariant every other in 0..@chain.links.size {
       was_finished(taken + events, other) == (other == puzzle or (old self).is_finished(other))
@@ -292,12 +310,24 @@ internal fn Director.try_shortcut(
   true
 }
 
-// An optional puzzle on the way out is protected too, since a required one is waiting for it.
-fn Director.can_spare(self, object: Object, skipped: Int) -> Bool {
+// Waiting can't save an object that's already gone.
+fn Director.can_spare(self, object: Object, skipped: Int, values: [u8]) -> Bool {
   proved require object.index < @chain.items.size
+  proved require every link in @chain.links { link.plan.solved_when.signal < values.size }
   claim never panics
 
-  @chain.items[object.index].needed_by.all(user => user == skipped or not @is_on_way_out(user))
+  @objects[object.index] is :removed
+    or @chain.items[object.index].needed_by.all(
+      user => user == skipped or not @keeps_objects(user, values)
+    )
+}
+
+// An optional puzzle on the way out is protected too, since a required one is waiting for it. So is
+// a solved, vital one whose condition has ceased to hold, since that may have been a glitch.
+fn Director.keeps_objects(self, puzzle: Int, values: [u8]) -> Bool {
+  if @status(puzzle) is not :solved { return @is_on_way_out(puzzle) }
+  condition = @chain.links[puzzle].plan.solved_when
+  @is_vital[puzzle] and not condition.accepts(values[condition.signal])
 }
 
 // Puts the first bonus that the team can reach and has time for in play. The caller then moves the
@@ -403,6 +433,17 @@ internal spec fn Director.is_fair_to_hint(self, puzzle: Int, values: [u8]) -> Bo
           clue.low <= value <= clue.high
         }
     }
+}
+
+// The rule for a solved puzzle's objects, written without the code's helpers.
+internal spec fn Director.is_done_with(self, object: Object, values: [u8]) -> Bool {
+  every puzzle, link in @chain.links {
+    if link.plan.needs.has(object)
+        and @chain.is_vital(puzzle)
+        and @status_of(puzzle) is some(:solved) {
+      link.plan.solved_when.holds(values)
+    }
+  }
 }
 
 spec fn count_unfinished(puzzles: [u32], progress: [Progress]) -> Int {

@@ -429,7 +429,14 @@ inline fn Game.try_shortcut(edit self, puzzle: Int) -> Bool {
 
   claim never panics
 
-  is_taken = @director.try_shortcut(puzzle, @now, @wiring.settings, edit @events, @taken)
+  is_taken = @director.try_shortcut(
+    puzzle,
+    @rig.scanner.values,
+    @now,
+    @wiring.settings,
+    edit @events,
+    @taken,
+  )
   @shortcuts = proof_only(
     @shortcuts + [
       ShortcutTried {

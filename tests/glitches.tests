@@ -1,7 +1,7 @@
 // A sensor's glitch counts as solving a puzzle, but the team still needs that puzzle's objects.
 import puzzleroom { Bonus, Cue, Design, Event, Object, Puzzle, PuzzlePlan, Rehearsal, Role, Room }
-import puzzleroom { Sensor, Settings, Shortcut }
-import ./helpers { add_levers, optional, required }
+import puzzleroom { Game, Sensor, Settings, Shortcut }
+import ./helpers { add_levers, news, optional, required }
 
 // A 5-minute plate that needs the lens, then an optional 25-minute maze whose shortcut removes the
 // lens, then a required 10-minute door.
@@ -81,6 +81,66 @@ test "a bonus isn't withdrawn while that would take the lens from a plate that g
     Event { at: 1m + 10s, what: :solved(plate) },
     Event { at: 28m + 30s, what: :skipped(extra) },
     Event { at: 28m + 30s, what: :removed(lens) },
+    Event { at: 30m, what: :exit_released(:time_up) },
+  ]
+}
+
+test "a side puzzle that glitched keeps no objects" {
+  var design = Design.new()
+  levers = add_levers(edit design, 3)
+  lens = design.object("lens", "shelf")
+  plate = design.puzzle(PuzzlePlan { ..optional(levers[0]), takes: 1m, needs: [lens] })
+  maze = design.puzzle(PuzzlePlan { ..optional(levers[1], [lens]), takes: 25m, after: [plate] })
+  _ = design.puzzle(required(levers[2]))
+  expect play(design, glitch(levers[0])) == [
+    Event { at: 1m + 10s, what: :solved(plate) },
+    Event { at: 1m + 30s, what: :skipped(maze) },
+    Event { at: 1m + 30s, what: :removed(lens) },
+    Event { at: 30m, what: :exit_released(:time_up) },
+  ]
+}
+
+test "nor does a vital one that was skipped" {
+  hall = Hall.new(:optional(Shortcut {}))
+  var game = Game.new(Room.compile(hall.design, Settings { time_limit: 10m }))
+  expect news(edit game) == [:skipped(hall.plate), :skipped(hall.maze), :removed(hall.lens)]
+}
+
+test "a button's puzzle keeps its objects, unless a prop remembers the press" {
+  var design = Design.new()
+  levers = add_levers(edit design, 2)
+  button = design.sensor("button")
+  relay = design.prop("relay", ["off", "on"])
+  design.rule(relay, "off", "on", [button.at(1)])
+  lens = design.object("lens", "shelf")
+  is_remembered = each(false, true)
+  solved_when = if is_remembered { relay.is_in("on") } else { button.at(1) }
+  press = design.puzzle(PuzzlePlan { name: "button", solved_when, takes: 5m, needs: [lens] })
+  maze = design.puzzle(PuzzlePlan { ..optional(levers[0], [lens]), takes: 25m, after: [press] })
+  _ = design.puzzle(PuzzlePlan { ..required(levers[1]), after: [maze] })
+
+  var game = Game.new(Room.compile(design, Settings { time_limit: 30m }))
+  game.apply(:set(button, 1))
+  game.apply(:set(button, 0))
+  game.run_until(29m)
+  expect game.status(press) == :solved and (game.whereabouts(lens) == :removed) == is_remembered
+}
+
+test "a shortcut doesn't wait for an object that's already gone" {
+  var hall = Hall.new()
+  lever = hall.design.sensor("lever")
+  plan = PuzzlePlan { ..optional(lever, [hall.lens]), takes: 4m, after: [hall.maze] }
+  riddle = hall.design.puzzle(plan)
+  script = [
+    Cue { at: 1m + 10s, action: :set(hall.switch, 1) },
+    Cue { at: 2m, action: :set(hall.switch, 0) },
+  ]
+
+  expect play(hall.design, script) == [
+    Event { at: 1m + 10s, what: :solved(hall.plate) },
+    Event { at: 1m + 30s, what: :skipped(hall.maze) },
+    Event { at: 1m + 30s, what: :removed(hall.lens) },
+    Event { at: 27m, what: :skipped(riddle) },
     Event { at: 30m, what: :exit_released(:time_up) },
   ]
 }
