@@ -1,7 +1,7 @@
 // A sensor's glitch counts as solving a puzzle, but the team still needs that puzzle's objects.
-import puzzleroom { Bonus, Cue, Design, Event, Object, Puzzle, PuzzlePlan, Rehearsal, Role, Room }
-import puzzleroom { Game, Sensor, Settings, Shortcut }
-import ./helpers { add_levers, news, optional, required }
+import puzzleroom { Bonus, Cue, Design, Event, Game, Object, Puzzle, PuzzlePlan, Role, Room }
+import puzzleroom { Sensor, Settings, Shortcut }
+import ./helpers { add_levers, news, optional, play, required }
 
 // A 5-minute plate that needs the lens, then an optional 25-minute maze whose shortcut removes the
 // lens, then a required 10-minute door.
@@ -22,10 +22,6 @@ fn glitch(switch: Sensor) -> List<Cue> {
     Cue { at: 1m + 10s, action: :fault(switch, :stuck(1)) },
     Cue { at: 1m + 10s + 1ms, action: :repair(switch) },
   ]
-}
-
-fn play(design: Design, script: [Cue], time_limit: Duration = 30m) -> List<Event> {
-  Rehearsal.play(Room.compile(design, Settings { time_limit }), script).events
 }
 
 test "after a glitch, the lens stays until the plate is really set" {

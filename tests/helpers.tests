@@ -1,7 +1,12 @@
-import puzzleroom { Design, Game, Happening, Object, PuzzlePlan, Sensor, Shortcut }
+import puzzleroom { Cue, Design, Event, Game, Happening, Object, PuzzlePlan, Rehearsal, Room }
+import puzzleroom { Sensor, Settings, Shortcut }
 
 // Takes the game's events, and leaves out their times.
 pub fn news(edit game: Game) -> List<Happening> { game.take_events().map(event => event.what) }
+
+pub fn play(design: Design, script: [Cue], time_limit: Duration = 30m) -> List<Event> {
+  Rehearsal.play(Room.compile(design, Settings { time_limit }), script).events
+}
 
 // A puzzle that's solved by pulling a lever.
 pub fn lever_plan(lever: Sensor, takes: Duration = 10m) -> PuzzlePlan {

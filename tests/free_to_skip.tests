@@ -1,0 +1,73 @@
+// No optional puzzle is skipped to make time for a later one that can be skipped in its turn.
+import puzzleroom { Bonus, Cue, Design, Event, Puzzle, PuzzlePlan, Sensor }
+import ./helpers { add_levers, optional, play, required }
+
+// An optional 1-minute riddle, then an optional 25-minute maze, then a required 10-minute door.
+type Hall { design: Design, switch: Sensor, riddle: Puzzle, maze: Puzzle }
+
+fn Hall.new(does_maze_remove_lens: Bool = false) -> Hall {
+  var design = Design.new()
+  levers = add_levers(edit design, 3)
+  lens = design.object("lens", "shelf")
+  riddle = design.puzzle(PuzzlePlan { ..optional(levers[0]), takes: 1m })
+  plan = optional(levers[1], removes: if does_maze_remove_lens { [lens] } else { [] })
+  maze = design.puzzle(PuzzlePlan { ..plan, takes: 25m, after: [riddle] })
+  _ = design.puzzle(PuzzlePlan { ..required(levers[2], needs: [lens]), after: [maze] })
+  Hall { design, switch: levers[0], riddle, maze }
+}
+
+const time_up = Event { at: 30m, what: :exit_released(:time_up) }
+
+test "a short puzzle isn't skipped to make room for one that's skipped next" {
+  hall = Hall.new()
+  expect play(hall.design, [Cue { at: 1m + 10s, action: :set(hall.switch, 1) }]) == [
+    Event { at: 1m + 10s, what: :solved(hall.riddle) },
+    Event { at: 1m + 30s, what: :skipped(hall.maze) },
+    time_up,
+  ]
+}
+
+test "it goes once it doesn't fit by itself, and the next counts in full in the same review" {
+  hall = Hall.new()
+  expect play(hall.design, []) == [
+    Event { at: 20m, what: :skipped(hall.riddle) },
+    Event { at: 20m, what: :skipped(hall.maze) },
+    time_up,
+  ]
+}
+
+test "a later puzzle counts in full if its shortcut removes what a vital one needs" {
+  hall = Hall.new(does_maze_remove_lens: true)
+  expect play(hall.design, []) == [Event { at: 0s, what: :skipped(hall.riddle) }, time_up]
+}
+
+test "a side puzzle isn't skipped to make room for one that's skipped later" {
+  var design = Design.new()
+  levers = add_levers(edit design, 4)
+  lock = design.puzzle(PuzzlePlan { ..required(levers[0]), takes: 2m })
+  maze = design.puzzle(PuzzlePlan { ..optional(levers[1]), takes: 25m, after: [lock] })
+  _ = design.puzzle(PuzzlePlan { ..required(levers[2]), after: [maze] })
+  riddle = design.puzzle(PuzzlePlan { ..optional(levers[3]), takes: 2m })
+  script = [
+    Cue { at: 2m + 10s, action: :set(levers[0], 1) },
+    Cue { at: 4m + 10s, action: :set(levers[3], 1) },
+  ]
+
+  expect play(design, script) == [
+    Event { at: 2m + 10s, what: :solved(lock) },
+    Event { at: 2m + 30s, what: :skipped(maze) },
+    Event { at: 4m + 10s, what: :solved(riddle) },
+    time_up,
+  ]
+}
+
+test "a bonus is still withdrawn by the full times" {
+  var design = Design.new()
+  levers = add_levers(edit design, 4)
+  lock = design.puzzle(PuzzlePlan { ..required(levers[0]), takes: 5m })
+  maze = design.puzzle(PuzzlePlan { ..optional(levers[1]), after: [lock] })
+  _ = design.puzzle(PuzzlePlan { ..required(levers[2]), takes: 5m, after: [maze] })
+  extra = design.puzzle(PuzzlePlan { ..required(levers[3]), takes: 4m, role: :bonus(Bonus {}) })
+  expect play(design, [])
+    == [Event { at: 0s, what: :offered(extra) }, Event { at: 13m, what: :skipped(extra) }, time_up]
+}
