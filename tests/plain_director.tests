@@ -128,6 +128,27 @@ fn Story.is_in_doubt(self, at: Int) -> Bool {
   @tasks[at].is_solved and not @tasks[at].is_met and @is_vital(at)
 }
 
+fn Story.is_free_to_skip(self, at: Int) -> Bool {
+  @tasks[at].kind is :optional
+    and not @others_needing(@tasks[at].removes, at).any(other => @is_vital(other))
+}
+
+fn Story.others_needing(self, objects: [Object], at: Int) -> List<Int> {
+  @all().filter(other => other != at and @tasks[other].needs.any(need => objects.has(need)))
+}
+
+// The story that a puzzle's skip is judged by. For an optional one, the puzzles that the team
+// hasn't come to take no time if they're free to skip.
+fn Story.as_judged_for(self, skipped: Int) -> Story {
+  var story = copy self
+  if @tasks[skipped].kind is not :optional { return story }
+  for at in @all() {
+    if not @is_reached(at) and @is_free_to_skip(at) { story.tasks[at].takes = 0s }
+  }
+
+  story
+}
+
 // The plain director.
 
 fn Story.time_on(self, at: Int) -> Duration {
@@ -171,10 +192,8 @@ pub fn Story.try_shortcut(edit self, at: Int, is_way_out: Bool) -> List<Happenin
   task = copy @tasks[at]
   if task.kind is :required or not @is_open(at) { return [] }
   if (@way_out(at) is not none) != is_way_out { return [] }
-  if @is_equipped(at) and not @is_late(at) { return [] }
-  losses = task.removes.filter(object => not @removed.has(object))
-  victims =
-    @all().filter(other => other != at and @tasks[other].needs.any(need => losses.has(need)))
+  if @is_equipped(at) and not @as_judged_for(at).is_late(at) { return [] }
+  victims = @others_needing(task.removes.filter(object => not @removed.has(object)), at)
   if victims.any(other => @way_out(other) is not none or @is_in_doubt(other)) { return [] }
   var decisions: List<Happening> = [:skipped(task.puzzle)]
   @tasks[at].finished_at = @now
@@ -237,15 +256,15 @@ pub fn Story.chore_for(self, object: Object) -> Chore {
 
 // Applies the game's own events to a story, and checks each for harm.
 fn Story.watch(edit self, happenings: [Happening]) {
-  var dropped_side_work = List<Duration>()
+  var dropped_side_work = List<(Int, Duration)>()
   for what in happenings {
     match what {
       :solved(puzzle) | :skipped(puzzle) => {
         at = @place_of(puzzle)
         expect not @is_done(at) and (what is :solved(_) or @tasks[at].kind is not :required)
         if what is :skipped(_) and @is_equipped(at) {
-          expect @is_late(at)
-          if @way_out(at) is none { dropped_side_work.push(@work(at)) }
+          expect @as_judged_for(at).is_late(at)
+          if @way_out(at) is none { dropped_side_work.push((at, @work(at))) }
         }
 
         @tasks[at].finished_at = @now
@@ -268,7 +287,9 @@ fn Story.watch(edit self, happenings: [Happening]) {
   expect @all().all(at => @tasks[at].kind is not :required or @is_possible(at))
 
   // The team hasn't lost a side puzzle that it's now left with time for.
-  expect dropped_side_work.all(work => @time_to_exit() + work > @settings.time_limit - @now)
+  for (at, work) in dropped_side_work {
+    expect @as_judged_for(at).time_to_exit() + work > @settings.time_limit - @now
+  }
 }
 
 fn Story.place_of(self, puzzle: Puzzle) -> Int {
