@@ -2,7 +2,6 @@
 
 ## Open questions about the spec
 - **Should a shortcut's `moves`, or a bonus's `opens`, be checked?** The spec only protects objects. Here they may jam a required puzzle's prop, and nothing warns of it. The alternative is to refuse moves on any prop that a required puzzle depends on, which would also refuse harmless ones.
-- **Should the director plan on skipping the puzzles further on?** Here it counts them in full. With 30 minutes for optional puzzles of 1 and 25 minutes and then a required one of 10, it skips both, though the first would fit. The alternative is to count only the required ones, so that it's the later puzzles that go.
 - **Do side puzzles add up?** These are the ones that the exit isn't waiting for. Here they're added up before a bonus is offered, but each is skipped only once it no longer fits by itself. The alternative is to drop some until all fit together.
 - **Should a handle from another design always be refused?** Here it's refused if it fits nothing, and otherwise means whatever has its place. So a script can be replayed on a rebuilt room, but if a sensor was inserted, it moves the wrong one without warning. Refusing it would need each design to have an identity.
 - **Can a game go on after an emergency or a power loss?** The spec doesn't say. Here either one ends the game, since carrying on would mean locking the exit again.
@@ -16,6 +15,7 @@
 3. A shortcut never takes away an object that we'll need for a required puzzle. So it never removes one that a required puzzle needs, unless that puzzle is solved and its condition holds at that moment.
 4. My props do just what their rules say, at the right times. Packing them into tables and skipping the idle ones changes nothing.
 5. If I follow the checklist, the next team finds the room as this team did.
+6. We never lose an optional puzzle to make time for one that we haven't come to and that's free to skip.
 
 ## Other rules
 - The exit is also released when the last required puzzle is solved, at the time limit, and when the watchdog stops the props.
@@ -31,7 +31,7 @@
 - If a team asks for a hint and no puzzle can have one, nothing happens.
 - A shortcut is only taken once the team has come to its puzzle. One that has to wait is considered again at each review.
 - A skipped puzzle keeps no objects, and a shortcut doesn't wait for an object that's already been removed.
-- A side puzzle that has lost one of its objects to a shortcut is skipped too.
+- A side puzzle that has lost one of its objects to a shortcut is skipped too, however much time is left. That includes the shortcut of a bonus, which is withdrawn by the full times.
 - A review takes the shortcuts on the way out, then those of side puzzles, then offers a bonus and then gives a hint. Each decision goes by the chain that the earlier ones have left.
 - At most one bonus is offered in each review, and a bonus that was withdrawn isn't offered again.
 - What the players or the game master move after the game has ended is on the checklist too.

@@ -66,12 +66,14 @@ Props react as on a PLC. Each takes one step, in the order that they were added,
 
 The actions are `:set`, `:fault` (`:stuck`, `:frozen` or `:chatter`), `:repair`, `:force` (the game master moves a prop), `:ask_for_hint`, `:emergency` and `:power_loss`.
 
+A puzzle is *vital* if it's required, or if a required one comes after it, directly or through others, by order or by objects. That depends on the design alone.
+
 Every 30 seconds, the director compares the longest remaining chain of puzzles with the time that's left. `Settings` can change each of these times.
-- **Shortcuts.** It skips an `:optional` puzzle that the team has come to, if keeping it would make them late. The puzzles further on count at their usual times, even if they're optional too.
+- **Shortcuts.** It skips an `:optional` puzzle that the team has come to, if keeping it would make them late. In deciding that, it counts no time for an optional puzzle that they haven't come to yet and that's *free to skip*, which means that its shortcut removes nothing that another vital puzzle needs. A chain that fits exactly isn't late. Bonuses and hints go by the full times.
 - **Bonuses.** It offers a `:bonus` puzzle if that leaves 5 minutes to spare, and withdraws it if time gets short.
 - **Hints.** It gives one when the team asks, and otherwise at most every 3 minutes, when a puzzle has overrun or its chain is late. The longest chain comes first.
 
-A puzzle is *vital* if it's required, or if a required one comes after it, directly or through others, by order or by objects. A shortcut, or the withdrawal of a bonus, waits while it would remove an object that another vital puzzle needs, if that puzzle is still on the team's way out, or is solved but its condition doesn't hold at that moment. So a glitch that solves a puzzle doesn't cost the team its objects. That has two limits:
+A shortcut, or the withdrawal of a bonus, waits while it would remove an object that another vital puzzle needs, if that puzzle is still on the team's way out, or is solved but its condition doesn't hold at that moment. So a glitch that solves a puzzle doesn't cost the team its objects. That has two limits:
 - A sensor that's wrong at the moment of the review still fools the director.
 - A puzzle whose condition only holds briefly, like a button's, keeps its objects unless a prop remembers the press.
 
@@ -121,7 +123,7 @@ Whole games are compared, event by event, with a plain model on random rooms. So
 - What a moved or faulty sensor reports, and that `:force`, `moves` and `opens` put a running game's props in their states.
 - That timeouts and chatter fall at the right times and in the right order. The heap that holds them is proved, and so is that none is left overdue.
 - Sounds, and the order and times of the other outputs' events.
-- That the director does give hints, take shortcuts and offer bonuses, which it picks, and when. On random chains, every required puzzle also has to stay solvable, and no puzzle may be skipped while the remaining chain has time for it, unless it has lost an object.
+- That the director does give hints, take shortcuts and offer bonuses, which it picks, and when. On random chains, every required puzzle also has to stay solvable, and no puzzle may be skipped while the remaining chain has time for it, unless it has lost an object. For an optional puzzle, that chain has no time for those further on that are free to skip.
 - That the team gets the objects that a solved or skipped puzzle gives.
 - That solving the last required puzzle releases the exit, that the exit stays locked until there's a reason to release it, and that its event gives the right reason. That includes the watchdog's keeping to `max_scans`.
 - The chores for objects, the power and the emergency button, and that doing the chores in order resets the room, whether or not its game had ended.

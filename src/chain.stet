@@ -156,6 +156,21 @@ internal fn Chain.find_vital(self) -> List<Bool> {
   vital
 }
 
+// Says of each puzzle whether it's free to skip: it's optional, and its shortcut removes nothing
+// that another vital puzzle needs. So that shortcut never has to wait.
+internal fn Chain.find_free_to_skip(self, vital: [Bool]) -> List<Bool> {
+  proved require vital.size == @links.size
+  claim result.size == @links.size
+  claim never panics
+
+  // Each object's users are sifted once, however many shortcuts remove it.
+  vital_users = @items.map(item => item.needed_by.filter(user => vital[user]))
+  List.filled_by(@links.size, puzzle => {
+    @links[puzzle].plan.role is :optional(shortcut)
+      and shortcut.removes.all(object => vital_users[object.index].all(user => user == puzzle))
+  })
+}
+
 fn note_follower(edit links: [Link], follows: [u32], follower: u32) {
   claim every at, link in links {
     identical(link.plan, (old links)[at].plan)

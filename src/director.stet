@@ -26,12 +26,15 @@ type Outlook {
   feeds_exit: Bool = false,
   // The time for this puzzle, and for the longest chain from it to the exit if it has one.
   time: Duration = 0s,
+  // The longest chain after this puzzle, with no time for those that are free to skip.
+  lean_time_after: Duration = 0s,
 }
 
 internal type Director {
   internal readonly chain: Frozen<Chain>,
-  // For each puzzle, by the design alone.
+  // These two have an entry for each puzzle, and depend on the design alone.
   is_vital: List<Bool>,
+  is_free_to_skip: List<Bool>,
   progress: List<Progress>,
   internal readonly objects: List<Whereabouts>,
   required_left: Int,
@@ -40,10 +43,12 @@ internal type Director {
   // These are as of the last survey.
   outlooks: List<Outlook>,
   time_to_exit: Duration = 0s,
+  lean_time_to_exit: Duration = 0s,
   side_work: Duration = 0s,
 }
   claim @progress.size == @chain.links.size and @objects.size == @chain.items.size
-  claim @outlooks.size == @chain.links.size and @is_vital.size == @chain.links.size
+  claim @outlooks.size == @chain.links.size
+  claim @is_vital.size == @chain.links.size and @is_free_to_skip.size == @chain.links.size
   claim every puzzle, is_marked in @is_vital {
     if @chain.is_vital(puzzle) { is_marked }
   }
@@ -80,9 +85,12 @@ internal fn Director.new(chain: Frozen<Chain>) -> Director {
     blockers: link.follows.size,
   })
 
+  is_vital = chain.find_vital()
+  is_free_to_skip = chain.find_free_to_skip(is_vital)
   Director {
     chain,
-    is_vital: chain.find_vital(),
+    is_vital,
+    is_free_to_skip,
     progress,
     objects: chain.items.map(item => match item.source {
       none => Whereabouts.in_hand
@@ -193,6 +201,7 @@ internal fn Director.survey(edit self, now: Duration) {
   claim never panics
 
   @time_to_exit = 0s
+  @lean_time_to_exit = 0s
   @side_work = 0s
   for puzzle, link in reverse @chain.links {
     invariant every later in puzzle..@chain.links.size { @is_surveyed_at(later) }
@@ -204,7 +213,11 @@ internal fn Director.survey(edit self, now: Duration) {
         or every later in link.leads_to[..done] { not @is_on_way_out(later) }
 
       if @is_on_way_out(next) {
-        outlook = Outlook { feeds_exit: true, time: max(outlook.time, @outlooks[next].time) }
+        outlook = Outlook {
+          feeds_exit: true,
+          time: max(outlook.time, @outlooks[next].time),
+          lean_time_after: max(outlook.lean_time_after, @lean_time(next, now)),
+        }
       }
     }
 
@@ -212,6 +225,7 @@ internal fn Director.survey(edit self, now: Duration) {
     @outlooks[puzzle] = outlook
     if @is_on_way_out(puzzle) {
       @time_to_exit = max(@time_to_exit, outlook.time)
+      @lean_time_to_exit = max(@lean_time_to_exit, @lean_time(puzzle, now))
     } else if @is_open(puzzle) {
       @side_work += outlook.time
     }
@@ -224,10 +238,25 @@ fn Director.work_left(self, puzzle: Int, now: Duration) -> Duration {
   if @is_open(puzzle) { max(takes - (now - @progress[puzzle].opened_at), takes / 4) } else { takes }
 }
 
+// An outlook's `time`, but with none for a puzzle that's free to skip until the team comes to it.
+// The survey doesn't store this, since one skip can bring the team to the next puzzle.
+fn Director.lean_time(self, puzzle: Int, now: Duration) -> Duration {
+  is_counted = @is_open(puzzle) or not @is_free_to_skip[puzzle]
+  @outlooks[puzzle].lean_time_after + if is_counted { @work_left(puzzle, now) } else { 0s }
+}
+
 // A side puzzle draws the team away from the way out, so its time is added to that.
 fn Director.is_late(self, puzzle: Int, now: Duration, settings: Settings) -> Bool {
   delayed = if @is_on_way_out(puzzle) { 0s } else { @time_to_exit }
   @outlooks[puzzle].time + delayed > settings.time_limit - now
+}
+
+// A bonus has to fit beside all that remains. An optional puzzle isn't given up for a later one
+// that can be skipped in its turn.
+fn Director.is_skip_due(self, puzzle: Int, now: Duration, settings: Settings) -> Bool {
+  if @chain.links[puzzle].plan.role is :bonus(_) { return @is_late(puzzle, now, settings) }
+  delayed = if @is_on_way_out(puzzle) { 0s } else { @lean_time_to_exit }
+  @lean_time(puzzle, now) + delayed > settings.time_limit - now
 }
 
 // Takes a puzzle's shortcut if that's both called for and safe. The caller then moves the props.
@@ -268,7 +297,7 @@ internal fn Director.try_shortcut(
   shortcut = @chain.links[puzzle].plan.role.shortcut() else return false
 
   // A side puzzle that has lost an object to another shortcut is closed, however much time is left.
-  if @has_objects_for(puzzle) and not @is_late(puzzle, now, settings) { return false }
+  if @has_objects_for(puzzle) and not @is_skip_due(puzzle, now, settings) { return false }
   if not shortcut.removes.all(object => @can_spare(object, puzzle, values)) { return false }
 
   events.push(Event { at: now, what: :skipped(Puzzle { index: u32(puzzle) }) })

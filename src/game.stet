@@ -386,7 +386,7 @@ fn Game.review(edit self) {
 }
 
 // Takes the shortcuts that are due on the way out, or those off it. A skip changes the time to the
-// exit, but nothing that the others in its group are judged by, so one survey at the end will do.
+// exit, but nothing in the survey that its own group is judged by, so one at the end will do.
 fn Game.take_shortcuts(edit self, is_way_out: Bool) {
   proved require @director.is_surveyed()
   claim @director.is_surveyed() and @starts_nothing_due(old self)

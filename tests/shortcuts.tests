@@ -36,7 +36,7 @@ test "a shortcut waits until the team comes to its puzzle, and only skips as muc
   var design = Design.new()
   levers = add_levers(edit design, 4)
   first = design.puzzle(required(levers[0]))
-  second = design.puzzle(PuzzlePlan { ..optional(levers[1]), after: [first] })
+  second = design.puzzle(PuzzlePlan { ..optional(levers[1]), takes: 16m, after: [first] })
   third = design.puzzle(PuzzlePlan { ..optional(levers[2]), after: [second] })
   _ = design.puzzle(PuzzlePlan { ..required(levers[3]), after: [third] })
 
