@@ -26,6 +26,8 @@ type Outlook {
   feeds_exit: Bool = false,
   // The time for this puzzle, and for the longest chain from it to the exit if it has one.
   time: Duration = 0s,
+  // The time for this puzzle alone.
+  work: Duration = 0s,
   // The longest chain after this puzzle, with no time for those that are free to skip.
   lean_time_after: Duration = 0s,
 }
@@ -216,16 +218,17 @@ internal fn Director.survey(edit self, now: Duration) {
         outlook = Outlook {
           feeds_exit: true,
           time: max(outlook.time, @outlooks[next].time),
-          lean_time_after: max(outlook.lean_time_after, @lean_time(next, now)),
+          lean_time_after: max(outlook.lean_time_after, @lean_time(next)),
         }
       }
     }
 
-    outlook.time += @work_left(puzzle, now)
+    outlook.work = @work_left(puzzle, now)
+    outlook.time += outlook.work
     @outlooks[puzzle] = outlook
     if @is_on_way_out(puzzle) {
       @time_to_exit = max(@time_to_exit, outlook.time)
-      @lean_time_to_exit = max(@lean_time_to_exit, @lean_time(puzzle, now))
+      @lean_time_to_exit = max(@lean_time_to_exit, @lean_time(puzzle))
     } else if @is_open(puzzle) {
       @side_work += outlook.time
     }
@@ -240,9 +243,10 @@ fn Director.work_left(self, puzzle: Int, now: Duration) -> Duration {
 
 // An outlook's `time`, but with none for a puzzle that's free to skip until the team comes to it.
 // The survey doesn't store this, since one skip can bring the team to the next puzzle.
-fn Director.lean_time(self, puzzle: Int, now: Duration) -> Duration {
+fn Director.lean_time(self, puzzle: Int) -> Duration {
+  outlook = @outlooks[puzzle]
   is_counted = @is_open(puzzle) or not @is_free_to_skip[puzzle]
-  @outlooks[puzzle].lean_time_after + if is_counted { @work_left(puzzle, now) } else { 0s }
+  outlook.lean_time_after + if is_counted { outlook.work } else { 0s }
 }
 
 // A side puzzle draws the team away from the way out, so its time is added to that.
@@ -256,7 +260,7 @@ fn Director.is_late(self, puzzle: Int, now: Duration, settings: Settings) -> Boo
 fn Director.is_skip_due(self, puzzle: Int, now: Duration, settings: Settings) -> Bool {
   if @chain.links[puzzle].plan.role is :bonus(_) { return @is_late(puzzle, now, settings) }
   delayed = if @is_on_way_out(puzzle) { 0s } else { @lean_time_to_exit }
-  @lean_time(puzzle, now) + delayed > settings.time_limit - now
+  @lean_time(puzzle) + delayed > settings.time_limit - now
 }
 
 // Takes a puzzle's shortcut if that's both called for and safe. The caller then moves the props.
