@@ -1,13 +1,7 @@
 # Notes
 
 ## Open questions about the spec
-- **Should a shortcut's `moves`, or a bonus's `opens`, be checked?** The spec only protects objects. Here they may jam a required puzzle's prop, and nothing warns of it. The alternative is to refuse moves on any prop that a required puzzle depends on, which would also refuse harmless ones.
-- **Do side puzzles add up?** These are the ones that the exit isn't waiting for. Here they're added up before a bonus is offered, but each is skipped only once it no longer fits by itself. The alternative is to drop some until all fit together.
-- **Should a handle from another design always be refused?** Here it's refused if it fits nothing, and otherwise means whatever has its place. So a script can be replayed on a rebuilt room, but if a sensor was inserted, it moves the wrong one without warning. Refusing it would need each design to have an identity.
-- **Can a game go on after an emergency or a power loss?** The spec doesn't say. Here either one ends the game, since carrying on would mean locking the exit again.
-- **Whose view decides that a clue is available?** Here it's the controller's, which has only its sensors' readings. A faulty sensor can fool it, as it would in the wired room, and a rehearsal should show that.
-- **Are the props live during a reset?** The spec doesn't say. Here they aren't, since no order of chores can reset two live props that hold each other open. They stop when a game ends, and stay stopped until the next one starts, even if the power is restored. So the checklist of a game that's still running begins with "stop the game", and the wired room needs a way to do that.
-- **How large is a room?** The spec gives no size. The package is timed on a room of ordinary size, and on one of 100,000 props. Nothing limits the work that a game takes: every flip of a chatter and every review is a step, and thousands of shortcuts that wait on one object take seconds.
+None.
 
 ## Rules that must always hold
 1. The exit opens the moment that someone asks in an emergency or the power fails, whatever the room is doing, and it doesn't lock again.
@@ -19,6 +13,7 @@
 
 ## Other rules
 - The exit is also released when the last required puzzle is solved, at the time limit, and when the watchdog stops the props.
+- An emergency or a power loss ends the game for good.
 - However a game ends, every latch is released too, since one may hold an inner door. A power loss also darkens the lamps, even after the end.
 - A state that a prop leaves in the same instant still drives its lamps, sounds and latches.
 - A sound whose condition holds in a reset room plays as the game starts.
@@ -28,11 +23,17 @@
 - A puzzle counts as solved the first time that its condition holds, even by a guess or a sensor's fault, and it stays solved for hints, the chain and the exit.
 - A room with no required puzzle runs until its time limit, so that props can be tried alone.
 - The director expects a team to split up where the chain forks, so it goes by the longest chain and not the total. A puzzle that has overrun is taken to need a quarter of its usual time.
+- Clues are judged by the controller's readings, so a faulty sensor can fool it, as it would in the wired room.
 - If a team asks for a hint and no puzzle can have one, nothing happens.
 - A shortcut is only taken once the team has come to its puzzle. One that has to wait is considered again at each review.
 - A skipped puzzle keeps no objects, and a shortcut doesn't wait for an object that's already been removed.
+- The props that a shortcut or a bonus moves are the designer's choice, and aren't checked. They may jam a required puzzle's prop.
+- A side puzzle is one that the exit isn't waiting for. Each is skipped only once it no longer fits by itself, though they're added up before a bonus is offered.
 - A side puzzle that has lost one of its objects to a shortcut is skipped too, however much time is left. That includes the shortcut of a bonus, which is withdrawn by the full times.
 - A review takes the shortcuts on the way out, then those of side puzzles, then offers a bonus and then gives a hint. Each decision goes by the chain that the earlier ones have left.
 - At most one bonus is offered in each review, and a bonus that was withdrawn isn't offered again.
+- Props are stopped during a reset. They stop when a game ends, and stay stopped until the next one starts, even if the power is restored, so the wired room needs a way to stop them.
 - What the players or the game master move after the game has ended is on the checklist too.
 - A lamp stays as it was when the game ended, so the checklist switches off each one that's lit.
+- A handle from another design means whatever has its place, if anything does.
+- There's no limit on a room's size or on a game's work. Every flip of a chatter and every review is a step, and thousands of shortcuts that wait on one object take seconds.

@@ -66,6 +66,8 @@ Props react as on a PLC. Each takes one step, in the order that they were added,
 
 The actions are `:set`, `:fault` (`:stuck`, `:frozen` or `:chatter`), `:repair`, `:force` (the game master moves a prop), `:ask_for_hint`, `:emergency` and `:power_loss`.
 
+**Use each handle with the design that made it.** One from another design means whatever has its place, if anything does. So if you rebuild a room with a sensor inserted, an old script can move the wrong sensor, with no warning.
+
 A puzzle is *vital* if it's required, or if a required one comes after it, directly or through others, by order or by objects. That depends on the design alone.
 
 Every 30 seconds, the director compares the longest remaining chain of puzzles with the time that's left. `Settings` can change each of these times.

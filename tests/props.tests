@@ -45,6 +45,14 @@ test "an action that doesn't fit the room is refused" {
   expect game.sees(dial.at(0))
 }
 
+test "a handle from another design means whatever has its place" {
+  var design = Design.new(), other = Design.new()
+  dial = design.sensor("dial", 10)
+  var game = Game.new(Room.compile(design))
+  game.apply(:set(other.sensor("lever"), 1))
+  expect game.sees(dial.at(1))
+}
+
 test "settings have to be positive" {
   design = Design.new()
   expect Room.compile(design, Settings { time_limit: 0s }) fails :not_positive("time_limit")
