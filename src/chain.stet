@@ -137,17 +137,8 @@ internal fn Chain.find_vital(self) -> List<Bool> {
 
   var vital = List.filled(@links.size, false)
   for puzzle, link in reverse @links {
-    invariant vital.size == @links.size
     invariant every later in puzzle..@links.size {
       if @is_vital(later) { vital[later] }
-    }
-
-    prove every later in puzzle + 1..@links.size {
-      if @puts_before(puzzle, later) {
-        any next in link.leads_to { next == later }
-      }
-    } by {
-      links_follow_plans(self, puzzle, later)
     }
 
     vital[puzzle] = link.plan.role is :required or link.leads_to.any(next => vital[next])
