@@ -27,6 +27,7 @@ None.
 - If a team asks for a hint and no puzzle can have one, nothing happens.
 - A shortcut is only taken once the team has come to its puzzle. One that has to wait is considered again at each review.
 - A skipped puzzle keeps no objects, and a shortcut doesn't wait for an object that's already been removed.
+- An unsolved optional puzzle only keeps its objects while it's on the way out. So it stops keeping them once the required puzzles after it count as solved, even by a glitch.
 - The props that a shortcut or a bonus moves are the designer's choice, and aren't checked. They may jam a required puzzle's prop.
 - A side puzzle is one that the exit isn't waiting for. Each is skipped only once it no longer fits by itself, though they're added up before a bonus is offered.
 - A side puzzle that has lost one of its objects to a shortcut is skipped too, however much time is left. That includes the shortcut of a bonus, which is withdrawn by the full times.

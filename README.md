@@ -75,7 +75,7 @@ Every 30 seconds, the director compares the longest remaining chain of puzzles w
 - **Bonuses.** It offers a `:bonus` puzzle if that leaves 5 minutes to spare, and withdraws it if time gets short.
 - **Hints.** It gives one when the team asks, and otherwise at most every 3 minutes, when a puzzle has overrun or its chain is late. The longest chain comes first.
 
-A shortcut, or the withdrawal of a bonus, waits while it would remove an object that another vital puzzle needs, if that puzzle is still on the team's way out, or is solved but its condition doesn't hold at that moment. So a glitch that solves a puzzle doesn't cost the team its objects. That has two limits:
+A shortcut, or the withdrawal of a bonus, waits while it would remove an object that another vital puzzle needs, if that puzzle is still on the team's way out, or is solved but its condition doesn't hold at that moment. So a glitch that solves a vital puzzle doesn't cost the team the objects that it needs. That has two limits:
 - A sensor that's wrong at the moment of the review still fools the director.
 - A puzzle whose condition only holds briefly, like a button's, keeps its objects unless a prop remembers the press.
 

@@ -41,6 +41,23 @@ test "a later puzzle counts in full if its shortcut removes what a vital one nee
   expect play(hall.design, []) == [Event { at: 0s, what: :skipped(hall.riddle) }, time_up]
 }
 
+test "that vital puzzle may be optional itself, but a side puzzle's needs don't matter" {
+  var design = Design.new()
+  levers = add_levers(edit design, 4)
+  lens = design.object("lens", "shelf")
+  riddle = design.puzzle(PuzzlePlan { ..optional(levers[0]), takes: 1m })
+  maze = design.puzzle(PuzzlePlan { ..optional(levers[1], [lens]), takes: 25m, after: [riddle] })
+  chart = design.puzzle(PuzzlePlan { ..optional(levers[2]), needs: [lens], after: [maze] })
+  is_vital = each(false, true)
+  _ = design.puzzle(PuzzlePlan {
+    ..required(levers[3]),
+    after: [if is_vital { chart } else { maze }],
+  })
+
+  expect play(design, [])[0]
+    == Event { at: if is_vital { 0s } else { 20m }, what: :skipped(riddle) }
+}
+
 test "a side puzzle isn't skipped to make room for one that's skipped later" {
   var design = Design.new()
   levers = add_levers(edit design, 4)
@@ -70,6 +87,13 @@ test "a bonus is still withdrawn by the full times" {
   extra = design.puzzle(PuzzlePlan { ..required(levers[3]), takes: 4m, role: :bonus(Bonus {}) })
   expect play(design, [])
     == [Event { at: 0s, what: :offered(extra) }, Event { at: 13m, what: :skipped(extra) }, time_up]
+}
+
+test "a bonus isn't offered in the time of a puzzle that's free to skip" {
+  var hall = Hall.new(maze_takes: 15m)
+  lever = hall.design.sensor("lever")
+  _ = hall.design.puzzle(PuzzlePlan { ..required(lever), takes: 1m, role: :bonus(Bonus {}) })
+  expect not play(hall.design, []).any(event => event.what is :offered(_))
 }
 
 test "a side puzzle still goes with an object that a withdrawn bonus removes" {

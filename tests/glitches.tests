@@ -140,3 +140,19 @@ test "a shortcut doesn't wait for an object that's already gone" {
     Event { at: 30m, what: :exit_released(:time_up) },
   ]
 }
+
+test "a glitch takes the puzzles before it off the way out, so those keep no objects" {
+  var design = Design.new()
+  levers = add_levers(edit design, 4)
+  crank = design.object("crank", "shelf")
+  key = design.object("key", "chest")
+  _ = design.puzzle(PuzzlePlan { ..optional(levers[0], [key]), needs: [crank], gives: [key] })
+  plate = design.puzzle(required(levers[1], [key]))
+  maze = design.puzzle(PuzzlePlan { ..optional(levers[2], [crank]), takes: 25m })
+  _ = design.puzzle(PuzzlePlan { ..required(levers[3]), after: [maze] })
+
+  // The plate does keep its key, so the chest's shortcut waits.
+  events = play(design, glitch(levers[1]))
+  expect events.map(event => event.what)
+    == [:solved(plate), :skipped(maze), :removed(crank), :exit_released(:time_up)]
+}
