@@ -9,9 +9,11 @@ import ./src/design
 import ./src/director
 import ./src/events
 import ./src/game
+import ./src/playthrough
 import ./src/rehearsal
 import ./src/room
 import ./src/signals
+import ./src/team
 
 // Describing a room.
 pub type Design = design.Design
@@ -51,3 +53,10 @@ pub type Chore = checklist.Chore
 pub type Cue = rehearsal.Cue
 pub type BadCue = rehearsal.BadCue
 pub type Rehearsal = rehearsal.Rehearsal
+
+// Letting a team play it.
+pub type Team = team.Team
+pub type Step = team.Step
+pub type BadTeam = team.BadTeam
+pub type BadStep = team.BadStep
+pub type Playthrough = playthrough.Playthrough

@@ -120,6 +120,11 @@ fn Director.is_open(self, puzzle: Int) -> Bool {
   @status(puzzle) is :in_play and @progress[puzzle].blockers == 0
 }
 
+// Whether the team can work on a puzzle.
+internal fn Director.is_ready(self, puzzle: Int) -> Bool {
+  @is_open(puzzle) and @has_objects_for(puzzle)
+}
+
 fn Director.has_objects_for(self, puzzle: Int) -> Bool {
   proved require 0 <= puzzle < @chain.links.size
   claim never panics

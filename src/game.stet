@@ -124,6 +124,14 @@ pub fn Game.status(self, puzzle: Puzzle) -> Status { @director.status(puzzle.ind
 
 pub fn Game.whereabouts(self, object: Object) -> Whereabouts { @director.objects[object.index] }
 
+internal fn Game.is_ready(self, puzzle: Int) -> Bool { @director.is_ready(puzzle) }
+
+// When a running game's next timer, review or time limit falls. Until then, only actions change it.
+internal fn Game.next_due(self) -> Duration {
+  limit = @wiring.settings.time_limit
+  min(min(limit, @next_review), @rig.timers.first()?.due else limit)
+}
+
 // What it would take to reset the room from where it stands now.
 pub fn Game.checklist(self) -> List<Chore> {
   claim if @ending is none { result.first() == :stop_game }
@@ -165,14 +173,13 @@ pub fn Game.run_until(edit self, time: Duration) {
       Int(@next_review == @now),
     )
 
-    timer = @rig.timers.first()
-    due = min(min(limit, @next_review), timer?.due else limit)
+    due = @next_due()
     if due > time { break }
     spec next_signal = if due > @now { 0 } else { next_signal }
     @now = due
     if due == limit {
       @end(:time_up)
-    } else if timer is some(first) and first.due == due {
+    } else if @rig.timers.first() is some(first) and first.due == due {
       @react(:timer(first.signal))
       spec next_signal = first.signal + 1
     } else {

@@ -50,8 +50,7 @@ pub fn Rehearsal.play(room: Room, script: [Cue]) -> Rehearsal fails BadCue {
   claim if succeeds { keeps_rules(room.wiring.design.chain, result.events) }
 
   var game = Game.new(room)
-  var order = List.filled_by(script.size, cue => cue)
-  order.sort_by(cue => script[cue].at)
+  order = order_of(script)
   for done, cue in order {
     invariant every earlier in order[..done] {
       is_valid_in(room.wiring.design, script[earlier].action)
@@ -68,7 +67,19 @@ pub fn Rehearsal.play(room: Room, script: [Cue]) -> Rehearsal fails BadCue {
     game.apply(script[cue].action) catch problem { fail BadCue { cue, problem } }
   }
 
-  game.run_until(room.wiring.settings.time_limit)
+  Rehearsal.finish(edit game)
+}
+
+// The positions of a script's cues, in the order that they're played.
+internal fn order_of(script: [Cue]) -> List<Int> {
+  var order = List.filled_by(script.size, cue => cue)
+  order.sort_by(cue => script[cue].at)
+  order
+}
+
+// Lets the clock run out, and takes the game's events.
+internal fn Rehearsal.finish(edit game: Game) -> Rehearsal {
+  game.run_until(game.wiring.settings.time_limit)
   ending = game.ending else panic("a game ends at its time limit")
   Rehearsal {
     events: game.take_events(),

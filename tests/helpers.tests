@@ -1,5 +1,5 @@
 import puzzleroom { Cue, Design, Event, Game, Happening, Object, PuzzlePlan, Rehearsal, Room }
-import puzzleroom { Sensor, Settings, Shortcut }
+import puzzleroom { Playthrough, Sensor, Settings, Shortcut, Step, Team }
 
 // Takes the game's events, and leaves out their times.
 pub fn news(edit game: Game) -> List<Happening> { game.take_events().map(event => event.what) }
@@ -24,3 +24,17 @@ pub fn optional(lever: Sensor, removes: List<Object> = []) -> PuzzlePlan {
 pub fn add_levers(edit design: Design, count: Size) -> List<Sensor> {
   List.filled_by(count, _ => design.sensor("lever"))
 }
+
+pub fn solves_in(time: Duration, lever: Sensor) -> List<Step> { [:think(time), :set(lever, 1)] }
+
+pub fn pull(at: Duration, lever: Sensor) -> Cue { Cue { at, action: :set(lever, 1) } }
+
+// Lets a team play for 30 minutes, and checks that the script it returns plays the same.
+pub fn play_team(design: Design, team: Team, script: [Cue] = []) -> Playthrough {
+  room = Room.compile(design, Settings { time_limit: 30m })
+  played = Playthrough.play(room, team, script)
+  expect Rehearsal.play(room, played.script) == played.rehearsal
+  played
+}
+
+pub fn escape(at: Duration) -> Event { Event { at, what: :exit_released(:escaped) } }

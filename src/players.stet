@@ -1,0 +1,95 @@
+// A team in the middle of a game. It watches the game and says what it does next, but only its
+// caller changes the game.
+import ./events { Action, Puzzle }
+import ./game { Game }
+import ./team { Step, Team }
+
+// How far the team has got with one puzzle.
+type Task {
+  steps: List<Step>,
+  was_taken: Bool = false,
+  steps_done: Int = 0,
+  // When the step that's under way began.
+  since: Duration = 0s,
+}
+
+internal type Players {
+  groups: Int,
+  // One for each puzzle in the room.
+  tasks: List<Task>,
+  // The puzzles that have a group working on them.
+  busy: List<Int> = [],
+  // Every ready puzzle that's yet to be taken is among these, so a free group needn't search.
+  leads: Heap<Int>,
+  // How many of the game's events the team has reacted to. So nobody may take them until it's done.
+  heard: Int = 0,
+}
+
+internal fn Players.new(team: Team, puzzle_count: Size) -> Players {
+  tasks = List.filled_by(puzzle_count, puzzle => Task {
+    steps: team.steps.get(Puzzle { index: u32(puzzle) }) else [],
+  })
+
+  leads = Heap.of(List.filled_by(puzzle_count, puzzle => puzzle), is_earlier)
+  Players { groups: team.groups, tasks, leads }
+}
+
+// Goes on with this instant until the team acts on the room, which has to react before the next
+// call. Returns none once the team has nothing more to do in this instant.
+internal fn Players.next_action(edit self, game: Game) -> Action? {
+  @listen(game)
+  loop {
+    @regroup(game)
+    puzzle = try @busy.filter(puzzle => @tasks[puzzle].due() <= game.now).min()
+    if @tasks[puzzle].end_step(game.now) is some(action) { return action }
+  }
+}
+
+// When the team will next do something, if the room doesn't change first.
+internal fn Players.next_due(self) -> Duration? { @busy.map(puzzle => @tasks[puzzle].due()).min() }
+
+fn Players.listen(edit self, game: Game) {
+  for event in game.events[@heard..] {
+    match event.what {
+      :solved(puzzle)
+        | :skipped(puzzle) => for next in game.wiring.design.chain.links[puzzle.index].leads_to {
+          @leads.push(next, is_earlier)
+        }
+      :offered(puzzle) => @leads.push(puzzle.index, is_earlier)
+      else => {}
+    }
+  }
+
+  @heard = game.events.size
+}
+
+// Frees each group that can't go on, and then has the free ones take puzzles.
+fn Players.regroup(edit self, game: Game) {
+  @busy.retain(puzzle => @tasks[puzzle].has_steps_left() and game.is_ready(puzzle))
+  while @busy.size < @groups and @leads.pop(is_earlier) is some(puzzle) {
+    edit task = @tasks[puzzle]
+    if task.was_taken or not task.has_steps_left() or not game.is_ready(puzzle) { continue }
+    task.was_taken = true
+    task.since = game.now
+    @busy.push(puzzle)
+  }
+}
+
+fn is_earlier(puzzle: Int, other: Int) -> Bool { puzzle < other }
+
+fn Task.has_steps_left(self) -> Bool { @steps_done < @steps.size }
+
+// When the step that's under way can end.
+fn Task.due(self) -> Duration {
+  match @steps[@steps_done] {
+    :think(time) | :wait(time) => @since + time
+    :set(_, _) => @since
+  }
+}
+
+fn Task.end_step(edit self, now: Duration) -> Action? {
+  step = @steps[@steps_done]
+  @steps_done += 1
+  @since = now
+  if step is :set(sensor, level) { :set(sensor, level) } else { none }
+}

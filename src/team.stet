@@ -1,0 +1,59 @@
+// The designer's description of a team, which reacts to the room as a script can't.
+import ./events { Puzzle }
+import ./design { Design }
+import ./signals { Sensor }
+
+pub type Step = think(Duration) | wait(Duration) | set(Sensor, u8)
+
+pub data Team {
+  // How many puzzles it can work on at once.
+  groups: Int = 1,
+  // What it does for each puzzle that it tries, in order.
+  steps: Map<Puzzle, List<Step>> = Map(),
+}
+
+// A problem with a step has the name of its puzzle, and its position in that puzzle's steps.
+pub type BadTeam = no_groups | foreign_puzzle | bad_step(Text, Int, BadStep)
+
+pub type BadStep = negative_time | foreign_sensor | no_such_level(Text)
+
+pub BadTeam is Shown {
+  fn text(self) -> Text {
+    match self {
+      :no_groups => "a team needs at least one group"
+      :foreign_puzzle => "a team has steps for a puzzle from another design"
+      :bad_step(puzzle, step, problem) => "step {step} for {puzzle}: {problem}"
+    }
+  }
+}
+
+pub BadStep is Shown {
+  fn text(self) -> Text {
+    match self {
+      :negative_time => "its time is negative"
+      :foreign_sensor => "its sensor is from another design"
+      :no_such_level(name) => "it gives {name} a level that it doesn't have"
+    }
+  }
+}
+
+internal fn Team.check(self, design: Design) fails BadTeam {
+  if @groups <= 0 { fail :no_groups }
+  for puzzle, steps in @steps {
+    link = design.chain.links.get(puzzle.index) else fail :foreign_puzzle
+    for at, step in steps {
+      if step.problem(design) is some(problem) { fail :bad_step(link.plan.name, at, problem) }
+    }
+  }
+}
+
+fn Step.problem(self, design: Design) -> BadStep? {
+  match self {
+    :think(time) | :wait(time) => if time < 0s { :negative_time } else { none }
+    :set(sensor, level) => {
+      signal = design.signals.get(sensor.signal) else return :foreign_sensor
+      if signal.is_prop() { return :foreign_sensor }
+      if level >= signal.value_count { :no_such_level(signal.name) } else { none }
+    }
+  }
+}
