@@ -40,13 +40,15 @@ internal fn Players.next_action(edit self, game: Game) -> Action? {
   @listen(game)
   loop {
     @regroup(game)
-    puzzle = try @busy.filter(puzzle => @tasks[puzzle].due() <= game.now).min()
+    puzzle = try @busy.filter(puzzle => @can_end_step(puzzle, game)).min()
     if @tasks[puzzle].end_step(game.now) is some(action) { return action }
   }
 }
 
 // When the team will next do something, if the room doesn't change first.
-internal fn Players.next_due(self) -> Duration? { @busy.map(puzzle => @tasks[puzzle].due()).min() }
+internal fn Players.next_due(self) -> Duration? {
+  @busy.filter_map(puzzle => @tasks[puzzle].due()).min()
+}
 
 fn Players.listen(edit self, game: Game) {
   for event in game.events[@heard..] {
@@ -75,15 +77,23 @@ fn Players.regroup(edit self, game: Game) {
   }
 }
 
+fn Players.can_end_step(self, puzzle: Int, game: Game) -> Bool {
+  match @tasks[puzzle].due() {
+    some(due) => due <= game.now
+    none => game.wiring.design.chain.links[puzzle].plan.clues.all(clue => game.sees(clue))
+  }
+}
+
 fn is_earlier(puzzle: Int, other: Int) -> Bool { puzzle < other }
 
 fn Task.has_steps_left(self) -> Bool { @steps_done < @steps.size }
 
-// When the step that's under way can end.
-fn Task.due(self) -> Duration {
+// When the step that's under way can end, or none for a look, which is up to the room.
+fn Task.due(self) -> Duration? {
   match @steps[@steps_done] {
     :think(time) | :wait(time) => @since + time
     :set(_, _) => @since
+    :look => none
   }
 }
 

@@ -3,7 +3,12 @@ import ./events { Puzzle }
 import ./design { Design }
 import ./signals { Sensor }
 
-pub type Step = think(Duration) | wait(Duration) | set(Sensor, u8)
+pub type Step =
+  | think(Duration)
+  | wait(Duration)
+  | set(Sensor, u8)
+  // Look until all of the puzzle's clues hold, which may be at once.
+  | look
 
 pub data Team {
   // How many puzzles it can work on at once.
@@ -55,5 +60,6 @@ fn Step.problem(self, design: Design) -> BadStep? {
       if signal.is_prop() { return :foreign_sensor }
       if level >= signal.value_count { :no_such_level(signal.name) } else { none }
     }
+    :look => none
   }
 }

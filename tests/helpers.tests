@@ -1,5 +1,5 @@
 import puzzleroom { Cue, Design, Event, Game, Happening, Object, PuzzlePlan, Rehearsal, Room }
-import puzzleroom { Playthrough, Sensor, Settings, Shortcut, Step, Team }
+import puzzleroom { Playthrough, Puzzle, Sensor, Settings, Shortcut, Step, Team }
 
 // Takes the game's events, and leaves out their times.
 pub fn news(edit game: Game) -> List<Happening> { game.take_events().map(event => event.what) }
@@ -38,3 +38,24 @@ pub fn play_team(design: Design, team: Team, script: [Cue] = []) -> Playthrough 
 }
 
 pub fn escape(at: Duration) -> Event { Event { at, what: :exit_released(:escaped) } }
+
+// The chart's clue is writing that glows once the torch has warmed it for 45 seconds.
+pub data ChartRoom { design: Design, torch: Sensor, switch: Sensor, chart: Puzzle, team: Team }
+
+pub fn ChartRoom.new() -> ChartRoom {
+  var design = Design.new(), team = Team {}
+  torch = design.sensor("the torch", levels: 4)
+  switch = design.sensor("the chart's switch")
+  _ = design.sensor("the spare switch")
+  writing = design.prop("the writing", ["dark", "warming", "glowing"])
+  design.rule(writing, "dark", "warming", [torch.between(2, 3)])
+  design.timeout(writing, "warming", "glowing", after: 45s)
+  chart = design.puzzle(PuzzlePlan {
+    ..required(switch),
+    name: "the chart",
+    clues: [writing.is_in("glowing")],
+  })
+
+  team.steps[chart] = [:think(2m), :set(torch, 3), :look, :think(3m), :set(switch, 1)]
+  ChartRoom { design, torch, switch, chart, team }
+}

@@ -1,5 +1,5 @@
 import puzzleroom { BadCue, BadTeam, Bonus, Cue, Design, Event, Puzzle, PuzzlePlan, Sensor, Team }
-import ./helpers { add_levers, escape, optional, play_team, pull, required, solves_in }
+import ./helpers { ChartRoom, add_levers, escape, optional, play_team, pull, required, solves_in }
 
 // A 5-minute lock gives a key, and a 10-minute door needs it. The team has two groups.
 type Cell { design: Design, levers: List<Sensor>, lock: Puzzle, door: Puzzle, team: Team }
@@ -77,6 +77,34 @@ test "a bonus is only tried once it's offered, and by a group that's free" {
   expect events.last() == escape(10m) and played.unsolved == []
   expect events.has(Event { at: 6m + 30s, what: :solved(extra) }) == (team.groups > 1)
   expect played.script.any(cue => cue.action == :set(levers[2], 1)) == (team.groups > 1)
+}
+
+test "a look lasts until the clue shows, between two reviews" {
+  room = ChartRoom.new()
+  played = play_team(room.design, room.team)
+  expect played.rehearsal.events.last() == escape(5m + 45s)
+  expect played.script == [Cue { at: 2m, action: :set(room.torch, 3) }, pull(5m + 45s, room.switch)]
+}
+
+test "a look needs every clue at once, and misses one that a cue hides in the same instant" {
+  var design = Design.new(), team = Team {}
+  [switch, left, right] = add_levers(edit design, 3) else panic("there are three")
+  chart = design.puzzle(PuzzlePlan { ..required(switch), clues: [left.at(1), right.at(1)] })
+  team.steps[chart] = [:look, :look, :set(switch, 1)]
+  script = [pull(1m, left), pull(2m, right), Cue { at: 2m, action: :set(left, 0) }, pull(3m, left)]
+  expect play_team(design, team, script).script == script[..] + [pull(3m, switch)]
+}
+
+test "the earliest-added puzzle's step goes first, and the room reacts before the next" {
+  var design = Design.new(), team = Team { groups: 2 }
+  levers = add_levers(edit design, 4)
+  lock = design.puzzle(required(levers[0]))
+  door = design.puzzle(PuzzlePlan { ..required(levers[1]), after: [lock] })
+  safe = design.puzzle(required(levers[2]))
+  team.steps[safe] = solves_in(1m, levers[2])
+  team.steps[door] = [:look, :set(levers[1], 1)]
+  team.steps[lock] = solves_in(1m, levers[0]) + [:set(levers[3], 1)]
+  expect play_team(design, team).script == levers[..3].map(lever => pull(1m, lever))
 }
 
 test "a bad step is refused, even if it's never reached" {
