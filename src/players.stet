@@ -11,10 +11,14 @@ type Task {
   steps_done: Int = 0,
   // When the step that's under way began.
   since: Duration = 0s,
+  // What hints have saved, less what the thinks that have ended used up.
+  saved: Duration = 0s,
 }
 
 internal type Players {
   groups: Int,
+  saving: Duration,
+  patience: Duration?,
   // One for each puzzle in the room.
   tasks: List<Task>,
   // The puzzles that have a group working on them.
@@ -23,6 +27,8 @@ internal type Players {
   leads: Heap<Int>,
   // How many of the game's events the team has reacted to. So nobody may take them until it's done.
   heard: Int = 0,
+  // The latest of the start, a solve, a skip, a hint and the team's own last request.
+  quiet_since: Duration = 0s,
 }
 
 internal fn Players.new(team: Team, puzzle_count: Size) -> Players {
@@ -31,7 +37,7 @@ internal fn Players.new(team: Team, puzzle_count: Size) -> Players {
   })
 
   leads = Heap.of(List.filled_by(puzzle_count, puzzle => puzzle), is_earlier)
-  Players { groups: team.groups, tasks, leads }
+  Players { groups: team.groups, saving: team.saving, patience: team.patience, tasks, leads }
 }
 
 // Goes on with this instant until the team acts on the room, which has to react before the next
@@ -40,23 +46,38 @@ internal fn Players.next_action(edit self, game: Game) -> Action? {
   @listen(game)
   loop {
     @regroup(game)
-    puzzle = try @busy.filter(puzzle => @can_end_step(puzzle, game)).min()
+    puzzle = @busy.filter(puzzle => @can_end_step(puzzle, game)).min() else break
     if @tasks[puzzle].end_step(game.now) is some(action) { return action }
   }
+
+  due = try @request_due()
+  if game.now < due { return none }
+  @quiet_since = game.now
+  :ask_for_hint
 }
 
 // When the team will next do something, if the room doesn't change first.
 internal fn Players.next_due(self) -> Duration? {
-  @busy.filter_map(puzzle => @tasks[puzzle].due()).min()
+  var times = @busy.filter_map(puzzle => @tasks[puzzle].due())
+  if @request_due() is some(time) { times.push(time) }
+  times.min()
 }
+
+fn Players.request_due(self) -> Duration? { @quiet_since + try @patience }
 
 fn Players.listen(edit self, game: Game) {
   for event in game.events[@heard..] {
     match event.what {
-      :solved(puzzle)
-        | :skipped(puzzle) => for next in game.wiring.design.chain.links[puzzle.index].leads_to {
+      :solved(puzzle) | :skipped(puzzle) => {
+        @quiet_since = event.at
+        for next in game.wiring.design.chain.links[puzzle.index].leads_to {
           @leads.push(next, is_earlier)
         }
+      }
+      :hint(hint) => {
+        @quiet_since = event.at
+        @tasks[hint.puzzle.index].saved += @saving
+      }
       :offered(puzzle) => @leads.push(puzzle.index, is_earlier)
       else => {}
     }
@@ -91,7 +112,8 @@ fn Task.has_steps_left(self) -> Bool { @steps_done < @steps.size }
 // When the step that's under way can end, or none for a look, which is up to the room.
 fn Task.due(self) -> Duration? {
   match @steps[@steps_done] {
-    :think(time) | :wait(time) => @since + time
+    :think(time) => @since + (time - @saved)
+    :wait(time) => @since + time
     :set(_, _) => @since
     :look => none
   }
@@ -99,6 +121,9 @@ fn Task.due(self) -> Duration? {
 
 fn Task.end_step(edit self, now: Duration) -> Action? {
   step = @steps[@steps_done]
+
+  // A think uses up as much of the saving as it was cut short by.
+  if step is :think(time) { @saved -= time - (now - @since) }
   @steps_done += 1
   @since = now
   if step is :set(sensor, level) { :set(sensor, level) } else { none }

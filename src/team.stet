@@ -4,6 +4,7 @@ import ./design { Design }
 import ./signals { Sensor }
 
 pub type Step =
+  // Hints shorten this, but never a wait.
   | think(Duration)
   | wait(Duration)
   | set(Sensor, u8)
@@ -13,12 +14,21 @@ pub type Step =
 pub data Team {
   // How many puzzles it can work on at once.
   groups: Int = 1,
+  // What each hint takes off its puzzle's thinking.
+  saving: Duration = 0s,
+  // It asks for a hint whenever this long passes with no solve, skip, hint or request of its own.
+  patience: Duration? = none,
   // What it does for each puzzle that it tries, in order.
   steps: Map<Puzzle, List<Step>> = Map(),
 }
 
 // A problem with a step has the name of its puzzle, and its position in that puzzle's steps.
-pub type BadTeam = no_groups | foreign_puzzle | bad_step(Text, Int, BadStep)
+pub type BadTeam =
+  | no_groups
+  | negative_saving
+  | patience_not_positive
+  | foreign_puzzle
+  | bad_step(Text, Int, BadStep)
 
 pub type BadStep = negative_time | foreign_sensor | no_such_level(Text)
 
@@ -26,6 +36,8 @@ pub BadTeam is Shown {
   fn text(self) -> Text {
     match self {
       :no_groups => "a team needs at least one group"
+      :negative_saving => "a team's saving can't be negative"
+      :patience_not_positive => "a team's patience has to be more than zero"
       :foreign_puzzle => "a team has steps for a puzzle from another design"
       :bad_step(puzzle, step, problem) => "step {step} for {puzzle}: {problem}"
     }
@@ -44,6 +56,8 @@ pub BadStep is Shown {
 
 internal fn Team.check(self, design: Design) fails BadTeam {
   if @groups <= 0 { fail :no_groups }
+  if @saving < 0s { fail :negative_saving }
+  if @patience is some(time) and time <= 0s { fail :patience_not_positive }
   for puzzle, steps in @steps {
     link = design.chain.links.get(puzzle.index) else fail :foreign_puzzle
     for at, step in steps {

@@ -131,6 +131,9 @@ test "a team's refusal gives the reason" {
   // The first foreign sensor now has the place of a prop, and the second has no place.
   _ = cell.design.prop("box", ["shut", "open"])
   expect cell.refusal(Team { groups: each(0, -1) }) == "a team needs at least one group"
+  expect cell.refusal(Team { saving: -1us }) == "a team's saving can't be negative"
+  expect cell.refusal(Team { patience: each(0s, -1us) })
+    == "a team's patience has to be more than zero"
   expect cell.refusal(Team { steps: Map.of_pairs([(stray, [])]) })
     == "a team has steps for a puzzle from another design"
 
