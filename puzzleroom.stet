@@ -8,6 +8,7 @@ import ./src/checklist
 import ./src/design
 import ./src/director
 import ./src/events
+import ./src/fault_survey
 import ./src/game
 import ./src/playthrough
 import ./src/rehearsal
@@ -60,3 +61,8 @@ pub type Step = team.Step
 pub type BadTeam = team.BadTeam
 pub type BadStep = team.BadStep
 pub type Playthrough = playthrough.Playthrough
+
+// Finding the faults that matter to a team.
+pub type FaultSurvey = fault_survey.FaultSurvey
+pub type Finding = fault_survey.Finding
+pub type Outcome = fault_survey.Outcome

@@ -3,6 +3,7 @@ import ./chain { Chain }
 import ./checklist { Chore }
 import ./design { Design, Signal, Timeout, are_sound }
 import ./events { Action, BadAction, Event, Hint, Lamp, Latch, Puzzle, Sound }
+import ./fault_survey { Finding, Outcome }
 import ./signals { Condition, DesignError }
 import ./tables { Span, Tables, flatten, is_pooled, share }
 import ./wording
@@ -75,10 +76,18 @@ pub fn Room.compile(design: Design, settings: Settings = Settings {}) -> Room fa
   Room { wiring: Frozen.of(wiring), chain: Frozen.of(design.chain) }
 }
 
-// These three are for what came from a game in this room.
+// These five are for what came from a game in this room.
 pub fn Room.event_text(self, event: Event) -> Text { wording.event_text(@wiring.design, event) }
 
 pub fn Room.chore_text(self, chore: Chore) -> Text { wording.chore_text(@wiring.design, chore) }
+
+pub fn Room.outcome_text(self, outcome: Outcome) -> Text {
+  wording.outcome_text(@wiring.design, outcome)
+}
+
+pub fn Room.finding_text(self, finding: Finding) -> Text {
+  wording.finding_text(@wiring.design, finding)
+}
 
 pub fn Room.hint_text(self, hint: Hint) -> Str {
   @wiring.design.chain.links[hint.puzzle.index].plan.hints[hint.number - 1]

@@ -1,13 +1,17 @@
-// Puts events and chores into words, using the names in the design.
+// Puts events, chores and findings into words, using the names in the design.
 import ./checklist { Chore }
 import ./design { Design }
 import ./events { Ending, Event, Happening, Object, Puzzle }
+import ./fault_survey { Finding, Outcome }
+
+internal fn event_text(design: Design, event: Event) -> Text {
+  "{clock_text(event.at)}  {happening_text(design, event.what)}"
+}
 
 // A time is shown as minutes and seconds, such as "07:30.250".
-internal fn event_text(design: Design, event: Event) -> Text {
-  ms = event.at.ms()
-  clock = "{(ms / 60_000).zero_pad(2)}:{(ms / 1000 % 60).zero_pad(2)}.{(ms % 1000).zero_pad(3)}"
-  "{clock}  {happening_text(design, event.what)}"
+fn clock_text(time: Duration) -> Text {
+  ms = time.ms()
+  "{(ms / 60_000).zero_pad(2)}:{(ms / 1000 % 60).zero_pad(2)}.{(ms % 1000).zero_pad(3)}"
 }
 
 fn happening_text(design: Design, what: Happening) -> Text {
@@ -63,4 +67,23 @@ internal fn chore_text(design: Design, chore: Chore) -> Text {
 fn object_text(design: Design, object: Object) -> Text {
   item = design.chain.items[object.index]
   "{item.name} ({item.home})"
+}
+
+internal fn finding_text(design: Design, finding: Finding) -> Text {
+  sensor = design.signals[finding.sensor.signal].name
+  levels = if finding.low == finding.high {
+    "{finding.low}"
+  } else {
+    "{finding.low} to {finding.high}"
+  }
+
+  "{sensor} stuck at {levels}: {outcome_text(design, finding.outcome)}"
+}
+
+internal fn outcome_text(design: Design, outcome: Outcome) -> Text {
+  ending = "{ending_text(design, outcome.ending)} at {clock_text(outcome.ended_at)}"
+  var names = outcome.unsolved.map(puzzle => puzzle_name(design, puzzle))
+  last = names.pop() else return ending
+  listed = if names.is_empty() { "{last}" } else { "{names.join(", ")} and {last}" }
+  "{ending}, with {listed} unsolved"
 }

@@ -6,7 +6,7 @@ import random
 import ./plain_director { Story, Wires }
 
 const time_limit = 90
-const level_count = 3
+pub const level_count = 3
 
 const settings = Settings {
   time_limit: 1s * time_limit,
