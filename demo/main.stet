@@ -1,5 +1,6 @@
-// Rehearses the Astronomer's Study with three teams.
-import puzzleroom { Cue, Rehearsal, Sensor }
+// Rehearses the Astronomer's Study with three scripts and two teams that react, and surveys its
+// faults.
+import puzzleroom { Cue, FaultSurvey, Playthrough, Puzzle, Rehearsal, Sensor, Step, Team }
 import ./study { Study }
 
 fn set(at: Duration, sensor: Sensor, level: u8) -> Cue { Cue { at, action: :set(sensor, level) } }
@@ -41,8 +42,37 @@ fn unlucky_team(study: Study) -> List<Cue> {
   ]
 }
 
-fn show(study: Study, title: Str, script: [Cue]) {
-  rehearsal = Rehearsal.play(study.room, script)
+// What a team does for each puzzle. One with a `pace` of 2 thinks for twice as long.
+fn steps(study: Study, pace: Int) -> Map<Puzzle, List<Step>> {
+  puzzles = study.puzzles
+  read_wall: List<Step> = [
+    :think(2m * pace),
+    :set(study.uv_torch, 1),
+    :look,
+    :wait(15s),
+    :set(study.uv_torch, 0),
+    :think(6m * pace),
+  ]
+
+  Map.of_pairs([
+    (puzzles.globe, [:think(5m * pace), :set(study.globe, 17), :wait(20s), :set(study.globe, 4)]),
+    (puzzles.chart, read_wall + study.stars.map(star => Step.set(star, 1))),
+    (puzzles.orrery, [:think(16m * pace), :set(study.orrery, 9)]),
+    (puzzles.music_box, [:think(3m * pace), :set(study.music_box, 1)]),
+    (puzzles.telescope, [:think(4m * pace), :set(study.eyepiece, 1)]),
+  ])
+}
+
+fn quick_players(study: Study) -> Team {
+  Team { groups: 2, saving: 2m, steps: steps(study, pace: 1) }
+}
+
+// They stay together, and only get out in time with the director's help.
+fn slow_players(study: Study) -> Team {
+  Team { saving: 4m, patience: 8m, steps: steps(study, pace: 4) }
+}
+
+fn show(study: Study, title: Str, rehearsal: Rehearsal) {
   Console.print("== {title}")
   for event in rehearsal.events { Console.print(study.room.event_text(event)) }
   Console.print("To reset the room:")
@@ -50,9 +80,23 @@ fn show(study: Study, title: Str, script: [Cue]) {
   Console.print("")
 }
 
+fn show_survey(study: Study, title: Str, survey: FaultSurvey) {
+  Console.print("== {title}")
+  Console.print("no fault: {study.room.outcome_text(survey.no_fault)}")
+  for finding in survey.findings { Console.print(study.room.finding_text(finding)) }
+}
+
 fn main() {
   study = Study.new()
-  show(study, "A quick team", quick_team(study))
-  show(study, "A slow team", slow_team(study))
-  show(study, "An unlucky team", unlucky_team(study))
+  room = study.room
+  show(study, "A quick team", Rehearsal.play(room, quick_team(study)))
+  show(study, "A slow team", Rehearsal.play(room, slow_team(study)))
+  show(study, "An unlucky team", Rehearsal.play(room, unlucky_team(study)))
+  show(study, "A quick team that reacts", Playthrough.play(room, quick_players(study)).rehearsal)
+  show(study, "A slow team that reacts", Playthrough.play(room, slow_players(study)).rehearsal)
+  show_survey(
+    study,
+    "The faults that matter to the quick team",
+    FaultSurvey.run(room, quick_players(study)),
+  )
 }

@@ -25,3 +25,34 @@ test "the unlucky team is let out when the power fails" {
   expect lines.has("26:00.000  solved: the star chart")
   expect lines.has("31:00.000  EXIT RELEASED: power loss")
 }
+
+fn team_story(team: Team, study: Study) -> List<Text> {
+  Playthrough.play(study.room, team).rehearsal.events.map(event => study.room.event_text(event))
+}
+
+test "the quick team that reacts solves everything, with no help" {
+  study = Study.new()
+  lines = team_story(quick_players(study), study)
+  expect lines.count(line => line.contains("solved")) == 5
+  expect not lines.any(line => line.contains("hint") or line.contains("shortcut"))
+  expect lines.last() == "25:22.000  EXIT RELEASED: the team escaped"
+}
+
+test "the slow team that reacts only gets out if hints help it" {
+  study = Study.new()
+  lines = team_story(slow_players(study), study)
+  expect lines.has("44:00.000  shortcut past: the orrery")
+  expect lines.last() == "56:00.000  EXIT RELEASED: the team escaped"
+  expect team_story(Team { ..slow_players(study), saving: 0s }, study)
+    .has("60:00.000  EXIT RELEASED: time is up")
+}
+
+test "a dead torch strands the quick team, but a shortcut gets it past a stuck orrery" {
+  study = Study.new()
+  survey = FaultSurvey.run(study.room, quick_players(study))
+  lines = survey.findings.map(finding => study.room.finding_text(finding))
+  expect lines.has(
+    "the UV torch stuck at 0: time is up at 60:00.000, with the star chart and the telescope unsolved"
+  )
+  expect lines.has("the orrery's handle stuck at 0 to 8: the team escaped at 48:00.000")
+}

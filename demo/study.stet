@@ -3,9 +3,9 @@
 //   globe ── lens ──> star chart ──> telescope ──> exit
 //     ├── crank ──> orrery (optional) ── brass key ──┘
 //     └──> music box (bonus)
-import puzzleroom { Bonus, Design, Prop, PuzzlePlan, Room, Sensor, Settings, Shortcut }
+import puzzleroom { Bonus, Design, Prop, Puzzle, PuzzlePlan, Room, Sensor, Settings, Shortcut }
 
-// The room, and the things in it that players can move.
+// The room, the things in it that players can move, and its puzzles.
 pub data Study {
   room: Room,
   globe: Sensor,
@@ -16,6 +16,15 @@ pub data Study {
   eyepiece: Sensor,
   // The game master can open this by hand.
   chart: Prop,
+  puzzles: Puzzles,
+}
+
+pub data Puzzles {
+  globe: Puzzle,
+  chart: Puzzle,
+  orrery: Puzzle,
+  music_box: Puzzle,
+  telescope: Puzzle,
 }
 
 pub fn Study.new() -> Study {
@@ -86,7 +95,7 @@ pub fn Study.new() -> Study {
     hints: ["Read the wall through the lens.", "The three stars make a triangle."],
   })
 
-  _ = design.puzzle(PuzzlePlan {
+  third = design.puzzle(PuzzlePlan {
     name: "the orrery",
     solved_when: drawer.is_in("open"),
     takes: 25m,
@@ -96,7 +105,7 @@ pub fn Study.new() -> Study {
     hints: ["The diary gives a date."],
   })
 
-  _ = design.puzzle(PuzzlePlan {
+  bonus = design.puzzle(PuzzlePlan {
     name: "the music box",
     solved_when: tune.is_in("playing"),
     takes: 13m,
@@ -108,7 +117,7 @@ pub fn Study.new() -> Study {
     gives: [medal],
   })
 
-  _ = design.puzzle(PuzzlePlan {
+  last = design.puzzle(PuzzlePlan {
     name: "the telescope",
     solved_when: eyepiece.at(1),
     takes: 10m,
@@ -118,5 +127,13 @@ pub fn Study.new() -> Study {
   })
 
   room = Room.compile(design, Settings { time_limit: 1h })
-  Study { room, globe, uv_torch, stars, orrery, music_box, eyepiece, chart }
+  puzzles = Puzzles {
+    globe: first,
+    chart: second,
+    orrery: third,
+    music_box: bonus,
+    telescope: last,
+  }
+
+  Study { room, globe, uv_torch, stars, orrery, music_box, eyepiece, chart, puzzles }
 }
