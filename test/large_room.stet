@@ -1,11 +1,12 @@
 // Times a room of ordinary size and one of 100,000 props, and checks what they do.
 import puzzleroom { Cue, Design, Puzzle, PuzzlePlan, Rehearsal, Room, Sensor, Shortcut }
+import puzzleroom { FaultSurvey, Playthrough, Team }
 import random
 
 const props_per_puzzle = 10
 const answer: u8 = 17
 
-type Hall { room: Room, dials: List<Sensor>, levers: List<Sensor> }
+type Hall { room: Room, dials: List<Sensor>, levers: List<Sensor>, puzzles: List<Puzzle> }
 
 // Each prop has a dial, a timer and a lamp. The puzzles form chains of six, in which every other
 // one is optional.
@@ -39,7 +40,7 @@ fn Hall.new(prop_count: Size) -> Hall {
     levers.push(lever)
   }
 
-  Hall { room: Room.compile(design), dials, levers }
+  Hall { room: Room.compile(design), dials, levers, puzzles }
 }
 
 // Turns dials for 50 minutes, half of the time to the answer, and then pulls every lever.
@@ -75,7 +76,55 @@ fn time(prop_count: Size, turns: Size, games: Size) {
   if events < turns / 4 { panic("about half of the turns switch a lamp") }
 }
 
+// The team turns a dial for each puzzle, and then pulls its lever.
+fn Hall.team(self, groups: Size) -> Team {
+  var team = Team { groups, saving: 10ms, patience: 1m }
+  for n, puzzle in @puzzles {
+    thought = 100ms + 1us * n
+    team.steps[puzzle] = [
+      :think(thought),
+      :set(@dials[n], answer),
+      :look,
+      :wait(100ms),
+      :set(@levers[n], 1),
+    ]
+  }
+
+  team
+}
+
+fn time_team(prop_count: Size, turns: Size, groups: Size) {
+  hall = Hall.new(prop_count)
+  script = hall.script(turns)
+  start = Clock.monotonic()
+  played = Playthrough.play(hall.room, hall.team(groups), script)
+  Console.print(
+    "{prop_count} props, {script.size} cues, groups = {groups}: {Clock.monotonic() - start}"
+  )
+  if played.rehearsal.ending is not :escaped or played.rehearsal.ended_at >= 55m {
+    panic("the team got out before the script pulled the levers")
+  }
+
+  if Rehearsal.play(hall.room, played.script) != played.rehearsal {
+    panic("the script plays the same")
+  }
+}
+
+fn time_survey(prop_count: Size) {
+  hall = Hall.new(prop_count)
+  start = Clock.monotonic()
+  survey = FaultSurvey.run(hall.room, hall.team(groups: 2))
+  Console.print("{prop_count} props: surveyed in {Clock.monotonic() - start}")
+  if not hall.levers.all(lever => survey.findings.any(finding => finding.sensor == lever)) {
+    panic("every lever matters")
+  }
+}
+
 fn main() {
   time(prop_count: 60, turns: 2000, games: 2000)
   time(prop_count: 100_000, turns: 5_000_000, games: 1)
+  time_team(prop_count: 100_000, turns: 5_000_000, groups: 1)
+  time_team(prop_count: 100_000, turns: 0, groups: 10_000)
+  time_survey(prop_count: 60)
+  time_survey(prop_count: 600)
 }
