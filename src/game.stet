@@ -5,7 +5,7 @@ import ./checklist { Chore, chores, is_complete }
 import ./design { are_states }
 import ./director { Director, Status, Whereabouts, fair_hint_is_ready }
 import ./events { Action, BadAction, Ending, Event, Hint, Object, Puzzle }
-import ./history { has_ended, is_on_after, is_output, keeps_rules, may_follow }
+import ./history { has_ended, is_on_after, is_output, is_ready, keeps_rules, may_follow }
 import ./history { switches_add_up }
 import ./rig { Rig, is_sensor }
 import ./room { Effect, Room, Wiring, is_valid_in }
@@ -90,7 +90,7 @@ type Cause = reading(u32) | timer(u32) | moves([State])
 // Starts a game in a reset room, with the exit locked.
 pub fn Game.new(room: Room) -> Game {
   claim result.now == 0s and result.taken.is_empty() and result.is_steady()
-  claim identical(result.wiring, room.wiring)
+  claim identical(result.wiring, room.wiring) and result.is_caught_up()
   claim never panics
   claim terminates
 
@@ -124,10 +124,18 @@ pub fn Game.status(self, puzzle: Puzzle) -> Status { @director.status(puzzle.ind
 
 pub fn Game.whereabouts(self, object: Object) -> Whereabouts { @director.objects[object.index] }
 
-internal fn Game.is_ready(self, puzzle: Int) -> Bool { @director.is_ready(puzzle) }
+internal fn Game.is_ready(self, puzzle: Int) -> Bool {
+  proved require 0 <= puzzle < @wiring.design.chain.links.size
+  claim if result { is_ready(@wiring.design.chain, @taken + @events, puzzle) }
+  claim never panics
+
+  @director.is_ready(puzzle)
+}
 
 // When a running game's next timer, review or time limit falls. Until then, only actions change it.
 internal fn Game.next_due(self) -> Duration {
+  claim if @ending is none { result >= @now and (result > @now) == @is_caught_up() }
+
   limit = @wiring.settings.time_limit
   min(min(limit, @next_review), @rig.timers.first()?.due else limit)
 }
@@ -153,6 +161,7 @@ pub fn Game.run_until(edit self, time: Duration) {
     }
   }
 
+  claim if time >= old @now or (old self).is_caught_up() { @is_caught_up() }
   claim never panics
   claim terminates
 
@@ -163,6 +172,7 @@ pub fn Game.run_until(edit self, time: Duration) {
   while @ending is none {
     invariant old @now <= @now <= max(old @now, time) and identical(@wiring, old @wiring)
     invariant @taken == old @taken and (old @events).is_prefix_of(@events)
+    invariant if time < old @now and (old self).is_caught_up() { @is_caught_up() }
     invariant 0 <= next_signal <= @rig.timers.deadlines.size
     invariant @ending is not none
       or every signal in 0..next_signal { @rig.timers.deadlines[signal] != some(@now) }
@@ -233,7 +243,7 @@ pub fn Game.apply(edit self, action: Action) fails BadAction {
 
   claim succeeds == is_valid_in(@wiring.design, action)
   claim if fails { identical(self, old self) }
-  claim @now == old @now
+  claim @now == old @now and if (old self).is_caught_up() { @is_caught_up() }
   claim never panics
   claim terminates
 
@@ -534,6 +544,13 @@ fn Game.darken(edit self) {
 
 spec fn Game.is_steady(self) -> Bool {
   @ending is not none or are_steady(@wiring.design.signals, @rig.scanner.values)
+}
+
+// Whether all that's due now has been run.
+internal spec fn Game.is_caught_up(self) -> Bool {
+  @ending is not none
+    or (@now < min(@next_review, @wiring.settings.time_limit)
+      and every deadline in @rig.timers.deadlines { deadline != some(@now) })
 }
 
 spec fn Game.starts_nothing_due(self, earlier: Game) -> Bool {

@@ -22,6 +22,7 @@ internal spec fn may_follow(chain: Chain, before: [Event], what: Happening) -> B
     :removed(object) => every puzzle, link in chain.links {
       not (link.plan.needs.has(object) and is_needed(chain, before, puzzle))
     }
+    :solved(puzzle) | :offered(puzzle) => puzzle.index < chain.links.size
     else => true
   }
 }

@@ -1,6 +1,7 @@
 // The designer's description of a team, which reacts to the room as a script can't.
 import ./events { Puzzle }
 import ./design { Design }
+import ./room { is_valid_in }
 import ./signals { Sensor }
 
 pub type Step =
@@ -55,6 +56,9 @@ pub BadStep is Shown {
 }
 
 internal fn Team.check(self, design: Design) fails BadTeam {
+  claim succeeds == @suits(design)
+  claim never panics
+
   if @groups <= 0 { fail :no_groups }
   if @saving < 0s { fail :negative_saving }
   if @patience is some(time) and time <= 0s { fail :patience_not_positive }
@@ -75,5 +79,23 @@ fn Step.problem(self, design: Design) -> BadStep? {
       if level >= signal.value_count { :no_such_level(signal.name) } else { none }
     }
     :look => none
+  }
+}
+
+// Whether a team has what it needs to play, and names only things that the design has.
+internal spec fn Team.suits(self, design: Design) -> Bool {
+  @groups > 0
+    and @saving >= 0s
+    and (if @patience is some(time) { time > 0s })
+    and every puzzle, steps in @steps {
+      puzzle.index < design.chain.links.size and every step in steps { step.suits(design) }
+    }
+}
+
+spec fn Step.suits(self, design: Design) -> Bool {
+  match self {
+    :think(time) | :wait(time) => time >= 0s
+    :set(sensor, level) => is_valid_in(design, :set(sensor, level))
+    :look => true
   }
 }
