@@ -1,5 +1,5 @@
 // One team's time in a room. A game has no clock of its own, so the caller moves it through time.
-part proofs/game
+part proofs/game, proofs/clock
 
 import ./checklist { Chore, chores, is_complete }
 import ./design { are_states }
@@ -162,43 +162,45 @@ pub fn Game.run_until(edit self, time: Duration) {
   }
 
   claim if time >= old @now or (old self).is_caught_up() { @is_caught_up() }
+  claim identical(some(self), (old self).run_to(time))
   claim never panics
   claim terminates
 
-  limit = @wiring.settings.time_limit
-
-  // Each pass ends the game, moves the clock on, takes a later signal's timer or holds the review.
-  spec var next_signal = 0
   while @ending is none {
     invariant old @now <= @now <= max(old @now, time) and identical(@wiring, old @wiring)
     invariant @taken == old @taken and (old @events).is_prefix_of(@events)
     invariant if time < old @now and (old self).is_caught_up() { @is_caught_up() }
-    invariant 0 <= next_signal <= @rig.timers.deadlines.size
-    invariant @ending is not none
-      or every signal in 0..next_signal { @rig.timers.deadlines[signal] != some(@now) }
-    decreases (
-      Int(@ending is none),
-      (limit - @now).micros(),
-      @wiring.nodes.size - next_signal,
-      Int(@next_review == @now),
-    )
+    invariant identical(@run_to(time), (old self).run_to(time))
+    decreases (@time_ahead(), @timers_ahead())
 
-    due = @next_due()
-    if due > time { break }
-    spec next_signal = if due > @now { 0 } else { next_signal }
-    @now = due
-    if due == limit {
-      @end(:time_up)
-    } else if @rig.timers.first() is some(first) and first.due == due {
-      @react(:timer(first.signal))
-      spec next_signal = first.signal + 1
-    } else {
-      @next_review += @wiring.settings.review_every
-      @review()
-    }
+    if @next_due() > time { break }
+    spec earlier = self
+    @now = @next_due()
+    spec reached = self
+    prove identical(reached, Game { ..earlier, now: earlier.next_due() })
+    @run_next()
+    prove identical(after_next(reached), some(self)) by { unfold after_next }
+    prove identical(earlier.run_to(time), @run_to(time)) by { unfold earlier.run_to(time) }
   }
 
   @now = max(@now, time)
+}
+
+// Runs the first of the things that are due now.
+inline fn Game.run_next(edit self) {
+  proved require @ending is none and @now == @next_due()
+  claim @now == old @now and @is_past(old self)
+  claim never panics
+  claim terminates
+
+  if @now == @wiring.settings.time_limit {
+    @end(:time_up)
+  } else if @rig.timers.first() is some(first) and first.due == @now {
+    @react(:timer(first.signal))
+  } else {
+    @next_review += @wiring.settings.review_every
+    @review()
+  }
 }
 
 // Takes an action now, and lets the room react. An action that's refused changes nothing. Once the
