@@ -1,7 +1,9 @@
 // Plays a whole game from a script.
+part proofs/rehearsal
+
 import ./checklist { Chore }
 import ./events { Action, BadAction, Ending, Event, Latch }
-import ./game { Game }
+import ./game { Game, stop_changes_nothing }
 import ./history { is_on_after, keeps_rules }
 import ./room { Room, is_valid_in }
 
@@ -48,43 +50,72 @@ pub fn Rehearsal.play(room: Room, script: [Cue]) -> Rehearsal fails BadCue {
   }
 
   claim if succeeds { keeps_rules(room.wiring.design.chain, result.events) }
+  claim if succeeds and is_in_order(script) { rehearsal_of(room, script) == result }
 
   var game = Game.new(room)
   order = order_of(script)
+  proof clock_starts(room, game)
   for done, cue in order {
     invariant every earlier in order[..done] {
       is_valid_in(room.wiring.design, script[earlier].action)
     }
 
-    invariant game.now <= if done == 0 { 0s } else { max(script[order[done - 1]].at, 0s) }
+    invariant game.now == if done == 0 { 0s } else { max(script[order[done - 1]].at, 0s) }
     invariant every earlier in order[..done] {
       if script[earlier].action is :emergency | :power_loss {
         game.ending is not none and game.ended_at <= max(script[earlier].at, 0s)
       }
     }
 
+    invariant game.is_caught_up() and game.now >= 0s
+    invariant if is_in_order(script) { leads_to(room, script[..done], game) }
+
+    spec earlier = game
     game.run_until(script[cue].at)
+    spec reached = game
     game.apply(script[cue].action) catch problem { fail BadCue { cue, problem } }
+    prove identical(after_action(reached, script[cue].action), some(game)) by {
+      unfold after_action
+    }
+
+    prove if is_in_order(script) { leads_to(room, script[..done + 1], game) } by {
+      clock_runs_on(room, script[..done], earlier, script[cue].at, reached)
+      cue_is_played(room, script[..done], reached, script[cue], game)
+      prove script[..done] + [script[cue]] == script[..done + 1]
+    }
   }
 
-  Rehearsal.finish(edit game)
+  spec earlier = game
+  game.run_until(room.wiring.settings.time_limit)
+  prove if is_in_order(script) { leads_to(room, script, game) } by {
+    clock_runs_on(room, script, earlier, room.wiring.settings.time_limit, game)
+  }
+
+  Rehearsal.of(game)
 }
 
 // The positions of a script's cues, in the order that they're played.
 internal fn order_of(script: [Cue]) -> List<Int> {
+  claim if is_in_order(script) {
+    every at, cue in result { cue == at }
+  }
+
   var order = List.filled_by(script.size, cue => cue)
   order.sort_by(cue => script[cue].at)
   order
 }
 
-// Lets the clock run out, and takes the game's events.
-internal fn Rehearsal.finish(edit game: Game) -> Rehearsal {
-  game.run_until(game.wiring.settings.time_limit)
-  ending = game.ending else panic("a game ends at its time limit")
+internal fn Rehearsal.of(take game: Game) -> Rehearsal {
+  claim result.events == game.events
+    and result.ending == game.ending
+    and result.ended_at == game.ended_at
+
+  var over = game
+  ending = over.ending else panic("a game ends at its time limit")
   Rehearsal {
-    events: game.take_events(),
+    events: over.take_events(),
     ending,
-    ended_at: game.ended_at,
-    checklist: game.checklist(),
+    ended_at: over.ended_at,
+    checklist: over.checklist(),
   }
 }
