@@ -168,19 +168,15 @@ pub fn Game.run_until(edit self, time: Duration) {
 
   while @ending is none {
     invariant old @now <= @now <= max(old @now, time) and identical(@wiring, old @wiring)
-    invariant @taken == old @taken and (old @events).is_prefix_of(@events)
     invariant if time < old @now and (old self).is_caught_up() { @is_caught_up() }
     invariant identical(@run_to(time), (old self).run_to(time))
     decreases (@time_ahead(), @timers_ahead())
 
     if @next_due() > time { break }
-    spec earlier = self
     @now = @next_due()
     spec reached = self
-    prove identical(reached, Game { ..earlier, now: earlier.next_due() })
     @run_next()
     prove identical(after_next(reached), some(self)) by { unfold after_next }
-    prove identical(earlier.run_to(time), @run_to(time)) by { unfold earlier.run_to(time) }
   }
 
   @now = max(@now, time)

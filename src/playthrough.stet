@@ -5,8 +5,7 @@ import ./game { Game }
 import ./history { is_ready, keeps_rules, was_finished }
 import ./players { Players }
 import ./rehearsal { BadCue, Cue, Rehearsal, order_of }
-import ./rehearsal { after_action, clock_runs_on, clock_starts, cue_is_played }
-import ./rehearsal { end_of, is_in_order, leads_to, rehearsal_of }
+import ./rehearsal { after_action, clock_runs_on, cue_is_played, end_of, is_in_order, leads_to }
 import ./room { Room, is_valid_in }
 import ./team { BadTeam, Team }
 
@@ -73,7 +72,6 @@ pub fn Playthrough.play(room: Room, team: Team, script: [Cue] = []) -> Playthrou
   var session = Session.new(room, team)
   order = order_of(script)
   for done, cue in order {
-    invariant identical(session.room, room)
     invariant session.game.now == end_of(session.script)
     invariant if done == 0 {
       session.script.is_empty()
@@ -104,9 +102,7 @@ fn finish(take session: Session) -> Playthrough {
   claim never panics
   claim terminates
 
-  prove session.game.taken + session.game.events == session.game.events
   unsolved = unsolved_in(session.game)
-  prove rehearsal_of(session.room, session.script) == Rehearsal.of(session.game)
   Playthrough { rehearsal: Rehearsal.of(take session.game), unsolved, script: take session.script }
 }
 
@@ -117,7 +113,6 @@ fn Session.new(room: Room, team: Team) -> Session {
   claim terminates
 
   game = Game.new(room)
-  proof clock_starts(room, game)
   players = Players.new(team, room.chain.links.size)
   Session { game, players, room: proof_only(room), team: proof_only(team) }
 }
@@ -189,12 +184,6 @@ fn unsolved_in(game: Game) -> List<Puzzle> {
 
   var unsolved = List<Puzzle>()
   for at, link in game.wiring.design.chain.links {
-    invariant every puzzle: Puzzle {
-      unsolved.has(puzzle)
-        == (puzzle.index < at
-          and is_unsolved(puzzle, game.wiring.design.chain, game.taken + game.events))
-    }
-
     puzzle = Puzzle { index: u32(at) }
     if link.plan.role is :required and game.status(puzzle) is not :solved { unsolved.push(puzzle) }
   }

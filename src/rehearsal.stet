@@ -105,6 +105,7 @@ internal fn order_of(script: [Cue]) -> List<Int> {
   order
 }
 
+// What a game that has ended comes to.
 internal fn Rehearsal.of(take game: Game) -> Rehearsal {
   claim result.events == game.events
     and result.ending == game.ending

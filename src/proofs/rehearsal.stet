@@ -36,7 +36,7 @@ internal fn after_action(game: Game, action: Action) -> Game? {
 
 internal fn summary(game: Game) -> Rehearsal? { Rehearsal.of(game) }
 
-internal proof fn clock_starts(room: Room, game: Game) {
+proof fn clock_starts(room: Room, game: Game) {
   require identical(new_game(room), some(game)), game.is_caught_up()
   claim leads_to(room, [], game)
 }
