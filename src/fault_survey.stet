@@ -20,6 +20,10 @@ pub data FaultSurvey {
 
 // Plays once with no fault, and then once with each sensor stuck at each level from the start.
 pub fn FaultSurvey.run(room: Room, team: Team) -> FaultSurvey fails BadTeam {
+  claim succeeds == team.suits(room.wiring.design)
+  claim never panics
+  claim terminates
+
   no_fault = outcome_of(room, team, [])
   var findings = List<Finding>()
   for at, signal in room.wiring.design.signals {

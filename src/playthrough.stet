@@ -61,6 +61,10 @@ pub fn Playthrough.play(room: Room, team: Team, script: [Cue] = []) -> Playthrou
   claim succeeds
     == (team.suits(room.wiring.design)
       and every cue in script { is_valid_in(room.wiring.design, cue.action) })
+  claim if fails BadCue(_) {
+    any cue in script { not is_valid_in(room.wiring.design, cue.action) }
+  }
+
   claim if succeeds {
     keeps_rules(room.wiring.design.chain, result.rehearsal.events)
   }
