@@ -38,14 +38,11 @@ None.
 - Props are stopped during a reset. They stop when a game ends, and stay stopped until the next one starts, even if the power is restored, so the wired room needs a way to stop them.
 - What the players or the game master move after the game has ended is on the checklist too.
 - A lamp stays as it was when the game ended, so the checklist switches off each one that's lit.
-- A puzzle is ready if it's neither solved nor skipped, the team has come to it and holds all the objects that it needs, and it has been offered if it's a bonus.
-- A team's free group takes the earliest-added ready puzzle that has steps and was never taken, and does those steps in order. It's free again once they run out, or the moment that the puzzle stops being ready.
-- A step is to think or wait for a time, to set a sensor, or to look until all of its puzzle's clues hold.
-- Each hint takes the team's saving off its puzzle's thinking: first off a think that's under way, and the rest off later ones, even if no group has taken that puzzle yet. It never shortens a wait.
-- A team with patience asks for a hint whenever that long has passed since the latest of the start, a solve, a skip, a hint and its own last request.
-- Of the steps that can end in an instant, the earliest-added puzzle's goes first. The room reacts to each step, and groups drop and take puzzles before the next. Asking comes once no step can end, and a hint may then let more steps end in that instant.
-- A team does nothing once the game has ended.
-- A team is refused if it has no groups, a negative time, a patience of zero, or a puzzle, sensor or level that the room lacks, even in a step that's never reached.
-- A fault survey plays once with no fault, and once with each sensor stuck at each of its levels by a cue at 0:00. It lists the faults that change why or when the exit is released, or which required puzzles are left unsolved, in order of sensor and then level. Neighbouring levels with the same outcome share an entry.
+- A team looks by the controller's readings too, and only when its turn comes, so it misses a clue that shows and is hidden again earlier in the same instant.
+- A group that has run out of steps doesn't try its puzzle again, even if it's unsolved. A step that's due at the time limit is too late.
+- A request in the script only restarts a team's patience if it gets a hint. A bonus's withdrawal restarts it, as any skip does.
+- The script that a team's game returns has the caller's cues as they were written, including any from before the start or after the end.
+- If both a team and a cue are bad, it's the team that's refused. A bad cue is named by its place in the caller's script.
+- A survey lists a fault that gets the team out sooner, as well as one that delays or strands it.
 - A handle from another design means whatever has its place, if anything does.
-- There's no limit on a room's size or on a game's work. Every flip of a chatter and every review is a step, and thousands of shortcuts that wait on one object take seconds.
+- There's no limit on a room's size or on a game's work. Every flip of a chatter, every review and every request by a team is a step, and thousands of shortcuts that wait on one object take seconds.

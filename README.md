@@ -1,6 +1,6 @@
 # puzzleroom
 
-A Stet package that simulates an escape room, so that its designer can rehearse it before wiring the props. You describe the props as small state machines, and supply timed player actions and sensor faults. You get back the lamp, sound and latch events, a director's hints and shortcuts, and a checklist for resetting the room.
+A Stet package that simulates an escape room, so that its designer can rehearse it before wiring the props. You describe the props as small state machines, and supply timed player actions and sensor faults. You get back the lamp, sound and latch events, a director's hints and shortcuts, and a checklist for resetting the room. You can also describe a team that reacts to the room, and find the sensor faults that strand it.
 
 Add it to a project with `stet add PATH/TO/THIS/FOLDER rooms/puzzleroom`.
 
@@ -46,7 +46,7 @@ fn main() {
 [ ] lock the exit
 ```
 
-demo/study.stet is a whole room to start from, with a dial, magnets, a drawer, a clue that fades, an optional puzzle and a bonus. To watch three teams play it, run `stet build demo/main.stet -o tmp/demo && tmp/demo`.
+demo/study.stet is a whole room to start from, with a dial, magnets, a drawer, a clue that fades, an optional puzzle and a bonus. To watch three scripts and two teams play it, and see its fault survey, run `stet build demo/main.stet -o tmp/demo && tmp/demo`.
 
 ## Describing a room
 | On a `Design` | What it adds |
@@ -81,6 +81,52 @@ A shortcut, or the withdrawal of a bonus, waits while it would remove an object 
 
 Do the checklist in order, with the props stopped. They stop when a game ends, so only the checklist of a game that's still running begins with `:stop_game`.
 
+## Letting a team play
+A script does the same whatever the room does, but a `Team` reacts to it.
+
+```stet
+import rooms/puzzleroom { Design, FaultSurvey, Playthrough, PuzzlePlan, Room, Settings, Team }
+
+fn main() {
+  var design = Design.new()
+  dial = design.sensor("the dial", levels: 40)
+  safe = design.puzzle(PuzzlePlan {
+    name: "the safe",
+    solved_when: dial.at(17),
+    takes: 5m,
+    hints: ["Count the candles."],
+  })
+
+  room = Room.compile(design, Settings { time_limit: 30m })
+  var team = Team { groups: 1, saving: 3m, patience: 4m }
+  team.steps[safe] = [:think(12m), :set(dial, 17)]
+
+  played = Playthrough.play(room, team)
+  for event in played.rehearsal.events { Console.print(room.event_text(event)) }
+
+  survey = FaultSurvey.run(room, team)
+  for finding in survey.findings { Console.print(room.finding_text(finding)) }
+}
+```
+```text
+04:00.000  hint for the safe: Count the candles.
+09:00.000  solved: the safe
+09:00.000  EXIT RELEASED: the team escaped
+the dial stuck at 0 to 16: time is up at 30:00.000, with the safe unsolved
+the dial stuck at 17: the team escaped at 00:00.000
+the dial stuck at 18 to 39: time is up at 30:00.000, with the safe unsolved
+```
+
+A step is `:think(time)`, `:wait(time)`, `:set(sensor, level)` or `:look`, which lasts until all of its puzzle's clues hold, and may end at once.
+- **Groups.** A puzzle is *ready* if it's neither solved nor skipped, the team has come to it and holds all the objects that it needs, and it has been offered if it's a bonus. A free group takes the earliest-added ready puzzle that has steps and was never taken, and does those steps in order. It's free again once they run out, or the moment that the puzzle stops being ready, when the rest are dropped.
+- **Hints.** Each takes the `saving` off its puzzle's thinking: first off a think that's under way, and the rest off later ones, even if no group has taken that puzzle yet. Hints never shorten a wait.
+- **Patience.** A team that has a `patience` asks for a hint whenever that long has passed since the latest of the start, a solve, a skip, a hint and its own last request.
+- **Within an instant,** the team acts last, after any cues. Of the steps that can end then, the earliest-added puzzle's goes first. The room reacts to each step, and groups drop and take puzzles before the next. Asking comes once no step can end, and a hint may then let more steps end. The team does nothing once the game has ended.
+
+`Playthrough.play(room, team, script)` also takes a script, for faults and the game master. It returns the `rehearsal`, the required puzzles left `unsolved`, and the whole `script` as it was played, with the team's moves and requests among your cues. It fails with a `BadTeam` if the team has no groups, a negative time, a patience of zero, or a puzzle, sensor or level that the room lacks, even in a step that's never reached.
+
+`FaultSurvey.run(room, team)` plays once with no fault, and then once for each level of each sensor, stuck there by a cue at 0:00. A game's `Outcome` is why the exit was released, when, and which required puzzles were left unsolved. The survey has the outcome with `no_fault`, and the `findings`, which are the faults with any other outcome, in order of sensor and then level. Neighbouring levels of one sensor with the same outcome share a finding. `room.outcome_text` and `room.finding_text` put them into words.
+
 ## Speed
 A prop's step is one load from a table of bytes, and a prop is only visited if its state or an input that matters to it has changed. Its table has a row for each combination of inputs that its rules tell apart, so one with more than about 19 inputs has to be split, or given a larger `max_table_bytes`.
 
@@ -89,8 +135,10 @@ A prop's step is one load from a table of bytes, and a prop is only visited if i
 | 60 props, 2,000 actions | 0.1 ms | 0.07 ms |
 | 100,000 props, 5 million actions | 0.1 s | About 1 s |
 
+A team looks over its busy groups at each step and each instant, so a few cost little, but 10,000 that work at once take about a second. A survey plays a whole game for each level of each sensor, which takes about 10 ms for 60 dials of 40 levels, and 1 s for 600.
+
 ## What's proved
-These hold for every compiled room, and for any order of calls on a `Game`, which is also what `Rehearsal.play` uses. src/history.stet has the rules on events, and src/game.stet has most of the others.
+These hold for every compiled room, and for any order of calls on a `Game`, which is also what `Rehearsal.play` and `Playthrough.play` use. src/history.stet has the rules on events, and src/game.stet has most of the others.
 
 The rules for hints and shortcuts go by what the sensors report. A faulty sensor can make a clue seem to be in view, or a puzzle seem solved, and while it does, a shortcut may remove that puzzle's objects.
 
@@ -117,6 +165,13 @@ The rules for hints and shortcuts go by what the sensors report. A faulty sensor
 - It stops a running game first, and has a chore for every fault, every sensor and prop that's out of place, every lit lamp, every latch and the exit. No chore moves a sensor or a prop to anywhere but its start.
 - It goes by the game's records. `apply` records each sensor's move, fault and repair, and each prop that's forced after the end. That the rest of the game keeps those records right is only tested.
 
+**Teams** (src/playthrough.stet)
+- A team only moves a sensor by one of its steps for a puzzle that's ready at that moment, as the earlier events show. Its only other action is to ask for a hint.
+- `Rehearsal.play` of the returned script gives the same events, ending and checklist. That script has every cue that you gave.
+- Whatever the team does, the exit is released no later than any emergency or power loss in your script.
+- `unsolved` has just the required puzzles that no event solves.
+- `Playthrough.play` and `FaultSurvey.run` refuse just the teams and cues that are invalid, and never panic or loop forever, unless memory runs out.
+
 The proofs rely on the claims of Stet's standard library, a few of which aren't proved themselves.
 
 ## What's only tested
@@ -130,6 +185,8 @@ Whole games are compared, event by event, with a plain model on random rooms. So
 - That solving the last required puzzle releases the exit, that the exit stays locked until there's a reason to release it, and that its event gives the right reason. That includes the watchdog's keeping to `max_scans`.
 - The chores for objects, the power and the emergency button, and that doing the chores in order resets the room, whether or not its game had ended.
 
-The wording of events, chores and errors is tested by examples.
+A team is compared, cue by cue, with a plain one on random rooms of up to 8 puzzles, with random faults. That covers whether and when it acts: which puzzles its groups take, when each step ends, what hints save, when it asks, and the order within an instant. A survey's findings are compared with a game for each fault.
+
+The wording of events, chores, findings and errors is tested by examples.
 
 Indexes and arithmetic in `Design`, `Room.compile` and the calls that only read are checked at run time. One such as `status` or `event_text` may panic if it's given a handle from another design.
