@@ -12,6 +12,8 @@ None.
 6. We never lose an optional puzzle to make time for one that we haven't come to and that's free to skip. The exception is a withdrawn bonus: it goes by the full times, and a side puzzle is lost with it if its shortcut removes an object that that puzzle needs.
 7. A team only moves a sensor for a puzzle that's ready at that moment.
 8. If I play the script that a team's game returns, with no team, I get the same events and checklist.
+9. A required puzzle is never skipped.
+10. A skip that isn't taken changes nothing that I can see, then or later.
 
 ## Other rules
 - The exit is also released when the last required puzzle is solved, at the time limit, and when the watchdog stops the props.
@@ -27,12 +29,13 @@ None.
 - The director expects a team to split up where the chain forks, so it goes by the longest chain and not the total. A puzzle that has overrun is taken to need a quarter of its usual time.
 - Clues are judged by the controller's readings, so a faulty sensor can fool it, as it would in the wired room.
 - If a team asks for a hint and no puzzle can have one, nothing happens.
-- A shortcut is only taken once the team has come to its puzzle. One that has to wait is considered again at each review.
+- A shortcut is only taken once the team has come to its puzzle. One of the director's that has to wait is considered again at each review, but a game master's skip is forgotten.
+- A game master's skip keeps rule 3. It isn't taken while its shortcut would have to wait for an object, as judged at that moment.
 - A skipped puzzle keeps no objects, and a shortcut doesn't wait for an object that's already been removed.
 - An unsolved optional puzzle only keeps its objects while it's on the way out. So it stops keeping them once the required puzzles after it count as solved, even by a glitch.
 - The props that a shortcut or a bonus moves are the designer's choice, and aren't checked. They may jam a required puzzle's prop.
 - A side puzzle is one that the exit isn't waiting for. Each is skipped only once it no longer fits by itself, though they're added up before a bonus is offered.
-- A side puzzle that has lost one of its objects to a shortcut is skipped too, however much time is left. That includes the shortcut of a bonus, which is withdrawn by the full times.
+- A side puzzle that has lost one of its objects to a shortcut is skipped too, however much time is left. That includes the shortcut of a bonus, which is withdrawn by the full times. After a game master's skip, it goes at the next review.
 - A review takes the shortcuts on the way out, then those of side puzzles, then offers a bonus and then gives a hint. Each decision goes by the chain that the earlier ones have left.
 - At most one bonus is offered in each review, and a bonus that was withdrawn isn't offered again.
 - Props are stopped during a reset. They stop when a game ends, and stay stopped until the next one starts, even if the power is restored, so the wired room needs a way to stop them.
@@ -45,4 +48,4 @@ None.
 - If both a team and a cue are bad, it's the team that's refused. A bad cue is named by its place in the caller's script.
 - A survey lists a fault that gets the team out sooner, as well as one that delays or strands it.
 - A handle from another design means whatever has its place, if anything does.
-- There's no limit on a room's size or on a game's work. Every flip of a chatter, every review and every request by a team is a step, and thousands of shortcuts that wait on one object take seconds.
+- There's no limit on a room's size or on a game's work. Every flip of a chatter, every review, every skip and every request by a team is a step, and thousands of shortcuts that wait on one object take seconds.
