@@ -56,3 +56,14 @@ test "a dead torch strands the quick team, but a shortcut gets it past a stuck o
   )
   expect lines.has("the orrery's handle stuck at 0 to 8: the team escaped at 48:00.000")
 }
+
+test "the quick team loses no time to a stuck orrery that the game master skips" {
+  study = Study.new()
+  script = [
+    Cue { at: 0s, action: :fault(study.orrery, :stuck(0)) },
+    Cue { at: 21m + 22s, action: :skip(study.puzzles.orrery) },
+  ]
+
+  rehearsal = Playthrough.play(study.room, quick_players(study), script).rehearsal
+  expect rehearsal.ending == :escaped and rehearsal.ended_at == 25m + 22s
+}

@@ -116,7 +116,7 @@ internal fn Director.is_on_way_out(self, puzzle: Int) -> Bool {
 }
 
 // Whether the team has come to a puzzle, and not yet finished it.
-fn Director.is_open(self, puzzle: Int) -> Bool {
+internal fn Director.is_open(self, puzzle: Int) -> Bool {
   @status(puzzle) is :in_play and @progress[puzzle].blockers == 0
 }
 
@@ -268,14 +268,15 @@ fn Director.is_skip_due(self, puzzle: Int, now: Duration, settings: Settings) ->
   @lean_time(puzzle) + delayed > settings.time_limit - now
 }
 
-// Takes a puzzle's shortcut if that's both called for and safe. The caller then moves the props.
-// `values` has the value of every signal.
+// Takes a puzzle's shortcut if that's both called for and safe. If the game master has asked, it's
+// always called for. The caller then moves the props. `values` has the value of every signal.
 internal fn Director.try_shortcut(
   edit self,
   puzzle: Int,
   values: [u8],
   now: Duration,
   settings: Settings,
+  was_asked: Bool,
   edit events: List<Event>,
   taken: ProofOnly<List<Event>>,
 ) -> Bool {
@@ -306,7 +307,10 @@ internal fn Director.try_shortcut(
   shortcut = @chain.links[puzzle].plan.role.shortcut() else return false
 
   // A side puzzle that has lost an object to another shortcut is closed, however much time is left.
-  if @has_objects_for(puzzle) and not @is_skip_due(puzzle, now, settings) { return false }
+  if not was_asked and @has_objects_for(puzzle) and not @is_skip_due(puzzle, now, settings) {
+    return false
+  }
+
   if not shortcut.removes.all(object => @can_spare(object, puzzle, values)) { return false }
 
   events.push(Event { at: now, what: :skipped(Puzzle { index: u32(puzzle) }) })

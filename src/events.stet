@@ -29,11 +29,13 @@ pub type Action =
   | repair(Sensor)
   // The game master puts a prop in a state by hand.
   | force(State)
+  // The game master takes a puzzle's shortcut now. If it can't be taken now, nothing happens.
+  | skip(Puzzle)
   | ask_for_hint
   | emergency
   | power_loss
 
-pub type BadAction = foreign_handle | no_such_level(Text) | period_not_positive
+pub type BadAction = foreign_handle | no_such_level(Text) | period_not_positive | no_shortcut(Text)
 
 pub BadAction is Shown {
   fn text(self) -> Text {
@@ -41,6 +43,7 @@ pub BadAction is Shown {
       :foreign_handle => "an action has a handle from another design"
       :no_such_level(name) => "an action gives {name} a level that it doesn't have"
       :period_not_positive => "a sensor's chatter needs a period of more than zero"
+      :no_shortcut(name) => "an action skips {name}, which is required and so has no shortcut"
     }
   }
 }
@@ -66,7 +69,7 @@ pub type Happening =
   | exit_released(Ending)
   | solved(Puzzle)
   | hint(Hint)
-  // The director took a puzzle's shortcut.
+  // The director or the game master took a puzzle's shortcut.
   | skipped(Puzzle)
   | removed(Object)
   // The director put a bonus puzzle in play.

@@ -235,7 +235,7 @@ pub fn Game.apply(edit self, action: Action) fails BadAction {
       :force(state) => old @ending is none or @rig.scanner.values[state.signal] == state.value
       :emergency => @rig.had_emergency
       :power_loss => @rig.has_lost_power
-      :ask_for_hint => true
+      :skip(_) | :ask_for_hint => true
     }
   }
 
@@ -270,6 +270,7 @@ pub fn Game.apply(edit self, action: Action) fails BadAction {
     :force(state) if @ending is not none =>
       @rig.scanner.set_while_stopped(state.signal, state.value)
     :force(state) => @react(:moves([state]))
+    :skip(puzzle) => @skip(puzzle.index)
     :ask_for_hint => {
       @director.survey(@now)
       @hint(was_asked: true)
@@ -412,7 +413,7 @@ fn Game.take_shortcuts(edit self, is_way_out: Bool) {
   var has_skipped = false
   for puzzle, link in chain.links {
     if @ending is not none { return }
-    if @director.is_on_way_out(puzzle) == is_way_out and @try_shortcut(puzzle) {
+    if @director.is_on_way_out(puzzle) == is_way_out and @try_shortcut(puzzle, was_asked: false) {
       @move_props((link.plan.role.shortcut() else panic("the director took it")).moves)
       has_skipped = true
     }
@@ -433,7 +434,23 @@ fn Game.move_props(edit self, states: [State]) {
   if @events[earlier..].any(event => event.what is :solved(_)) { @director.survey(@now) }
 }
 
-inline fn Game.try_shortcut(edit self, puzzle: Int) -> Bool {
+// Takes the shortcut that the game master asks for, if it's safe.
+fn Game.skip(edit self, puzzle: Int) {
+  if @ending is not none or not @director.is_open(puzzle) { return }
+
+  // A puzzle may have stopped keeping its objects since the last survey. The new one is undone if
+  // the skip isn't taken, so that the request leaves no trace.
+  earlier = copy @director
+  @director.survey(@now)
+  if @try_shortcut(puzzle, was_asked: true) {
+    role = earlier.chain.links[puzzle].plan.role
+    @react(:moves((role.shortcut() else panic("the director took it")).moves))
+  } else {
+    @director = earlier
+  }
+}
+
+inline fn Game.try_shortcut(edit self, puzzle: Int, was_asked: Bool) -> Bool {
   proved require @ending is none
     and @director.is_surveyed()
     and 0 <= puzzle < @wiring.design.chain.links.size
@@ -449,6 +466,7 @@ inline fn Game.try_shortcut(edit self, puzzle: Int) -> Bool {
     @rig.scanner.values,
     @now,
     @wiring.settings,
+    was_asked,
     edit @events,
     @taken,
   )

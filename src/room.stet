@@ -170,6 +170,10 @@ internal fn Wiring.check(self, action: Action) fails BadAction {
     // Every sensor has a level 0.
     :fault(sensor, :frozen) | :repair(sensor) => @check_level(sensor.signal, 0)
     :force(state) => if not @design.has_state(state) { fail :foreign_handle }
+    :skip(puzzle) => {
+      link = @design.chain.links.get(puzzle.index) else fail :foreign_handle
+      if link.plan.role is :required { fail :no_shortcut(link.plan.name) }
+    }
     :ask_for_hint | :emergency | :power_loss => {}
   }
 }
@@ -180,7 +184,7 @@ fn Wiring.check_level(self, sensor: u32, level: u8) fails BadAction {
   if level >= node.levels { fail :no_such_level(@design.signals[sensor].name) }
 }
 
-// Whether an action names things that the design has.
+// Whether an action names things that the design has, and skips nothing that's required.
 internal spec fn is_valid_in(design: Design, action: Action) -> Bool {
   match action {
     :set(sensor, level) | :fault(sensor, :stuck(level)) => has_level(design, sensor.signal, level)
@@ -189,6 +193,8 @@ internal spec fn is_valid_in(design: Design, action: Action) -> Bool {
     :fault(sensor, :frozen) | :repair(sensor) => has_level(design, sensor.signal, 0)
     :force(state) =>
       design.signals.get(state.signal) is some(prop) and state.value < prop.states.size
+    :skip(puzzle) =>
+      design.chain.links.get(puzzle.index) is some(link) and link.plan.role is not :required
     :ask_for_hint | :emergency | :power_loss => true
   }
 }

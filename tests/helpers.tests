@@ -29,6 +29,8 @@ pub fn solves_in(time: Duration, lever: Sensor) -> List<Step> { [:think(time), :
 
 pub fn pull(at: Duration, lever: Sensor) -> Cue { Cue { at, action: :set(lever, 1) } }
 
+pub fn skip(at: Duration, puzzle: Puzzle) -> Cue { Cue { at, action: :skip(puzzle) } }
+
 // Lets a team play for 30 minutes, and checks that the script it returns plays the same.
 pub fn play_team(design: Design, team: Team, script: [Cue] = []) -> Playthrough {
   room = Room.compile(design, Settings { time_limit: 30m })
