@@ -189,10 +189,15 @@ pub fn Story.is_won(self) -> Bool {
 
 // A review tries the puzzles on the way out, and then the side puzzles.
 pub fn Story.try_shortcut(edit self, at: Int, is_way_out: Bool) -> List<Happening> {
+  if not @is_open(at) or (@way_out(at) is not none) != is_way_out { return [] }
+  if @is_equipped(at) and not @as_judged_for(at).is_late(at) { return [] }
+  @skip(at)
+}
+
+// Takes a shortcut if it can be taken now, however much time is left.
+pub fn Story.skip(edit self, at: Int) -> List<Happening> {
   task = copy @tasks[at]
   if task.kind is :required or not @is_open(at) { return [] }
-  if (@way_out(at) is not none) != is_way_out { return [] }
-  if @is_equipped(at) and not @as_judged_for(at).is_late(at) { return [] }
   victims = @others_needing(task.removes.filter(object => not @removed.has(object)), at)
   if victims.any(other => @way_out(other) is not none or @is_in_doubt(other)) { return [] }
   var decisions: List<Happening> = [:skipped(task.puzzle)]
@@ -254,15 +259,16 @@ pub fn Story.chore_for(self, object: Object) -> Chore {
   if is_hidden and not @removed.has(object) { :check(object) } else { :put_back(object) }
 }
 
-// Applies the game's own events to a story, and checks each for harm.
-fn Story.watch(edit self, happenings: [Happening]) {
+// Applies the game's own events to a story, and checks each for harm. Only the puzzle that the game
+// master has just named may be skipped while there's time for it.
+fn Story.watch(edit self, happenings: [Happening], named: Puzzle?) {
   var dropped_side_work = List<(Int, Duration)>()
   for what in happenings {
     match what {
       :solved(puzzle) | :skipped(puzzle) => {
         at = @place_of(puzzle)
         expect not @is_done(at) and (what is :solved(_) or @tasks[at].kind is not :required)
-        if what is :skipped(_) and @is_equipped(at) {
+        if what is :skipped(_) and @is_equipped(at) and named != puzzle {
           expect @as_judged_for(at).is_late(at)
           if @way_out(at) is none { dropped_side_work.push((at, @work(at))) }
         }
@@ -297,9 +303,9 @@ fn Story.place_of(self, puzzle: Puzzle) -> Int {
 }
 
 // Checks that the game has just made these decisions, and that they did no harm.
-fn check(edit game: Game, edit witness: Story, expected: [Happening]) {
+fn check(edit game: Game, edit witness: Story, expected: [Happening], named: Puzzle? = none) {
   happenings = game.take_events().map(event => event.what)
-  witness.watch(happenings)
+  witness.watch(happenings, named)
   expect happenings == expected
 }
 
@@ -308,7 +314,11 @@ test "the director does no harm, and agrees with a plain one" (seed: u32) {
   for round in 0..20 { play(Int(seed) * 20 + round) }
 }
 
-fn play(seed: Int) {
+test "a game master's skips do no harm, and agree with the plain director's" (seed: u32) {
+  for round in 0..20 { play(Int(seed) * 20 + round, has_skips: true) }
+}
+
+fn play(seed: Int, has_skips: Bool = false) {
   var rng = random.new(seed), design = Design.new()
   settings = Settings { time_limit: 5m * (2 + rng.below(10)), review_every: 1m }
   levers = List.filled_by(1 + rng.below(8), _ => design.sensor("lever"))
@@ -353,6 +363,18 @@ fn play(seed: Int) {
       if is_won { expected.push(:exit_released(:escaped)) }
       check(edit game, edit witness, expected)
       if is_won { break }
+    }
+
+    if has_skips and rng.chance(0.5) {
+      named = rng.below(story.tasks.size)
+      puzzle = story.tasks[named].puzzle
+      if story.tasks[named].kind is :required {
+        expect game.apply(:skip(puzzle)) fails :no_shortcut(_)
+      } else {
+        game.apply(:skip(puzzle))
+      }
+
+      check(edit game, edit witness, story.skip(named), puzzle)
     }
 
     story.now += 1m

@@ -149,12 +149,16 @@ fn Model.force(edit self, moves: [(Int, u8)]) {
   if not @is_over { @settle() }
 }
 
+// Announces a puzzle's shortcut, if it was taken, and moves its props.
+fn Model.carry_out(edit self, at: Int, decisions: [Happening]) {
+  for what in decisions { @emit(what) }
+  if not decisions.is_empty() { @force(@hookups[at].moves) }
+}
+
 fn Model.review(edit self) {
   for is_way_out in [true, false] {
     for at in @story.all() {
-      decisions = @story.try_shortcut(at, is_way_out)
-      for what in decisions { @emit(what) }
-      if not decisions.is_empty() { @force(@hookups[at].moves) }
+      @carry_out(at, @story.try_shortcut(at, is_way_out))
       if @is_over { return }
     }
   }
@@ -415,6 +419,18 @@ fn Pair.act(edit self, edit game: Game) {
   }
 }
 
+fn Pair.skip(edit self, edit game: Game) {
+  at = @rng.below(@model.story.tasks.size)
+  task = copy @model.story.tasks[at]
+  if task.kind is :required {
+    expect game.apply(:skip(task.puzzle)) fails :no_shortcut(_)
+    return
+  }
+
+  game.apply(:skip(task.puzzle))
+  if not @model.is_over { @model.carry_out(at, @model.story.skip(at)) }
+}
+
 fn Pair.start(edit self) -> Game {
   var game = Game.new(Room.compile(@design, settings))
   @model.drive_outputs()
@@ -429,7 +445,7 @@ fn Pair.start(edit self) -> Game {
 }
 
 // Plays a game in both, and checks that they agree all the way.
-fn Pair.play(edit self, until: Int = time_limit) -> Game {
+fn Pair.play(edit self, until: Int = time_limit, has_skips: Bool = false) -> Game {
   var game = @start()
   while @model.now <= until {
     for _ in 0..@rng.below(3) { @model.tick() }
@@ -450,6 +466,7 @@ fn Pair.play(edit self, until: Int = time_limit) -> Game {
       @model.hint(@model.story.all())
     }
 
+    if has_skips and @rng.chance(0.5) { @skip(edit game) }
     @act(edit game)
     expect game.take_events() == replace(edit @model.events, [])
     for part in @model.parts {
@@ -474,9 +491,10 @@ test "so do many props, with up to 256 values each" (seed: u32) {
 }
 
 test "the props and the director act on each other as the plain ones do" (seed: u32) {
+  has_skips = each(false, true)
   for round in 0..10 {
     var pair = Pair.new(Int(seed) * 10 + round, Shape { parts: 20, values: 8, puzzles: 8 })
-    checklist = pair.play().checklist()
+    checklist = pair.play(has_skips: has_skips).checklist()
     story = pair.model.story
     expect story.objects.all(object => checklist.has(story.chore_for(object)))
   }

@@ -1,6 +1,6 @@
 // Compares a team's whole game with a plain team's, on random rooms. The plain team goes through
 // time a second at a time, counts each step's time down, and knows what's ready from events alone.
-import puzzleroom { Action, Condition, Cue, Design, Fault, Game, Happening, Playthrough }
+import puzzleroom { Action, Condition, Cue, Design, Event, Fault, Game, Happening, Playthrough }
 import puzzleroom { Rehearsal, Room, Sensor, Settings, Step, Team }
 import random
 import ./plain_director { Story, Wires }
@@ -66,7 +66,6 @@ fn any_step(edit rng: random.Rng, sensors: [Sensor]) -> Step {
   }
 }
 
-// A cue may be from before the start or after the end.
 fn any_cue(edit rng: random.Rng, sensors: [Sensor]) -> Cue {
   sensor = sensors[rng.below(sensors.size)]
   level = u8(rng.below(level_count))
@@ -80,7 +79,19 @@ fn any_cue(edit rng: random.Rng, sensors: [Sensor]) -> Cue {
     else => :set(sensor, level)
   }
 
-  Cue { at: 1s * (rng.below(if rng.chance(0.5) { 20 } else { time_limit + 10 }) - 3), action }
+  Cue { at: any_time(edit rng), action }
+}
+
+// The game master names each puzzle that has a shortcut up to three times.
+fn any_skips(edit rng: random.Rng, story: Story) -> List<Cue> {
+  story.tasks.filter(task => task.kind is not :required).flat_map(task => {
+    List.filled_by(rng.below(4), _ => Cue { at: any_time(edit rng), action: :skip(task.puzzle) })
+  })
+}
+
+// A cue may be from before the start or after the end.
+fn any_time(edit rng: random.Rng) -> Duration {
+  1s * (rng.below(if rng.chance(0.5) { 20 } else { time_limit + 10 }) - 3)
 }
 
 type PlainTeam {
@@ -204,10 +215,12 @@ fn PlainTeam.is_ready(self, at: Int) -> Bool {
 }
 
 test "a team plays as a plain one does, and its script plays the same without it" (seed: u32) {
+  has_skips = each(false, true)
   for round in 0..10 {
     var rng = random.new(Int(seed) * 10 + round)
     trial = Trial.new(edit rng)
-    script = List.filled_by(rng.below(8), _ => any_cue(edit rng, trial.sensors))
+    var script = List.filled_by(rng.below(8), _ => any_cue(edit rng, trial.sensors))
+    if has_skips { script += any_skips(edit rng, trial.story) }
     played = Playthrough.play(trial.room, trial.team, script)
     plain = PlainTeam.play(trial, script)
     expect played.script == plain.script
@@ -219,5 +232,24 @@ test "a team plays as a plain one does, and its script plays the same without it
         .map(task => task.puzzle)
 
     expect Rehearsal.play(trial.room, played.script) == played.rehearsal
+  }
+}
+
+test "a team's game is the same without a skip that isn't taken" (seed: u32) {
+  var rng = random.new(seed)
+  trial = Trial.new(edit rng)
+  cues = List.filled_by(rng.below(8), _ => any_cue(edit rng, trial.sensors))
+  script = cues + any_skips(edit rng, trial.story)
+  played = Playthrough.play(trial.room, trial.team, script)
+  for place, cue in script {
+    :skip(puzzle) = cue.action else continue
+    if played.rehearsal.events.has(Event { at: max(cue.at, 0s), what: :skipped(puzzle) }) {
+      continue
+    }
+
+    without = Playthrough.play(trial.room, trial.team, script[..place] + script[place + 1..])
+    expect without.rehearsal == played.rehearsal
+    expect without.script.filter(other => other != cue)
+      == played.script.filter(other => other != cue)
   }
 }
