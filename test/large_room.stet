@@ -110,6 +110,21 @@ fn time_team(prop_count: Size, turns: Size, groups: Size) {
   }
 }
 
+// The game master skips the first puzzle of every chain, and asks too soon for the other shortcuts.
+fn time_skips(prop_count: Size) {
+  hall = Hall.new(prop_count)
+  var script = List<Cue>()
+  for n in 0..hall.puzzles.size by 2 {
+    script.push(Cue { at: 10s, action: :skip(hall.puzzles[n]) })
+  }
+
+  start = Clock.monotonic()
+  rehearsal = Rehearsal.play(hall.room, script)
+  Console.print("{prop_count} props, {script.size} skips: {Clock.monotonic() - start}")
+  taken = rehearsal.events.count(event => event.at == 10s and event.what is :skipped(_))
+  if taken != hall.puzzles.size.ceil_div(6) { panic("one skip is taken in each chain") }
+}
+
 fn time_survey(prop_count: Size) {
   hall = Hall.new(prop_count)
   start = Clock.monotonic()
@@ -125,6 +140,7 @@ fn main() {
   time(prop_count: 100_000, turns: 5_000_000, games: 1)
   time_team(prop_count: 100_000, turns: 5_000_000, groups: 1)
   time_team(prop_count: 100_000, turns: 0, groups: 10_000)
+  time_skips(prop_count: 100_000)
   time_survey(prop_count: 60)
   time_survey(prop_count: 600)
 }
