@@ -3,7 +3,7 @@ part proofs/director
 
 import ./chain { Chain, links_follow_plans, times }
 import ./events { Event, Hint, Object, Puzzle }
-import ./history { has_ended, is_needed, is_ready, keeps_rules, rules_are_kept }
+import ./history { has_come_to, has_ended, is_needed, is_ready, keeps_rules, rules_are_kept }
 import ./history { was_finished, was_offered, was_removed }
 import ./room { Settings }
 
@@ -294,6 +294,15 @@ internal fn Director.try_shortcut(
 
   claim if result {
     (old self).status(puzzle) is :in_play and @chain.links[puzzle].plan.role is not :required
+  }
+
+  // It's announced first, and only once the team has come to its puzzle. Otherwise nothing changes.
+  claim if result {
+    events.get(old events.size) == Event { at: now, what: :skipped(Puzzle { index: u32(puzzle) }) }
+      and has_come_to(@chain, taken + old events, puzzle)
+      and every event in events[old events.size + 1..] { event.what is :removed(_) }
+  } else {
+    identical(self, old self) and events == old events
   }
 
   // It takes nothing from a solved, vital puzzle unless that one's condition holds now.

@@ -6,7 +6,7 @@ import ./design { are_states }
 import ./director { Director, Status, Whereabouts, fair_hint_is_ready }
 import ./events { Action, BadAction, Ending, Event, Hint, Object, Puzzle }
 import ./history { has_ended, is_on_after, is_output, is_ready, keeps_rules, may_follow }
-import ./history { switches_add_up }
+import ./history { has_come_to, switches_add_up }
 import ./rig { Rig, is_sensor }
 import ./room { Effect, Room, Wiring, is_valid_in }
 import ./scanner { are_steady }
@@ -225,6 +225,9 @@ pub fn Game.apply(edit self, action: Action) fails BadAction {
     }
   }
 
+  // A skip is either taken at once, or leaves the whole game as it was, so nothing later differs.
+  claim if action is :skip(puzzle) { identical(self, old self) or @has_skipped(old self, puzzle) }
+
   // The checklist hears of whatever is moved or broken, even once the game has ended. Until then, a
   // prop's rules may move it on again.
   claim if succeeds {
@@ -270,7 +273,7 @@ pub fn Game.apply(edit self, action: Action) fails BadAction {
     :force(state) if @ending is not none =>
       @rig.scanner.set_while_stopped(state.signal, state.value)
     :force(state) => @react(:moves([state]))
-    :skip(puzzle) => @skip(puzzle.index)
+    :skip(puzzle) => @skip(puzzle)
     :ask_for_hint => {
       @director.survey(@now)
       @hint(was_asked: true)
@@ -435,15 +438,21 @@ fn Game.move_props(edit self, states: [State]) {
 }
 
 // Takes the shortcut that the game master asks for, if it's safe.
-fn Game.skip(edit self, puzzle: Int) {
-  if @ending is not none or not @director.is_open(puzzle) { return }
+fn Game.skip(edit self, puzzle: Puzzle) {
+  proved require puzzle.index < @wiring.design.chain.links.size
+  claim identical(self, old self) or @has_skipped(old self, puzzle)
+  claim @starts_nothing_due(old self)
+  claim never panics
+  claim terminates
+
+  if @ending is not none or not @director.is_open(puzzle.index) { return }
 
   // A puzzle may have stopped keeping its objects since the last survey. The new one is undone if
   // the skip isn't taken, so that the request leaves no trace.
   earlier = copy @director
   @director.survey(@now)
-  if @try_shortcut(puzzle, was_asked: true) {
-    role = earlier.chain.links[puzzle].plan.role
+  if @try_shortcut(puzzle.index, was_asked: true) {
+    role = earlier.chain.links[puzzle.index].plan.role
     @react(:moves((role.shortcut() else panic("the director took it")).moves))
   } else {
     @director = earlier
@@ -470,6 +479,7 @@ inline fn Game.try_shortcut(edit self, puzzle: Int, was_asked: Bool) -> Bool {
     edit @events,
     @taken,
   )
+  if not is_taken { return false }
   @shortcuts = proof_only(
     @shortcuts + [
       ShortcutTried {
@@ -480,7 +490,7 @@ inline fn Game.try_shortcut(edit self, puzzle: Int, was_asked: Bool) -> Bool {
     ]
   )
   proof outputs_stay_told(@rig, @taken, old @events, @events)
-  is_taken
+  true
 }
 
 fn Game.offer_bonus(edit self) -> Puzzle? {
@@ -556,6 +566,16 @@ fn Game.darken(edit self) {
 
   @rig.lose_power(@now, edit @events)
   proof outputs_are_told(old @rig, @rig, @director, @taken, old @events, @events)
+}
+
+// Whether the news is of one shortcut, past a puzzle that the team had come to, and of no review.
+spec fn Game.has_skipped(self, earlier: Game, puzzle: Puzzle) -> Bool {
+  @events.get(earlier.events.size) == Event { at: earlier.now, what: :skipped(puzzle) }
+    and has_come_to(@wiring.design.chain, earlier.taken + earlier.events, puzzle.index)
+    and @next_review == earlier.next_review
+    and every event in @events[earlier.events.size + 1..] {
+      event.what is not :skipped(_) | :offered(_) | :hint(_)
+    }
 }
 
 spec fn Game.is_steady(self) -> Bool {

@@ -30,12 +30,18 @@ internal spec fn may_follow(chain: Chain, before: [Event], what: Happening) -> B
 // Whether the team could work on a puzzle, as far as events can show.
 internal spec fn is_ready(chain: Chain, events: [Event], puzzle: Int) -> Bool {
   link = chain.links.get(puzzle) else return false
+  has_come_to(chain, events, puzzle)
+    and every object in link.plan.needs { not was_removed(events, object.index) }
+}
+
+// Whether a puzzle is unfinished and in play, and all those before it are finished.
+internal spec fn has_come_to(chain: Chain, events: [Event], puzzle: Int) -> Bool {
+  link = chain.links.get(puzzle) else return false
   not was_finished(events, puzzle)
     and (link.plan.role is not :bonus(_) or was_offered(events, puzzle))
-    and (every earlier in 0..chain.links.size {
+    and every earlier in 0..chain.links.size {
       if chain.puts_before(earlier, puzzle) { was_finished(events, earlier) }
-    })
-    and every object in link.plan.needs { not was_removed(events, object.index) }
+    }
 }
 
 // Whether an unfinished puzzle is required, or holds up one that's needed.
