@@ -268,15 +268,21 @@ fn Director.is_skip_due(self, puzzle: Int, now: Duration, settings: Settings) ->
   @lean_time(puzzle) + delayed > settings.time_limit - now
 }
 
-// Takes a puzzle's shortcut if that's both called for and safe. If the game master has asked, it's
-// always called for. The caller then moves the props. `values` has the value of every signal.
+// Whether a review should try a puzzle's shortcut.
+internal fn Director.wants_shortcut(self, puzzle: Int, now: Duration, settings: Settings) -> Bool {
+  if not @is_open(puzzle) or @chain.links[puzzle].plan.role is :required { return false }
+
+  // A side puzzle that has lost an object to another shortcut is closed, however much time is left.
+  not @has_objects_for(puzzle) or @is_skip_due(puzzle, now, settings)
+}
+
+// Takes a puzzle's shortcut if the team has come to it and that's safe. The caller then moves the
+// props. `values` has the value of every signal.
 internal fn Director.try_shortcut(
   edit self,
   puzzle: Int,
   values: [u8],
   now: Duration,
-  settings: Settings,
-  was_asked: Bool,
   edit events: List<Event>,
   taken: ProofOnly<List<Event>>,
 ) -> Bool {
@@ -314,12 +320,6 @@ internal fn Director.try_shortcut(
 
   if not @is_open(puzzle) { return false }
   shortcut = @chain.links[puzzle].plan.role.shortcut() else return false
-
-  // A side puzzle that has lost an object to another shortcut is closed, however much time is left.
-  if not was_asked and @has_objects_for(puzzle) and not @is_skip_due(puzzle, now, settings) {
-    return false
-  }
-
   if not shortcut.removes.all(object => @can_spare(object, puzzle, values)) { return false }
 
   events.push(Event { at: now, what: :skipped(Puzzle { index: u32(puzzle) }) })

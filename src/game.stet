@@ -416,7 +416,8 @@ fn Game.take_shortcuts(edit self, is_way_out: Bool) {
   var has_skipped = false
   for puzzle, link in chain.links {
     if @ending is not none { return }
-    if @director.is_on_way_out(puzzle) == is_way_out and @try_shortcut(puzzle, was_asked: false) {
+    if @director.is_on_way_out(puzzle) != is_way_out { continue }
+    if @director.wants_shortcut(puzzle, @now, @wiring.settings) and @try_shortcut(puzzle) {
       @move_props((link.plan.role.shortcut() else panic("the director took it")).moves)
       has_skipped = true
     }
@@ -451,7 +452,7 @@ fn Game.skip(edit self, puzzle: Puzzle) {
   // the skip isn't taken, so that the request leaves no trace.
   earlier = copy @director
   @director.survey(@now)
-  if @try_shortcut(puzzle.index, was_asked: true) {
+  if @try_shortcut(puzzle.index) {
     role = earlier.chain.links[puzzle.index].plan.role
     @react(:moves((role.shortcut() else panic("the director took it")).moves))
   } else {
@@ -459,7 +460,7 @@ fn Game.skip(edit self, puzzle: Puzzle) {
   }
 }
 
-inline fn Game.try_shortcut(edit self, puzzle: Int, was_asked: Bool) -> Bool {
+inline fn Game.try_shortcut(edit self, puzzle: Int) -> Bool {
   proved require @ending is none
     and @director.is_surveyed()
     and 0 <= puzzle < @wiring.design.chain.links.size
@@ -470,15 +471,7 @@ inline fn Game.try_shortcut(edit self, puzzle: Int, was_asked: Bool) -> Bool {
 
   claim never panics
 
-  is_taken = @director.try_shortcut(
-    puzzle,
-    @rig.scanner.values,
-    @now,
-    @wiring.settings,
-    was_asked,
-    edit @events,
-    @taken,
-  )
+  is_taken = @director.try_shortcut(puzzle, @rig.scanner.values, @now, edit @events, @taken)
   if not is_taken { return false }
   @shortcuts = proof_only(
     @shortcuts + [
