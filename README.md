@@ -64,7 +64,7 @@ Props react as on a PLC. Each takes one step, in the order that they were added,
 ## Playing it
 `Rehearsal.play(room, script)` plays a whole script. To react to events as they come, make a `Game.new(room)`, and call `run_until(time)`, `apply(action)`, `take_events()` and `checklist()`. A game is a plain value, so you can copy one to try two futures.
 
-The actions are `:set`, `:fault` (`:stuck`, `:frozen` or `:chatter`), `:repair`, `:force` (the game master moves a prop), `:ask_for_hint`, `:emergency` and `:power_loss`.
+The actions are `:set`, `:fault` (`:stuck`, `:frozen` or `:chatter`), `:repair`, `:force` (the game master moves a prop), `:skip` (the game master skips a puzzle), `:ask_for_hint`, `:emergency` and `:power_loss`.
 
 **Use each handle with the design that made it.** One from another design means whatever has its place, if anything does. So if you rebuild a room with a sensor inserted, an old script can move the wrong sensor, with no warning.
 
@@ -78,6 +78,10 @@ Every 30 seconds, the director compares the longest remaining chain of puzzles w
 A shortcut, or the withdrawal of a bonus, waits while it would remove an object that another vital puzzle needs, if that puzzle is still on the team's way out, or is solved but its condition doesn't hold at that moment. So a glitch that solves a vital puzzle doesn't cost the team the objects that it needs. That has two limits:
 - A sensor that's wrong at the moment of the review still fools the director.
 - A puzzle whose condition only holds briefly, like a button's, keeps its objects unless a prop remembers the press.
+
+`:skip(puzzle)` lets the game master take a puzzle's shortcut at once, however much time is left, in a script, beside a team or in a live game. For a bonus that has been offered, that withdraws it. It has a shortcut's usual events and effects, but starts no review.
+- Nothing happens if the puzzle is already solved or skipped, the team hasn't come to it, it's a bonus that hasn't been offered, the game has ended, or its shortcut would have to wait for an object, as above. The request isn't remembered, so look for the `:skipped` event, and ask again if you need to.
+- A skip of a required puzzle is refused with `:no_shortcut` and the puzzle's name, and one of a puzzle that the room lacks with `:foreign_handle`, even after the game has ended.
 
 Do the checklist in order, with the props stopped. They stop when a game ends, so only the checklist of a game that's still running begins with `:stop_game`.
 
@@ -137,6 +141,8 @@ A prop's step is one load from a table of bytes, and a prop is only visited if i
 
 A team looks over its busy groups at each step and each instant, so a few cost little, but 10,000 that work at once take about a second. A survey plays a whole game for each level of each sensor, which takes about 10 ms for 60 dials of 40 levels, and 1 s for 600.
 
+A skip of a puzzle that the team has come to looks over every puzzle, as a review does. That takes about 0.1 ms among 10,000 puzzles, and 3 ms among 100,000.
+
 ## What's proved
 These hold for every compiled room, and for any order of calls on a `Game`, which is also what `Rehearsal.play` and `Playthrough.play` use. src/history.stet has the rules on events, and src/game.stet has most of the others.
 
@@ -151,11 +157,17 @@ The rules for hints and shortcuts go by what the sensors report. A faulty sensor
 - A hint is never about a puzzle that was skipped, or whose condition has ever held, however briefly.
 - At that moment, all of the puzzle's clues hold. Earlier events show that every puzzle in its `after`, or that gives something it needs, was solved or skipped, that none of its objects was removed, and that it was offered if it's a bonus.
 
-**Shortcuts**
+**Shortcuts,** whether the director or the game master takes them
 - No `:removed` event takes an object that a required puzzle needs, unless that puzzle is solved and its condition holds at that moment.
 - Nor does one take an object from a solved vital puzzle whose condition doesn't hold, or from an unfinished puzzle that a required one is waiting for through other unfinished ones.
 - A required puzzle is never skipped, and none counts as solved unless its condition has held.
 - The proof stops at objects. A shortcut's `moves` are the designer's, and could still put a prop where its puzzle can't be solved.
+
+**The game master's skips**
+- `apply` refuses a skip just if its puzzle is required or isn't in the room.
+- A skip that isn't taken leaves the `Game` exactly as it was, so no later call on it can differ.
+- One that's taken is the very next event, in that instant. Earlier events show that its puzzle was unfinished, that the team had come to it, and that it was offered if it's a bonus. It brings no other shortcut, offer or hint, and doesn't move the next review.
+- That a skip is taken whenever it can be is only tested.
 
 **Props**
 - From any readings and states, the packed tables make just the moves, in just the order, of a plain PLC that reads every rule of every prop in every scan. Given the same limit on scans, the watchdog trips just when that PLC's would.
@@ -180,12 +192,13 @@ Whole games are compared, event by event, with a plain model on random rooms. So
 - What a moved or faulty sensor reports, and that `:force`, `moves` and `opens` put a running game's props in their states.
 - That timeouts and chatter fall at the right times and in the right order. The heap that holds them is proved, and so is that none is left overdue.
 - Sounds, and the order and times of the other outputs' events.
-- That the director does give hints, take shortcuts and offer bonuses, which it picks, and when. On random chains, every required puzzle also has to stay solvable, and no puzzle may be skipped while the remaining chain has time for it, unless it has lost an object. For an optional puzzle, that chain has no time for those further on that are free to skip.
+- That the director does give hints, take shortcuts and offer bonuses, which it picks, and when. On random chains, every required puzzle also has to stay solvable, and the director may skip no puzzle while the remaining chain has time for it, unless it has lost an object. For an optional puzzle, that chain has no time for those further on that are free to skip.
+- That a game master's skip is taken whenever it can be, and removes its objects and moves its props.
 - That the team gets the objects that a solved or skipped puzzle gives.
 - That solving the last required puzzle releases the exit, that the exit stays locked until there's a reason to release it, and that its event gives the right reason. That includes the watchdog's keeping to `max_scans`.
 - The chores for objects, the power and the emergency button, and that doing the chores in order resets the room, whether or not its game had ended.
 
-A team is compared, cue by cue, with a plain one on random rooms of up to 8 puzzles, with random faults. That covers whether and when it acts: which puzzles its groups take, when each step ends, what hints save, when it asks, and the order within an instant. A survey's findings are compared with a game for each fault.
+A team is compared, cue by cue, with a plain one on random rooms of up to 8 puzzles, with random faults and skips. That covers whether and when it acts: which puzzles its groups take, when each step ends, what hints save, when it asks, and the order within an instant. Its game also has to be the same without any skip that wasn't taken. A survey's findings are compared with a game for each fault.
 
 The wording of events, chores, findings and errors is tested by examples.
 
