@@ -146,7 +146,10 @@ A skip of a puzzle that the team has come to looks over every puzzle, as a revie
 ## What's proved
 These hold for every compiled room, and for any order of calls on a `Game`, which is also what `Rehearsal.play` and `Playthrough.play` use. src/history.stet has the rules on events, and src/game.stet has most of the others.
 
-The rules for hints and shortcuts go by what the sensors report. A faulty sensor can make a clue seem to be in view, or a puzzle seem solved, and while it does, a shortcut may remove that puzzle's objects.
+The rules for hints and shortcuts go by what the sensors report, so a faulty sensor can fool them:
+- It can make a clue seem to be in view.
+- While it makes a puzzle seem solved, a shortcut may remove that puzzle's objects.
+- Even a brief glitch counts as a solve for good. So the optional puzzles that led to that one may no longer be on the way out, and may lose their objects.
 
 **The exit**
 - `apply` always accepts an emergency or a power loss. If the exit was locked, the very next event releases it, and each latch that was locked gets its release event in the same instant. After that, no event locks anything.
@@ -155,34 +158,37 @@ The rules for hints and shortcuts go by what the sensors report. A faulty sensor
 
 **Hints**
 - A hint is never about a puzzle that was skipped, or whose condition has ever held, however briefly.
-- At that moment, all of the puzzle's clues hold. Earlier events show that every puzzle in its `after`, or that gives something it needs, was solved or skipped, that none of its objects was removed, and that it was offered if it's a bonus.
+- A hint only comes while all of its puzzle's clues hold, and none of the objects that it needs has been removed.
+- The team has *come to* that puzzle: every puzzle in its `after`, or that gives something it needs, was solved or skipped. If it's a bonus, it has been offered.
 
 **Shortcuts,** whether the director or the game master takes them
-- No `:removed` event takes an object that a required puzzle needs, unless that puzzle is solved and its condition holds at that moment.
-- Nor does one take an object from a solved vital puzzle whose condition doesn't hold, or from an unfinished puzzle that a required one is waiting for through other unfinished ones.
-- A required puzzle is never skipped, and none counts as solved unless its condition has held.
-- The proof stops at objects. A shortcut's `moves` are the designer's, and could still put a prop where its puzzle can't be solved.
+- A shortcut never removes an object that a required puzzle needs, unless that puzzle is solved and its condition holds at that moment.
+- Nor does it remove one that another optional puzzle needs, while that puzzle is still on the team's way out. A vital puzzle that's solved keeps its objects too, whenever its condition doesn't hold.
+- A required puzzle is never skipped, and only counts as solved once its condition has held.
+- It isn't proved that the team can still get out. A shortcut's `moves` are the designer's, and could put a prop where its puzzle can't be solved.
 
 **The game master's skips**
-- `apply` refuses a skip just if its puzzle is required or isn't in the room.
+- `apply` refuses a skip if its puzzle is required or isn't in the room, and for no other reason.
 - A skip that isn't taken leaves the `Game` exactly as it was, so no later call on it can differ.
-- One that's taken is the very next event, in that instant. Earlier events show that its puzzle was unfinished, that the team had come to it, and that it was offered if it's a bonus. It brings no other shortcut, offer or hint, and doesn't move the next review.
+- A skip is only taken if the team has come to its puzzle, and the puzzle is neither solved nor skipped. A bonus has to have been offered.
+- One that's taken is the very next event, in that instant. It brings no other shortcut, offer or hint, and doesn't move the next review.
 - That a skip is taken whenever it can be is only tested.
 
 **Props**
-- From any readings and states, the packed tables make just the moves, in just the order, of a plain PLC that reads every rule of every prop in every scan. Given the same limit on scans, the watchdog trips just when that PLC's would.
-- Between calls in a running game, no prop has a move left to make, each lamp is lit and each latch released just if its condition holds, and the events so far say the same.
+- The packed tables make the same moves, in the same order, as a plain PLC that reads every rule of every prop in every scan. Given the same limit on scans, the watchdog trips just when that PLC's would.
+- Between calls in a running game, no prop has a move left to make. A lamp is lit, or a latch released, exactly when its condition holds, and the events so far say the same.
 
 **The checklist**
-- It stops a running game first, and has a chore for every fault, every sensor and prop that's out of place, every lit lamp, every latch and the exit. No chore moves a sensor or a prop to anywhere but its start.
+- The list from `Game.checklist` begins with `:stop_game` if the game is still running. It has a chore for every fault, every sensor and prop that's out of place, every lit lamp, every latch and the exit. No chore moves a sensor or a prop to anywhere but its start.
 - It goes by the game's records. `apply` records each sensor's move, fault and repair, and each prop that's forced after the end. That the rest of the game keeps those records right is only tested.
+- That `Rehearsal.play` and `Playthrough.play` return this checklist is only tested too.
 
 **Teams** (src/playthrough.stet)
 - A team only moves a sensor by one of its steps for a puzzle that's ready at that moment, as the earlier events show. Its only other action is to ask for a hint.
-- `Rehearsal.play` of the returned script gives the same events, ending and checklist. That script has every cue that you gave.
+- `Rehearsal.play` of the returned script gives the same events, ending and checklist. That script has every cue that you gave. That it keeps a repeated cue, and the order of cues with the same time, is only tested.
 - Whatever the team does, the exit is released no later than any emergency or power loss in your script.
 - `unsolved` has just the required puzzles that no event solves.
-- `Playthrough.play` and `FaultSurvey.run` refuse just the teams and cues that are invalid, and never panic or loop forever, unless memory runs out.
+- `Playthrough.play` and `FaultSurvey.run` refuse just the teams and cues that are invalid, and never panic or loop forever, unless memory runs out. What a survey finds is only tested.
 
 The proofs rely on the claims of Stet's standard library, a few of which aren't proved themselves.
 
