@@ -53,3 +53,42 @@ Already settled by the owner, and still so:
 - Side puzzles are skipped one by one. A team of one group that starts with three 9-minute side puzzles keeps the last until 25:00, too late for its 12-minute door.
 - A withdrawn bonus takes a side puzzle with it if its shortcut removes that puzzle's object.
 - There's no limit on a game's work. A 10 µs chatter through a team's 40-minute game takes 15 s, and each year of an idle room's time limit takes 0.2 s.
+
+## 2027-01-09, a second look, at e8e2a9e
+I found one more bug, a compile that takes minutes, and no new wrong answer. The code hasn't changed since the review above, so its two bugs are still open. The cases below follow its conventions.
+
+### What I tried
+I looked where that review didn't, again from another project. Apart from the bug and gaps below, it all came out right.
+- 100,000 random rooms with random `Settings`, from reviews that are rarer than the time limit to a watchdog of one scan. Each had a team, faults, forced props, skips and emergencies.
+  - Each played the same with every time scaled from a minute to 4 µs and to 10,000 hours, and with 155 idle props among the real ones.
+  - Events came in order of time, and a hint that wasn't asked for came only at a review, and kept to `hint_gap`.
+  - Doing the checklist's repairs, moves and resets on the ended game left none of them to do.
+- The surveys of 10,000 of those rooms, each against a game for every fault, and 16 surveys in tasks that share one `Room`.
+- Props that have both many inputs and many rules. The review above tried each of those alone.
+- Teams that are stuck on an optional puzzle, or that share their time between side puzzles and the way out.
+
+### Bug 3: one prop with many inputs and many rules takes minutes to compile
+**Input.** There are 19 candles, each an on/off sensor, and an altar with the states shut and open. It opens when any 10 candles are lit. A rule can't count, so a loop adds one from shut to open for each set of 10 candles, which makes 92,378 rules.
+
+**Right answer.** `Room.compile` returns in a few seconds. README.md allows a prop 19 inputs, and gives no limit on its rules or warning about them. The table is 1 MB, as it is for a 19-candle altar with one rule, which compiles in 0.06 s.
+
+**What it did.** It took 4 minutes and 27 seconds, which a designer pays on every run. The altar then worked. Smaller props are slow too:
+
+| The prop opens when | Rules | `Room.compile` |
+|-|-|-|
+| Any 6 of 12 candles are lit | 924 | 0.03 s |
+| Any 8 of 16 are | 12,870 | 4.5 s |
+| Any 9 of 18 are | 48,620 | 73 s |
+| The weights on a scale, of 1 to 19 units, total 95 | 8,220 | 31 s |
+
+### More gaps for the owner to decide
+Each of these follows the rules as they're written, but could hurt a team or mislead a designer. I saw each one happen.
+- **A bonus that doesn't fit is offered once a few minutes have passed.** There's an optional 10-minute side puzzle, an 11-minute bonus and a 10-minute door, which add up to 31 minutes. The bonus is offered at 6:00, with nothing solved. A team of one group that's exactly on pace then runs out of time, where with no bonus it escapes at 20:00. The director adds the puzzles up as if the team did them in turn, but counts each down as if it did them all at once. Unlike in bug 1, the team has come to the side puzzle.
+  - The room in the test "bonuses are only offered while all of them fit together" shows it too. That test stops at 2:00, and the third bonus is offered at 3:00.
+- **A bonus can be withdrawn too late to help,** for the same reason. A team of one group that's stuck on a 10-minute bonus keeps it until 25:30, and so has no time for its 10-minute door.
+- **A shortcut can come one review too late.** The director asks whether the team is late now, and not whether it will be by the next review.
+  - A team that's stuck on an optional riddle of 1 or 2 minutes, before a 10-minute door, gets the shortcut at 20:00. It does the door in its usual time, and time is up.
+  - With `review_every: 5m`, a team that's stuck on an optional 10-minute maze, before a 12-minute door, also gets it at 20:00, which is 2 minutes too late. With the default it escapes at 28:00.
+- **Two optional puzzles can block each other's shortcuts.** A 25-minute orrery and a 25-minute winch both need a crank, both shortcuts remove it, and a 10-minute door comes after both. Neither can be skipped until the other is solved, even by the game master, though no required puzzle needs the crank. A team of two groups that's on pace runs out of time. `Room.compile` accepts the room.
+- **A sensor can't be broken before the game starts, so a survey can miss a fault that strands the team.** A plate rests at 1. An altar is armed while the plate is at 1, and then opens when it's at 0. The survey says "the plate stuck at 0: the team escaped at 00:00.000", since the props see the plate at rest before any cue, even one with a negative time. With a wire that was cut overnight, the altar would never be armed, and the team would run out of time.
+- **The checklist can lock a door before the box behind it.** Latches are locked from the last added to the first, so that happens if the box is added before the door. README.md says to do the checklist in order, but only a comment on `Chore` says to add the door first.
