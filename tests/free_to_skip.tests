@@ -1,6 +1,6 @@
 // No optional puzzle is skipped to make time for a later one that can be skipped in its turn.
 import puzzleroom { Bonus, Cue, Design, Event, Hint, Puzzle, PuzzlePlan, Sensor, Shortcut }
-import ./helpers { add_levers, optional, play, required }
+import ./helpers { add_levers, optional, play, required, time_up }
 
 // An optional 1-minute riddle, then an optional maze, then a required 10-minute door.
 type Hall { design: Design, switch: Sensor, riddle: Puzzle, maze: Puzzle }
@@ -15,8 +15,6 @@ fn Hall.new(maze_takes: Duration = 25m, does_maze_remove_lens: Bool = false) -> 
   _ = design.puzzle(PuzzlePlan { ..required(levers[2], needs: [lens]), after: [maze] })
   Hall { design, switch: levers[0], riddle, maze }
 }
-
-const time_up = Event { at: 30m, what: :exit_released(:time_up) }
 
 test "a short puzzle isn't skipped to make room for one that's skipped next" {
   hall = Hall.new()

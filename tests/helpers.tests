@@ -1,5 +1,5 @@
 import puzzleroom { Cue, Design, Event, Game, Happening, Object, PuzzlePlan, Rehearsal, Room }
-import puzzleroom { Playthrough, Puzzle, Sensor, Settings, Shortcut, Step, Team }
+import puzzleroom { Playthrough, Puzzle, Role, Sensor, Settings, Shortcut, Step, Team }
 
 // Takes the game's events, and leaves out their times.
 pub fn news(edit game: Game) -> List<Happening> { game.take_events().map(event => event.what) }
@@ -40,6 +40,36 @@ pub fn play_team(design: Design, team: Team, script: [Cue] = []) -> Playthrough 
 }
 
 pub fn escape(at: Duration) -> Event { Event { at, what: :exit_released(:escaped) } }
+
+pub const time_up = Event { at: 30m, what: :exit_released(:time_up) }
+
+// A room in which each puzzle has a lever of its own, and a team of one group that's on pace: it
+// solves each puzzle in just its usual time.
+pub data Sketch {
+  design: Design = Design.new(),
+  levers: Map<Puzzle, Sensor> = Map(),
+  team: Team = Team {},
+}
+
+pub fn Sketch.add(
+  edit self,
+  takes: Duration,
+  role: Role = :required,
+  after: List<Puzzle> = [],
+  needs: List<Object> = [],
+) -> Puzzle {
+  lever = @design.sensor("lever")
+  puzzle = @design.puzzle(PuzzlePlan { ..required(lever, needs), takes, role, after })
+  @levers[puzzle] = lever
+  @team.steps[puzzle] = solves_in(takes, lever)
+  puzzle
+}
+
+// The events of the team's game of 30 minutes.
+pub fn Sketch.play(self, review_every: Duration = 30s) -> List<Event> {
+  room = Room.compile(@design, Settings { time_limit: 30m, review_every })
+  Playthrough.play(room, @team).rehearsal.events
+}
 
 // The chart's clue is writing that glows once the torch has warmed it for 45 seconds.
 pub data ChartRoom { design: Design, torch: Sensor, switch: Sensor, chart: Puzzle, team: Team }

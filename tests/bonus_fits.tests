@@ -1,0 +1,57 @@
+// A bonus is only offered if it fits beside all that the team has left, at the whole usual times.
+import puzzleroom { Bonus, Event, Puzzle, Shortcut }
+import ./helpers { Sketch, escape, play, pull, time_up }
+
+test "a bonus isn't offered in the time of a side puzzle that the team hasn't come to" {
+  var room = Sketch {}
+  lock = room.add(2m)
+  _ = room.add(14m, :bonus(Bonus {}))
+  riddle = room.add(15m, :optional(Shortcut {}), after: [lock])
+  door = room.add(5m, after: [lock])
+  expect room.play() == [
+    Event { at: 2m, what: :solved(lock) },
+    Event { at: 17m, what: :solved(riddle) },
+    Event { at: 22m, what: :solved(door) },
+    escape(22m),
+  ]
+}
+
+// An optional 10-minute riddle, an 11-minute bonus and a 10-minute door, which each stand alone.
+type Attic { room: Sketch, riddle: Puzzle, extra: Puzzle, door: Puzzle }
+
+fn Attic.new() -> Attic {
+  var room = Sketch {}
+  riddle = room.add(10m, :optional(Shortcut {}))
+  extra = room.add(11m, :bonus(Bonus {}))
+  door = room.add(10m)
+  Attic { room, riddle, extra, door }
+}
+
+fn Attic.solve_riddle(self, at: Duration) -> List<Event> {
+  play(@room.design, [pull(at, @room.levers[@riddle])])
+}
+
+test "a bonus that doesn't fit isn't offered just because time has passed" {
+  attic = Attic.new()
+  expect attic.room.play() == [
+    Event { at: 10m, what: :solved(attic.riddle) },
+    Event { at: 20m, what: :solved(attic.door) },
+    escape(20m),
+  ]
+}
+
+test "a bonus that fits exactly is offered, and is withdrawn by the time that its puzzles have left" {
+  attic = Attic.new()
+  expect attic.solve_riddle(3m + 40s) == [
+    Event { at: 3m + 40s, what: :solved(attic.riddle) },
+    Event { at: 4m, what: :offered(attic.extra) },
+    Event { at: 25m, what: :skipped(attic.extra) },
+    time_up,
+  ]
+}
+
+test "one review later, it never fits" {
+  attic = Attic.new()
+  expect attic.solve_riddle(4m + 10s)
+    == [Event { at: 4m + 10s, what: :solved(attic.riddle) }, time_up]
+}
