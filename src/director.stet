@@ -390,6 +390,7 @@ internal fn Director.offer_bonus(edit self, now: Duration, settings: Settings) -
     none => identical(self, old self)
   }
 
+  claim if result is some(puzzle) { (old self).has_time_for(puzzle.index, now, settings) }
   claim never panics
 
   spare = settings.time_limit - now - @time_to_exit - @side_work - settings.bonus_margin
@@ -495,6 +496,49 @@ internal spec fn Director.is_done_with(self, object: Object, values: [u8]) -> Bo
       link.plan.solved_when.holds(values)
     }
   }
+}
+
+// The rule for offers, written without the survey. Whichever chain to the exit is the longest, it
+// fits beside the bonus, the side puzzles and the margin, with every puzzle at its usual time.
+spec fn Director.has_time_for(self, bonus: Int, now: Duration, settings: Settings) -> Bool {
+  every route: List<Int> {
+    if is_route(@chain, @progress, route) {
+      usual_time(@chain, bonus)
+          + route.sum(puzzle => usual_time(@chain, puzzle))
+          + range_list(0, @chain.links.size).sum(puzzle => side_time(@chain, @progress, puzzle))
+          + settings.bonus_margin.micros()
+        <= settings.time_limit.micros() - now.micros()
+    }
+  }
+}
+
+// Whether these puzzles are on the way out, and each waits for the one before it.
+spec fn is_route(chain: Chain, progress: [Progress], route: [Int]) -> Bool {
+  (every puzzle in route { is_awaited(chain, progress, puzzle) }) and every at in 1..route.size {
+    any next in chain.links[route[at - 1]].leads_to { next == route[at] }
+  }
+}
+
+// Whether the exit is waiting for a puzzle.
+spec fn is_awaited(chain: Chain, progress: [Progress], puzzle: Int) -> Bool {
+  claim if result { 0 <= puzzle < chain.links.size }
+  decreases chain.links.size - puzzle
+
+  link = chain.links.get(puzzle) else return false
+  is_unfinished(progress, puzzle)
+    and (link.plan.role is :required
+      or any next in link.leads_to { is_awaited(chain, progress, next) })
+}
+
+// These two are in microseconds, since a sum of Durations is clamped.
+spec fn usual_time(chain: Chain, puzzle: Int) -> Int {
+  (chain.links.get(puzzle)?.plan.takes else 0s).micros()
+}
+
+spec fn side_time(chain: Chain, progress: [Progress], puzzle: Int) -> Int {
+  is_side =
+    progress.get(puzzle)?.status is some(:in_play) and not is_awaited(chain, progress, puzzle)
+  if is_side { usual_time(chain, puzzle) } else { 0 }
 }
 
 spec fn count_unfinished(puzzles: [u32], progress: [Progress]) -> Int {

@@ -1,5 +1,6 @@
 // A bonus is only offered if it fits beside all that the team has left, at the whole usual times.
 import puzzleroom { Bonus, Event, Puzzle, Shortcut }
+import random
 import ./helpers { Sketch, escape, play, pull, time_up }
 
 test "a bonus isn't offered in the time of a side puzzle that the team hasn't come to" {
@@ -54,4 +55,32 @@ test "one review later, it never fits" {
   attic = Attic.new()
   expect attic.solve_riddle(4m + 10s)
     == [Event { at: 4m + 10s, what: :solved(attic.riddle) }, time_up]
+}
+
+// The way out is one line of puzzles, and the others hang off it, or off each other, or stand
+// alone.
+fn any_unforked_room(edit rng: random.Rng) -> Sketch {
+  var room = Sketch {}, line = List<Puzzle>(), others = List<Puzzle>()
+  for _ in 0..rng.below(7) {
+    takes = 30s * (1 + rng.below(20))
+    after = (line + others).filter(_ => rng.chance(0.3))
+    match rng.below(5) {
+      0 => line.push(room.add(takes, after: line))
+      1 => line.push(room.add(takes, :optional(Shortcut {}), after: line))
+      2 => others.push(room.add(takes, :optional(Shortcut {}), after))
+      else => _ = room.add(takes, :bonus(Bonus {}), after)
+    }
+  }
+
+  _ = room.add(30s * (1 + rng.below(20)), after: line)
+  room
+}
+
+test "a team that's on pace and is offered a bonus gets out with the margin to spare" (seed: u32) {
+  var rng = random.new(seed)
+  for _ in 0..20 {
+    events = any_unforked_room(edit rng).play()
+    if not events.any(event => event.what is :offered(_)) { continue }
+    expect events.last() is some(last) and last == escape(last.at) and last.at <= 25m
+  }
 }

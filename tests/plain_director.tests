@@ -210,10 +210,21 @@ pub fn Story.skip(edit self, at: Int) -> List<Happening> {
   decisions
 }
 
+// The same story, with the team just come to each of its puzzles, so that they count in full.
+fn Story.afresh(self) -> Story {
+  var story = Story { ..self, now: 0s }
+  for edit task in story.tasks {
+    task.offered_at = task.offered_at.map(_ => 0s)
+    task.finished_at = task.finished_at.map(_ => 0s)
+  }
+
+  story
+}
+
 pub fn Story.offer_bonus(edit self) -> Int? {
-  var spare = @settings.time_limit - @now - @time_to_exit() - @settings.bonus_margin
+  var spare = @settings.time_limit - @now - @afresh().time_to_exit() - @settings.bonus_margin
   for at in @all() {
-    if @is_open(at) and @way_out(at) is none { spare -= @work(at) }
+    if not @is_done(at) and not @is_held(at) and @way_out(at) is none { spare -= @tasks[at].takes }
   }
 
   offered = try @all().find_where(
