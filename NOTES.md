@@ -14,6 +14,7 @@ None.
 8. If I play the script that a team's game returns, with no team, I get the same events and checklist.
 9. A required puzzle is never skipped.
 10. A skip that isn't taken changes nothing that I can see, then or later.
+11. A bonus is only offered if it, the way out and all the unfinished side puzzles fit in the time left, at their whole usual times, with the margin to spare.
 
 ## Other rules
 - The exit is also released when the last required puzzle is solved, at the time limit, and when the watchdog stops the props.
@@ -26,7 +27,7 @@ None.
 - A sensor has one fault at a time, and a new one replaces the old.
 - A puzzle counts as solved the first time that its condition holds, even by a guess or a sensor's fault, and it stays solved for hints, the chain and the exit.
 - A room with no required puzzle runs until its time limit, so that props can be tried alone.
-- The director expects a team to split up where the chain forks, so it goes by the longest chain and not the total. A puzzle that has overrun is taken to need a quarter of its usual time.
+- The director expects a team to split up where the chain forks, so it goes by the longest chain and not the total. For shortcuts, withdrawals and hints, a puzzle that the team has come to counts down from then, but is always taken to need a quarter of its usual time.
 - Clues are judged by the controller's readings, so a faulty sensor can fool it, as it would in the wired room.
 - If a team asks for a hint and no puzzle can have one, nothing happens.
 - A shortcut is only taken once the team has come to its puzzle. One of the director's that has to wait is considered again at each review, but a game master's skip is forgotten.

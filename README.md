@@ -72,7 +72,7 @@ A puzzle is *vital* if it's required, or if a required one comes after it, direc
 
 Every 30 seconds, the director compares the longest remaining chain of puzzles with the time that's left. `Settings` can change each of these times.
 - **Shortcuts.** It skips an `:optional` puzzle that the team has come to, if keeping it would make them late. In deciding that, it counts no time for an optional puzzle that they haven't come to yet and that's *free to skip*, which means that its shortcut removes nothing that another vital puzzle needs. A chain that fits exactly isn't late. Bonuses and hints go by the full times.
-- **Bonuses.** It offers a `:bonus` puzzle if that leaves 5 minutes to spare, and withdraws it if time gets short.
+- **Bonuses.** It offers a `:bonus` puzzle if that leaves 5 minutes to spare, and withdraws it if time gets short. For an offer, it adds up the bonus, the longest chain to the exit and every unfinished side puzzle, whether or not the team has come to it. Each counts for its whole usual time, however long the team has had it, and another bonus counts only while it's on offer. A team that stays together can still run out of time, if the way out forks, or if it's stuck on a side puzzle or a bonus.
 - **Hints.** It gives one when the team asks, and otherwise at most every 3 minutes, when a puzzle has overrun or its chain is late. The longest chain comes first.
 
 A shortcut, or the withdrawal of a bonus, waits while it would remove an object that another vital puzzle needs, if that puzzle is still on the team's way out, or is solved but its condition doesn't hold at that moment. So a glitch that solves a vital puzzle doesn't cost the team the objects that it needs. That has two limits:

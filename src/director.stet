@@ -26,6 +26,8 @@ type Outlook {
   feeds_exit: Bool = false,
   // The time for this puzzle, and for the longest chain from it to the exit if it has one.
   time: Duration = 0s,
+  // The same, if each of those puzzles takes its whole usual time from now.
+  whole_time: Duration = 0s,
   // The time for this puzzle alone.
   work: Duration = 0s,
   // The longest chain after this puzzle, with no time for those that are free to skip.
@@ -46,7 +48,8 @@ internal type Director {
   outlooks: List<Outlook>,
   time_to_exit: Duration = 0s,
   lean_time_to_exit: Duration = 0s,
-  side_work: Duration = 0s,
+  // The longest `whole_time` on the way out, plus that of every side puzzle that's in play.
+  whole_work: Duration = 0s,
 }
   claim @progress.size == @chain.links.size and @objects.size == @chain.items.size
   claim @outlooks.size == @chain.links.size
@@ -209,7 +212,7 @@ internal fn Director.survey(edit self, now: Duration) {
 
   @time_to_exit = 0s
   @lean_time_to_exit = 0s
-  @side_work = 0s
+  var whole_time_to_exit = 0s, side_work = 0s
   for puzzle, link in reverse @chain.links {
     invariant every later in puzzle..@chain.links.size { @is_surveyed_at(later) }
 
@@ -223,6 +226,7 @@ internal fn Director.survey(edit self, now: Duration) {
         outlook = Outlook {
           feeds_exit: true,
           time: max(outlook.time, @outlooks[next].time),
+          whole_time: max(outlook.whole_time, @outlooks[next].whole_time),
           lean_time_after: max(outlook.lean_time_after, @lean_time(next)),
         }
       }
@@ -230,14 +234,18 @@ internal fn Director.survey(edit self, now: Duration) {
 
     outlook.work = @work_left(puzzle, now)
     outlook.time += outlook.work
+    outlook.whole_time += link.plan.takes
     @outlooks[puzzle] = outlook
     if @is_on_way_out(puzzle) {
       @time_to_exit = max(@time_to_exit, outlook.time)
       @lean_time_to_exit = max(@lean_time_to_exit, @lean_time(puzzle))
-    } else if @is_open(puzzle) {
-      @side_work += outlook.time
+      whole_time_to_exit = max(whole_time_to_exit, outlook.whole_time)
+    } else if @status(puzzle) is :in_play {
+      side_work += link.plan.takes
     }
   }
+
+  @whole_work = whole_time_to_exit + side_work
 }
 
 // A team that has overrun on a puzzle isn't about to finish it, so a quarter always remains.
@@ -393,7 +401,8 @@ internal fn Director.offer_bonus(edit self, now: Duration, settings: Settings) -
   claim if result is some(puzzle) { (old self).has_time_for(puzzle.index, now, settings) }
   claim never panics
 
-  spare = settings.time_limit - now - @time_to_exit - @side_work - settings.bonus_margin
+  // The director can't see what the team is working on, so no puzzle is taken to be partly done.
+  spare = settings.time_limit - now - @whole_work - settings.bonus_margin
   for puzzle, link in @chain.links {
     if @status(puzzle) is not :held_back or @progress[puzzle].blockers > 0 { continue }
     if link.plan.takes > spare or not @has_objects_for(puzzle) { continue }

@@ -48,6 +48,8 @@ test "bonuses are only offered while all of them fit together" {
   var game = Game.new(Room.compile(design))
   game.run_until(2m)
   expect news(edit game) == [:offered(extras[0]), :offered(extras[1])]
+  game.run_until(1h)
+  expect game.status(extras[2]) == :held_back
 }
 
 test "a bonus gets no hint while it's held back, and doesn't hold up a shortcut" {
