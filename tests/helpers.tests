@@ -65,6 +65,10 @@ pub fn Sketch.add(
   puzzle
 }
 
+pub fn Sketch.get_stuck_on(edit self, puzzle: Puzzle) {
+  @team.steps[puzzle] = solves_in(99m, @levers[puzzle])
+}
+
 // The events of the team's game of 30 minutes.
 pub fn Sketch.play(self, review_every: Duration = 30s) -> List<Event> {
   room = Room.compile(@design, Settings { time_limit: 30m, review_every })
