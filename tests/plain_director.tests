@@ -175,6 +175,18 @@ fn Story.is_late(self, at: Int) -> Bool {
   (@way_out(at) else (@time_to_exit() + @work(at))) > @settings.time_limit - @now
 }
 
+// Whether a puzzle is on the way out, and the chain after it would take all of the time that's left
+// at the next review.
+fn Story.is_last_chance(self, at: Int) -> Bool {
+  chain = @way_out(at) else return false
+  @now + @settings.review_every + (chain - @work(at)) >= @settings.time_limit
+}
+
+fn Story.is_short_of_time_for(self, at: Int) -> Bool {
+  judged = @as_judged_for(at)
+  judged.is_late(at) or judged.is_last_chance(at)
+}
+
 pub fn Story.solve(edit self, at: Int) -> List<Happening> {
   if @is_done(at) { return [] }
   @tasks[at].finished_at = @now
@@ -190,7 +202,7 @@ pub fn Story.is_won(self) -> Bool {
 // A review tries the puzzles on the way out, and then the side puzzles.
 pub fn Story.try_shortcut(edit self, at: Int, is_way_out: Bool) -> List<Happening> {
   if not @is_open(at) or (@way_out(at) is not none) != is_way_out { return [] }
-  if @is_equipped(at) and not @as_judged_for(at).is_late(at) { return [] }
+  if @is_equipped(at) and not @is_short_of_time_for(at) { return [] }
   @skip(at)
 }
 
@@ -280,7 +292,7 @@ fn Story.watch(edit self, happenings: [Happening], named: Puzzle?) {
         at = @place_of(puzzle)
         expect not @is_done(at) and (what is :solved(_) or @tasks[at].kind is not :required)
         if what is :skipped(_) and @is_equipped(at) and named != puzzle {
-          expect @as_judged_for(at).is_late(at)
+          expect @is_short_of_time_for(at)
           if @way_out(at) is none { dropped_side_work.push((at, @work(at))) }
         }
 

@@ -1,5 +1,6 @@
 // A shortcut on the way out doesn't wait for a review that would be too late.
 import puzzleroom { Event, Puzzle, Shortcut }
+import random
 import ./helpers { Sketch, escape }
 
 // An optional puzzle that the team is stuck on, and a door after it.
@@ -34,4 +35,30 @@ test "so is one that's stuck on a maze, with a review only every 5 minutes" {
 test "with frequent reviews, that maze goes once its chain is late" {
   corridor = Corridor.new(obstacle_takes: 10m, door_takes: 12m)
   expect corridor.room.play() == corridor.events(skipped_at: 16m, escaped_at: 28m)
+}
+
+// The team does a lock, is stuck on the optional puzzles after it, and is on pace for the doors.
+test "a stuck team gets out if any review could have got it out" (seed: u32) {
+  var rng = random.new(seed)
+  for _ in 0..20 {
+    var room = Sketch {}, door_time = 0s
+    lock_time = 10s * (1 + rng.below(60))
+    var line: List<Puzzle> = [room.add(lock_time)]
+    for _ in 0..=rng.below(3) {
+      line.push(room.add(10s * (1 + rng.below(60)), :optional(Shortcut {}), after: line))
+      room.get_stuck_on(line[line.size - 1])
+    }
+
+    for _ in 0..=rng.below(3) {
+      takes = 10s * (1 + rng.below(60))
+      line.push(room.add(takes, after: line))
+      door_time += takes
+    }
+
+    // A review goes before a step of the team's in the same instant.
+    review_every = 10s * (1 + rng.below(if rng.chance(0.5) { 6 } else { 120 }))
+    first_chance = review_every * (lock_time / review_every + 1)
+    has_escaped = room.play(review_every).any(event => event == escape(event.at))
+    expect has_escaped == (first_chance + door_time < 30m)
+  }
 }
