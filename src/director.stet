@@ -272,8 +272,13 @@ fn Director.is_late(self, puzzle: Int, now: Duration, settings: Settings) -> Boo
 // that can be skipped in its turn.
 fn Director.is_skip_due(self, puzzle: Int, now: Duration, settings: Settings) -> Bool {
   if @chain.links[puzzle].plan.role is :bonus(_) { return @is_late(puzzle, now, settings) }
-  delayed = if @is_on_way_out(puzzle) { 0s } else { @lean_time_to_exit }
-  @lean_time(puzzle) + delayed > settings.time_limit - now
+  time_left = settings.time_limit - now
+  if not @is_on_way_out(puzzle) { return @lean_time(puzzle) + @lean_time_to_exit > time_left }
+
+  // Even a chain that fits can't wait, if the next review would leave too little for the rest of
+  // it.
+  @lean_time(puzzle) > time_left
+    or @outlooks[puzzle].lean_time_after >= time_left - settings.review_every
 }
 
 // Whether a review should try a puzzle's shortcut.

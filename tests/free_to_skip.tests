@@ -25,11 +25,11 @@ test "a short puzzle isn't skipped to make room for one that's skipped next" {
   ]
 }
 
-test "it goes once it doesn't fit by itself, and the next counts in full in the same review" {
+test "it goes at the last review that leaves time for the door, and the next goes with it" {
   hall = Hall.new()
   expect play(hall.design, []) == [
-    Event { at: 20m, what: :skipped(hall.riddle) },
-    Event { at: 20m, what: :skipped(hall.maze) },
+    Event { at: 19m + 30s, what: :skipped(hall.riddle) },
+    Event { at: 19m + 30s, what: :skipped(hall.maze) },
     time_up,
   ]
 }
@@ -53,7 +53,7 @@ test "that vital puzzle may be optional itself, but a side puzzle's needs don't 
   })
 
   expect play(design, [])[0]
-    == Event { at: if is_vital { 0s } else { 20m }, what: :skipped(riddle) }
+    == Event { at: if is_vital { 0s } else { 19m + 30s }, what: :skipped(riddle) }
 }
 
 test "a side puzzle isn't skipped to make room for one that's skipped later" {
@@ -106,8 +106,8 @@ test "a side puzzle still goes with an object that a withdrawn bonus removes" {
     Event { at: 9m + 30s, what: :skipped(extra) },
     Event { at: 9m + 30s, what: :removed(coin) },
     Event { at: 10m, what: :skipped(slot) },
-    Event { at: 20m, what: :skipped(hall.riddle) },
-    Event { at: 20m, what: :skipped(hall.maze) },
+    Event { at: 19m + 30s, what: :skipped(hall.riddle) },
+    Event { at: 19m + 30s, what: :skipped(hall.maze) },
     time_up,
   ]
 }
