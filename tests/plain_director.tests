@@ -10,6 +10,8 @@ const hint_count = 2
 
 pub type Kind = required | optional | bonus
 
+const usual_kinds: List<Kind> = [:required, :required, :optional, :optional, :bonus]
+
 // How a puzzle is connected to the sensors and props.
 pub data Wires {
   solved_when: Condition,
@@ -50,6 +52,7 @@ pub fn Story.random(
   edit design: Design,
   settings: Settings,
   wires: [Wires],
+  kinds: [Kind] = usual_kinds,
 ) -> Story {
   objects = List.filled_by(object_count, _ => design.object("object", "shelf"))
   var story = Story { settings, objects }
@@ -62,12 +65,7 @@ pub fn Story.random(
     wanted = List.filled_by(object_count, n => n).filter(n => sources[n] < at and rng.chance(0.4))
     follows = after + wanted.map(n => sources[n]).filter(source => source >= 0)
     follows_bonus = follows.any(earlier => story.tasks[earlier].kind is :bonus)
-    kind = if follows_bonus {
-      Kind.bonus
-    } else {
-      [Kind.required, :required, :optional, :optional, :bonus][rng.below(5)]
-    }
-
+    kind = if follows_bonus { Kind.bonus } else { kinds[rng.below(kinds.size)] }
     removes = objects.filter(_ => rng.chance(0.25))
     shortcut = Shortcut { moves: wires[at].moves, removes }
     role: Role = match kind {
@@ -199,19 +197,26 @@ pub fn Story.is_won(self) -> Bool {
   not required.is_empty() and required.all(task => task.finished_at is not none)
 }
 
-// A review tries the puzzles on the way out, and then the side puzzles.
-pub fn Story.try_shortcut(edit self, at: Int, is_way_out: Bool) -> List<Happening> {
-  if not @is_open(at) or (@way_out(at) is not none) != is_way_out { return [] }
-  if @is_equipped(at) and not @is_short_of_time_for(at) { return [] }
-  @skip(at)
+fn Story.can_skip(self, at: Int) -> Bool {
+  if @tasks[at].kind is :required or not @is_open(at) { return false }
+  victims = @others_needing(@tasks[at].removes.filter(object => not @removed.has(object)), at)
+  not victims.any(other => @way_out(other) is not none or @is_in_doubt(other))
+}
+
+// The shortcuts that are due and can be taken.
+fn Story.shortcuts(self) -> List<Int> {
+  @all().filter(at => @can_skip(at) and (not @is_equipped(at) or @is_short_of_time_for(at)))
+}
+
+// A review takes the earliest-added on the way out, or else the earliest-added, until there's none.
+pub fn Story.next_shortcut(self) -> Int? {
+  copy @shortcuts().min_by(at => (@way_out(at) is none, at))
 }
 
 // Takes a shortcut if it can be taken now, however much time is left.
 pub fn Story.skip(edit self, at: Int) -> List<Happening> {
+  if not @can_skip(at) { return [] }
   task = copy @tasks[at]
-  if task.kind is :required or not @is_open(at) { return [] }
-  victims = @others_needing(task.removes.filter(object => not @removed.has(object)), at)
-  if victims.any(other => @way_out(other) is not none or @is_in_doubt(other)) { return [] }
   var decisions: List<Happening> = [:skipped(task.puzzle)]
   @tasks[at].finished_at = @now
   for object in task.removes {
@@ -257,10 +262,7 @@ pub fn Story.due_for_hint(self) -> List<Int> {
 // A whole review, in a room where no decision moves a prop.
 fn Story.review(edit self) -> List<Happening> {
   var decisions = List<Happening>()
-  for is_way_out in [true, false] {
-    for at in @all() { decisions += @try_shortcut(at, is_way_out) }
-  }
-
+  while @next_shortcut() is some(at) { decisions += @skip(at) }
   if @offer_bonus() is some(at) { decisions.push(:offered(@tasks[at].puzzle)) }
   decisions + @hint(@due_for_hint())
 }
@@ -294,6 +296,11 @@ fn Story.watch(edit self, happenings: [Happening], named: Puzzle?) {
         if what is :skipped(_) and @is_equipped(at) and named != puzzle {
           expect @is_short_of_time_for(at)
           if @way_out(at) is none { dropped_side_work.push((at, @work(at))) }
+        }
+
+        // No side puzzle goes while the way out could be shortened.
+        if what is :skipped(_) and named != puzzle and @way_out(at) is none {
+          expect @shortcuts().all(other => @way_out(other) is none)
         }
 
         @tasks[at].finished_at = @now

@@ -156,11 +156,9 @@ fn Model.carry_out(edit self, at: Int, decisions: [Happening]) {
 }
 
 fn Model.review(edit self) {
-  for is_way_out in [true, false] {
-    for at in @story.all() {
-      @carry_out(at, @story.try_shortcut(at, is_way_out))
-      if @is_over { return }
-    }
+  while @story.next_shortcut() is some(at) {
+    @carry_out(at, @story.skip(at))
+    if @is_over { return }
   }
 
   if @story.offer_bonus() is some(at) {
