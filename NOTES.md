@@ -15,6 +15,7 @@ None.
 9. A required puzzle is never skipped.
 10. A skip that isn't taken changes nothing that I can see, then or later.
 11. A bonus is only offered if it, the way out and all the unfinished side puzzles fit in the time left, at their whole usual times, with the margin to spare.
+12. The director never skips a side puzzle while a shortcut on the way out is due and can be taken.
 
 ## Other rules
 - The exit is also released when the last required puzzle is solved, at the time limit, and when the watchdog stops the props.
@@ -30,14 +31,14 @@ None.
 - The director expects a team to split up where the chain forks, so it goes by the longest chain and not the total. For shortcuts, withdrawals and hints, a puzzle that the team has come to counts down from then, but is always taken to need a quarter of its usual time.
 - Clues are judged by the controller's readings, so a faulty sensor can fool it, as it would in the wired room.
 - If a team asks for a hint and no puzzle can have one, nothing happens.
-- A shortcut is only taken once the team has come to its puzzle. One of the director's that has to wait is considered again at each review, but a game master's skip is forgotten.
+- A shortcut is only taken once the team has come to its puzzle. One of the director's that has to wait is taken by the first review that can, but a game master's skip is forgotten.
 - A game master's skip keeps rule 3. It isn't taken while its shortcut would have to wait for an object, as judged at that moment.
 - A skipped puzzle keeps no objects, and a shortcut doesn't wait for an object that's already been removed.
 - An unsolved optional puzzle only keeps its objects while it's on the way out. So it stops keeping them once the required puzzles after it count as solved, even by a glitch.
 - The props that a shortcut or a bonus moves are the designer's choice, and aren't checked. They may jam a required puzzle's prop.
 - A side puzzle is one that the exit isn't waiting for. Each is skipped only once it no longer fits by itself, though they're added up before a bonus is offered.
 - A side puzzle that has lost one of its objects to a shortcut is skipped too, however much time is left. That includes the shortcut of a bonus, which is withdrawn by the full times. After a game master's skip, it goes at the next review.
-- A review takes the shortcuts on the way out, then those of side puzzles, then offers a bonus and then gives a hint. Each decision goes by the chain that the earlier ones have left.
+- Each decision in a review goes by the chain that the earlier ones have left. A shortcut that a bonus's opening brings about waits for the next review.
 - At most one bonus is offered in each review, and a bonus that was withdrawn isn't offered again.
 - Props are stopped during a reset. They stop when a game ends, and stay stopped until the next one starts, even if the power is restored, so the wired room needs a way to stop them.
 - What the players or the game master move after the game has ended is on the checklist too.

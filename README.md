@@ -76,6 +76,8 @@ Every 30 seconds, the director compares the longest remaining chain of puzzles w
 - **Bonuses.** It offers a `:bonus` puzzle if that leaves 5 minutes to spare, and withdraws it if time gets short. For an offer, it adds up the bonus, the longest chain to the exit and every unfinished side puzzle, whether or not the team has come to it. Each counts for its whole usual time, however long the team has had it, and another bonus counts only while it's on offer. A team that stays together can still run out of time, if the way out forks, or if it's stuck on a side puzzle or a bonus.
 - **Hints.** It gives one when the team asks, and otherwise at most every 3 minutes, when a puzzle has overrun or its chain is late. The longest chain comes first.
 
+A review goes on until no shortcut is due that can be taken, including those that its own shortcuts bring about. Each time it takes the earliest-added on the way out, or if there's none, the earliest-added side puzzle's or bonus's. Its offer and then its hint come after that.
+
 A shortcut, or the withdrawal of a bonus, waits while it would remove an object that another vital puzzle needs, if that puzzle is still on the team's way out, or is solved but its condition doesn't hold at that moment. So a glitch that solves a vital puzzle doesn't cost the team the objects that it needs. That has two limits:
 - A sensor that's wrong at the moment of the review still fools the director.
 - A puzzle whose condition only holds briefly, like a button's, keeps its objects unless a prop remembers the press.

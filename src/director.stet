@@ -388,10 +388,24 @@ fn Director.can_spare(self, object: Object, skipped: Int, values: [u8]) -> Bool 
 
 // An optional puzzle on the way out is protected too, since a required one is waiting for it. So is
 // a solved, vital one whose condition has ceased to hold, since that may have been a glitch.
-fn Director.keeps_objects(self, puzzle: Int, values: [u8]) -> Bool {
+internal fn Director.keeps_objects(self, puzzle: Int, values: [u8]) -> Bool {
   if @status(puzzle) is not :solved { return @is_on_way_out(puzzle) }
   condition = @chain.links[puzzle].plan.solved_when
   @is_vital[puzzle] and not condition.accepts(values[condition.signal])
+}
+
+// A puzzle that a shortcut has to wait for. It's the last-added, which a review comes to last.
+internal fn Director.last_keeper(self, puzzle: Int, values: [u8]) -> Int? {
+  shortcut = try @chain.links[puzzle].plan.role.shortcut()
+  var last: Int? = none
+  for object in shortcut.removes {
+    if @objects[object.index] is :removed { continue }
+    users = @chain.items[object.index].needed_by
+    keeper = users.last_where(user => user != puzzle and @keeps_objects(user, values)) else continue
+    last = max(last else 0, Int(keeper))
+  }
+
+  last
 }
 
 // Puts the first bonus that the team can reach and has time for in play. The caller then moves the

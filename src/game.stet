@@ -1,6 +1,7 @@
 // One team's time in a room. A game has no clock of its own, so the caller moves it through time.
 part proofs/game, proofs/clock
 
+import ./agenda { Agenda }
 import ./checklist { Chore, chores, is_complete }
 import ./design { are_states }
 import ./director { Director, Status, Whereabouts, fair_hint_is_ready }
@@ -389,45 +390,54 @@ fn Game.review(edit self) {
   claim never panics
   claim terminates
 
-  @director.survey(@now)
+  loop {
+    @director.survey(@now)
+    if not @take_shortcuts() { break }
+    if @ending is not none { return }
+  }
 
-  // The way out goes first, since shortening it may leave time for a side puzzle.
-  @take_shortcuts(is_way_out: true)
-  @take_shortcuts(is_way_out: false)
-  if @ending is not none { return }
   if @offer_bonus() is some(puzzle) {
     chain = copy @director.chain
     :bonus(bonus) = chain.links[puzzle.index].plan.role else panic("it was held back")
-    @move_props(bonus.opens)
+    if @move_props(bonus.opens) { @director.survey(@now) }
   }
 
   @hint(was_asked: false)
 }
 
-// Takes the shortcuts that are due on the way out, or those off it. A skip changes the time to the
-// exit, but nothing in the survey that its own group is judged by, so one at the end will do.
-fn Game.take_shortcuts(edit self, is_way_out: Bool) {
-  proved require @director.is_surveyed()
+// Takes the shortcuts that are due, for as long as the last survey will do, and returns whether it
+// took any. The way out goes first, since shortening it may leave time for a side puzzle.
+fn Game.take_shortcuts(edit self) -> Bool {
+  proved require @ending is none and @director.is_surveyed()
   claim @director.is_surveyed() and @starts_nothing_due(old self)
   claim never panics
   claim terminates
 
   chain = copy @director.chain
-  var has_skipped = false
-  for puzzle, link in chain.links {
-    if @ending is not none { return }
-    if @director.is_on_way_out(puzzle) != is_way_out { continue }
-    if @director.wants_shortcut(puzzle, @now, @wiring.settings) and @try_shortcut(puzzle) {
-      @move_props((link.plan.role.shortcut() else panic("the director took it")).moves)
-      has_skipped = true
+  var agenda = Agenda.new(chain.links.size), has_skipped = false, has_shortened = false
+  while agenda.pop() is some(turn) {
+    // A skip on the way out changes the time to the exit, which only side puzzles are judged by.
+    if has_shortened and not turn.is_way_out { break }
+    if @director.is_on_way_out(turn.puzzle) != turn.is_way_out { continue }
+    if not @director.wants_shortcut(turn.puzzle, @now, @wiring.settings) { continue }
+    earlier = @events.size
+    if not @try_shortcut(turn.puzzle) {
+      if turn.is_way_out { agenda.put_off(turn.puzzle) }
+      continue
     }
+
+    has_skipped = true
+    has_shortened = turn.is_way_out
+    shortcut = chain.links[turn.puzzle].plan.role.shortcut() else panic("the director took it")
+    if @move_props(shortcut.moves) or @ending is not none { break }
+    agenda.follow_up(@director, turn.puzzle, @events[earlier..], @rig.scanner.values)
   }
 
-  if has_skipped { @director.survey(@now) }
+  has_skipped
 }
 
-// Makes the director's moves. If they solve a puzzle, any chain may have become shorter.
-fn Game.move_props(edit self, states: [State]) {
+// Makes the director's moves. Returns whether they solved a puzzle, which may shorten any chain.
+fn Game.move_props(edit self, states: [State]) -> Bool {
   proved require @director.is_surveyed() and are_states(@wiring.design.signals, states)
   claim @director.is_surveyed() and @starts_nothing_due(old self)
   claim never panics
@@ -435,7 +445,7 @@ fn Game.move_props(edit self, states: [State]) {
 
   earlier = @events.size
   @react(:moves(states))
-  if @events[earlier..].any(event => event.what is :solved(_)) { @director.survey(@now) }
+  @events[earlier..].any(event => event.what is :solved(_))
 }
 
 // Takes the shortcut that the game master asks for, if it's safe.

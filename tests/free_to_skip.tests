@@ -105,7 +105,7 @@ test "a side puzzle still goes with an object that a withdrawn bonus removes" {
     Event { at: 0s, what: :offered(extra) },
     Event { at: 9m + 30s, what: :skipped(extra) },
     Event { at: 9m + 30s, what: :removed(coin) },
-    Event { at: 10m, what: :skipped(slot) },
+    Event { at: 9m + 30s, what: :skipped(slot) },
     Event { at: 19m + 30s, what: :skipped(hall.riddle) },
     Event { at: 19m + 30s, what: :skipped(hall.maze) },
     time_up,

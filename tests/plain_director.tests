@@ -10,7 +10,14 @@ const hint_count = 2
 
 pub type Kind = required | optional | bonus
 
-const usual_kinds: List<Kind> = [:required, :required, :optional, :optional, :bonus]
+// What a random chain is made of: the kinds to draw from, and the chance that a puzzle comes after
+// each earlier one, needs each object and removes each object.
+pub data Mix {
+  kinds: List<Kind> = [:required, :required, :optional, :optional, :bonus],
+  after: F64 = 0.25,
+  needs: F64 = 0.4,
+  removes: F64 = 0.25,
+}
 
 // How a puzzle is connected to the sensors and props.
 pub data Wires {
@@ -52,7 +59,7 @@ pub fn Story.random(
   edit design: Design,
   settings: Settings,
   wires: [Wires],
-  kinds: [Kind] = usual_kinds,
+  mix: Mix = Mix {},
 ) -> Story {
   objects = List.filled_by(object_count, _ => design.object("object", "shelf"))
   var story = Story { settings, objects }
@@ -61,12 +68,13 @@ pub fn Story.random(
   // A source of -1 is the room itself.
   sources = objects.map(_ => rng.below(count + 1) - 1)
   for at in 0..count {
-    after = List.filled_by(at, n => n).filter(_ => rng.chance(0.25))
-    wanted = List.filled_by(object_count, n => n).filter(n => sources[n] < at and rng.chance(0.4))
+    after = List.filled_by(at, n => n).filter(_ => rng.chance(mix.after))
+    wanted =
+      List.filled_by(object_count, n => n).filter(n => sources[n] < at and rng.chance(mix.needs))
     follows = after + wanted.map(n => sources[n]).filter(source => source >= 0)
     follows_bonus = follows.any(earlier => story.tasks[earlier].kind is :bonus)
-    kind = if follows_bonus { Kind.bonus } else { kinds[rng.below(kinds.size)] }
-    removes = objects.filter(_ => rng.chance(0.25))
+    kind = if follows_bonus { Kind.bonus } else { mix.kinds[rng.below(mix.kinds.size)] }
+    removes = objects.filter(_ => rng.chance(mix.removes))
     shortcut = Shortcut { moves: wires[at].moves, removes }
     role: Role = match kind {
       :required => :required

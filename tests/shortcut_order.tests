@@ -1,8 +1,9 @@
 // A review takes every shortcut that's due, with those on the way out first.
-import puzzleroom { Design, Event, Game, Happening, PuzzlePlan, Room, Settings, Shortcut }
+import puzzleroom { Design, Event, Game, Happening, Object, Puzzle, PuzzlePlan, Room, Settings }
+import puzzleroom { Shortcut, State }
 import random
-import ./helpers { Sketch, news, play, time_up }
-import ./plain_director { Kind, Story, Wires }
+import ./helpers { Sketch, news, play, required, time_up }
+import ./plain_director { Mix, Story, Task, Wires }
 
 test "a riddle isn't skipped for a maze that another shortcut has just brought the team to" {
   var room = Sketch {}
@@ -39,25 +40,28 @@ test "nor for one whose crank another shortcut has just freed" {
   ]
 }
 
+// A required puzzle that's solved at the start, but whose condition only holds again in this state.
+type Winch { puzzle: Puzzle, holds: State }
+
+fn add_slipped_winch(edit room: Sketch, crank: Object) -> Winch {
+  hatch = room.design.prop("hatch", ["open", "shut", "propped"])
+  room.design.rule(hatch, "open", "shut", [])
+  solved_when = hatch.is_in("shut").negated()
+  puzzle = room.design.puzzle(PuzzlePlan { name: "winch", solved_when, takes: 2m, needs: [crank] })
+  Winch { puzzle, holds: hatch.state("propped") }
+}
+
 test "nor for one whose crank is freed as a shortcut makes a solved puzzle's condition hold again" {
   var room = Sketch {}
   crank = room.design.object("crank", "shelf")
-  hatch = room.design.prop("hatch", ["open", "shut", "propped"])
-  room.design.rule(hatch, "open", "shut", [])
-  winch = room.design.puzzle(PuzzlePlan {
-    name: "winch",
-    solved_when: hatch.is_in("shut").negated(),
-    takes: 2m,
-    needs: [crank],
-  })
-
+  winch = add_slipped_winch(edit room, crank)
   maze = room.add(25m, :optional(Shortcut { removes: [crank] }))
-  orrery = room.add(25m, :optional(Shortcut { moves: [hatch.state("propped")] }))
+  orrery = room.add(25m, :optional(Shortcut { moves: [winch.holds] }))
   is_orrery_on_way_out = each(true, false)
   _ = room.add(10m, after: if is_orrery_on_way_out { [maze, orrery] } else { [maze] })
   riddle = room.add(2m, :optional(Shortcut {}))
   expect play(room.design, []) == [
-    Event { at: 0s, what: :solved(winch) },
+    Event { at: 0s, what: :solved(winch.puzzle) },
     Event { at: 0s, what: :skipped(orrery) },
     Event { at: 0s, what: :skipped(maze) },
     Event { at: 0s, what: :removed(crank) },
@@ -66,49 +70,86 @@ test "nor for one whose crank is freed as a shortcut makes a solved puzzle's con
   ]
 }
 
-// The plain director, in a room where each puzzle is solved when its own box is open.
-fn put_box(edit story: Story, at: Int, is_open: Bool) -> List<Happening> {
-  story.tasks[at].is_met = is_open
-  if is_open { story.solve(at) } else { [] }
+test "a shortcut that has waited through several others goes as soon as it can, with the next" {
+  var room = Sketch {}
+  crank = room.design.object("crank", "shelf")
+  winch = add_slipped_winch(edit room, crank)
+  maze = room.add(25m, :optional(Shortcut { removes: [crank] }))
+  tunnel = room.add(25m, :optional(Shortcut {}), after: [maze])
+  shortcuts = [Shortcut {}, Shortcut {}, Shortcut { moves: [winch.holds] }, Shortcut {}]
+  others = shortcuts.map(shortcut => room.add(25m, :optional(shortcut)))
+  _ = room.add(10m, after: [tunnel] + others)
+  skips = play(room.design, []).filter(event => event.what is :skipped(_))
+  order = [others[0], others[1], others[2], maze, tunnel, others[3]]
+  expect skips == order.map(puzzle => Event { at: 0s, what: :skipped(puzzle) })
 }
 
-// Shortcuts open and shut each other's boxes, and time is short, so a review takes many of them.
+// Adds a required puzzle that's never solved, and that puts some of the others on the way out.
+fn add_door(edit rng: random.Rng, edit design: Design, edit story: Story) {
+  share = if rng.chance(0.7) { 0.9 } else { 0.3 }
+  follows = story.all().filter(at => story.tasks[at].kind is not :bonus and rng.chance(share))
+  after = follows.map(at => story.tasks[at].puzzle)
+  puzzle = design.puzzle(PuzzlePlan { ..required(design.sensor("lever")), takes: 1m, after })
+  story.tasks.push(Task {
+    puzzle,
+    kind: :required,
+    takes: 1m,
+    follows,
+    needs: [],
+    gives: [],
+    removes: [],
+  })
+}
+
+// Shortcuts open and shut each other's boxes, and time is short, so a review takes many of them. A
+// box that starts ajar shuts at once, which leaves its puzzle solved but keeping its objects.
 fn play_crowded_room(seed: Int) {
   var rng = random.new(seed), design = Design.new()
-  boxes = List.filled_by(4 + rng.below(7), _ => design.prop("box", ["shut", "open"]))
+  are_ajar = List.filled_by(4 + rng.below(7), _ => rng.chance(0.25))
+  boxes = are_ajar.map(is_ajar => {
+    box = design.prop(
+      "box",
+      if is_ajar { ["ajar", "shut", "open"] } else { ["shut", "ajar", "open"] },
+    )
+    design.rule(box, "ajar", "shut", [])
+    box
+  })
+
   moves =
     boxes.map(_ => List.filled_by(rng.below(2), _ => (rng.below(boxes.size), rng.chance(0.8))))
   states = boxes.map(box => [box.state("shut"), box.state("open")])
   wires = List.filled_by(boxes.size, at => Wires {
-    solved_when: boxes[at].is_in("open"),
+    solved_when: boxes[at].is_in("shut").negated(),
     clues: [],
     moves: moves[at].map(((box, is_open)) => states[box][Int(is_open)]),
   })
 
   settings = Settings { time_limit: 1m * (2 + rng.below(14)), review_every: 1m, hint_gap: 1h }
-  kinds = [Kind.required, :optional, :optional, :optional, :optional, :bonus]
-  var story = Story.random(edit rng, edit design, settings, wires, kinds)
+  mix = Mix {
+    kinds: [:required, :optional, :optional, :optional, :optional, :optional, :optional, :bonus],
+    after: 0.1,
+    needs: 0.2,
+    removes: 0.2,
+  }
+
+  var story = Story.random(edit rng, edit design, settings, wires, mix)
+  add_door(edit rng, edit design, edit story)
   var game = Game.new(Room.compile(design, settings)), expected = List<Happening>()
-  while story.now < settings.time_limit and not story.is_won() {
+  for at, is_ajar in are_ajar {
+    if is_ajar { expected += story.solve(at) }
+  }
+
+  while story.now < settings.time_limit {
     game.run_until(story.now)
-    while not story.is_won() and story.next_shortcut() is some(at) {
+    while story.next_shortcut() is some(at) {
       expected += story.skip(at)
-      for (box, is_open) in moves[at] { expected += put_box(edit story, box, is_open) }
+      for (box, is_open) in moves[at] {
+        story.tasks[box].is_met = is_open
+        if is_open { expected += story.solve(box) }
+      }
     }
 
-    if not story.is_won() and story.offer_bonus() is some(at) {
-      expected.push(:offered(story.tasks[at].puzzle))
-    }
-
-    // A box may open and shut again, which leaves its puzzle solved but keeping its objects.
-    glitch = rng.below(boxes.size)
-    for is_open in [true, false] {
-      if story.is_won() { break }
-      game.apply(:force(states[glitch][Int(is_open)]))
-      expected += put_box(edit story, glitch, is_open)
-    }
-
-    if story.is_won() { expected.push(:exit_released(:escaped)) }
+    if story.offer_bonus() is some(at) { expected.push(:offered(story.tasks[at].puzzle)) }
     expect news(edit game) == replace(edit expected, [])
     story.now += 1m
   }
