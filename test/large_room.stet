@@ -1,6 +1,6 @@
 // Times a room of ordinary size and one of 100,000 props, and checks what they do.
 import puzzleroom { Cue, Design, Puzzle, PuzzlePlan, Rehearsal, Room, Sensor, Shortcut }
-import puzzleroom { FaultSurvey, Playthrough, Team }
+import puzzleroom { FaultSurvey, Game, Playthrough, Team }
 import random
 
 const props_per_puzzle = 10
@@ -125,6 +125,30 @@ fn time_skips(prop_count: Size) {
   if taken != hall.puzzles.size.ceil_div(6) { panic("one skip is taken in each chain") }
 }
 
+// Each maze's shortcut removes a crank that an orrery needs, and the orreries are all added later.
+// So the first review has to go back for a maze after each orrery.
+fn time_crowded_review(pair_count: Size) {
+  var design = Design.new()
+  plan = PuzzlePlan { name: "puzzle", solved_when: design.sensor("lever").at(1), takes: 2h }
+  cranks = List.filled_by(pair_count, _ => design.object("crank", "shelf"))
+  mazes = cranks.map(crank => {
+    design.puzzle(PuzzlePlan { ..copy plan, role: :optional(Shortcut { removes: [crank] }) })
+  })
+
+  orreries = cranks.map(crank => {
+    design.puzzle(PuzzlePlan { ..copy plan, role: :optional(Shortcut {}), needs: [crank] })
+  })
+
+  _ = design.puzzle(PuzzlePlan { ..plan, after: mazes + orreries })
+  room = Room.compile(design)
+  start = Clock.monotonic()
+  events = Game.new(room).events
+  elapsed = Clock.monotonic() - start
+  Console.print("{2 * pair_count} shortcuts in one review: {elapsed}")
+  if events.size != 3 * pair_count { panic("every puzzle is skipped, and every crank removed") }
+  if elapsed > 10s { panic("a review doesn't start again after each skip") }
+}
+
 fn time_survey(prop_count: Size) {
   hall = Hall.new(prop_count)
   start = Clock.monotonic()
@@ -141,6 +165,7 @@ fn main() {
   time_team(prop_count: 100_000, turns: 5_000_000, groups: 1)
   time_team(prop_count: 100_000, turns: 0, groups: 10_000)
   time_skips(prop_count: 100_000)
+  time_crowded_review(pair_count: 50_000)
   time_survey(prop_count: 60)
   time_survey(prop_count: 600)
 }
