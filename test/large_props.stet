@@ -1,5 +1,6 @@
 // Times the compiling of props that have both many inputs and many rules, and checks what they do.
-import puzzleroom { Condition, Cue, Design, Event, Rehearsal, Room, Sensor }
+import puzzleroom { Condition, Cue, Design, Event, Game, Rehearsal, Room, Sensor }
+import random
 
 const switch_count = 19
 
@@ -70,7 +71,53 @@ fn time_scale() {
   expect_opening("a scale", design, rules, script, at: 3m)
 }
 
+// A rule of a drawn prop. It has a level for each dial, or none if that dial doesn't matter.
+type Combination { levels: List<u8?>, to: Text }
+
+// Draws a prop with 100,000 rules, which each name all but a few of these dials. They're sorted, as
+// nested loops would add them. It's then compared with a plain reading of its rules.
+fn time_drawn_prop(edit rng: random.Rng, level_counts: [Int], unnamed: Int) {
+  var rules = List.filled_by(100_000, _ => {
+    var levels = level_counts.map(count => some(u8(rng.below(count))))
+    for _ in 0..unnamed { levels[rng.below(levels.size)] = none }
+    Combination { levels, to: if rng.chance(0.5) { "open" } else { "alarm" } }
+  })
+
+  rules.sort_by(rule => rule.levels.map(level => Int(level else 0)))
+  var design = Design.new()
+  dials = level_counts.map(count => design.sensor("dial", count))
+  safe = design.prop("safe", ["shut", "open", "alarm"])
+  for rule in rules {
+    when = List.filled_by(dials.size, n => n).filter_map(n => dials[n].at(try rule.levels[n]))
+    design.rule(safe, "shut", rule.to, when)
+  }
+
+  var game = Game.new(compile_in_time("dials of {level_counts} levels", design))
+  for _ in 0..200 {
+    readings = level_counts.map(count => u8(rng.below(count)))
+    for n, dial in dials { game.apply(:set(dial, readings[n])) }
+    game.apply(:force(safe.state("shut")))
+    expected = rules.first_where(rule => rule.fits(readings))?.to else "shut"
+    if not game.sees(safe.is_in(expected)) { panic("the first rule that matches wins") }
+  }
+}
+
+fn Combination.fits(self, readings: [u8]) -> Bool {
+  for n, level in @levels {
+    if level is some(wanted) and wanted != readings[n] { return false }
+  }
+
+  true
+}
+
 fn main() {
+  // Each has about as many rows as the default limit allows for three states.
+  var rng = random.new(1)
+  time_drawn_prop(edit rng, [256, 256, 5], unnamed: 0)
+  time_drawn_prop(edit rng, [70, 70, 70], unnamed: 1)
+  time_drawn_prop(edit rng, List.filled(9, 4), unnamed: 3)
+  time_drawn_prop(edit rng, List.filled(18, 2), unnamed: 1)
+  time_drawn_prop(edit rng, List.filled(18, 2), unnamed: 12)
   time_scale()
   time_altar()
 }
