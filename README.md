@@ -142,6 +142,8 @@ A prop's step is one load from a table of bytes, and a prop is only visited if i
 | 60 props, 2,000 actions | 0.1 ms | 0.07 ms |
 | 100,000 props, 5 million actions | 0.1 s | About 1 s |
 
+Compiling writes each rule into the rows that it matches, at 2 or 3 ns a row. An altar that opens when any 10 of 19 candles are lit has 92,378 rules, which each match 512 rows, and takes about 0.2 s (test/large_props.stet). A prop is still slow if it has very many rules that each leave most of its inputs free, or allow most of their levels. With 19 inputs, every 10,000 rules that name only three of them take about 1 s.
+
 A team looks over its busy groups at each step and each instant, so a few cost little, but 10,000 that work at once take about a second. A survey plays a whole game for each level of each sensor, which takes about 10 ms for 60 dials of 40 levels, and 1 s for 600.
 
 A skip of a puzzle that the team has come to looks over every puzzle, as a review does. That takes about 0.1 ms among 10,000 puzzles, and 3 ms among 100,000.

@@ -43,7 +43,6 @@ internal fn Tables.compile(signals: [Signal], max_table_bytes: Int) -> Tables fa
 
   var tables = Tables {}, known_tables = Map<List<u8>, u32>(), known_terms = Map<List<u32>, u32>()
   var edges_from = List.filled(signals.size, List<Edge>())
-  var scratch = List.filled(signals.size, u8(0))
   for reader, prop in signals {
     invariant tables.layouts.size == reader and tables.start_rows.size == reader
     invariant tables.next.size <= u32.max_value()
@@ -61,7 +60,7 @@ internal fn Tables.compile(signals: [Signal], max_table_bytes: Int) -> Tables fa
     room_left = Int(u32.max_value()) - tables.next.size
     if not fits(prop, inputs, min(max_table_bytes, room_left)) { fail :table_too_large(prop.name) }
 
-    table = table_of(prop, inputs, edit scratch, proof_only(signals))
+    table = table_of(prop, inputs, proof_only(signals))
     base = share(table, edit tables.next, edit known_tables)
     spec layout = Layout { table, base, state_count: prop.states.size, inputs }
     prove layout.is_right(signals, reader)
@@ -198,7 +197,8 @@ fn inputs_of(rules: [Rule], signals: [Signal]) -> List<Input> {
   claim tell_apart(result, rules)
   claim if rules.is_empty() { result.is_empty() }
 
-  var tests = Map<u32, List<Condition>>()
+  // Rules that a loop adds repeat the same few conditions, so each is only listed once.
+  var tests = Map<u32, Set<Condition>>()
   for done, rule in rules {
     invariant every earlier in rules[..done] {
       every condition in earlier.when { is_listed(tests, condition) }
@@ -211,7 +211,7 @@ fn inputs_of(rules: [Rule], signals: [Signal]) -> List<Input> {
 
       invariant every other in rule.when[..at] { is_listed(tests, other) }
 
-      tests.get_or_insert(condition.signal, []).push(condition)
+      tests.get_or_insert(condition.signal, Set()).add(condition)
     }
   }
 
@@ -231,11 +231,11 @@ fn inputs_of(rules: [Rule], signals: [Signal]) -> List<Input> {
   inputs
 }
 
-spec fn is_listed(tests: Map<u32, List<Condition>>, condition: Condition) -> Bool {
+spec fn is_listed(tests: Map<u32, Set<Condition>>, condition: Condition) -> Bool {
   tests.get(condition.signal) is some(listed) and listed.has(condition)
 }
 
-fn classify(signal: u32, value_count: Int, conditions: [Condition]) -> Input {
+fn classify(signal: u32, value_count: Int, conditions: Set<Condition>) -> Input {
   proved require value_count >= 1
   claim result.signal == signal and result.class_of.size == value_count and result.is_sound()
   claim every condition in conditions { result.tells(condition) }
@@ -269,100 +269,115 @@ fn fits(prop: Signal, inputs: [Input], limit: Int) -> Bool {
   size <= limit
 }
 
-// `values` has a place for every signal, and is only scratch space.
-fn table_of(
-  prop: Signal,
-  inputs: [Input],
-  edit values: [u8],
-  signals: ProofOnly<List<Signal>>,
-) -> List<u8> {
-  proved require are_inputs(inputs, signals) and values.size == signals.size
+// Each rule is written into just the rows that it matches, so a rule that names most of the inputs
+// costs little, however many rows there are.
+fn table_of(prop: Signal, inputs: [Input], signals: ProofOnly<List<Signal>>) -> List<u8> {
+  proved require are_inputs(inputs, signals)
   proved require tell_apart(inputs, prop.rules) and prop.is_sound(signals.size)
   claim result.size == stride_of(inputs, inputs.size, prop.states.size)
   claim every real: List<u8> {
-    if are_possible(real, signals) { has_row_for(result, prop, inputs, real) }
+    if are_possible(real, signals) {
+      has_row_for(result, prop.rules, prop.states.size, inputs, real)
+    }
   }
 
-  var row_count = 1, table = List<u8>()
+  var size = prop.states.size
   for done, input in inputs {
-    invariant row_count == stride_of(inputs, done, 1)
+    invariant size == stride_of(inputs, done, prop.states.size)
 
-    row_count *= input.samples.size
+    size *= input.samples.size
   }
 
-  for row in 0..row_count {
-    invariant every real: List<u8> {
-      if are_possible(real, signals) and offset_of(inputs, inputs.size, 1, real) < row {
-        has_row_for(table, prop, inputs, real)
-      }
-    }
-
-    sample_row(inputs, row, edit values, signals)
-    spec before = table
-    add_row(prop, values, edit table)
-    prove every real: List<u8> {
-      if are_possible(real, signals) and offset_of(inputs, inputs.size, 1, real) <= row {
-        has_row_for(table, prop, inputs, real)
-      }
-    } by {
-      rows_grow(before, table, prop, inputs, signals, row, values, real)
-    }
-  }
-
-  proof strides_scale(inputs, inputs.size, prop.states.size)
+  // A prop with no match stays put, and going backward lets an earlier rule overwrite a later one.
+  var table = List.filled_by(size, cell => u8(cell % prop.states.size))
   prove every real: List<u8> {
-    if are_possible(real, signals) { offset_of(inputs, inputs.size, 1, real) < row_count }
+    if are_possible(real, signals) { has_row_for(table, [], prop.states.size, inputs, real) }
   } by {
-    offset_is_in_table(inputs, inputs.size, 1, real)
+    offset_is_in_table(inputs, inputs.size, prop.states.size, real)
+    offsets_scale(inputs, inputs.size, prop.states.size, real)
+  }
+
+  for at, rule in reverse prop.rules {
+    invariant table.size == size
+    invariant every real: List<u8> {
+      if are_possible(real, signals) {
+        has_row_for(table, prop.rules[at..], prop.states.size, inputs, real)
+      }
+    }
+
+    spec before = table
+    cells = cells_of(rule, inputs, prop.states.size, signals)
+    for done, cell in cells {
+      invariant table.size == size
+      invariant every place, to in table {
+        to == if cells[..done].has(place) { rule.to } else { before[place] }
+      }
+
+      table[cell] = rule.to
+    }
   }
 
   table
 }
 
-// Gives each input a value that belongs in this row.
-fn sample_row(inputs: [Input], row: Int, edit values: [u8], signals: ProofOnly<List<Signal>>) {
-  proved require are_inputs(inputs, signals) and values.size == signals.size
-  proved require 0 <= row < stride_of(inputs, inputs.size, 1)
-  claim are_readable(inputs, inputs.size, values)
-    and offset_of(inputs, inputs.size, 1, values) == row
-
-  var digits = row
-  for done, input in inputs {
-    invariant digits >= 0 and are_readable(inputs, done, values)
-    invariant row == digits * stride_of(inputs, done, 1) + offset_of(inputs, done, 1, values)
-
-    spec before = values
-    values[input.signal] = input.samples[digits % input.samples.size]
-    proof offset_changes(inputs, done, 1, before, input.signal, values[input.signal])
-    digits /= input.samples.size
+// The places in a prop's table where a rule matches.
+fn cells_of(
+  rule: Rule,
+  inputs: [Input],
+  state_count: Size,
+  signals: ProofOnly<List<Signal>>,
+) -> List<Int> {
+  proved require are_inputs(inputs, signals)
+    and tell_apart(inputs, [rule])
+    and rule.from < state_count
+  claim every real: List<u8> {
+    if are_possible(real, signals) {
+      are_cells_of(result, rule, inputs, inputs.size, state_count, real)
+    }
   }
+
+  var cells: List<Int> = [Int(rule.from)], stride = state_count
+  for done, input in inputs {
+    invariant stride == stride_of(inputs, done, state_count)
+    invariant every cell in cells { 0 <= cell < stride }
+    invariant every real: List<u8> {
+      if are_possible(real, signals) { are_cells_of(cells, rule, inputs, done, state_count, real) }
+    }
+
+    spec narrow = cells
+    cells = widen(cells, stride, rule, input)
+    prove every real: List<u8> {
+      if are_possible(real, signals) {
+        are_cells_of(cells, rule, inputs, done + 1, state_count, real)
+      }
+    } by {
+      cells_widen(narrow, cells, rule, inputs, done, state_count, signals, real)
+    }
+
+    stride *= input.samples.size
+  }
+
+  cells
 }
 
-// Adds the next state for each of a prop's states, while the signals have these values.
-fn add_row(prop: Signal, values: [u8], edit table: List<u8>) {
-  proved require prop.is_sound(values.size)
-  claim table.size == old table.size + prop.states.size and (old table).is_prefix_of(table)
-  claim every state in 0..prop.states.size {
-    table[old table.size + state] == next_by_rules(prop.rules, u8(state), values)
-  }
+// Repeats some cells of a table of `stride` bytes, for each class of an input that a rule allows.
+fn widen(cells: [Int], stride: Size, rule: Rule, input: Input) -> List<Int> {
+  proved require every cell in cells { 0 <= cell < stride }
+  claim every cell in result { 0 <= cell < stride * input.samples.size }
+  claim is_widened(result, cells, stride, rule, input)
 
-  start = table.size
-  for state in 0..prop.states.size {
-    invariant every earlier in 0..state { table[start + earlier] == earlier }
-
-    table.push(u8(state))
-  }
-
-  // Going backward lets an earlier rule overwrite a later one.
-  for at, rule in reverse prop.rules {
-    invariant every state in 0..prop.states.size {
-      table[start + state] == next_by_rules(prop.rules[at..], u8(state), values)
-    }
-
-    if rule.when.all(condition => condition.accepts(values[condition.signal])) {
-      table[start + rule.from] = rule.to
+  var wider = List<Int>()
+  for class, sample in input.samples {
+    if allows(rule, input.signal, sample) {
+      for cell in cells { wider.push(cell + class * stride) }
     }
   }
+
+  wider
+}
+
+fn allows(rule: Rule, signal: u32, value: u8) -> Bool {
+  rule.when.all(condition => condition.signal != signal or condition.accepts(value))
 }
 
 // Where in `next` a prop's row is, while the signals have these values.

@@ -1,5 +1,6 @@
 // Why the tables say what the rules do. A row's number has a digit for each input, which is that
-// input's class. So equal numbers mean equal classes, which no rule can tell apart.
+// input's class. No rule can tell a class's values apart, so the rows that it matches are found
+// digit by digit.
 part of tables
 
 // Each value has a class, and each class has a sample that belongs to it.
@@ -90,14 +91,38 @@ spec fn Layout.term(self, signal: Int, value: Int) -> Int {
   term_of(@inputs, @inputs.size, @state_count, signal, value)
 }
 
-spec fn has_row_for(table: [u8], prop: Signal, inputs: [Input], values: [u8]) -> Bool {
+spec fn has_row_for(table: [u8], rules: [Rule], unit: Size, inputs: [Input], values: [u8]) -> Bool {
   opaque
-  start = offset_of(inputs, inputs.size, prop.states.size, values)
-  prop.states.size <= 256
-    and start + prop.states.size <= table.size
-    and every state in 0..prop.states.size {
-      table[start + state] == next_by_rules(prop.rules, u8(state), values)
+  start = offset_of(inputs, inputs.size, unit, values)
+  unit <= 256 and start + unit <= table.size and every state in 0..unit {
+    table[start + state] == next_by_rules(rules, u8(state), values)
+  }
+}
+
+// Whether a row's cell is listed just when a rule is for its state, and has no condition on the
+// first `count` inputs that fails.
+spec fn are_cells_of(
+  cells: [Int],
+  rule: Rule,
+  inputs: [Input],
+  count: Int,
+  unit: Size,
+  values: [u8],
+) -> Bool {
+  every state in 0..unit {
+    cells.has(offset_of(inputs, count, unit, values) + state)
+      == (state == rule.from and every condition in rule.when {
+        if reads(inputs, count, condition.signal) { condition.holds(values) }
+      })
+  }
+}
+
+spec fn is_widened(wider: [Int], cells: [Int], stride: Int, rule: Rule, input: Input) -> Bool {
+  every class, sample in input.samples {
+    every cell in 0..stride {
+      wider.has(cell + class * stride) == (cells.has(cell) and allows(rule, input.signal, sample))
     }
+  }
 }
 
 spec fn Layout.is_right(self, signals: [Signal], at: Int) -> Bool {
@@ -106,7 +131,9 @@ spec fn Layout.is_right(self, signals: [Signal], at: Int) -> Bool {
   @state_count == prop.states.size
     and (@inputs.is_empty() or prop.is_prop())
     and every values: List<u8> {
-      if are_possible(values, signals) { has_row_for(@table, prop, @inputs, values) }
+      if are_possible(values, signals) {
+        has_row_for(@table, prop.rules, prop.states.size, @inputs, values)
+      }
     }
 }
 
@@ -212,71 +239,38 @@ proof fn offset_is_in_table(inputs: [Input], count: Int, unit: Size, values: [u8
   if count > 0 { offset_is_in_table(inputs, count - 1, unit, values) }
 }
 
-proof fn same_row_same_classes(inputs: [Input], count: Int, a: [u8], b: [u8]) {
-  require 0 <= count <= inputs.size, are_readable(inputs, count, a), are_readable(inputs, count, b)
-  require offset_of(inputs, count, 1, a) == offset_of(inputs, count, 1, b)
-  claim every at in 0..count { inputs[at].class_in(a) == inputs[at].class_in(b) }
-
-  if count > 0 {
-    offset_is_in_table(inputs, count - 1, 1, b)
-
-    same_row_same_classes(inputs, count - 1, a, b)
-  }
-}
-
-proof fn same_answers_same_step(rules: [Rule], state: u8, a: [u8], b: [u8]) {
-  require every rule in rules {
-    every condition in rule.when { condition.holds(a) == condition.holds(b) }
-  }
-
-  claim next_by_rules(rules, state, a) == next_by_rules(rules, state, b)
-
-  if rules.size > 0 { same_answers_same_step(rules[1..], state, a, b) }
-}
-
-proof fn same_row_same_step(inputs: [Input], rules: [Rule], a: [u8], b: [u8]) {
-  require tell_apart(inputs, rules),
-    are_readable(inputs, inputs.size, a),
-    are_readable(inputs, inputs.size, b)
-  require offset_of(inputs, inputs.size, 1, a) == offset_of(inputs, inputs.size, 1, b)
-  claim every state: u8 {
-    next_by_rules(rules, state, a) == next_by_rules(rules, state, b)
-  } by {
-    same_answers_same_step(rules, state, a, b)
-  }
-
-  same_row_same_classes(inputs, inputs.size, a, b)
-}
-
-// Adding the row for some sampled values keeps the earlier rows, and serves all that share it.
-proof fn rows_grow(
-  before: [u8],
-  table: [u8],
-  prop: Signal,
+// One more input adds a digit to a row's number, and its conditions to those that have to hold.
+proof fn cells_widen(
+  cells: [Int],
+  wider: [Int],
+  rule: Rule,
   inputs: [Input],
+  count: Int,
+  unit: Size,
   signals: [Signal],
-  row: Int,
-  sampled: [u8],
-  real: [u8],
+  values: [u8],
 ) {
-  spec number = offset_of(inputs, inputs.size, 1, real)
+  require 0 <= count < inputs.size, are_inputs(inputs, signals), are_possible(values, signals)
+  require tell_apart(inputs, [rule]), are_cells_of(cells, rule, inputs, count, unit, values)
+  require is_widened(wider, cells, stride_of(inputs, count, unit), rule, inputs[count])
+  claim are_cells_of(wider, rule, inputs, count + 1, unit, values)
 
-  require are_inputs(inputs, signals), tell_apart(inputs, prop.rules), prop.states.size <= 256
-  require are_readable(inputs, inputs.size, sampled),
-    offset_of(inputs, inputs.size, 1, sampled) == row
-  require before.size == row * prop.states.size,
-    before.is_prefix_of(table),
-    table.size == before.size + prop.states.size
-  require every state in 0..prop.states.size {
-    table[before.size + state] == next_by_rules(prop.rules, u8(state), sampled)
+  spec input = inputs[count]
+  spec class = input.class_in(values)
+  spec start = offset_of(inputs, count, unit, values)
+  spec stride = stride_of(inputs, count, unit)
+  spec is_allowed = allows(rule, input.signal, input.samples[class])
+  offset_is_in_table(inputs, count, unit, values)
+  prove is_allowed == every condition in rule.when {
+    if condition.signal == input.signal { condition.holds(values) }
   }
 
-  require are_possible(real, signals), number == row or has_row_for(before, prop, inputs, real)
+  prove every cell in 0..stride {
+    wider.has(cell + class * stride) == (cells.has(cell) and is_allowed)
+  }
 
-  claim has_row_for(table, prop, inputs, real)
-
-  if number == row {
-    offsets_scale(inputs, inputs.size, prop.states.size, real)
-    same_row_same_step(inputs, prop.rules, sampled, real)
+  prove every state in 0..unit {
+    wider.has(offset_of(inputs, count + 1, unit, values) + state)
+      == (cells.has(start + state) and is_allowed)
   }
 }
