@@ -22,11 +22,25 @@ internal type Agenda {
   claim 0 <= @next <= 2 * @puzzle_count
   claim every number in @again.items() { 0 <= number < 2 * @puzzle_count }
   claim every puzzle in @unfiled { 0 <= puzzle < @puzzle_count }
+  claim every keeper in @in_doubt { 0 <= keeper < @puzzle_count }
+  claim every _, puzzles in @waiting_for {
+    every puzzle in puzzles { 0 <= puzzle < @puzzle_count }
+  }
   claim every method { @puzzle_count == old @puzzle_count }
 
 internal fn Agenda.new(puzzle_count: Size) -> Agenda { Agenda { puzzle_count } }
 
+// How many turns are still to come.
+internal spec fn Agenda.size(self) -> Int { 2 * @puzzle_count - @next + @again.size }
+
 internal fn Agenda.pop(edit self) -> Turn? {
+  claim if result is some(turn) {
+    0 <= turn.puzzle < @puzzle_count and @size() < (old self).size()
+  }
+
+  claim never panics
+  claim terminates
+
   var number = @next
   if @again.pop(is_earlier) is some(earlier) {
     number = earlier
@@ -41,7 +55,11 @@ internal fn Agenda.pop(edit self) -> Turn? {
 }
 
 // Notes a shortcut on the way out that's due, but has to wait for an object.
-internal fn Agenda.put_off(edit self, puzzle: Int) { @unfiled.push(puzzle) }
+internal fn Agenda.put_off(edit self, puzzle: Int) {
+  proved require 0 <= puzzle < @puzzle_count
+
+  @unfiled.push(puzzle)
+}
 
 // Comes back to each shortcut that a skip may have made due or possible, unless its moves solved a
 // puzzle, which may affect any. `events` are the skip's own, and `values` are as it left them.
@@ -52,6 +70,15 @@ internal fn Agenda.follow_up(
   events: [Event],
   values: [u8],
 ) {
+  proved require @puzzle_count == director.chain.links.size and 0 <= skipped < @puzzle_count
+  proved require every link in director.chain.links { link.plan.solved_when.signal < values.size }
+  proved require every event in events {
+    if event.what is :removed(object) { object.index < director.chain.items.size }
+  }
+
+  claim never panics
+  claim terminates
+
   for next in director.chain.links[skipped].leads_to { @reconsider(director, next) }
   for event in events {
     :removed(object) = event.what else continue
@@ -71,6 +98,9 @@ internal fn Agenda.follow_up(
 }
 
 fn Agenda.file(edit self, director: Director, puzzle: Int, values: [u8]) {
+  proved require @puzzle_count == director.chain.links.size and 0 <= puzzle < @puzzle_count
+  proved require every link in director.chain.links { link.plan.solved_when.signal < values.size }
+
   keeper = director.last_keeper(puzzle, values) else return @reconsider(director, puzzle)
   if director.status(keeper) is :solved and not @waiting_for.has(keeper) { @in_doubt.push(keeper) }
   @waiting_for.get_or_insert(keeper, []).push(puzzle)

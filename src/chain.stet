@@ -68,6 +68,7 @@ internal type Chain {
   claim every puzzle, link in @links {
     every object in link.plan.needs { lists_user(@items, object, puzzle) }
   }
+  claim every link in @links { link.plan.takes > 0s }
   claim @links.size <= 1 << 32 and @items.size <= 1 << 32
   claim every item in @items {
     (every user in item.needed_by { user < @links.size })
@@ -257,7 +258,8 @@ internal proof fn links_follow_plans(chain: Chain, earlier: Int, later: Int) {
 
 fn Chain.check(self, plan: PuzzlePlan) fails DesignError {
   claim if succeeds {
-    (every puzzle in plan.after { puzzle.index < @links.size })
+    plan.takes > 0s
+      and (every puzzle in plan.after { puzzle.index < @links.size })
       and (every object in plan.needs { object.index < @items.size })
       and (if plan.role.shortcut() is some(shortcut) {
         every object in shortcut.removes { object.index < @items.size }

@@ -207,7 +207,7 @@ fn Director.finish(edit self, puzzle: Int, status: Status, now: Duration) {
 // Works out how long each remaining chain will take, supposing that the team splits up where the
 // chain forks. The decisions below go by the last survey.
 internal fn Director.survey(edit self, now: Duration) {
-  claim @is_surveyed()
+  claim @is_surveyed() and @knows_whole_work()
   claim never panics
 
   @time_to_exit = 0s
@@ -215,12 +215,26 @@ internal fn Director.survey(edit self, now: Duration) {
   var whole_time_to_exit = 0s, side_work = 0s
   for puzzle, link in reverse @chain.links {
     invariant every later in puzzle..@chain.links.size { @is_surveyed_at(later) }
+    invariant every later in puzzle..@chain.links.size {
+      @is_on_way_out(later) == is_awaited(@chain, @progress, later)
+        and is_timed_at(@chain, @progress, @outlooks, later, whole_time_to_exit)
+    }
+
+    invariant whole_time_to_exit >= 0s and side_work >= 0s
+    invariant covers(side_work, side_time_from(@chain, @progress, puzzle))
 
     if @is_finished(puzzle) { continue }
     var outlook = Outlook {}
     for done, next in link.leads_to {
       invariant outlook.feeds_exit
         or every later in link.leads_to[..done] { not @is_on_way_out(later) }
+      invariant if outlook.feeds_exit {
+        any later in link.leads_to { @is_on_way_out(later) }
+      }
+
+      invariant outlook.whole_time >= 0s and every later in link.leads_to[..done] {
+        if @is_on_way_out(later) { @outlooks[later].whole_time <= outlook.whole_time }
+      }
 
       if @is_on_way_out(next) {
         outlook = Outlook {
@@ -246,6 +260,11 @@ internal fn Director.survey(edit self, now: Duration) {
   }
 
   @whole_work = whole_time_to_exit + side_work
+  prove every route: List<Int> {
+    if is_route(@chain, @progress, route) { covers(whole_time_to_exit, route_time(@chain, route)) }
+  } by {
+    route_is_timed(@chain, @progress, @outlooks, whole_time_to_exit, route)
+  }
 }
 
 // A team that has overrun on a puzzle isn't about to finish it, so a quarter always remains.
@@ -326,7 +345,9 @@ internal fn Director.try_shortcut(
 
   // It takes nothing from a solved, vital puzzle unless that one's condition holds now.
   claim every event in events[old events.size..] {
-    if event.what is :removed(object) { (old self).is_done_with(object, values) }
+    if event.what is :removed(object) {
+      object.index < @chain.items.size and (old self).is_done_with(object, values)
+    }
   }
 
   claim never panics
@@ -342,7 +363,9 @@ internal fn Director.try_shortcut(
     invariant (old events).is_prefix_of(events)
     invariant every event in events[old events.size..] { event.what is :skipped(_) | :removed(_) }
     invariant every event in events[old events.size..] {
-      if event.what is :removed(gone) { (old self).is_done_with(gone, values) }
+      if event.what is :removed(gone) {
+        gone.index < @chain.items.size and (old self).is_done_with(gone, values)
+      }
     }
 
     invariant keeps_rules(@chain, taken + events) and not has_ended(taken + events)
@@ -396,6 +419,11 @@ internal fn Director.keeps_objects(self, puzzle: Int, values: [u8]) -> Bool {
 
 // A puzzle that a shortcut has to wait for. It's the last-added, which a review comes to last.
 internal fn Director.last_keeper(self, puzzle: Int, values: [u8]) -> Int? {
+  proved require 0 <= puzzle < @chain.links.size
+  proved require every link in @chain.links { link.plan.solved_when.signal < values.size }
+  claim if result is some(keeper) { 0 <= keeper < @chain.links.size }
+  claim never panics
+
   shortcut = try @chain.links[puzzle].plan.role.shortcut()
   var last: Int? = none
   for object in shortcut.removes {
@@ -411,6 +439,8 @@ internal fn Director.last_keeper(self, puzzle: Int, values: [u8]) -> Int? {
 // Puts the first bonus that the team can reach and has time for in play. The caller then moves the
 // props.
 internal fn Director.offer_bonus(edit self, now: Duration, settings: Settings) -> Puzzle? {
+  proved require @knows_whole_work()
+  proved require now >= 0s and settings.bonus_margin > 0s
   claim match result {
     some(puzzle) => @has_moved_on(old self, puzzle.index, :in_play)
       and (old self).status(puzzle.index) is :held_back
@@ -532,8 +562,8 @@ spec fn Director.has_time_for(self, bonus: Int, now: Duration, settings: Setting
   every route: List<Int> {
     if is_route(@chain, @progress, route) {
       usual_time(@chain, bonus)
-          + route.sum(puzzle => usual_time(@chain, puzzle))
-          + range_list(0, @chain.links.size).sum(puzzle => side_time(@chain, @progress, puzzle))
+          + route_time(@chain, route)
+          + side_time_from(@chain, @progress, 0)
           + settings.bonus_margin.micros()
         <= settings.time_limit.micros() - now.micros()
     }
@@ -558,15 +588,23 @@ spec fn is_awaited(chain: Chain, progress: [Progress], puzzle: Int) -> Bool {
       or any next in link.leads_to { is_awaited(chain, progress, next) })
 }
 
-// These two are in microseconds, since a sum of Durations is clamped.
+// These three are in microseconds, since a sum of Durations is clamped.
 spec fn usual_time(chain: Chain, puzzle: Int) -> Int {
   (chain.links.get(puzzle)?.plan.takes else 0s).micros()
 }
 
-spec fn side_time(chain: Chain, progress: [Progress], puzzle: Int) -> Int {
-  is_side =
-    progress.get(puzzle)?.status is some(:in_play) and not is_awaited(chain, progress, puzzle)
-  if is_side { usual_time(chain, puzzle) } else { 0 }
+spec fn route_time(chain: Chain, route: [Int]) -> Int {
+  route.sum(puzzle => usual_time(chain, puzzle))
+}
+
+// The time for the side puzzles that are in play, from one puzzle on.
+spec fn side_time_from(chain: Chain, progress: [Progress], puzzle: Int) -> Int {
+  claim result >= 0
+  decreases progress.size - puzzle
+
+  status = progress.get(puzzle)?.status else return 0
+  is_side = status is :in_play and not is_awaited(chain, progress, puzzle)
+  side_time_from(chain, progress, puzzle + 1) + if is_side { usual_time(chain, puzzle) } else { 0 }
 }
 
 spec fn count_unfinished(puzzles: [u32], progress: [Progress]) -> Int {

@@ -4,7 +4,7 @@ part proofs/game, proofs/clock
 import ./agenda { Agenda }
 import ./checklist { Chore, chores, is_complete }
 import ./design { are_states }
-import ./director { Director, Status, Whereabouts, fair_hint_is_ready }
+import ./director { Director, Status, Whereabouts, fair_hint_is_ready, fewer_are_unfinished }
 import ./events { Action, BadAction, Ending, Event, Hint, Object, Puzzle }
 import ./history { has_ended, is_on_after, is_output, is_ready, keeps_rules, may_follow }
 import ./history { has_come_to, switches_add_up }
@@ -296,6 +296,7 @@ inline fn Game.react(edit self, cause: Cause) {
   }
 
   claim if (old @director).is_surveyed() { @director.is_surveyed() }
+  claim every event in @events[old @events.size..] { event.what is not :removed(_) }
   claim never panics
   claim terminates
 
@@ -391,6 +392,9 @@ fn Game.review(edit self) {
   claim terminates
 
   loop {
+    invariant @ending is none and @starts_nothing_due(old self)
+    decreases @director.unfinished_from(0)
+
     @director.survey(@now)
     if not @take_shortcuts() { break }
     if @ending is not none { return }
@@ -399,7 +403,9 @@ fn Game.review(edit self) {
   if @offer_bonus() is some(puzzle) {
     chain = copy @director.chain
     :bonus(bonus) = chain.links[puzzle.index].plan.role else panic("it was held back")
-    if @move_props(bonus.opens) { @director.survey(@now) }
+    earlier = @events.size
+    @react(:moves(bonus.opens))
+    if has_solve(@events[earlier..]) { @director.survey(@now) }
   }
 
   @hint(was_asked: false)
@@ -410,43 +416,75 @@ fn Game.review(edit self) {
 fn Game.take_shortcuts(edit self) -> Bool {
   proved require @ending is none and @director.is_surveyed()
   claim @director.is_surveyed() and @starts_nothing_due(old self)
+  claim if result {
+    @director.unfinished_from(0) < (old @director).unfinished_from(0)
+  } else {
+    @ending is none and identical(@director, old @director)
+  }
+
   claim never panics
   claim terminates
 
-  chain = copy @director.chain
-  var agenda = Agenda.new(chain.links.size), has_skipped = false, has_shortened = false
+  var agenda = Agenda.new(@director.chain.links.size), has_skipped = false, has_shortened = false
   while agenda.pop() is some(turn) {
+    invariant @ending is none and @director.is_surveyed() and @starts_nothing_due(old self)
+    invariant agenda.puzzle_count == @director.chain.links.size
+    invariant if has_skipped {
+      @director.unfinished_from(0) < (old @director).unfinished_from(0)
+    } else {
+      identical(@director, old @director)
+    }
+
+    decreases (@director.unfinished_from(0), agenda.size())
+
     // A skip on the way out changes the time to the exit, which only side puzzles are judged by.
     if has_shortened and not turn.is_way_out { break }
     if @director.is_on_way_out(turn.puzzle) != turn.is_way_out { continue }
     if not @director.wants_shortcut(turn.puzzle, @now, @wiring.settings) { continue }
     earlier = @events.size
-    if not @try_shortcut(turn.puzzle) {
+    if not @take_shortcut(turn.puzzle) {
       if turn.is_way_out { agenda.put_off(turn.puzzle) }
       continue
     }
 
     has_skipped = true
     has_shortened = turn.is_way_out
-    shortcut = chain.links[turn.puzzle].plan.role.shortcut() else panic("the director took it")
-    if @move_props(shortcut.moves) or @ending is not none { break }
+    if @ending is not none or has_solve(@events[earlier..]) { break }
     agenda.follow_up(@director, turn.puzzle, @events[earlier..], @rig.scanner.values)
   }
 
   has_skipped
 }
 
-// Makes the director's moves. Returns whether they solved a puzzle, which may shorten any chain.
-fn Game.move_props(edit self, states: [State]) -> Bool {
-  proved require @director.is_surveyed() and are_states(@wiring.design.signals, states)
+// Takes one of the director's shortcuts and moves its props, unless it has to wait.
+fn Game.take_shortcut(edit self, puzzle: Int) -> Bool {
+  proved require @ending is none and @director.is_surveyed()
+  proved require 0 <= puzzle < @director.chain.links.size
   claim @director.is_surveyed() and @starts_nothing_due(old self)
+  claim if result {
+    @director.unfinished_from(0) < (old @director).unfinished_from(0)
+  } else {
+    identical(self, old self)
+  }
+
+  claim every event in @events[old @events.size..] {
+    if event.what is :removed(object) { object.index < @director.chain.items.size }
+  }
+
   claim never panics
   claim terminates
 
-  earlier = @events.size
-  @react(:moves(states))
-  @events[earlier..].any(event => event.what is :solved(_))
+  if not @try_shortcut(puzzle) { return false }
+  chain = copy @director.chain
+  @react(
+    :moves((chain.links[puzzle].plan.role.shortcut() else panic("the director took it")).moves)
+  )
+  proof fewer_are_unfinished(old @director, @director, puzzle, 0)
+  true
 }
+
+// If the director's moves solve a puzzle, any chain may have become shorter.
+fn has_solve(events: [Event]) -> Bool { events.any(event => event.what is :solved(_)) }
 
 // Takes the shortcut that the game master asks for, if it's safe.
 fn Game.skip(edit self, puzzle: Puzzle) {
@@ -477,6 +515,14 @@ inline fn Game.try_shortcut(edit self, puzzle: Int) -> Bool {
   claim @director.is_surveyed()
   claim if result {
     @wiring.design.chain.links[puzzle].plan.role is not :required
+      and not (old @director).is_finished(puzzle)
+      and @director.is_finished(puzzle)
+  } else {
+    identical(self, old self)
+  }
+
+  claim every event in @events[old @events.size..] {
+    if event.what is :removed(object) { object.index < @director.chain.items.size }
   }
 
   claim never panics
@@ -497,7 +543,7 @@ inline fn Game.try_shortcut(edit self, puzzle: Int) -> Bool {
 }
 
 fn Game.offer_bonus(edit self) -> Puzzle? {
-  proved require @ending is none
+  proved require @ending is none and @director.knows_whole_work()
   claim if result is some(puzzle) {
     @wiring.design.chain.links.get(puzzle.index)?.plan.role is some(:bonus(_))
   }

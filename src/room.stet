@@ -220,6 +220,7 @@ internal spec fn Wiring.is_sound(self) -> Bool {
     and @tables.are_compiled_from(@design.signals)
     and @settings.time_limit > 0s
     and @settings.review_every > 0s
+    and @settings.bonus_margin > 0s
     and @settings.max_scans > 0
     and max(@design.lamps.size, max(@design.latches.size, @design.chain.links.size)) <= 1 << 32
     and @nodes.size == @design.signals.size
