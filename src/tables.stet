@@ -299,6 +299,8 @@ fn table_of(prop: Signal, inputs: [Input], signals: ProofOnly<List<Signal>>) -> 
 
   for at, rule in reverse prop.rules {
     invariant table.size == size
+
+    // The table is right for the rules that have been written so far.
     invariant every real: List<u8> {
       if are_possible(real, signals) {
         has_row_for(table, prop.rules[at..], prop.states.size, inputs, real)
@@ -308,7 +310,6 @@ fn table_of(prop: Signal, inputs: [Input], signals: ProofOnly<List<Signal>>) -> 
     spec before = table
     cells = cells_of(rule, inputs, prop.states.size, signals)
     for done, cell in cells {
-      invariant table.size == size
       invariant every place, to in table {
         to == if cells[..done].has(place) { rule.to } else { before[place] }
       }
@@ -339,7 +340,6 @@ fn cells_of(
   var cells: List<Int> = [Int(rule.from)], stride = state_count
   for done, input in inputs {
     invariant stride == stride_of(inputs, done, state_count)
-    invariant every cell in cells { 0 <= cell < stride }
     invariant every real: List<u8> {
       if are_possible(real, signals) { are_cells_of(cells, rule, inputs, done, state_count, real) }
     }

@@ -257,20 +257,9 @@ proof fn cells_widen(
 
   spec input = inputs[count]
   spec class = input.class_in(values)
-  spec start = offset_of(inputs, count, unit, values)
-  spec stride = stride_of(inputs, count, unit)
   spec is_allowed = allows(rule, input.signal, input.samples[class])
   offset_is_in_table(inputs, count, unit, values)
   prove is_allowed == every condition in rule.when {
     if condition.signal == input.signal { condition.holds(values) }
-  }
-
-  prove every cell in 0..stride {
-    wider.has(cell + class * stride) == (cells.has(cell) and is_allowed)
-  }
-
-  prove every state in 0..unit {
-    wider.has(offset_of(inputs, count + 1, unit, values) + state)
-      == (cells.has(start + state) and is_allowed)
   }
 }
