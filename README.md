@@ -146,7 +146,7 @@ Compiling writes each rule into the rows that it matches, at 2 or 3 ns a row. An
 
 A team looks over its busy groups at each step and each instant, so a few cost little, but 10,000 that work at once take about a second. A survey plays a whole game for each level of each sensor, which takes about 10 ms for 60 dials of 40 levels, and 1 s for 600.
 
-A skip of a puzzle that the team has come to looks over every puzzle, as a review does. That takes about 0.1 ms among 10,000 puzzles, and 3 ms among 100,000.
+A skip of a puzzle that the team has come to looks over every puzzle, as a review does. That takes about 0.1 ms among 10,000 puzzles, and 3 ms among 100,000. A review that takes 100,000 shortcuts takes about 20 ms, but it looks over every puzzle again after each shortcut whose moves solve one.
 
 ## What's proved
 These hold for every compiled room, and for any order of calls on a `Game`, which is also what `Rehearsal.play` and `Playthrough.play` use. src/history.stet has the rules on events, and src/game.stet has most of the others.
@@ -171,6 +171,10 @@ The rules for hints and shortcuts go by what the sensors report, so a faulty sen
 - Nor does it remove one that another optional puzzle needs, while that puzzle is still on the team's way out. A vital puzzle that's solved keeps its objects too, whenever its condition doesn't hold.
 - A required puzzle is never skipped, and only counts as solved once its condition has held.
 - It isn't proved that the team can still get out. A shortcut's `moves` are the designer's, and could put a prop where its puzzle can't be solved.
+
+**Bonuses** (src/director.stet)
+- The director only chooses a bonus to offer if it, the longest chain to the exit, the unfinished side puzzles, any other bonus on offer and the margin all fit in the time left, at their whole usual times.
+- That goes by the director's records of which puzzles wait for which, and which bonuses are on offer. That those are right, and that a bonus that fits is offered, are only tested.
 
 **The game master's skips**
 - `apply` refuses a skip if its puzzle is required or isn't in the room, and for no other reason.
@@ -203,13 +207,16 @@ Whole games are compared, event by event, with a plain model on random rooms. So
 - What a moved or faulty sensor reports, and that `:force`, `moves` and `opens` put a running game's props in their states.
 - That timeouts and chatter fall at the right times and in the right order. The heap that holds them is proved, and so is that none is left overdue.
 - Sounds, and the order and times of the other outputs' events.
-- That the director does give hints, take shortcuts and offer bonuses, which it picks, and when. On random chains, every required puzzle also has to stay solvable, and the director may skip no puzzle while the remaining chain has time for it, unless it has lost an object. For an optional puzzle, that chain has no time for those further on that are free to skip.
+- That the director does give hints, take shortcuts and offer bonuses, which it picks, and when. On random chains, every required puzzle also has to stay solvable, and the director may skip no puzzle while the remaining chain has time for it, unless it has lost an object or the next review would be too late. For an optional puzzle, that chain has no time for those further on that are free to skip.
+- That a review takes every shortcut that's due and can be taken, in order, and so never skips a side puzzle ahead of one on the way out. That's also tried in rooms of up to 11 puzzles, whose shortcuts bring each other about.
 - That a game master's skip is taken whenever it can be, and removes its objects and moves its props.
 - That the team gets the objects that a solved or skipped puzzle gives.
 - That solving the last required puzzle releases the exit, that the exit stays locked until there's a reason to release it, and that its event gives the right reason. That includes the watchdog's keeping to `max_scans`.
 - The chores for objects, the power and the emergency button, and that doing the chores in order resets the room, whether or not its game had ended.
 
 A team is compared, cue by cue, with a plain one on random rooms of up to 8 puzzles, with random faults and skips. That covers whether and when it acts: which puzzles its groups take, when each step ends, what hints save, when it asks, and the order within an instant. Its game also has to be the same without any skip that wasn't taken. A survey's findings are compared with a game for each fault.
+
+Where the way out is one line of puzzles, two more tests don't use the director's rules. A team that's on pace and is offered a bonus has to get out with the margin to spare. One that's stuck on a run of optional puzzles has to get out, if the first review after it comes to them leaves time for the rest.
 
 The wording of events, chores, findings and errors is tested by examples.
 

@@ -294,8 +294,7 @@ fn Director.is_skip_due(self, puzzle: Int, now: Duration, settings: Settings) ->
   time_left = settings.time_limit - now
   if not @is_on_way_out(puzzle) { return @lean_time(puzzle) + @lean_time_to_exit > time_left }
 
-  // Even a chain that fits can't wait, if the next review would leave too little for the rest of
-  // it.
+  // Even if the chain fits now, the next review may be too late for what comes after this puzzle.
   @lean_time(puzzle) > time_left
     or @outlooks[puzzle].lean_time_after >= time_left - settings.review_every
 }
