@@ -1,7 +1,7 @@
 # Notes
 
 ## Open questions about the spec
-- Should looking ahead allow for the wait at a later optional puzzle? It doesn't, since that puzzle counts for no time. Take a 1-minute riddle, a 5-minute door, another such riddle and another such door, in a line, in 30 minutes. A team that's stuck on both riddles has the first skipped at 19:30, comes to the second just after the review at 24:30, has it skipped at 25:00, and runs out of time.
+None.
 
 ## Rules that must always hold
 1. The exit opens the moment that someone asks in an emergency or the power fails, whatever the room is doing, and it doesn't lock again.

@@ -72,7 +72,7 @@ A puzzle is *vital* if it's required, or if a required one comes after it, direc
 
 Every 30 seconds, the director compares the longest remaining chain of puzzles with the time that's left. `Settings` can change each of these times.
 - **Shortcuts.** It skips an `:optional` puzzle that the team has come to, if keeping it would make them late. In deciding that, it counts no time for an optional puzzle that they haven't come to yet and that's *free to skip*, which means that its shortcut removes nothing that another vital puzzle needs. A chain that fits exactly isn't late. Bonuses and hints go by the full times.
-- **Looking ahead.** On the way out, a shortcut is also due if the longest chain after its puzzle, counted in that way, would take all of the time that's left at the next review, or more. So rare reviews can cost a team a puzzle that it would have solved. A team that comes to a puzzle between reviews still has to wait for the next.
+- **Looking ahead.** On the way out, a shortcut is also due if the longest chain after its puzzle, counted in that way, would take all of the time that's left at the next review, or more. So rare reviews can cost a team a puzzle that it would have solved. A team that comes to a puzzle between reviews still has to wait for the next. Looking ahead allows nothing for that wait at a later optional puzzle. So a team that's stuck on two optional puzzles, with a required one between them, can still run out of time.
 - **Bonuses.** It offers a `:bonus` puzzle if that leaves 5 minutes to spare, and withdraws it if time gets short. For an offer, it adds up the bonus, the longest chain to the exit and every unfinished side puzzle, whether or not the team has come to it. Each counts for its whole usual time, however long the team has had it, and another bonus counts only while it's on offer. A team that stays together can still run out of time, if the way out forks, or if it's stuck on a side puzzle or a bonus.
 - **Hints.** It gives one when the team asks, and otherwise at most every 3 minutes, when a puzzle has overrun or its chain is late. The longest chain comes first.
 

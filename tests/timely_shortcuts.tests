@@ -1,7 +1,7 @@
 // A shortcut on the way out doesn't wait for a review that would be too late.
 import puzzleroom { Event, Puzzle, Shortcut }
 import random
-import ./helpers { Sketch, escape }
+import ./helpers { Sketch, escape, time_up }
 
 // An optional puzzle that the team is stuck on, and a door after it.
 type Corridor { room: Sketch, obstacle: Puzzle, door: Puzzle }
@@ -35,6 +35,22 @@ test "so is one that's stuck on a maze, with a review only every 5 minutes" {
 test "with frequent reviews, that maze goes once its chain is late" {
   corridor = Corridor.new(obstacle_takes: 10m, door_takes: 12m)
   expect corridor.room.play() == corridor.events(skipped_at: 16m, escaped_at: 28m)
+}
+
+test "looking ahead allows nothing for the wait at a later riddle" {
+  var room = Sketch {}
+  first_riddle = room.add(1m, :optional(Shortcut {}))
+  first_door = room.add(5m, after: [first_riddle])
+  second_riddle = room.add(1m, :optional(Shortcut {}), after: [first_door])
+  _ = room.add(5m, after: [second_riddle])
+  room.get_stuck_on(first_riddle)
+  room.get_stuck_on(second_riddle)
+  expect room.play() == [
+    Event { at: 19m + 30s, what: :skipped(first_riddle) },
+    Event { at: 24m + 30s, what: :solved(first_door) },
+    Event { at: 25m, what: :skipped(second_riddle) },
+    time_up,
+  ]
 }
 
 // The team does a lock, is stuck on the optional puzzles after it, and is on pace for the doors.
