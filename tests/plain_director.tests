@@ -306,9 +306,9 @@ fn Story.watch(edit self, happenings: [Happening], named: Puzzle?) {
           if @way_out(at) is none { dropped_side_work.push((at, @work(at))) }
         }
 
-        // No side puzzle goes while the way out could be shortened.
+        // No side puzzle goes while the way out could be shortened, or ahead of an earlier one.
         if what is :skipped(_) and named != puzzle and @way_out(at) is none {
-          expect @shortcuts().all(other => @way_out(other) is none)
+          expect @shortcuts().all(other => @way_out(other) is none and other >= at)
         }
 
         @tasks[at].finished_at = @now

@@ -84,10 +84,56 @@ test "a shortcut that has waited through several others goes as soon as it can, 
   expect skips == order.map(puzzle => Event { at: 0s, what: :skipped(puzzle) })
 }
 
-// Adds a required puzzle that's never solved, and that puts some of the others on the way out.
-fn add_door(edit rng: random.Rng, edit design: Design, edit story: Story) {
+// What a crowded room is drawn from.
+type Crowd {
+  settings: Settings,
+  mix: Mix,
+  // The chance that a box starts ajar.
+  ajar: F64,
+  // The chances that a shortcut moves a box, and that the door comes after it.
+  moves: Chances,
+  door_after: Chances,
+}
+
+// One chance for a box that starts shut, and one for a box that starts ajar.
+type Chances { shut: F64, ajar: F64 }
+
+fn Chances.draw(self, edit rng: random.Rng, is_ajar: Bool) -> Bool {
+  rng.chance(if is_ajar { @ajar } else { @shut })
+}
+
+// Time is short, and most puzzles are usually on the way out.
+fn Crowd.on_way_out(edit rng: random.Rng) -> Crowd {
   share = if rng.chance(0.7) { 0.9 } else { 0.3 }
-  follows = story.all().filter(at => story.tasks[at].kind is not :bonus and rng.chance(share))
+  Crowd {
+    settings: Settings { time_limit: 1m * (2 + rng.below(14)), review_every: 1m, hint_gap: 1h },
+    mix: Mix {
+      kinds: [:required, :optional, :optional, :optional, :optional, :optional, :optional, :bonus],
+      after: 0.1,
+      needs: 0.2,
+      removes: 0.2,
+    },
+    ajar: 0.25,
+    moves: Chances { shut: 0.07, ajar: 0.1 },
+    door_after: Chances { shut: share, ajar: share },
+  }
+}
+
+// Most are side puzzles and bonuses, which wait for the boxes that were ajar. There's time to offer
+// the bonuses, and then the last review comes so late that nearly every shortcut is due at once.
+fn Crowd.on_the_side(edit rng: random.Rng) -> Crowd {
+  time_limit = 30m * rng.below(5) + 30s * (1 + rng.below(4))
+  Crowd {
+    settings: Settings { time_limit, review_every: 30m, hint_gap: 3h },
+    mix: Mix { kinds: [:optional, :optional, :bonus], after: 0.03, needs: 0.2, removes: 0.35 },
+    ajar: 0.35,
+    moves: Chances { shut: 0.02, ajar: 0.5 },
+    door_after: Chances { shut: 0.15, ajar: 1.0 },
+  }
+}
+
+// Adds a required puzzle that's never solved, and that makes the ones before it vital.
+fn add_door(edit design: Design, edit story: Story, follows: List<Int>) {
   after = follows.map(at => story.tasks[at].puzzle)
   puzzle = design.puzzle(PuzzlePlan { ..required(design.sensor("lever")), takes: 1m, after })
   story.tasks.push(Task {
@@ -101,11 +147,11 @@ fn add_door(edit rng: random.Rng, edit design: Design, edit story: Story) {
   })
 }
 
-// Shortcuts open and shut each other's boxes, and time is short, so a review takes many of them. A
-// box that starts ajar shuts at once, which leaves its puzzle solved but keeping its objects.
-fn play_crowded_room(seed: Int) {
-  var rng = random.new(seed), design = Design.new()
-  are_ajar = List.filled_by(4 + rng.below(7), _ => rng.chance(0.25))
+// Shortcuts open and shut each other's boxes, and a review takes many of them. A box that starts
+// ajar shuts at once, which leaves its puzzle solved but keeping its objects.
+fn play_crowded_room(edit rng: random.Rng, crowd: Crowd) {
+  var design = Design.new()
+  are_ajar = List.filled_by(4 + rng.below(7), _ => rng.chance(crowd.ajar))
   boxes = are_ajar.map(is_ajar => {
     box = design.prop(
       "box",
@@ -115,8 +161,12 @@ fn play_crowded_room(seed: Int) {
     box
   })
 
-  moves =
-    boxes.map(_ => List.filled_by(rng.below(2), _ => (rng.below(boxes.size), rng.chance(0.8))))
+  moves = boxes.map(_ => {
+    all = List.filled_by(boxes.size, box => box)
+    moved = all.filter(box => crowd.moves.draw(edit rng, are_ajar[box]))
+    moved.map(box => (box, rng.chance(0.8)))
+  })
+
   states = boxes.map(box => [box.state("shut"), box.state("open")])
   wires = List.filled_by(boxes.size, at => Wires {
     solved_when: boxes[at].is_in("shut").negated(),
@@ -124,16 +174,15 @@ fn play_crowded_room(seed: Int) {
     moves: moves[at].map(((box, is_open)) => states[box][Int(is_open)]),
   })
 
-  settings = Settings { time_limit: 1m * (2 + rng.below(14)), review_every: 1m, hint_gap: 1h }
-  mix = Mix {
-    kinds: [:required, :optional, :optional, :optional, :optional, :optional, :optional, :bonus],
-    after: 0.1,
-    needs: 0.2,
-    removes: 0.2,
-  }
+  // Puzzles take a few minutes each, however rare the reviews are.
+  settings = crowd.settings
+  var story = Story.random(edit rng, edit design, Settings { review_every: 1m }, wires, crowd.mix)
+  story.settings = settings
+  follows = story.all().filter(at => {
+    story.tasks[at].kind is not :bonus and crowd.door_after.draw(edit rng, are_ajar[at])
+  })
 
-  var story = Story.random(edit rng, edit design, settings, wires, mix)
-  add_door(edit rng, edit design, edit story)
+  add_door(edit design, edit story, follows)
   var game = Game.new(Room.compile(design, settings)), expected = List<Happening>()
   for at, is_ajar in are_ajar {
     if is_ajar { expected += story.solve(at) }
@@ -151,10 +200,22 @@ fn play_crowded_room(seed: Int) {
 
     if story.offer_bonus() is some(at) { expected.push(:offered(story.tasks[at].puzzle)) }
     expect news(edit game) == replace(edit expected, [])
-    story.now += 1m
+    story.now += settings.review_every
   }
 }
 
 test "shortcuts that bring each other about come in the plain director's order" (seed: u32) {
-  for round in 0..50 { play_crowded_room(Int(seed) * 50 + round) }
+  var rng = random.new(seed)
+  for _ in 0..50 {
+    crowd = Crowd.on_way_out(edit rng)
+    play_crowded_room(edit rng, crowd)
+  }
+}
+
+test "so do those of side puzzles and bonuses that wait for each other's moves" (seed: u32) {
+  var rng = random.new(seed)
+  for _ in 0..50 {
+    crowd = Crowd.on_the_side(edit rng)
+    play_crowded_room(edit rng, crowd)
+  }
 }
