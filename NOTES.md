@@ -16,6 +16,7 @@ None.
 10. A skip that isn't taken changes nothing that I can see, then or later.
 11. A bonus is only offered if it, the way out and all the unfinished side puzzles fit in the time left, at their whole usual times, with the margin to spare.
 12. The director never skips a side puzzle while a shortcut on the way out is due and can be taken.
+13. The director never skips a side puzzle or withdraws a bonus while an earlier-added puzzle's shortcut is due and can be taken.
 
 ## Other rules
 - The exit is also released when the last required puzzle is solved, at the time limit, and when the watchdog stops the props.

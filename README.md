@@ -76,7 +76,7 @@ Every 30 seconds, the director compares the longest remaining chain of puzzles w
 - **Bonuses.** It offers a `:bonus` puzzle if that leaves 5 minutes to spare, and withdraws it if time gets short. For an offer, it adds up the bonus, the longest chain to the exit and every unfinished side puzzle, whether or not the team has come to it. Each counts for its whole usual time, however long the team has had it, and another bonus counts only while it's on offer. A team that stays together can still run out of time, if the way out forks, or if it's stuck on a side puzzle or a bonus.
 - **Hints.** It gives one when the team asks, and otherwise at most every 3 minutes, when a puzzle has overrun or its chain is late. The longest chain comes first.
 
-A review goes on until no shortcut is due that can be taken, including those that its own shortcuts bring about. Each time it takes the earliest-added on the way out, or if there's none, the earliest-added side puzzle's or bonus's. Its offer and then its hint come after that.
+A review goes on until no shortcut is due that can be taken, including those that its own shortcuts bring about. Each time it takes the earliest-added on the way out, or if there's none, the earliest-added side puzzle's or bonus's. That includes one that had to wait earlier in the same review. Its offer and then its hint come after that.
 
 A shortcut, or the withdrawal of a bonus, waits while it would remove an object that another vital puzzle needs, if that puzzle is still on the team's way out, or is solved but its condition doesn't hold at that moment. So a glitch that solves a vital puzzle doesn't cost the team the objects that it needs. That has two limits:
 - A sensor that's wrong at the moment of the review still fools the director.
@@ -208,7 +208,7 @@ Whole games are compared, event by event, with a plain model on random rooms. So
 - That timeouts and chatter fall at the right times and in the right order. The heap that holds them is proved, and so is that none is left overdue.
 - Sounds, and the order and times of the other outputs' events.
 - That the director does give hints, take shortcuts and offer bonuses, which it picks, and when. On random chains, every required puzzle also has to stay solvable, and the director may skip no puzzle while the remaining chain has time for it, unless it has lost an object or the next review would be too late. For an optional puzzle, that chain has no time for those further on that are free to skip.
-- That a review takes every shortcut that's due and can be taken, in order, and so never skips a side puzzle ahead of one on the way out. That's also tried in rooms of up to 11 puzzles, whose shortcuts bring each other about.
+- That a review takes every shortcut that's due and can be taken, in order, and so never skips a side puzzle or withdraws a bonus ahead of an earlier-added shortcut, or one on the way out. That's also tried in rooms of up to 11 puzzles, whose shortcuts bring each other about and free each other's objects.
 - That a game master's skip is taken whenever it can be, and removes its objects and moves its props.
 - That the team gets the objects that a solved or skipped puzzle gives.
 - That solving the last required puzzle releases the exit, that the exit stays locked until there's a reason to release it, and that its event gives the right reason. That includes the watchdog's keeping to `max_scans`.

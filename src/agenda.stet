@@ -2,9 +2,13 @@
 // from the earliest-added. It goes through the puzzles once for each group, and only comes back to
 // those that a skip may have affected, so that it needn't start again after every skip.
 import ./director { Director }
-import ./events { Event }
+import ./events { Event, Object, Puzzle }
 
 internal data Turn { puzzle: Int, is_way_out: Bool }
+
+// The shortcuts that wait for one object. They share a list of the puzzles that were last seen to
+// keep it, so that the work for each keeper doesn't depend on how many are waiting.
+type Queue { waiting: List<Int> = [], keepers: List<u32> = [] }
 
 internal type Agenda {
   internal readonly puzzle_count: Size,
@@ -12,20 +16,17 @@ internal type Agenda {
   // that have to come again.
   next: Int = 0,
   again: Heap<Int> = Heap(),
-  // A shortcut on the way out that has to wait is filed under a puzzle that keeps one of its
-  // objects. Most reviews skip nothing, so that's only done once one does.
-  unfiled: List<Int> = [],
-  waiting_for: Map<Int, List<Int>> = Map(),
-  // The keepers that are solved. Any shortcut's moves may make their conditions hold again.
-  in_doubt: List<Int> = [],
+  // A shortcut that has to wait is filed under one of the objects that it's waiting for. Most
+  // reviews free no object, so that's only done once one may have been freed.
+  unfiled: List<(Int, Object)> = [],
+  queues: Map<Object, Queue> = Map(),
+  // For each such shortcut, that object's place in its `removes`. No entry means the first.
+  awaited_at: Map<Int, Size> = Map(),
 }
   claim 0 <= @next <= 2 * @puzzle_count
   claim every number in @again.items() { 0 <= number < 2 * @puzzle_count }
-  claim every puzzle in @unfiled { 0 <= puzzle < @puzzle_count }
-  claim every keeper in @in_doubt { 0 <= keeper < @puzzle_count }
-  claim every _, puzzles in @waiting_for {
-    every puzzle in puzzles { 0 <= puzzle < @puzzle_count }
-  }
+  claim every (puzzle, _) in @unfiled { 0 <= puzzle < @puzzle_count }
+  claim every _, queue in @queues { queue.fits(@puzzle_count) }
   claim every method { @puzzle_count == old @puzzle_count }
 
 internal fn Agenda.new(puzzle_count: Size) -> Agenda { Agenda { puzzle_count } }
@@ -54,24 +55,47 @@ internal fn Agenda.pop(edit self) -> Turn? {
   Turn { puzzle: if is_way_out { number } else { number - @puzzle_count }, is_way_out }
 }
 
-// Notes a shortcut on the way out that's due, but has to wait for an object.
-internal fn Agenda.put_off(edit self, puzzle: Int) {
-  proved require 0 <= puzzle < @puzzle_count
+// Puts off a shortcut that's due if it has to wait for an object, and returns whether it does. The
+// search starts where it last stopped, so that a long list of objects isn't read over and over.
+internal fn Agenda.put_off_if_blocked(
+  edit self,
+  director: Director,
+  puzzle: Int,
+  values: [u8],
+) -> Bool {
+  proved require @puzzle_count == director.chain.links.size and 0 <= puzzle < @puzzle_count
+  proved require every link in director.chain.links { link.plan.solved_when.signal < values.size }
+  claim @size() == (old self).size()
+  claim never panics
+  claim terminates
 
-  @unfiled.push(puzzle)
+  shortcut = director.chain.links[puzzle].plan.role.shortcut() else return false
+  start = @awaited_at.get(puzzle) else 0
+  for step in 0..shortcut.removes.size {
+    at = (start + step) % shortcut.removes.size
+    if director.can_spare(shortcut.removes[at], puzzle, values) { continue }
+    @unfiled.push((puzzle, shortcut.removes[at]))
+    if at != start { @awaited_at[puzzle] = at }
+    return true
+  }
+
+  false
 }
 
 // Comes back to each shortcut that a skip may have made due or possible, unless its moves solved a
-// puzzle, which may affect any. `events` are the skip's own, and `values` are as it left them.
+// puzzle, which may affect any. `events` and `met_again` are the skip's own, and `values` are as it
+// left them.
 internal fn Agenda.follow_up(
   edit self,
   director: Director,
   skipped: Int,
   events: [Event],
+  met_again: [Puzzle],
   values: [u8],
 ) {
   proved require @puzzle_count == director.chain.links.size and 0 <= skipped < @puzzle_count
   proved require every link in director.chain.links { link.plan.solved_when.signal < values.size }
+  proved require every puzzle in met_again { puzzle.index < @puzzle_count }
   proved require every event in events {
     if event.what is :removed(object) { object.index < director.chain.items.size }
   }
@@ -85,29 +109,37 @@ internal fn Agenda.follow_up(
     for user in director.chain.items[object.index].needed_by { @reconsider(director, user) }
   }
 
-  @stop_waiting_for(director, skipped)
-  for keeper in replace(edit @in_doubt, []) {
-    if director.keeps_objects(keeper, values) {
-      @in_doubt.push(keeper)
-    } else {
-      @stop_waiting_for(director, keeper)
-    }
-  }
-
-  for puzzle in replace(edit @unfiled, []) { @file(director, puzzle, values) }
+  @release(director, skipped, values)
+  for puzzle in met_again { @release(director, puzzle.index, values) }
 }
 
-fn Agenda.file(edit self, director: Director, puzzle: Int, values: [u8]) {
-  proved require @puzzle_count == director.chain.links.size and 0 <= puzzle < @puzzle_count
+// Comes back to the shortcuts that are free, now that a puzzle may have stopped keeping its
+// objects.
+fn Agenda.release(edit self, director: Director, keeper: Int, values: [u8]) {
+  proved require @puzzle_count == director.chain.links.size and 0 <= keeper < @puzzle_count
   proved require every link in director.chain.links { link.plan.solved_when.signal < values.size }
 
-  keeper = director.last_keeper(puzzle, values) else return @reconsider(director, puzzle)
-  if director.status(keeper) is :solved and not @waiting_for.has(keeper) { @in_doubt.push(keeper) }
-  @waiting_for.get_or_insert(keeper, []).push(puzzle)
+  // No other puzzle ever keeps an object.
+  if not director.is_vital[keeper] { return }
+  for (puzzle, object) in replace(edit @unfiled, []) {
+    @queues.get_or_insert(object, Queue {}).waiting.push(puzzle)
+  }
+
+  for object in director.chain.links[keeper].plan.needs {
+    edit queue = @queues.get(object) else continue
+    queue.find_keepers(director, object, values)
+    match queue.keepers {
+      [] => @stop_waiting_for(director, object)
+      // A shortcut doesn't wait for its own puzzle.
+      [only] => @reconsider(director, only)
+      else => {}
+    }
+  }
 }
 
-fn Agenda.stop_waiting_for(edit self, director: Director, keeper: Int) {
-  for puzzle in @waiting_for.swap_remove(keeper) else [] { @reconsider(director, puzzle) }
+fn Agenda.stop_waiting_for(edit self, director: Director, object: Object) {
+  queue = @queues.swap_remove(object) else return
+  for puzzle in queue.waiting { @reconsider(director, puzzle) }
 }
 
 fn Agenda.reconsider(edit self, director: Director, puzzle: Int) {
@@ -116,3 +148,32 @@ fn Agenda.reconsider(edit self, director: Director, puzzle: Int) {
 }
 
 fn is_earlier(a: Int, b: Int) -> Bool { a < b }
+
+// Drops former keepers from the end of the list, until it ends with two that still keep the object,
+// or has no others. If none is left, it looks over all of the object's users, since a shortcut's
+// moves can make one a keeper again.
+fn Queue.find_keepers(edit self, director: Director, object: Object, values: [u8]) {
+  proved require @fits(director.chain.links.size) and object.index < director.chain.items.size
+  proved require every link in director.chain.links { link.plan.solved_when.signal < values.size }
+  claim @fits(director.chain.links.size)
+
+  // Waiting can't save an object that's already gone.
+  if director.objects[object.index] is :removed { return @keepers.clear() }
+
+  var found = List<u32>()
+  while found.size < 2 and @keepers.pop() is some(keeper) {
+    if director.keeps_objects(keeper, values) { found.push(keeper) }
+  }
+
+  @keepers.append(found)
+  if @keepers.is_empty() {
+    users = director.chain.items[object.index].needed_by
+    @keepers = users.filter(user => director.keeps_objects(user, values))
+    @keepers.dedup()
+  }
+}
+
+spec fn Queue.fits(self, puzzle_count: Int) -> Bool {
+  (every puzzle in @waiting { 0 <= puzzle < puzzle_count })
+    and every keeper in @keepers { keeper < puzzle_count }
+}

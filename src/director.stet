@@ -37,7 +37,7 @@ type Outlook {
 internal type Director {
   internal readonly chain: Frozen<Chain>,
   // These two have an entry for each puzzle, and depend on the design alone.
-  is_vital: List<Bool>,
+  internal readonly is_vital: List<Bool>,
   is_free_to_skip: List<Bool>,
   progress: List<Progress>,
   internal readonly objects: List<Whereabouts>,
@@ -397,7 +397,7 @@ internal fn Director.try_shortcut(
 }
 
 // Waiting can't save an object that's already gone.
-fn Director.can_spare(self, object: Object, skipped: Int, values: [u8]) -> Bool {
+internal fn Director.can_spare(self, object: Object, skipped: Int, values: [u8]) -> Bool {
   proved require object.index < @chain.items.size
   proved require every link in @chain.links { link.plan.solved_when.signal < values.size }
   claim never panics
@@ -414,25 +414,6 @@ internal fn Director.keeps_objects(self, puzzle: Int, values: [u8]) -> Bool {
   if @status(puzzle) is not :solved { return @is_on_way_out(puzzle) }
   condition = @chain.links[puzzle].plan.solved_when
   @is_vital[puzzle] and not condition.accepts(values[condition.signal])
-}
-
-// A puzzle that a shortcut has to wait for. It's the last-added, which a review comes to last.
-internal fn Director.last_keeper(self, puzzle: Int, values: [u8]) -> Int? {
-  proved require 0 <= puzzle < @chain.links.size
-  proved require every link in @chain.links { link.plan.solved_when.signal < values.size }
-  claim if result is some(keeper) { 0 <= keeper < @chain.links.size }
-  claim never panics
-
-  shortcut = try @chain.links[puzzle].plan.role.shortcut()
-  var last: Int? = none
-  for object in shortcut.removes {
-    if @objects[object.index] is :removed { continue }
-    users = @chain.items[object.index].needed_by
-    keeper = users.last_where(user => user != puzzle and @keeps_objects(user, values)) else continue
-    last = max(last else 0, Int(keeper))
-  }
-
-  last
 }
 
 // Puts the first bonus that the team can reach and has time for in play. The caller then moves the

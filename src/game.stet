@@ -343,6 +343,7 @@ inline fn settle(
 
   runaway = rig.settle(wiring, now, edit events)
   proof outputs_are_told(old rig, rig, director, taken, old events, events)
+  rig.met_again.clear()
   if not rig.solves.is_empty() {
     record_solves(proof_only(wiring), edit rig, edit director, now, edit events, taken)
     if director.is_won { return :escaped }
@@ -379,6 +380,8 @@ fn record_solves(
     if director.solve(puzzle, now) {
       events.push(Event { at: now, what: :solved(puzzle) })
       proof news_is_told(rig, earlier, director, taken, told, events[told.size])
+    } else {
+      rig.met_again.push(puzzle)
     }
   }
 
@@ -441,16 +444,19 @@ fn Game.take_shortcuts(edit self) -> Bool {
     if has_shortened and not turn.is_way_out { break }
     if @director.is_on_way_out(turn.puzzle) != turn.is_way_out { continue }
     if not @director.wants_shortcut(turn.puzzle, @now, @wiring.settings) { continue }
+    if agenda.put_off_if_blocked(@director, turn.puzzle, @rig.scanner.values) { continue }
     earlier = @events.size
-    if not @take_shortcut(turn.puzzle) {
-      if turn.is_way_out { agenda.put_off(turn.puzzle) }
-      continue
-    }
-
+    if not @take_shortcut(turn.puzzle) { continue }
     has_skipped = true
     has_shortened = turn.is_way_out
     if @ending is not none or has_solve(@events[earlier..]) { break }
-    agenda.follow_up(@director, turn.puzzle, @events[earlier..], @rig.scanner.values)
+    agenda.follow_up(
+      @director,
+      turn.puzzle,
+      @events[earlier..],
+      @rig.met_again,
+      @rig.scanner.values,
+    )
   }
 
   has_skipped
@@ -657,15 +663,17 @@ spec fn is_told(rig: Rig, director: Director, events: [Event]) -> Bool {
 
 // The rig's `solves` are those that the director has yet to hear of.
 spec fn are_solves_right(wiring: Wiring, rig: Rig, director: Director) -> Bool {
-  (every puzzle in rig.solves { rig.has_met(wiring, puzzle) }) and every puzzle: Puzzle {
-    if puzzle.index < director.chain.links.size {
-      if rig.has_met(wiring, puzzle) {
-        director.status_of(puzzle.index) is some(:solved | :skipped) or rig.solves.has(puzzle)
-      } else {
-        director.status_of(puzzle.index) is not some(:solved)
+  (every puzzle in rig.met_again { puzzle.index < director.chain.links.size })
+    and (every puzzle in rig.solves { rig.has_met(wiring, puzzle) })
+    and every puzzle: Puzzle {
+      if puzzle.index < director.chain.links.size {
+        if rig.has_met(wiring, puzzle) {
+          director.status_of(puzzle.index) is some(:solved | :skipped) or rig.solves.has(puzzle)
+        } else {
+          director.status_of(puzzle.index) is not some(:solved)
+        }
       }
     }
-  }
 }
 
 spec fn was_timely(wiring: Wiring, hinted: [HintGiven], place: Int, hint: Hint) -> Bool {

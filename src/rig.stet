@@ -19,6 +19,8 @@ internal type Rig {
   internal readonly latches: List<LatchState>,
   // Puzzles whose conditions have begun to hold, since the owner last cleared this.
   internal solves: List<Puzzle> = [],
+  // The owner's list of those that were already finished, as of the last time that it settled.
+  internal met_again: List<Puzzle> = [],
   internal has_lost_power: Bool = false,
   internal had_emergency: Bool = false,
   // The values of all the signals at the start, and after each change, however brief.
@@ -29,6 +31,7 @@ internal type Rig {
 internal fn Rig.new(wiring: Wiring, edit events: List<Event>) -> Rig {
   proved require wiring.is_sound() and events.is_empty()
   claim result.is_running(wiring, 0s) and result.scanner.changes.is_empty()
+  claim result.met_again.is_empty()
   claim every event in events { is_output(event.what) }
   claim every output: Effect { result.is_on(output) == is_on_after(events, output, false) }
   claim every puzzle: Puzzle { result.solves.has(puzzle) == result.has_met(wiring, puzzle) }

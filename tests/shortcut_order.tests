@@ -84,6 +84,39 @@ test "a shortcut that has waited through several others goes as soon as it can, 
   expect skips == order.map(puzzle => Event { at: 0s, what: :skipped(puzzle) })
 }
 
+test "a shortcut doesn't wait for its own puzzle, once the crank's other users are gone" {
+  var room = Sketch {}
+  crank = room.design.object("crank", "shelf")
+  needs = List.filled(each(1, 2), crank)
+  maze = room.add(25m, :optional(Shortcut { removes: [crank] }), needs: needs)
+  orreries = List.filled_by(each(1..=3), _ => room.add(25m, :optional(Shortcut {}), needs: needs))
+  tunnel = room.add(25m, :optional(Shortcut {}))
+  _ = room.add(10m, after: [maze, tunnel] + orreries)
+  skips = play(room.design, []).filter(event => event.what is :skipped(_))
+  expect skips
+    == (orreries + [maze, tunnel]).map(puzzle => Event { at: 0s, what: :skipped(puzzle) })
+}
+
+test "nor for a crank that has gone, even if a solved puzzle would now keep it" {
+  var room = Sketch {}
+  crank = room.design.object("crank", "shelf")
+  hatch = room.design.prop("hatch", ["open", "shut"])
+  _ = room.design.puzzle(PuzzlePlan {
+    name: "winch",
+    solved_when: hatch.is_in("open"),
+    takes: 2m,
+    needs: [crank],
+  })
+
+  maze = room.add(25m, :optional(Shortcut { removes: [crank] }))
+  shortcut = Shortcut { removes: [crank], moves: [hatch.state("shut")] }
+  orrery = room.add(25m, :optional(shortcut), needs: [crank])
+  tunnel = room.add(25m, :optional(Shortcut {}))
+  _ = room.add(10m, after: [maze, orrery, tunnel])
+  skips = play(room.design, []).filter(event => event.what is :skipped(_))
+  expect skips == [orrery, maze, tunnel].map(puzzle => Event { at: 0s, what: :skipped(puzzle) })
+}
+
 // What a crowded room is drawn from.
 type Crowd {
   settings: Settings,

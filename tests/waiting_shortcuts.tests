@@ -123,3 +123,27 @@ test "a bonus that waited to be withdrawn keeps its place too" {
     time_up,
   ]
 }
+
+test "so does a maze that has to wait for one object and then for another" {
+  var study = Study.new()
+  crank = study.room.design.object("crank", "shelf")
+  hatch = study.room.design.prop("hatch", ["open", "shut"])
+  winch = study.room.design.puzzle(PuzzlePlan {
+    name: "winch",
+    solved_when: hatch.is_in("open"),
+    takes: 2m,
+    needs: [crank],
+  })
+
+  maze = study.add_side_puzzle(Shortcut { removes: [crank, study.lens] })
+  orrery = study.add_side_puzzle(Shortcut {
+    moves: [study.drawer.prop.state("open"), hatch.state("shut")],
+  })
+
+  tunnel = study.add_side_puzzle(Shortcut { moves: [hatch.state("open")] })
+  riddle = study.add_side_puzzle()
+  events = play(study.room.design, study.drawer.open_and_shut())
+  expect events[0] == Event { at: 0s, what: :solved(winch) }
+  expect events.filter(event => event.what is :skipped(_))
+    == [orrery, tunnel, maze, riddle].map(puzzle => Event { at: 1m + 30s, what: :skipped(puzzle) })
+}
