@@ -146,7 +146,7 @@ Compiling writes each rule into the rows that it matches, at 2 or 3 ns a row. An
 
 A team looks over its busy groups at each step and each instant, so a few cost little, but 10,000 that work at once take about a second. A survey plays a whole game for each level of each sensor, which takes about 10 ms for 60 dials of 40 levels, and 1 s for 600.
 
-A skip of a puzzle that the team has come to looks over every puzzle, as a review does. That takes about 0.1 ms among 10,000 puzzles, and 3 ms among 100,000. A review that takes 100,000 shortcuts takes about 20 ms, but it looks over every puzzle again after each shortcut whose moves solve one.
+A skip of a puzzle that the team has come to looks over every puzzle, as a review does. That takes about 0.1 ms among 10,000 puzzles, and 3 ms among 100,000. A review that takes 100,000 shortcuts takes about 20 ms, even if half of them have to wait for the others. But it looks over every puzzle again after each shortcut whose moves solve one, and it tries a waiting shortcut again whenever the object that stopped it is freed. So 2,000 that each wait for two objects, which 2,000 others free by turns but never together, take about 0.2 s.
 
 ## What's proved
 These hold for every compiled room, and for any order of calls on a `Game`, which is also what `Rehearsal.play` and `Playthrough.play` use. src/history.stet has the rules on events, and src/game.stet has most of the others.

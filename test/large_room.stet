@@ -149,6 +149,46 @@ fn time_crowded_review(pair_count: Size) {
   if elapsed > 10s { panic("a review doesn't start again after each skip") }
 }
 
+// Each maze is a side puzzle whose shortcut removes a lens, which a drawer keeps since it has
+// fallen shut. The orreries are added later and each opens a drawer, from the last to the first.
+fn time_waiting_shortcuts(maze_count: Size, lens_count: Size) {
+  var design = Design.new()
+  plan = PuzzlePlan { name: "puzzle", solved_when: design.sensor("lever").at(1), takes: 2h }
+  lenses = List.filled_by(lens_count, _ => design.object("lens", "shelf"))
+  openings = List.filled_by(maze_count, n => {
+    drawer = design.prop("drawer", ["ajar", "shut", "open"])
+    design.rule(drawer, "ajar", "shut", [])
+    solved_when = drawer.is_in("shut").negated()
+    _ = design.puzzle(PuzzlePlan { ..copy plan, solved_when, needs: [lenses[n % lens_count]] })
+    drawer.state("open")
+  })
+
+  for n in 0..maze_count {
+    shortcut = Shortcut { removes: [lenses[n % lens_count]] }
+    _ = design.puzzle(PuzzlePlan { ..copy plan, role: :optional(shortcut) })
+  }
+
+  for opening in reverse openings {
+    _ = design.puzzle(PuzzlePlan { ..copy plan, role: :optional(Shortcut { moves: [opening] }) })
+  }
+
+  riddle = design.puzzle(PuzzlePlan { ..copy plan, role: :optional(Shortcut {}) })
+  _ = design.puzzle(plan)
+  room = Room.compile(design)
+  start = Clock.monotonic()
+  events = Game.new(room).events
+  elapsed = Clock.monotonic() - start
+  Console.print("{maze_count} shortcuts that wait, lenses = {lens_count}: {elapsed}")
+  if events.size != 3 * maze_count + lens_count + 1
+      or events[events.size - 1].what != :skipped(riddle) {
+    panic("every maze is skipped before the riddle")
+  }
+
+  if elapsed > 2s {
+    panic("a skip only costs time for the shortcuts that it frees")
+  }
+}
+
 fn time_survey(prop_count: Size) {
   hall = Hall.new(prop_count)
   start = Clock.monotonic()
@@ -166,6 +206,8 @@ fn main() {
   time_team(prop_count: 100_000, turns: 0, groups: 10_000)
   time_skips(prop_count: 100_000)
   time_crowded_review(pair_count: 50_000)
+  time_waiting_shortcuts(maze_count: 50_000, lens_count: 50_000)
+  time_waiting_shortcuts(maze_count: 50_000, lens_count: 1)
   time_survey(prop_count: 60)
   time_survey(prop_count: 600)
 }
