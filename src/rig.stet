@@ -19,7 +19,7 @@ internal type Rig {
   internal readonly latches: List<LatchState>,
   // Puzzles whose conditions have begun to hold, since the owner last cleared this.
   internal solves: List<Puzzle> = [],
-  // The owner's list of those that were already finished, as of the last time that it settled.
+  // Finished puzzles whose conditions began to hold as the props last settled. The owner fills it.
   internal met_again: List<Puzzle> = [],
   internal has_lost_power: Bool = false,
   internal had_emergency: Bool = false,
