@@ -1,7 +1,7 @@
 // A bonus is only offered if it fits beside all that the team has left, at the whole usual times.
 import puzzleroom { Bonus, Event, Puzzle, Shortcut }
 import random
-import ./helpers { Sketch, escape, play, pull, time_up }
+import ./helpers { Sketch, escape, play, play_team, pull, time_up }
 
 test "a bonus isn't offered in the time of a side puzzle that the team hasn't come to" {
   var room = Sketch {}
@@ -55,6 +55,21 @@ test "one review later, it never fits" {
   attic = Attic.new()
   expect attic.solve_riddle(4m + 10s)
     == [Event { at: 4m + 10s, what: :solved(attic.riddle) }, time_up]
+}
+
+test "a team that's stuck on a bonus can keep it until there's no time for the door" {
+  var room = Sketch {}
+  extra = room.add(10m, :bonus(Bonus {}))
+  door = room.add(10m)
+  room.get_stuck_on(extra)
+  played = play_team(room.design, room.team)
+  expect played.rehearsal.events == [
+    Event { at: 0s, what: :offered(extra) },
+    Event { at: 25m + 30s, what: :skipped(extra) },
+    time_up,
+  ]
+
+  expect played.unsolved == [door]
 }
 
 // The way out is one line of puzzles, and the others hang off it, or off each other, or stand

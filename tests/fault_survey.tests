@@ -68,6 +68,24 @@ test "an outcome may differ only in its unsolved puzzles, and a fault may trip t
   ]
 }
 
+test "props see a sensor at rest before its fault" {
+  var design = Design.new(), team = Team {}
+  plate = design.sensor("the plate", rest: 1)
+  trap = design.prop("the trap", ["idle", "armed", "open"])
+  design.rule(trap, "idle", "armed", [plate.at(1)])
+  design.rule(trap, "armed", "open", [plate.at(0)])
+  puzzle =
+    design.puzzle(PuzzlePlan { name: "the trap", solved_when: trap.is_in("open"), takes: 5m })
+  team.steps[puzzle] = [:think(5m), :set(plate, 0)]
+  stranded = Outcome { ending: :time_up, ended_at: 30m, unsolved: [puzzle] }
+  survey = FaultSurvey.run(compile(design), team)
+  expect survey.no_fault == escape_at(5m)
+  expect survey.findings == [
+    Finding { sensor: plate, low: 0, high: 0, outcome: escape_at(0s) },
+    Finding { sensor: plate, low: 1, high: 1, outcome: stranded },
+  ]
+}
+
 test "a survey refuses a bad team, even in a room with no sensors" {
   expect FaultSurvey.run(compile(Design.new()), Team { groups: 0 }) fails BadTeam.no_groups
 }

@@ -2,6 +2,7 @@
 import puzzleroom { BadCue, Bonus, Cue, Design, Event, Game, Hint, Latch, Object, Playthrough }
 import puzzleroom { Puzzle, PuzzlePlan, Rehearsal, Room, Sensor, Settings, Shortcut, Team }
 import ./helpers { add_levers, escape, optional, play, play_team, pull, required, skip, solves_in }
+import ./helpers { Sketch, time_up }
 
 // The orrery's shortcut removes its crank, and opens the drawer that has the door's key.
 type OrreryRoom {
@@ -225,4 +226,13 @@ test "a skip's moves may solve the last puzzle" {
   crack = design.puzzle(PuzzlePlan { name: "vault", solved_when: vault.is_in("open"), takes: 5m })
   expect play(design, [skip(-1m, maze)])
     == [Event { at: 0s, what: :skipped(maze) }, Event { at: 0s, what: :solved(crack) }, escape(0s)]
+}
+
+test "two shortcuts that each remove what the other's puzzle needs both wait, even if asked for" {
+  var room = Sketch {}
+  crank = room.design.object("crank", "shelf")
+  maze = room.add(25m, :optional(Shortcut { removes: [crank] }), needs: [crank])
+  orrery = room.add(25m, :optional(Shortcut { removes: [crank] }), needs: [crank])
+  _ = room.add(10m, after: [maze, orrery])
+  expect play(room.design, [skip(1m, maze), skip(2m, orrery)]) == [time_up]
 }

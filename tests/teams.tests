@@ -1,5 +1,6 @@
 import puzzleroom { BadCue, BadTeam, Bonus, Cue, Design, Event, Puzzle, PuzzlePlan, Sensor, Team }
 import ./helpers { ChartRoom, add_levers, escape, optional, play_team, pull, required, solves_in }
+import ./helpers { Sketch, time_up }
 
 // A 5-minute lock gives a key, and a 10-minute door needs it. The team has two groups.
 type Cell { design: Design, levers: List<Sensor>, lock: Puzzle, door: Puzzle, team: Team }
@@ -46,6 +47,30 @@ test "a team that has set a frozen switch is held up until it's repaired" {
     escape(15m),
   ]
   expect played.script == [freeze, pull(4m, cell.levers[0]), repair, pull(15m, cell.levers[1])]
+}
+
+test "a team never goes back to a puzzle that a glitch solved" {
+  var room = Sketch {}
+  plate = room.add(5m)
+  switch = room.design.sensor("the door's switch")
+  lock = room.design.prop("the door", ["shut", "open"])
+  room.design.rule(lock, "shut", "open", [room.levers[plate].at(1), switch.at(1)])
+  door = room.design.puzzle(PuzzlePlan {
+    name: "the door",
+    solved_when: lock.is_in("open"),
+    takes: 5m,
+    after: [plate],
+  })
+
+  room.team.steps[door] = solves_in(5m, switch)
+  glitch: List<Cue> = [
+    Cue { at: 1m + 10s, action: :fault(room.levers[plate], :stuck(1)) },
+    Cue { at: 1m + 20s, action: :repair(room.levers[plate]) },
+  ]
+
+  played = play_team(room.design, room.team, glitch)
+  expect played.rehearsal.events == [Event { at: 1m + 10s, what: :solved(plate) }, time_up]
+  expect played.script == glitch + [pull(6m + 10s, switch)] and played.unsolved == [door]
 }
 
 test "a puzzle that's skipped as its thinking ends never has its switch moved" {

@@ -37,6 +37,17 @@ test "with frequent reviews, that maze goes once its chain is late" {
   expect corridor.room.play() == corridor.events(skipped_at: 16m, escaped_at: 28m)
 }
 
+test "a team that's on pace loses a maze that's still taken to need a quarter of its time" {
+  var room = Sketch {}
+  maze = room.add(20m, :optional(Shortcut {}))
+  door = room.add(8m, after: [maze])
+  expect room.play() == [
+    Event { at: 17m + 30s, what: :skipped(maze) },
+    Event { at: 25m + 30s, what: :solved(door) },
+    escape(25m + 30s),
+  ]
+}
+
 test "looking ahead allows nothing for the wait at a later riddle" {
   var room = Sketch {}
   first_riddle = room.add(1m, :optional(Shortcut {}))
