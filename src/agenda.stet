@@ -83,19 +83,19 @@ internal fn Agenda.put_off_if_blocked(
 }
 
 // Comes back to each shortcut that a skip may have made due or possible, unless its moves solved a
-// puzzle, which may affect any. `events` and `met_again` are the skip's own, and `values` are as it
-// left them.
+// puzzle, which may affect any. `events` are the skip's own, `met` has the puzzles whose conditions
+// its moves made hold, and `values` are as it left them.
 internal fn Agenda.follow_up(
   edit self,
   director: Director,
   skipped: Int,
   events: [Event],
-  met_again: [Puzzle],
+  met: [Puzzle],
   values: [u8],
 ) {
   proved require @puzzle_count == director.chain.links.size and 0 <= skipped < @puzzle_count
   proved require every link in director.chain.links { link.plan.solved_when.signal < values.size }
-  proved require every puzzle in met_again { puzzle.index < @puzzle_count }
+  proved require every puzzle in met { puzzle.index < @puzzle_count }
   proved require every event in events {
     if event.what is :removed(object) { object.index < director.chain.items.size }
   }
@@ -110,7 +110,7 @@ internal fn Agenda.follow_up(
   }
 
   @release(director, skipped, values)
-  for puzzle in met_again { @release(director, puzzle.index, values) }
+  for puzzle in met { @release(director, puzzle.index, values) }
 }
 
 // Comes back to the shortcuts that are free, now that a puzzle may have stopped keeping its

@@ -62,7 +62,7 @@ pub type Game {
   }
 
   // A puzzle whose condition has ever held is finished, and no other is counted as solved.
-  claim are_solves_right(@wiring, @rig, @director) and @rig.solves.is_empty()
+  claim are_solves_right(@wiring, @rig, @director, unheard: [])
 
   // Between calls, no prop has a move to make.
   claim every method {
@@ -282,6 +282,7 @@ pub fn Game.apply(edit self, action: Action) fails BadAction {
   }
 }
 
+// Lets the props and the director react. The rig's `solves` are then those of this cause alone.
 inline fn Game.react(edit self, cause: Cause) {
   proved require match cause {
     :reading(sensor) => is_sensor(@wiring, sensor)
@@ -301,6 +302,7 @@ inline fn Game.react(edit self, cause: Cause) {
   claim terminates
 
   if @ending is not none { return }
+  @rig.solves.clear()
   match cause {
     :reading(sensor) => @rig.read(@wiring.value, sensor, proof_only(@now))
     :timer(signal) => @rig.expire(@wiring.value, signal, @now)
@@ -323,13 +325,12 @@ inline fn settle(
 ) -> Ending? {
   proved require are_parts(wiring, rig, director) and rig.is_running(wiring, now)
   proved require is_told(rig, director, taken + events) and not has_ended(taken + events)
-  proved require are_solves_right(wiring, rig, director)
+  proved require are_solves_right(wiring, rig, director, unheard: rig.solves)
   claim are_parts(wiring, rig, director)
     and rig.is_running(wiring, now)
     and rig.scanner.changes.is_empty()
   claim is_told(rig, director, taken + events)
-    and are_solves_right(wiring, rig, director)
-    and rig.solves.is_empty()
+    and are_solves_right(wiring, rig, director, unheard: [])
   claim (old events).is_prefix_of(events)
   claim every event in events[old events.size..] {
     is_output(event.what) or event.what is :solved(_)
@@ -343,9 +344,8 @@ inline fn settle(
 
   runaway = rig.settle(wiring, now, edit events)
   proof outputs_are_told(old rig, rig, director, taken, old events, events)
-  rig.met_again.clear()
   if not rig.solves.is_empty() {
-    record_solves(proof_only(wiring), edit rig, edit director, now, edit events, taken)
+    record_solves(proof_only(wiring), rig, edit director, now, edit events, taken)
     if director.is_won { return :escaped }
   }
 
@@ -354,17 +354,16 @@ inline fn settle(
 
 fn record_solves(
   wiring: ProofOnly<Wiring>,
-  edit rig: Rig,
+  rig: Rig,
   edit director: Director,
   now: Duration,
   edit events: List<Event>,
   taken: ProofOnly<List<Event>>,
 ) {
-  proved require are_parts(wiring, rig, director) and are_solves_right(wiring, rig, director)
+  proved require are_parts(wiring, rig, director)
+    and are_solves_right(wiring, rig, director, unheard: rig.solves)
   proved require is_told(rig, director, taken + events) and not has_ended(taken + events)
-  claim are_parts(wiring, rig, director)
-    and are_solves_right(wiring, rig, director)
-    and rig.solves.is_empty()
+  claim are_parts(wiring, rig, director) and are_solves_right(wiring, rig, director, unheard: [])
   claim is_told(rig, director, taken + events) and (old events).is_prefix_of(events)
   claim every event in events[old events.size..] { event.what is :solved(_) }
   claim if (old director).is_surveyed() { director.is_surveyed() }
@@ -372,7 +371,7 @@ fn record_solves(
 
   for done, puzzle in rig.solves {
     invariant identical(director.chain, (old director).chain)
-      and are_solves_right(wiring, rig, director)
+      and are_solves_right(wiring, rig, director, unheard: rig.solves)
     invariant every earlier in rig.solves[..done] { director.is_finished(earlier.index) }
 
     spec earlier = director
@@ -380,12 +379,8 @@ fn record_solves(
     if director.solve(puzzle, now) {
       events.push(Event { at: now, what: :solved(puzzle) })
       proof news_is_told(rig, earlier, director, taken, told, events[told.size])
-    } else {
-      rig.met_again.push(puzzle)
     }
   }
-
-  rig.solves.clear()
 }
 
 fn Game.review(edit self) {
@@ -450,13 +445,7 @@ fn Game.take_shortcuts(edit self) -> Bool {
     has_skipped = true
     has_shortened = turn.is_way_out
     if @ending is not none or has_solve(@events[earlier..]) { break }
-    agenda.follow_up(
-      @director,
-      turn.puzzle,
-      @events[earlier..],
-      @rig.met_again,
-      @rig.scanner.values,
-    )
+    agenda.follow_up(@director, turn.puzzle, @events[earlier..], @rig.solves, @rig.scanner.values)
   }
 
   has_skipped
@@ -661,19 +650,17 @@ spec fn is_told(rig: Rig, director: Director, events: [Event]) -> Bool {
     and every output: Effect { rig.is_on(output) == is_on_after(events, output, false) }
 }
 
-// The rig's `solves` are those that the director has yet to hear of.
-spec fn are_solves_right(wiring: Wiring, rig: Rig, director: Director) -> Bool {
-  (every puzzle in rig.met_again { puzzle.index < director.chain.links.size })
-    and (every puzzle in rig.solves { rig.has_met(wiring, puzzle) })
-    and every puzzle: Puzzle {
-      if puzzle.index < director.chain.links.size {
-        if rig.has_met(wiring, puzzle) {
-          director.status_of(puzzle.index) is some(:solved | :skipped) or rig.solves.has(puzzle)
-        } else {
-          director.status_of(puzzle.index) is not some(:solved)
-        }
+// Whether the director's records have every solve but those that it has yet to hear of.
+spec fn are_solves_right(wiring: Wiring, rig: Rig, director: Director, unheard: [Puzzle]) -> Bool {
+  (every puzzle in rig.solves { rig.has_met(wiring, puzzle) }) and every puzzle: Puzzle {
+    if puzzle.index < director.chain.links.size {
+      if rig.has_met(wiring, puzzle) {
+        director.status_of(puzzle.index) is some(:solved | :skipped) or unheard.has(puzzle)
+      } else {
+        director.status_of(puzzle.index) is not some(:solved)
       }
     }
+  }
 }
 
 spec fn was_timely(wiring: Wiring, hinted: [HintGiven], place: Int, hint: Hint) -> Bool {

@@ -19,8 +19,6 @@ internal type Rig {
   internal readonly latches: List<LatchState>,
   // Puzzles whose conditions have begun to hold, since the owner last cleared this.
   internal solves: List<Puzzle> = [],
-  // Finished puzzles whose conditions began to hold as the props last settled. The owner fills it.
-  internal met_again: List<Puzzle> = [],
   internal has_lost_power: Bool = false,
   internal had_emergency: Bool = false,
   // The values of all the signals at the start, and after each change, however brief.
@@ -31,7 +29,6 @@ internal type Rig {
 internal fn Rig.new(wiring: Wiring, edit events: List<Event>) -> Rig {
   proved require wiring.is_sound() and events.is_empty()
   claim result.is_running(wiring, 0s) and result.scanner.changes.is_empty()
-  claim result.met_again.is_empty()
   claim every event in events { is_output(event.what) }
   claim every output: Effect { result.is_on(output) == is_on_after(events, output, false) }
   claim every puzzle: Puzzle { result.solves.has(puzzle) == result.has_met(wiring, puzzle) }
