@@ -64,22 +64,19 @@ internal fn Agenda.put_off_if_blocked(
   values: [u8],
 ) -> Bool {
   proved require @puzzle_count == director.chain.links.size and 0 <= puzzle < @puzzle_count
+  proved require director.is_open(puzzle)
+    and director.chain.links[puzzle].plan.role is not :required
   proved require every link in director.chain.links { link.plan.solved_when.signal < values.size }
+  claim result or director.may_skip(puzzle, values)
   claim @size() == (old self).size()
   claim never panics
   claim terminates
 
-  shortcut = director.chain.links[puzzle].plan.role.shortcut() else return false
   start = @awaited_at.get(puzzle) else 0
-  for step in 0..shortcut.removes.size {
-    at = (start + step) % shortcut.removes.size
-    if director.can_spare(shortcut.removes[at], puzzle, values) { continue }
-    @unfiled.push((puzzle, shortcut.removes[at]))
-    if at != start { @awaited_at[puzzle] = at }
-    return true
-  }
-
-  false
+  at = director.find_awaited(puzzle, values, start) else return false
+  @unfiled.push((puzzle, director.chain.shortcut_past(puzzle).removes[at]))
+  if at != start { @awaited_at[puzzle] = at }
+  true
 }
 
 // Comes back to each shortcut that a skip may have made due or possible, unless its moves solved a

@@ -127,6 +127,12 @@ internal fn Chain.add_puzzle(edit self, plan: PuzzlePlan) -> Puzzle fails Design
   Puzzle { index }
 }
 
+internal fn Chain.shortcut_past(self, puzzle: Int) -> read Shortcut {
+  proved require 0 <= puzzle < @links.size and @links[puzzle].plan.role is not :required
+
+  @links[puzzle].plan.role.shortcut() else panic("only a required puzzle has no shortcut")
+}
+
 // Says of each puzzle whether it's vital: it's required, or a required one comes after it.
 internal fn Chain.find_vital(self) -> List<Bool> {
   claim result.size == @links.size

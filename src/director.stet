@@ -307,18 +307,16 @@ internal fn Director.wants_shortcut(self, puzzle: Int, now: Duration, settings: 
   not @has_objects_for(puzzle) or @is_skip_due(puzzle, now, settings)
 }
 
-// Takes a puzzle's shortcut if the team has come to it and that's safe. The caller then moves the
-// props. `values` has the value of every signal.
-internal fn Director.try_shortcut(
+// Records and announces a shortcut. The caller then moves the props.
+internal fn Director.record_skip(
   edit self,
   puzzle: Int,
-  values: [u8],
+  values: ProofOnly<List<u8>>,
   now: Duration,
   edit events: List<Event>,
   taken: ProofOnly<List<Event>>,
-) -> Bool {
-  proved require 0 <= puzzle < @chain.links.size and @is_surveyed()
-  proved require every link in @chain.links { link.plan.solved_when.signal < values.size }
+) {
+  proved require @is_surveyed() and @may_skip(puzzle, values)
   proved require @agrees_with(taken + events)
     and keeps_rules(@chain, taken + events)
     and not has_ended(taken + events)
@@ -326,21 +324,16 @@ internal fn Director.try_shortcut(
   claim (old events).is_prefix_of(events)
   claim every event in events[old events.size..] { event.what is :skipped(_) | :removed(_) }
   claim every other in 0..@chain.links.size {
-    @status(other) == if result and other == puzzle { :skipped } else { (old self).status(other) }
+    @status(other) == if other == puzzle { :skipped } else { (old self).status(other) }
   }
 
-  claim if result {
-    (old self).status(puzzle) is :in_play and @chain.links[puzzle].plan.role is not :required
-  }
+  claim (old self).status(puzzle) is :in_play and @chain.links[puzzle].plan.role is not :required
 
-  // It's announced first, and only once the team has come to its puzzle. Otherwise nothing changes.
-  claim if result {
-    events.get(old events.size) == Event { at: now, what: :skipped(Puzzle { index: u32(puzzle) }) }
-      and has_come_to(@chain, taken + old events, puzzle)
-      and every event in events[old events.size + 1..] { event.what is :removed(_) }
-  } else {
-    identical(self, old self) and events == old events
-  }
+  // It's announced first, and only once the team has come to its puzzle.
+  claim events.get(old events.size)
+      == Event { at: now, what: :skipped(Puzzle { index: u32(puzzle) }) }
+    and has_come_to(@chain, taken + old events, puzzle)
+    and every event in events[old events.size + 1..] { event.what is :removed(_) }
 
   // It takes nothing from a solved, vital puzzle unless that one's condition holds now.
   claim every event in events[old events.size..] {
@@ -351,10 +344,7 @@ internal fn Director.try_shortcut(
 
   claim never panics
 
-  if not @is_open(puzzle) { return false }
-  shortcut = @chain.links[puzzle].plan.role.shortcut() else return false
-  if not shortcut.removes.all(object => @can_spare(object, puzzle, values)) { return false }
-
+  shortcut = @chain.shortcut_past(puzzle)
   events.push(Event { at: now, what: :skipped(Puzzle { index: u32(puzzle) }) })
   proof rules_are_kept(@chain, taken + old events, taken + events)
   for object in shortcut.removes {
@@ -393,13 +383,30 @@ internal fn Director.try_shortcut(
   }
 
   @finish(puzzle, :skipped, now)
-  true
+}
+
+// Finds an object that a puzzle's shortcut has to wait for, and returns its place in `removes`. The
+// search begins at `start` and wraps around. `values` has the value of every signal.
+internal fn Director.find_awaited(self, puzzle: Int, values: [u8], start: Size = 0) -> Size? {
+  proved require 0 <= puzzle < @chain.links.size and @chain.links[puzzle].plan.role is not :required
+  proved require every link in @chain.links { link.plan.solved_when.signal < values.size }
+  claim if @is_open(puzzle) { (result is none) == @may_skip(puzzle, values) }
+  claim if result is some(at) { at < @chain.shortcut_past(puzzle).removes.size }
+  claim never panics
+
+  removes = @chain.shortcut_past(puzzle).removes
+  for at in start..removes.size {
+    if not @can_spare(removes[at], puzzle, values) { return at }
+  }
+
+  removes.first_items(start).find_where(object => not @can_spare(object, puzzle, values))
 }
 
 // Waiting can't save an object that's already gone.
-internal fn Director.can_spare(self, object: Object, skipped: Int, values: [u8]) -> Bool {
+fn Director.can_spare(self, object: Object, skipped: Int, values: [u8]) -> Bool {
   proved require object.index < @chain.items.size
   proved require every link in @chain.links { link.plan.solved_when.signal < values.size }
+  claim result == @is_spare(object, skipped, values)
   claim never panics
 
   @objects[object.index] is :removed
@@ -523,6 +530,26 @@ internal spec fn Director.is_fair_to_hint(self, puzzle: Int, values: [u8]) -> Bo
           clue.low <= value <= clue.high
         }
     }
+}
+
+// Whether the team has come to a puzzle, and its shortcut has nothing to wait for.
+internal spec fn Director.may_skip(self, puzzle: Int, values: [u8]) -> Bool {
+  link = @chain.links.get(puzzle) else return false
+  shortcut = link.plan.role.shortcut() else return false
+  @is_open(puzzle) and every object in shortcut.removes { @is_spare(object, puzzle, values) }
+}
+
+// Whether an object has gone, or no puzzle but the skipped one keeps it.
+spec fn Director.is_spare(self, object: Object, skipped: Int, values: [u8]) -> Bool {
+  item = @chain.items.get(object.index) else return false
+  @objects[object.index] is :removed or every user in item.needed_by {
+    user == skipped
+      or if @status(user) is :solved {
+        not @is_vital[user] or @chain.links[user].plan.solved_when.holds(values)
+      } else {
+        not @is_on_way_out(user)
+      }
+  }
 }
 
 // The rule for a solved puzzle's objects, written without the code's helpers.

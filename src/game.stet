@@ -28,7 +28,7 @@ pub type Game {
   // The events before those.
   internal readonly taken: ProofOnly<List<Event>> = proof_only([]),
   hinted: ProofOnly<List<HintGiven>> = proof_only([]),
-  shortcuts: ProofOnly<List<ShortcutTried>> = proof_only([]),
+  shortcuts: ProofOnly<List<ShortcutTaken>> = proof_only([]),
 }
   // Once the exit is released, it stays released, and so does every latch.
   claim if @ending is not none {
@@ -82,8 +82,8 @@ pub type Game {
 // they'd had until then.
 spec data HintGiven { place: Int, values: List<u8>, past: List<List<u8>> }
 
-// The places of a shortcut's events, and the values that the signals had as it was tried.
-spec data ShortcutTried { start: Int, end: Int, values: List<u8> }
+// The places of a shortcut's events, and the values that the signals had as it was taken.
+spec data ShortcutTaken { start: Int, end: Int, values: List<u8> }
 
 // What the props have to react to.
 type Cause = reading(u32) | timer(u32) | moves([State])
@@ -274,7 +274,7 @@ pub fn Game.apply(edit self, action: Action) fails BadAction {
     :force(state) if @ending is not none =>
       @rig.scanner.set_while_stopped(state.signal, state.value)
     :force(state) => @react(:moves([state]))
-    :skip(puzzle) => @skip(puzzle)
+    :skip(puzzle) => @grant_skip(puzzle)
     :ask_for_hint => {
       @director.survey(@now)
       @hint(was_asked: true)
@@ -297,7 +297,10 @@ inline fn Game.react(edit self, cause: Cause) {
   }
 
   claim if (old @director).is_surveyed() { @director.is_surveyed() }
-  claim every event in @events[old @events.size..] { event.what is not :removed(_) }
+  claim every event in @events[old @events.size..] {
+    event.what is not :skipped(_) | :removed(_) | :offered(_) | :hint(_)
+  }
+
   claim never panics
   claim terminates
 
@@ -441,7 +444,7 @@ fn Game.take_shortcuts(edit self) -> Bool {
     if not @director.wants_shortcut(turn.puzzle, @now, @wiring.settings) { continue }
     if agenda.put_off_if_blocked(@director, turn.puzzle, @rig.scanner.values) { continue }
     earlier = @events.size
-    if not @take_shortcut(turn.puzzle) { continue }
+    @take_shortcut(turn.puzzle)
     has_skipped = true
     has_shortened = turn.is_way_out
     if @ending is not none or has_solve(@events[earlier..]) { break }
@@ -451,39 +454,12 @@ fn Game.take_shortcuts(edit self) -> Bool {
   has_skipped
 }
 
-// Takes one of the director's shortcuts and moves its props, unless it has to wait.
-fn Game.take_shortcut(edit self, puzzle: Int) -> Bool {
-  proved require @ending is none and @director.is_surveyed()
-  proved require 0 <= puzzle < @director.chain.links.size
-  claim @director.is_surveyed() and @starts_nothing_due(old self)
-  claim if result {
-    @director.unfinished_from(0) < (old @director).unfinished_from(0)
-  } else {
-    identical(self, old self)
-  }
-
-  claim every event in @events[old @events.size..] {
-    if event.what is :removed(object) { object.index < @director.chain.items.size }
-  }
-
-  claim never panics
-  claim terminates
-
-  if not @try_shortcut(puzzle) { return false }
-  chain = copy @director.chain
-  @react(
-    :moves((chain.links[puzzle].plan.role.shortcut() else panic("the director took it")).moves)
-  )
-  proof fewer_are_unfinished(old @director, @director, puzzle, 0)
-  true
-}
-
 // If the director's moves solve a puzzle, any chain may have become shorter.
 fn has_solve(events: [Event]) -> Bool { events.any(event => event.what is :solved(_)) }
 
-// Takes the shortcut that the game master asks for, if it's safe.
-fn Game.skip(edit self, puzzle: Puzzle) {
-  proved require puzzle.index < @wiring.design.chain.links.size
+// Grants the game master's request for a skip, if its shortcut can be taken now.
+fn Game.grant_skip(edit self, puzzle: Puzzle) {
+  proved require is_valid_in(@wiring.design, :skip(puzzle))
   claim identical(self, old self) or @has_skipped(old self, puzzle)
   claim @starts_nothing_due(old self)
   claim never panics
@@ -495,38 +471,32 @@ fn Game.skip(edit self, puzzle: Puzzle) {
   // the skip isn't taken, so that the request leaves no trace.
   earlier = copy @director
   @director.survey(@now)
-  if @try_shortcut(puzzle.index) {
-    role = earlier.chain.links[puzzle.index].plan.role
-    @react(:moves((role.shortcut() else panic("the director took it")).moves))
+  if @director.find_awaited(puzzle.index, @rig.scanner.values) is none {
+    @take_shortcut(puzzle.index)
   } else {
     @director = earlier
   }
 }
 
-inline fn Game.try_shortcut(edit self, puzzle: Int) -> Bool {
-  proved require @ending is none
-    and @director.is_surveyed()
-    and 0 <= puzzle < @wiring.design.chain.links.size
-  claim @director.is_surveyed()
-  claim if result {
-    @wiring.design.chain.links[puzzle].plan.role is not :required
-      and not (old @director).is_finished(puzzle)
-      and @director.is_finished(puzzle)
-  } else {
-    identical(self, old self)
-  }
-
+// Skips a puzzle and moves its shortcut's props. Every skip comes here, whether a review or the
+// game master chose it.
+fn Game.take_shortcut(edit self, puzzle: Int) {
+  proved require @ending is none and @director.is_surveyed()
+  proved require @director.may_skip(puzzle, @rig.scanner.values)
+  claim @has_skipped(old self, Puzzle { index: u32(puzzle) })
+  claim @director.is_surveyed() and @starts_nothing_due(old self)
+  claim @director.unfinished_from(0) < (old @director).unfinished_from(0)
   claim every event in @events[old @events.size..] {
     if event.what is :removed(object) { object.index < @director.chain.items.size }
   }
 
   claim never panics
+  claim terminates
 
-  is_taken = @director.try_shortcut(puzzle, @rig.scanner.values, @now, edit @events, @taken)
-  if not is_taken { return false }
+  @director.record_skip(puzzle, proof_only(@rig.scanner.values), @now, edit @events, @taken)
   @shortcuts = proof_only(
     @shortcuts + [
-      ShortcutTried {
+      ShortcutTaken {
         start: @taken.size + old @events.size,
         end: @taken.size + @events.size,
         values: @rig.scanner.values,
@@ -534,7 +504,9 @@ inline fn Game.try_shortcut(edit self, puzzle: Int) -> Bool {
     ]
   )
   proof outputs_stay_told(@rig, @taken, old @events, @events)
-  true
+  chain = copy @director.chain
+  @react(:moves(chain.shortcut_past(puzzle).moves))
+  proof fewer_are_unfinished(old @director, @director, puzzle, 0)
 }
 
 fn Game.offer_bonus(edit self) -> Puzzle? {
@@ -672,11 +644,11 @@ spec fn was_timely(wiring: Wiring, hinted: [HintGiven], place: Int, hint: Hint) 
   }
 }
 
-spec fn was_spare(wiring: Wiring, shortcuts: [ShortcutTried], place: Int, object: Object) -> Bool {
-  any tried in shortcuts {
-    tried.start <= place < tried.end and every link in wiring.design.chain.links {
+spec fn was_spare(wiring: Wiring, shortcuts: [ShortcutTaken], place: Int, object: Object) -> Bool {
+  any shortcut in shortcuts {
+    shortcut.start <= place < shortcut.end and every link in wiring.design.chain.links {
       if link.plan.role is :required and link.plan.needs.has(object) {
-        link.plan.solved_when.holds(tried.values)
+        link.plan.solved_when.holds(shortcut.values)
       }
     }
   }
