@@ -1,10 +1,25 @@
-// The order in which a review considers shortcuts: those on the way out and then the rest, each
-// from the earliest-added. It goes through the puzzles once for each group, and only comes back to
-// those that a skip may have affected, so that it needn't start again after every skip.
+// The order in which a review takes shortcuts. Of those that are due and can be taken, the next is
+// always the earliest-added on the way out, or if there's none, the earliest-added of the rest. The
+// way out goes first, since shortening it may leave time for a side puzzle.
+//
+// Looking over every puzzle after each skip would be slow. So an agenda goes through the puzzles
+// once for each of those two groups, and comes back to just those that a skip may have affected. It
+// only starts again when it needs a new survey.
 import ./director { Director }
-import ./events { Event, Object, Puzzle }
+import ./events { Event, Object, Puzzle, has_solve }
+import ./room { Settings }
 
-internal data Turn { puzzle: Int, is_way_out: Bool }
+data Turn { puzzle: Int, is_way_out: Bool }
+
+// How much of the director's survey the skips since then have put out of date.
+type Staleness =
+  | fresh
+  // A side puzzle or a bonus was skipped, which leaves more time for an offer.
+  | stale_for_offers
+  // The way out is shorter, and side puzzles are judged by that.
+  | stale_for_side_puzzles
+  // A shortcut's moves solved a puzzle, so any chain may be shorter.
+  | stale
 
 // The shortcuts that wait for one object. They share a list of the puzzles that were last seen to
 // keep it, so that the work for each keeper doesn't depend on how many are waiting.
@@ -12,6 +27,7 @@ type Queue { waiting: List<Int> = [], keepers: List<u32> = [] }
 
 internal type Agenda {
   internal readonly puzzle_count: Size,
+  staleness: Staleness = :fresh,
   // Turns are numbered in order. These are the first that hasn't come yet, and the earlier ones
   // that have to come again.
   next: Int = 0,
@@ -29,12 +45,63 @@ internal type Agenda {
   claim every _, queue in @queues { queue.fits(@puzzle_count) }
   claim every method { @puzzle_count == old @puzzle_count }
 
-internal fn Agenda.new(puzzle_count: Size) -> Agenda { Agenda { puzzle_count } }
+// Has the director make a new survey, and starts from the first turn.
+internal fn Agenda.new(edit director: Director, now: Duration) -> Agenda {
+  claim result.suits(director) and result.staleness is :fresh
+  claim never panics
+  claim terminates
 
-// How many turns are still to come.
-internal spec fn Agenda.size(self) -> Int { 2 * @puzzle_count - @next + @again.size }
+  director.survey(now)
+  Agenda { puzzle_count: director.chain.links.size }
+}
 
-internal fn Agenda.pop(edit self) -> Turn? {
+// Returns the next shortcut, which the caller has to take and then pass to `follow_up`. Once
+// there's none, the director's survey is up to date. `values` has the value of every signal.
+internal fn Agenda.next_shortcut(
+  edit self,
+  edit director: Director,
+  values: [u8],
+  now: Duration,
+  settings: Settings,
+) -> Int? {
+  proved require @suits(director)
+  proved require every link in director.chain.links { link.plan.solved_when.signal < values.size }
+  claim @suits(director)
+  claim match result {
+    some(puzzle) => director.may_skip(puzzle, values) and not @is_fresh()
+    none => director.knows_whole_work()
+  }
+
+  claim never panics
+  claim terminates
+
+  loop {
+    invariant @suits(director)
+    decreases (Int(not @is_fresh()), @size())
+
+    if @pop() is some(turn) and @can_judge(turn) {
+      if director.is_on_way_out(turn.puzzle) != turn.is_way_out { continue }
+      if not director.wants_shortcut(turn.puzzle, now, settings) { continue }
+      if @put_off_if_blocked(director, turn.puzzle, values) { continue }
+      @staleness = if turn.is_way_out { :stale_for_side_puzzles } else { :stale_for_offers }
+      return turn.puzzle
+    }
+
+    if @staleness is :fresh { return none }
+    self = Agenda.new(edit director, now)
+  }
+}
+
+// Whether the last survey will do for a turn.
+fn Agenda.can_judge(self, turn: Turn) -> Bool {
+  match @staleness {
+    :fresh | :stale_for_offers => true
+    :stale_for_side_puzzles => turn.is_way_out
+    :stale => false
+  }
+}
+
+fn Agenda.pop(edit self) -> Turn? {
   claim if result is some(turn) {
     0 <= turn.puzzle < @puzzle_count and @size() < (old self).size()
   }
@@ -57,12 +124,7 @@ internal fn Agenda.pop(edit self) -> Turn? {
 
 // Puts off a shortcut that's due if it has to wait for an object, and returns whether it does. The
 // search starts where it last stopped, so that a long list of objects isn't read over and over.
-internal fn Agenda.put_off_if_blocked(
-  edit self,
-  director: Director,
-  puzzle: Int,
-  values: [u8],
-) -> Bool {
+fn Agenda.put_off_if_blocked(edit self, director: Director, puzzle: Int, values: [u8]) -> Bool {
   proved require @puzzle_count == director.chain.links.size and 0 <= puzzle < @puzzle_count
   proved require director.is_open(puzzle)
     and director.chain.links[puzzle].plan.role is not :required
@@ -79,9 +141,9 @@ internal fn Agenda.put_off_if_blocked(
   true
 }
 
-// Comes back to each shortcut that a skip may have made due or possible, unless its moves solved a
-// puzzle, which may affect any. `events` are the skip's own, `met` has the puzzles whose conditions
-// its moves made hold, and `values` are as it left them.
+// Comes back to each shortcut that a skip may have made due or possible. `events` are the skip's
+// own, `met` has the puzzles whose conditions its moves made hold, and `values` are as it left
+// them.
 internal fn Agenda.follow_up(
   edit self,
   director: Director,
@@ -97,8 +159,14 @@ internal fn Agenda.follow_up(
     if event.what is :removed(object) { object.index < director.chain.items.size }
   }
 
+  claim if @is_fresh() { (old self).is_fresh() }
   claim never panics
   claim terminates
+
+  if has_solve(events) {
+    @staleness = :stale
+    return
+  }
 
   for next in director.chain.links[skipped].leads_to { @reconsider(director, next) }
   for event in events {
@@ -168,6 +236,17 @@ fn Queue.find_keepers(edit self, director: Director, object: Object, values: [u8
     @keepers = users.filter(user => director.keeps_objects(user, values))
     @keepers.dedup()
   }
+}
+
+// How many turns are still to come.
+spec fn Agenda.size(self) -> Int { 2 * @puzzle_count - @next + @again.size }
+
+internal spec fn Agenda.is_fresh(self) -> Bool { @staleness is :fresh }
+
+internal spec fn Agenda.suits(self, director: Director) -> Bool {
+  @puzzle_count == director.chain.links.size
+    and director.is_surveyed()
+    and if @is_fresh() { director.knows_whole_work() }
 }
 
 spec fn Queue.fits(self, puzzle_count: Int) -> Bool {

@@ -77,3 +77,5 @@ pub type Happening =
 
 // `at` counts from the start of the game.
 pub data Event { at: Duration, what: Happening }
+
+internal fn has_solve(events: [Event]) -> Bool { events.any(event => event.what is :solved(_)) }

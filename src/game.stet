@@ -5,7 +5,7 @@ import ./agenda { Agenda }
 import ./checklist { Chore, chores, is_complete }
 import ./design { are_states }
 import ./director { Director, Status, Whereabouts, fair_hint_is_ready, fewer_are_unfinished }
-import ./events { Action, BadAction, Ending, Event, Hint, Object, Puzzle }
+import ./events { Action, BadAction, Ending, Event, Hint, Object, Puzzle, has_solve }
 import ./history { has_ended, is_on_after, is_output, is_ready, keeps_rules, may_follow }
 import ./history { has_come_to, switches_add_up }
 import ./rig { Rig, is_sensor }
@@ -386,76 +386,29 @@ fn record_solves(
   }
 }
 
+// A review takes shortcuts until none is due that can be taken, then offers a bonus, and then gives
+// a hint. Each decision goes by the chain that the earlier ones have left.
 fn Game.review(edit self) {
   proved require @ending is none
   claim @starts_nothing_due(old self)
   claim never panics
   claim terminates
 
-  loop {
-    invariant @ending is none and @starts_nothing_due(old self)
+  var agenda = Agenda.new(edit @director, @now)
+  while agenda.next_shortcut(edit @director, @rig.scanner.values, @now, @wiring.settings)
+      is some(puzzle) {
+    invariant @ending is none and agenda.suits(@director) and @starts_nothing_due(old self)
     decreases @director.unfinished_from(0)
 
-    @director.survey(@now)
-    if not @take_shortcuts() { break }
-    if @ending is not none { return }
-  }
-
-  if @offer_bonus() is some(puzzle) {
-    chain = copy @director.chain
-    :bonus(bonus) = chain.links[puzzle.index].plan.role else panic("it was held back")
     earlier = @events.size
-    @react(:moves(bonus.opens))
-    if has_solve(@events[earlier..]) { @director.survey(@now) }
+    @take_shortcut(puzzle)
+    if @ending is not none { return }
+    agenda.follow_up(@director, puzzle, @events[earlier..], @rig.solves, @rig.scanner.values)
   }
 
+  @offer_bonus()
   @hint(was_asked: false)
 }
-
-// Takes the shortcuts that are due, for as long as the last survey will do, and returns whether it
-// took any. The way out goes first, since shortening it may leave time for a side puzzle.
-fn Game.take_shortcuts(edit self) -> Bool {
-  proved require @ending is none and @director.is_surveyed()
-  claim @director.is_surveyed() and @starts_nothing_due(old self)
-  claim if result {
-    @director.unfinished_from(0) < (old @director).unfinished_from(0)
-  } else {
-    @ending is none and identical(@director, old @director)
-  }
-
-  claim never panics
-  claim terminates
-
-  var agenda = Agenda.new(@director.chain.links.size), has_skipped = false, has_shortened = false
-  while agenda.pop() is some(turn) {
-    invariant @ending is none and @director.is_surveyed() and @starts_nothing_due(old self)
-    invariant agenda.puzzle_count == @director.chain.links.size
-    invariant if has_skipped {
-      @director.unfinished_from(0) < (old @director).unfinished_from(0)
-    } else {
-      identical(@director, old @director)
-    }
-
-    decreases (@director.unfinished_from(0), agenda.size())
-
-    // A skip on the way out changes the time to the exit, which only side puzzles are judged by.
-    if has_shortened and not turn.is_way_out { break }
-    if @director.is_on_way_out(turn.puzzle) != turn.is_way_out { continue }
-    if not @director.wants_shortcut(turn.puzzle, @now, @wiring.settings) { continue }
-    if agenda.put_off_if_blocked(@director, turn.puzzle, @rig.scanner.values) { continue }
-    earlier = @events.size
-    @take_shortcut(turn.puzzle)
-    has_skipped = true
-    has_shortened = turn.is_way_out
-    if @ending is not none or has_solve(@events[earlier..]) { break }
-    agenda.follow_up(@director, turn.puzzle, @events[earlier..], @rig.solves, @rig.scanner.values)
-  }
-
-  has_skipped
-}
-
-// If the director's moves solve a puzzle, any chain may have become shorter.
-fn has_solve(events: [Event]) -> Bool { events.any(event => event.what is :solved(_)) }
 
 // Grants the game master's request for a skip, if its shortcut can be taken now.
 fn Game.grant_skip(edit self, puzzle: Puzzle) {
@@ -509,18 +462,21 @@ fn Game.take_shortcut(edit self, puzzle: Int) {
   proof fewer_are_unfinished(old @director, @director, puzzle, 0)
 }
 
-fn Game.offer_bonus(edit self) -> Puzzle? {
+// Offers a bonus if one fits, and moves its props. The survey is then good for a hint.
+fn Game.offer_bonus(edit self) {
   proved require @ending is none and @director.knows_whole_work()
-  claim if result is some(puzzle) {
-    @wiring.design.chain.links.get(puzzle.index)?.plan.role is some(:bonus(_))
-  }
-
+  claim @starts_nothing_due(old self)
   claim never panics
+  claim terminates
 
-  puzzle = try @director.offer_bonus(@now, @wiring.settings)
+  puzzle = @director.offer_bonus(@now, @wiring.settings) else return
   @events.push(Event { at: @now, what: :offered(puzzle) })
   proof news_is_told(@rig, old @director, @director, @taken, old @events, @events[old @events.size])
-  puzzle
+  chain = copy @director.chain
+  :bonus(bonus) = chain.links[puzzle.index].plan.role else panic("it was held back")
+  earlier = @events.size
+  @react(:moves(bonus.opens))
+  if has_solve(@events[earlier..]) { @director.survey(@now) }
 }
 
 fn Game.hint(edit self, was_asked: Bool) {
