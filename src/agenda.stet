@@ -4,14 +4,14 @@
 //
 // Looking over every puzzle after each skip would be slow. So an agenda goes through the puzzles
 // once for each of those two groups, and comes back to just those that a skip may have affected. It
-// only starts again when it needs a new survey.
+// only starts again when it needs a new forecast.
 import ./director { Director }
 import ./events { Event, Object, Puzzle, has_solve }
 import ./room { Settings }
 
 data Turn { puzzle: Int, is_way_out: Bool }
 
-// How much of the director's survey the skips since then have put out of date.
+// How much of the director's forecast the skips since then have put out of date.
 type Staleness =
   | fresh
   // A side puzzle or a bonus was skipped, which leaves more time for an offer.
@@ -45,18 +45,18 @@ internal type Agenda {
   claim every _, queue in @queues { queue.fits(@puzzle_count) }
   claim every method { @puzzle_count == old @puzzle_count }
 
-// Has the director make a new survey, and starts from the first turn.
+// Has the director make a new forecast, and starts from the first turn.
 internal fn Agenda.new(edit director: Director, now: Duration) -> Agenda {
   claim result.suits(director) and result.staleness is :fresh
   claim never panics
   claim terminates
 
-  director.survey(now)
+  director.update_forecast(now)
   Agenda { puzzle_count: director.chain.links.size }
 }
 
 // Returns the next shortcut, which the caller has to take and then pass to `follow_up`. Once
-// there's none, the director's survey is up to date. `values` has the value of every signal.
+// there's none, the director's forecast is up to date. `values` has the value of every signal.
 internal fn Agenda.next_shortcut(
   edit self,
   edit director: Director,
@@ -69,7 +69,7 @@ internal fn Agenda.next_shortcut(
   claim @suits(director)
   claim match result {
     some(puzzle) => director.may_skip(puzzle, values) and not @is_fresh()
-    none => director.knows_whole_work()
+    none => director.knows_total_time()
   }
 
   claim never panics
@@ -92,7 +92,7 @@ internal fn Agenda.next_shortcut(
   }
 }
 
-// Whether the last survey will do for a turn.
+// Whether the last forecast will do for a turn.
 fn Agenda.can_judge(self, turn: Turn) -> Bool {
   match @staleness {
     :fresh | :stale_for_offers => true
@@ -245,8 +245,8 @@ internal spec fn Agenda.is_fresh(self) -> Bool { @staleness is :fresh }
 
 internal spec fn Agenda.suits(self, director: Director) -> Bool {
   @puzzle_count == director.chain.links.size
-    and director.is_surveyed()
-    and if @is_fresh() { director.knows_whole_work() }
+    and director.has_safe_forecast()
+    and if @is_fresh() { director.knows_total_time() }
 }
 
 spec fn Queue.fits(self, puzzle_count: Int) -> Bool {

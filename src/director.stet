@@ -21,17 +21,34 @@ type Progress {
   hints_given: Int = 0,
 }
 
+// A forecast times the unfinished puzzles in three ways:
+// - A *usual time* is the designer's `takes`, however long the team has had the puzzle. Offers go
+//   by these.
+// - An *estimate* counts down once the team has come to the puzzle. Hints and withdrawals go by
+//   these.
+// - An *estimate with skips* also leaves out the puzzles that the team hasn't come to and that are
+//   free to skip. An optional puzzle's shortcut goes by these.
+
+// How long one puzzle will take. A chain is the longest from that puzzle to the exit, or the puzzle
+// alone if it's a side puzzle.
 type Outlook {
   // Whether an unfinished required puzzle waits for this one, directly or through unfinished ones.
   feeds_exit: Bool = false,
-  // The time for this puzzle, and for the longest chain from it to the exit if it has one.
-  time: Duration = 0s,
-  // The same, if each of those puzzles takes its whole usual time from now.
-  whole_time: Duration = 0s,
-  // The time for this puzzle alone.
-  work: Duration = 0s,
-  // The longest chain after this puzzle, with no time for those that are free to skip.
-  lean_time_after: Duration = 0s,
+  own_estimate: Duration = 0s,
+  chain_estimate: Duration = 0s,
+  chain_usual_time: Duration = 0s,
+  // This leaves out the puzzle itself.
+  later_estimate_with_skips: Duration = 0s,
+}
+
+type Forecast {
+  // One for each puzzle. That of a finished one is out of date.
+  outlooks: List<Outlook>,
+  // These two are for the longest chain on the way out.
+  exit_estimate: Duration = 0s,
+  exit_estimate_with_skips: Duration = 0s,
+  // This is for that chain and all of the side puzzles that are in play.
+  total_usual_time: Duration = 0s,
 }
 
 internal type Director {
@@ -44,15 +61,10 @@ internal type Director {
   required_left: Int,
   internal readonly is_won: Bool = false,
   last_hint_at: Duration = 0s,
-  // These are as of the last survey.
-  outlooks: List<Outlook>,
-  time_to_exit: Duration = 0s,
-  lean_time_to_exit: Duration = 0s,
-  // The longest `whole_time` on the way out, plus that of every side puzzle that's in play.
-  whole_work: Duration = 0s,
+  forecast: Forecast,
 }
   claim @progress.size == @chain.links.size and @objects.size == @chain.items.size
-  claim @outlooks.size == @chain.links.size
+  claim @forecast.outlooks.size == @chain.links.size
   claim @is_vital.size == @chain.links.size and @is_free_to_skip.size == @chain.links.size
   claim every puzzle, is_marked in @is_vital {
     if @chain.is_vital(puzzle) { is_marked }
@@ -102,7 +114,7 @@ internal fn Director.new(chain: Frozen<Chain>) -> Director {
       some(_) => :hidden
     }),
     required_left: chain.links.count(link => link.plan.role is :required),
-    outlooks: List.filled(chain.links.size, Outlook {}),
+    forecast: Forecast { outlooks: List.filled(chain.links.size, Outlook {}) },
   }
 }
 
@@ -115,7 +127,7 @@ internal fn Director.is_finished(self, puzzle: Int) -> Bool {
 // Whether the team can't get out without finishing a puzzle. Any other is a side puzzle.
 internal fn Director.is_on_way_out(self, puzzle: Int) -> Bool {
   not @is_finished(puzzle)
-    and (@chain.links[puzzle].plan.role is :required or @outlooks[puzzle].feeds_exit)
+    and (@chain.links[puzzle].plan.role is :required or @forecast.outlooks[puzzle].feeds_exit)
 }
 
 // Whether the team has come to a puzzle, and not yet finished it.
@@ -205,23 +217,23 @@ fn Director.finish(edit self, puzzle: Int, status: Status, now: Duration) {
 }
 
 // Works out how long each remaining chain will take, supposing that the team splits up where the
-// chain forks. The decisions below go by the last survey.
-internal fn Director.survey(edit self, now: Duration) {
-  claim @is_surveyed() and @knows_whole_work()
+// chain forks. Every decision goes by the last forecast.
+internal fn Director.update_forecast(edit self, now: Duration) {
+  claim @has_safe_forecast() and @knows_total_time()
   claim never panics
 
-  @time_to_exit = 0s
-  @lean_time_to_exit = 0s
-  var whole_time_to_exit = 0s, side_work = 0s
+  @forecast.exit_estimate = 0s
+  @forecast.exit_estimate_with_skips = 0s
+  var exit_usual_time = 0s, side_usual_time = 0s
   for puzzle, link in reverse @chain.links {
-    invariant every later in puzzle..@chain.links.size { @is_surveyed_at(later) }
+    invariant every later in puzzle..@chain.links.size { @has_safe_forecast_at(later) }
     invariant every later in puzzle..@chain.links.size {
       @is_on_way_out(later) == is_awaited(@chain, @progress, later)
-        and is_timed_at(@chain, @progress, @outlooks, later, whole_time_to_exit)
+        and is_timed_at(@chain, @progress, @forecast.outlooks, later, exit_usual_time)
     }
 
-    invariant whole_time_to_exit >= 0s and side_work >= 0s
-    invariant covers(side_work, side_time_from(@chain, @progress, puzzle))
+    invariant exit_usual_time >= 0s and side_usual_time >= 0s
+    invariant covers(side_usual_time, side_time_from(@chain, @progress, puzzle))
 
     if @is_finished(puzzle) { continue }
     var outlook = Outlook {}
@@ -232,59 +244,66 @@ internal fn Director.survey(edit self, now: Duration) {
         any later in link.leads_to { @is_on_way_out(later) }
       }
 
-      invariant outlook.whole_time >= 0s and every later in link.leads_to[..done] {
-        if @is_on_way_out(later) { @outlooks[later].whole_time <= outlook.whole_time }
+      invariant outlook.chain_usual_time >= 0s and every later in link.leads_to[..done] {
+        if @is_on_way_out(later) {
+          @forecast.outlooks[later].chain_usual_time <= outlook.chain_usual_time
+        }
       }
 
-      if @is_on_way_out(next) {
-        outlook = Outlook {
-          feeds_exit: true,
-          time: max(outlook.time, @outlooks[next].time),
-          whole_time: max(outlook.whole_time, @outlooks[next].whole_time),
-          lean_time_after: max(outlook.lean_time_after, @lean_time(next)),
-        }
+      if not @is_on_way_out(next) { continue }
+      after = @forecast.outlooks[next]
+      outlook = Outlook {
+        feeds_exit: true,
+        chain_estimate: max(outlook.chain_estimate, after.chain_estimate),
+        chain_usual_time: max(outlook.chain_usual_time, after.chain_usual_time),
+        later_estimate_with_skips: max(
+          outlook.later_estimate_with_skips,
+          @estimate_with_skips(next),
+        ),
       }
     }
 
-    outlook.work = @work_left(puzzle, now)
-    outlook.time += outlook.work
-    outlook.whole_time += link.plan.takes
-    @outlooks[puzzle] = outlook
+    outlook.own_estimate = @own_estimate(puzzle, now)
+    outlook.chain_estimate += outlook.own_estimate
+    outlook.chain_usual_time += link.plan.takes
+    @forecast.outlooks[puzzle] = outlook
     if @is_on_way_out(puzzle) {
-      @time_to_exit = max(@time_to_exit, outlook.time)
-      @lean_time_to_exit = max(@lean_time_to_exit, @lean_time(puzzle))
-      whole_time_to_exit = max(whole_time_to_exit, outlook.whole_time)
+      @forecast.exit_estimate = max(@forecast.exit_estimate, outlook.chain_estimate)
+      @forecast.exit_estimate_with_skips =
+        max(@forecast.exit_estimate_with_skips, @estimate_with_skips(puzzle))
+      exit_usual_time = max(exit_usual_time, outlook.chain_usual_time)
     } else if @status(puzzle) is :in_play {
-      side_work += link.plan.takes
+      side_usual_time += link.plan.takes
     }
   }
 
-  @whole_work = whole_time_to_exit + side_work
+  @forecast.total_usual_time = exit_usual_time + side_usual_time
   prove every route: List<Int> {
-    if is_route(@chain, @progress, route) { covers(whole_time_to_exit, route_time(@chain, route)) }
+    if is_route(@chain, @progress, route) { covers(exit_usual_time, route_time(@chain, route)) }
   } by {
-    route_is_timed(@chain, @progress, @outlooks, whole_time_to_exit, route)
+    route_is_timed(@chain, @progress, @forecast.outlooks, exit_usual_time, route)
   }
 }
 
-// A team that has overrun on a puzzle isn't about to finish it, so a quarter always remains.
-fn Director.work_left(self, puzzle: Int, now: Duration) -> Duration {
+// A puzzle's usual time counts down from when the team comes to it, but stops at a quarter. That
+// applies once three quarters have passed, so even a team that's on pace can seem to be late.
+fn Director.own_estimate(self, puzzle: Int, now: Duration) -> Duration {
   takes = @chain.links[puzzle].plan.takes
   if @is_open(puzzle) { max(takes - (now - @progress[puzzle].opened_at), takes / 4) } else { takes }
 }
 
-// An outlook's `time`, but with none for a puzzle that's free to skip until the team comes to it.
-// The survey doesn't store this, since one skip can bring the team to the next puzzle.
-fn Director.lean_time(self, puzzle: Int) -> Duration {
-  outlook = @outlooks[puzzle]
+// A puzzle's `chain_estimate`, with no time for one that's free to skip until the team comes to it.
+// The forecast doesn't store this, since one skip can bring the team to the next puzzle.
+fn Director.estimate_with_skips(self, puzzle: Int) -> Duration {
+  outlook = @forecast.outlooks[puzzle]
   is_counted = @is_open(puzzle) or not @is_free_to_skip[puzzle]
-  outlook.lean_time_after + if is_counted { outlook.work } else { 0s }
+  outlook.later_estimate_with_skips + if is_counted { outlook.own_estimate } else { 0s }
 }
 
 // A side puzzle draws the team away from the way out, so its time is added to that.
 fn Director.is_late(self, puzzle: Int, now: Duration, settings: Settings) -> Bool {
-  delayed = if @is_on_way_out(puzzle) { 0s } else { @time_to_exit }
-  @outlooks[puzzle].time + delayed > settings.time_limit - now
+  delayed = if @is_on_way_out(puzzle) { 0s } else { @forecast.exit_estimate }
+  @forecast.outlooks[puzzle].chain_estimate + delayed > settings.time_limit - now
 }
 
 // A bonus has to fit beside all that remains. An optional puzzle isn't given up for a later one
@@ -292,11 +311,13 @@ fn Director.is_late(self, puzzle: Int, now: Duration, settings: Settings) -> Boo
 fn Director.is_skip_due(self, puzzle: Int, now: Duration, settings: Settings) -> Bool {
   if @chain.links[puzzle].plan.role is :bonus(_) { return @is_late(puzzle, now, settings) }
   time_left = settings.time_limit - now
-  if not @is_on_way_out(puzzle) { return @lean_time(puzzle) + @lean_time_to_exit > time_left }
+  if not @is_on_way_out(puzzle) {
+    return @estimate_with_skips(puzzle) + @forecast.exit_estimate_with_skips > time_left
+  }
 
   // Even if the chain fits now, the next review may be too late for what comes after this puzzle.
-  @lean_time(puzzle) > time_left
-    or @outlooks[puzzle].lean_time_after >= time_left - settings.review_every
+  @estimate_with_skips(puzzle) > time_left
+    or @forecast.outlooks[puzzle].later_estimate_with_skips >= time_left - settings.review_every
 }
 
 // Whether a review should try a puzzle's shortcut.
@@ -316,11 +337,13 @@ internal fn Director.record_skip(
   edit events: List<Event>,
   taken: ProofOnly<List<Event>>,
 ) {
-  proved require @is_surveyed() and @may_skip(puzzle, values)
+  proved require @has_safe_forecast() and @may_skip(puzzle, values)
   proved require @agrees_with(taken + events)
     and keeps_rules(@chain, taken + events)
     and not has_ended(taken + events)
-  claim @is_surveyed() and @agrees_with(taken + events) and keeps_rules(@chain, taken + events)
+  claim @has_safe_forecast()
+    and @agrees_with(taken + events)
+    and keeps_rules(@chain, taken + events)
   claim (old events).is_prefix_of(events)
   claim every event in events[old events.size..] { event.what is :skipped(_) | :removed(_) }
   claim every other in 0..@chain.links.size {
@@ -373,7 +396,7 @@ internal fn Director.record_skip(
     prove every other, link in @chain.links {
       not (link.plan.needs.has(object) and is_needed(@chain, before, other))
     } by {
-      survey_finds_needed(old self, before, other)
+      forecast_finds_needed(old self, before, other)
     }
 
     @objects[object.index] = :removed
@@ -426,7 +449,7 @@ internal fn Director.keeps_objects(self, puzzle: Int, values: [u8]) -> Bool {
 // Puts the first bonus that the team can reach and has time for in play. The caller then moves the
 // props.
 internal fn Director.offer_bonus(edit self, now: Duration, settings: Settings) -> Puzzle? {
-  proved require @knows_whole_work()
+  proved require @knows_total_time()
   proved require now >= 0s and settings.bonus_margin > 0s
   claim match result {
     some(puzzle) => @has_moved_on(old self, puzzle.index, :in_play)
@@ -438,7 +461,7 @@ internal fn Director.offer_bonus(edit self, now: Duration, settings: Settings) -
   claim never panics
 
   // The director can't see what the team is working on, so no puzzle is taken to be partly done.
-  spare = settings.time_limit - now - @whole_work - settings.bonus_margin
+  spare = settings.time_limit - now - @forecast.total_usual_time - settings.bonus_margin
   for puzzle, link in @chain.links {
     if @status(puzzle) is not :held_back or @progress[puzzle].blockers > 0 { continue }
     if link.plan.takes > spare or not @has_objects_for(puzzle) { continue }
@@ -512,7 +535,8 @@ fn Director.is_hint_due(self, puzzle: Int, now: Duration, settings: Settings) ->
 }
 
 fn Director.is_more_urgent(self, puzzle: Int, other: Int) -> Bool {
-  (@is_on_way_out(puzzle), @outlooks[puzzle].time) > (@is_on_way_out(other), @outlooks[other].time)
+  (@is_on_way_out(puzzle), @forecast.outlooks[puzzle].chain_estimate)
+    > (@is_on_way_out(other), @forecast.outlooks[other].chain_estimate)
 }
 
 // The rule for hints, written without the code's helpers.
@@ -563,7 +587,7 @@ internal spec fn Director.is_done_with(self, object: Object, values: [u8]) -> Bo
   }
 }
 
-// The rule for offers, written without the survey. Whichever chain to the exit is the longest, it
+// The rule for offers, written without the forecast. Whichever chain to the exit is the longest, it
 // fits beside the bonus, the side puzzles and the margin, with every puzzle at its usual time.
 spec fn Director.has_time_for(self, bonus: Int, now: Duration, settings: Settings) -> Bool {
   every route: List<Int> {
@@ -639,7 +663,7 @@ internal spec fn Director.has_moved_on(
 ) -> Bool {
   identical(@chain, earlier.chain)
     and 0 <= puzzle < @progress.size
-    and @outlooks == earlier.outlooks
+    and @forecast.outlooks == earlier.forecast.outlooks
     and (every at, progress in @progress {
       progress.status == if at == puzzle { status } else { earlier.progress[at].status }
     })
@@ -658,15 +682,15 @@ internal spec fn Director.agrees_with(self, events: [Event]) -> Bool {
   }) and every object, place in @objects { (place is :removed) == was_removed(events, object) }
 }
 
-// A survey's `feeds_exit` may go stale as puzzles are finished, but only on the safe side.
-internal spec fn Director.is_surveyed(self) -> Bool {
-  every puzzle in 0..@chain.links.size { @is_surveyed_at(puzzle) }
+// A forecast's `feeds_exit` may go stale as puzzles are finished, but only on the safe side.
+internal spec fn Director.has_safe_forecast(self) -> Bool {
+  every puzzle in 0..@chain.links.size { @has_safe_forecast_at(puzzle) }
 }
 
-spec fn Director.is_surveyed_at(self, puzzle: Int) -> Bool {
+spec fn Director.has_safe_forecast_at(self, puzzle: Int) -> Bool {
   link = @chain.links.get(puzzle) else return false
   @is_finished(puzzle)
-    or @outlooks[puzzle].feeds_exit
+    or @forecast.outlooks[puzzle].feeds_exit
     or every next in link.leads_to { not @is_on_way_out(next) }
 }
 

@@ -276,7 +276,7 @@ pub fn Game.apply(edit self, action: Action) fails BadAction {
     :force(state) => @react(:moves([state]))
     :skip(puzzle) => @grant_skip(puzzle)
     :ask_for_hint => {
-      @director.survey(@now)
+      @director.update_forecast(@now)
       @hint(was_asked: true)
     }
   }
@@ -296,7 +296,7 @@ inline fn Game.react(edit self, cause: Cause) {
     @rig.timers.deadlines[signal] != some(@now)
   }
 
-  claim if (old @director).is_surveyed() { @director.is_surveyed() }
+  claim if (old @director).has_safe_forecast() { @director.has_safe_forecast() }
   claim every event in @events[old @events.size..] {
     event.what is not :skipped(_) | :removed(_) | :offered(_) | :hint(_)
   }
@@ -341,7 +341,7 @@ inline fn settle(
 
   claim result is not none or are_steady(wiring.design.signals, rig.scanner.values)
   claim if now < wiring.settings.time_limit { rig.starts_nothing_due(old rig, now) }
-  claim if (old director).is_surveyed() { director.is_surveyed() }
+  claim if (old director).has_safe_forecast() { director.has_safe_forecast() }
   claim never panics
   claim terminates
 
@@ -369,7 +369,7 @@ fn record_solves(
   claim are_parts(wiring, rig, director) and are_solves_right(wiring, rig, director, unheard: [])
   claim is_told(rig, director, taken + events) and (old events).is_prefix_of(events)
   claim every event in events[old events.size..] { event.what is :solved(_) }
-  claim if (old director).is_surveyed() { director.is_surveyed() }
+  claim if (old director).has_safe_forecast() { director.has_safe_forecast() }
   claim never panics
 
   for done, puzzle in rig.solves {
@@ -420,10 +420,10 @@ fn Game.grant_skip(edit self, puzzle: Puzzle) {
 
   if @ending is not none or not @director.is_open(puzzle.index) { return }
 
-  // A puzzle may have stopped keeping its objects since the last survey. The new one is undone if
+  // A puzzle may have stopped keeping its objects since the last forecast. The new one is undone if
   // the skip isn't taken, so that the request leaves no trace.
   earlier = copy @director
-  @director.survey(@now)
+  @director.update_forecast(@now)
   if @director.find_awaited(puzzle.index, @rig.scanner.values) is none {
     @take_shortcut(puzzle.index)
   } else {
@@ -434,10 +434,10 @@ fn Game.grant_skip(edit self, puzzle: Puzzle) {
 // Skips a puzzle and moves its shortcut's props. Every skip comes here, whether a review or the
 // game master chose it.
 fn Game.take_shortcut(edit self, puzzle: Int) {
-  proved require @ending is none and @director.is_surveyed()
+  proved require @ending is none and @director.has_safe_forecast()
   proved require @director.may_skip(puzzle, @rig.scanner.values)
   claim @has_skipped(old self, Puzzle { index: u32(puzzle) })
-  claim @director.is_surveyed() and @starts_nothing_due(old self)
+  claim @director.has_safe_forecast() and @starts_nothing_due(old self)
   claim @director.unfinished_from(0) < (old @director).unfinished_from(0)
   claim every event in @events[old @events.size..] {
     if event.what is :removed(object) { object.index < @director.chain.items.size }
@@ -462,9 +462,9 @@ fn Game.take_shortcut(edit self, puzzle: Int) {
   proof fewer_are_unfinished(old @director, @director, puzzle, 0)
 }
 
-// Offers a bonus if one fits, and moves its props. The survey is then good for a hint.
+// Offers a bonus if one fits, and moves its props. The forecast is then good for a hint.
 fn Game.offer_bonus(edit self) {
-  proved require @ending is none and @director.knows_whole_work()
+  proved require @ending is none and @director.knows_total_time()
   claim @starts_nothing_due(old self)
   claim never panics
   claim terminates
@@ -476,7 +476,7 @@ fn Game.offer_bonus(edit self) {
   :bonus(bonus) = chain.links[puzzle.index].plan.role else panic("it was held back")
   earlier = @events.size
   @react(:moves(bonus.opens))
-  if has_solve(@events[earlier..]) { @director.survey(@now) }
+  if has_solve(@events[earlier..]) { @director.update_forecast(@now) }
 }
 
 fn Game.hint(edit self, was_asked: Bool) {

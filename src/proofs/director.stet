@@ -1,4 +1,4 @@
-// Why the director's counts and surveys can be trusted.
+// Why the director's counts and forecasts can be trusted.
 part of director
 
 proof fn one_less_unfinished(puzzles: [u32], before: [Progress], after: [Progress], puzzle: Int) {
@@ -11,8 +11,8 @@ proof fn one_less_unfinished(puzzles: [u32], before: [Progress], after: [Progres
     == count_unfinished(puzzles, before) - times(puzzles, puzzle)
 }
 
-proof fn survey_finds_needed(director: Director, events: [Event], puzzle: Int) {
-  require director.is_surveyed(), 0 <= puzzle < director.chain.links.size
+proof fn forecast_finds_needed(director: Director, events: [Event], puzzle: Int) {
+  require director.has_safe_forecast(), 0 <= puzzle < director.chain.links.size
   require every other in 0..director.chain.links.size {
     if director.is_finished(other) { was_finished(events, other) }
   }
@@ -22,10 +22,10 @@ proof fn survey_finds_needed(director: Director, events: [Event], puzzle: Int) {
 
   prove every later in puzzle + 1..director.chain.links.size {
     if director.chain.puts_before(puzzle, later) and is_needed(director.chain, events, later) {
-      director.is_finished(puzzle) or director.outlooks[puzzle].feeds_exit
+      director.is_finished(puzzle) or director.forecast.outlooks[puzzle].feeds_exit
     }
   } by {
-    survey_finds_needed(director, events, later)
+    forecast_finds_needed(director, events, later)
     links_follow_plans(director.chain, puzzle, later)
   }
 }
@@ -34,11 +34,14 @@ proof fn survey_finds_needed(director: Director, events: [Event], puzzle: Int) {
 // is.
 spec fn covers(time: Duration, micros: Int) -> Bool { time.micros() >= min(micros, 1 << 60) }
 
-internal spec fn Director.knows_whole_work(self) -> Bool {
+internal spec fn Director.knows_total_time(self) -> Bool {
   opaque
   every route: List<Int> {
     if is_route(@chain, @progress, route) {
-      covers(@whole_work, route_time(@chain, route) + side_time_from(@chain, @progress, 0))
+      covers(
+        @forecast.total_usual_time,
+        route_time(@chain, route) + side_time_from(@chain, @progress, 0),
+      )
     }
   }
 }
@@ -52,13 +55,13 @@ spec fn is_timed_at(
   longest: Duration,
 ) -> Bool {
   if not is_awaited(chain, progress, puzzle) { return true }
-  time = outlooks.get(puzzle)?.whole_time else return false
+  time = outlooks.get(puzzle)?.chain_usual_time else return false
   time <= longest
     and covers(time, usual_time(chain, puzzle))
     and every next in chain.links[puzzle].leads_to {
       if is_awaited(chain, progress, next) {
         outlooks.get(next) is some(after)
-          and covers(time, usual_time(chain, puzzle) + after.whole_time.micros())
+          and covers(time, usual_time(chain, puzzle) + after.chain_usual_time.micros())
       }
     }
 }
@@ -76,7 +79,7 @@ proof fn route_is_timed(
   }
 
   claim if route.first() is some(first) {
-    covers(outlooks[first].whole_time, route_time(chain, route))
+    covers(outlooks[first].chain_usual_time, route_time(chain, route))
   }
 
   if route.size > 1 {
