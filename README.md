@@ -172,7 +172,7 @@ The rules for hints and shortcuts go by what the sensors report, so a faulty sen
 - A required puzzle is never skipped, and only counts as solved once its condition has held.
 - It isn't proved that the team can still get out. A shortcut's `moves` are the designer's, and could put a prop where its puzzle can't be solved.
 
-**Bonuses** (src/director.stet)
+**Bonuses** (src/director/bonuses.stet)
 - The director only chooses a bonus to offer if it, the longest chain to the exit, the unfinished side puzzles, any other bonus on offer and the margin all fit in the time left, at their whole usual times.
 - That goes by the director's records of which puzzles wait for which, and which bonuses are on offer. That those are right, and that a bonus that fits is offered, are only tested.
 

@@ -387,7 +387,8 @@ fn record_solves(
 }
 
 // A review takes shortcuts until none is due that can be taken, then offers a bonus, and then gives
-// a hint. Each decision goes by the chain that the earlier ones have left.
+// a hint. Each decision goes by the chain that the earlier ones have left. The agenda says which
+// shortcut is next.
 fn Game.review(edit self) {
   proved require @ending is none
   claim @starts_nothing_due(old self)
