@@ -5,6 +5,7 @@
 // Looking over every puzzle after each skip would be slow. So an agenda goes through the puzzles
 // once for each of those two groups, and comes back to just those that a skip may have affected. It
 // only starts again when it needs a new forecast.
+import ./chain { is_earlier }
 import ./director { Director }
 import ./events { Event, Object, Puzzle, has_solve }
 import ./room { Settings }
@@ -135,7 +136,7 @@ fn Agenda.put_off_if_blocked(edit self, director: Director, puzzle: Int, values:
   claim terminates
 
   start = @awaited_at.get(puzzle) else 0
-  at = director.find_awaited(puzzle, values, start) else return false
+  at = director.find_kept_object(puzzle, values, start) else return false
   @unfiled.push((puzzle, director.chain.shortcut_past(puzzle).removes[at]))
   if at != start { @awaited_at[puzzle] = at }
   true
@@ -211,8 +212,6 @@ fn Agenda.reconsider(edit self, director: Director, puzzle: Int) {
   number = puzzle + if director.is_on_way_out(puzzle) { 0 } else { @puzzle_count }
   if number < @next { @again.push(number, is_earlier) }
 }
-
-fn is_earlier(a: Int, b: Int) -> Bool { a < b }
 
 // Drops former keepers from the end of the list, until it ends with two that still keep the object,
 // or has no others. If none is left, it looks over all of the object's users, since a shortcut's

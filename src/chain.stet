@@ -169,6 +169,9 @@ internal fn Chain.find_free_to_skip(self, vital: [Bool]) -> List<Bool> {
   })
 }
 
+// The order for a heap of puzzles, or of their turns, that gives the earliest first.
+internal fn is_earlier(place: Int, other: Int) -> Bool { place < other }
+
 fn note_follower(edit links: [Link], follows: [u32], follower: u32) {
   claim every at, link in links {
     identical(link.plan, (old links)[at].plan)

@@ -425,7 +425,7 @@ fn Game.grant_skip(edit self, puzzle: Puzzle) {
   // the skip isn't taken, so that the request leaves no trace.
   earlier = copy @director
   @director.update_forecast(@now)
-  if @director.find_awaited(puzzle.index, @rig.scanner.values) is none {
+  if @director.find_kept_object(puzzle.index, @rig.scanner.values) is none {
     @take_shortcut(puzzle.index)
   } else {
     @director = earlier

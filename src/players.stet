@@ -1,5 +1,6 @@
 // A team in the middle of a game. It watches the game and says what it does next, but only its
 // caller changes the game.
+import ./chain { is_earlier }
 import ./events { Action, Puzzle }
 import ./game { Game }
 import ./history { is_ready }
@@ -63,15 +64,15 @@ internal fn Players.next_action(edit self, game: Game) -> Action? {
     none => @are_done_with(game.now)
   }
 
-  claim @work_left(game.now) + Int(result is not none) <= (old self).work_left(game.now)
+  claim @backlog(game.now) + Int(result is not none) <= (old self).backlog(game.now)
   claim never panics
   claim terminates
 
   @listen(game)
   loop {
     invariant @watch(game) and @have_same_steps(old self)
-    invariant @work_left(game.now) <= (old self).work_left(game.now)
-    decreases @work_left(game.now)
+    invariant @backlog(game.now) <= (old self).backlog(game.now)
+    decreases @backlog(game.now)
 
     @regroup(game)
     puzzle = @busy.filter(puzzle => @can_end_step(puzzle, game)).min() else break
@@ -101,7 +102,7 @@ fn Players.request_due(self) -> Duration? { @quiet_since + try @patience }
 fn Players.listen(edit self, game: Game) {
   proved require @watch(game) and game.now < game.wiring.settings.time_limit
   claim @watch(game) and @have_same_steps(old self)
-  claim @work_left(game.now) <= (old self).work_left(game.now)
+  claim @backlog(game.now) <= (old self).backlog(game.now)
   claim never panics
 
   for event in game.events[@heard..] {
@@ -127,7 +128,7 @@ fn Players.listen(edit self, game: Game) {
 // Frees each group that can't go on, and then has the free ones take puzzles.
 fn Players.regroup(edit self, game: Game) {
   proved require @watch(game)
-  claim @have_same_steps(old self) and @work_left(game.now) == (old self).work_left(game.now)
+  claim @have_same_steps(old self) and @backlog(game.now) == (old self).backlog(game.now)
   claim every puzzle in @busy {
     @tasks[puzzle].has_steps_left()
       and is_ready(game.wiring.design.chain, game.taken + game.events, puzzle)
@@ -154,8 +155,6 @@ fn Players.can_end_step(self, puzzle: Int, game: Game) -> Bool {
     none => game.wiring.design.chain.links[puzzle].plan.clues.all(clue => game.sees(clue))
   }
 }
-
-fn is_earlier(puzzle: Int, other: Int) -> Bool { puzzle < other }
 
 fn Task.has_steps_left(self) -> Bool { @steps_done < @steps.size }
 
@@ -203,7 +202,7 @@ internal spec fn Players.are_done_with(self, now: Duration) -> Bool {
 }
 
 // The most that the team could still do in an instant: all of its steps, and one request.
-internal spec fn Players.work_left(self, now: Duration) -> Int {
+internal spec fn Players.backlog(self, now: Duration) -> Int {
   claim result >= 0
 
   @tasks.sum(task => task.steps.size - task.steps_done)

@@ -5,7 +5,7 @@ import ./game { Game }
 import ./history { is_ready, keeps_rules, was_finished }
 import ./players { Players }
 import ./rehearsal { BadCue, Cue, Rehearsal, order_of }
-import ./rehearsal { after_action, clock_runs_on, cue_is_played, end_of, is_in_order, leads_to }
+import ./rehearsal { after_action, clock_runs_on, cue_is_played, end_of, is_in_order, replays_as }
 import ./room { Room, is_valid_in }
 import ./team { BadTeam, Team }
 
@@ -30,7 +30,7 @@ type Session {
   claim every method { identical(@room, old @room) and identical(@team, old @team) }
 
   // The script alone would leave the game just as it is.
-  claim leads_to(@room, @script, @game) and is_in_order(@script) and end_of(@script) <= @game.now
+  claim replays_as(@room, @script, @game) and is_in_order(@script) and end_of(@script) <= @game.now
   claim every cue in @script { is_valid_in(@room.wiring.design, cue.action) }
   claim every cue in @script {
     if cue.action is :emergency | :power_loss {
@@ -144,7 +144,7 @@ fn Session.play_until(edit self, time: Duration) {
     invariant old @game.now <= @game.now <= max(old @game.now, time)
     invariant (old @script).is_prefix_of(@script)
     invariant every cue in @script[old @script.size..] { 0s <= cue.at < time }
-    decreases ((time - @game.now).micros(), @players.work_left(@game.now))
+    decreases ((time - @game.now).micros(), @players.backlog(@game.now))
 
     if @players.next_action(@game) is some(action) {
       prove is_valid_in(@room.wiring.design, action)

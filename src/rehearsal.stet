@@ -68,7 +68,7 @@ pub fn Rehearsal.play(room: Room, script: [Cue]) -> Rehearsal fails BadCue {
     }
 
     invariant game.is_caught_up() and game.now >= 0s
-    invariant if is_in_order(script) { leads_to(room, script[..done], game) }
+    invariant if is_in_order(script) { replays_as(room, script[..done], game) }
 
     spec earlier = game
     game.run_until(script[cue].at)
@@ -78,7 +78,7 @@ pub fn Rehearsal.play(room: Room, script: [Cue]) -> Rehearsal fails BadCue {
       unfold after_action
     }
 
-    prove if is_in_order(script) { leads_to(room, script[..done + 1], game) } by {
+    prove if is_in_order(script) { replays_as(room, script[..done + 1], game) } by {
       clock_runs_on(room, script[..done], earlier, script[cue].at, reached)
       cue_is_played(room, script[..done], reached, script[cue], game)
       prove script[..done] + [script[cue]] == script[..done + 1]
@@ -87,7 +87,7 @@ pub fn Rehearsal.play(room: Room, script: [Cue]) -> Rehearsal fails BadCue {
 
   spec earlier = game
   game.run_until(room.wiring.settings.time_limit)
-  prove if is_in_order(script) { leads_to(room, script, game) } by {
+  prove if is_in_order(script) { replays_as(room, script, game) } by {
     clock_runs_on(room, script, earlier, room.wiring.settings.time_limit, game)
   }
 

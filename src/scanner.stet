@@ -217,7 +217,7 @@ inline fn Scanner.change(edit self, tables: Tables, signal: u32, to: u8) {
   }
 }
 
-spec data Outcome { values: List<u8>, changes: List<Change>, runaway: u32? }
+spec data ScanResult { values: List<u8>, changes: List<Change>, runaway: u32? }
 
 // A PLC with no tables and no short cuts, part of the way through a scan.
 spec fn plain_scan(
@@ -226,12 +226,12 @@ spec fn plain_scan(
   changes: [Change],
   at: u32,
   scans_left: Int,
-) -> Outcome {
+) -> ScanResult {
   decreases (max(scans_left, 0), u32.max_value() - at)
 
   if at >= signals.size or at >= values.size or at == u32.max_value() {
     if scans_left <= 0 or are_steady(signals, values) {
-      return Outcome { values, changes, runaway: none }
+      return ScanResult { values, changes, runaway: none }
     }
 
     return plain_scan(signals, values, changes, 0, scans_left - 1)
@@ -242,7 +242,7 @@ spec fn plain_scan(
     return plain_scan(signals, values, changes, at + 1, scans_left)
   }
 
-  if scans_left <= 0 { return Outcome { values, changes, runaway: at } }
+  if scans_left <= 0 { return ScanResult { values, changes, runaway: at } }
   change = Change { signal: at, from: values[at], to }
   plain_scan(signals, values.with_item_at(at, to), changes + [change], at + 1, scans_left)
 }

@@ -106,7 +106,7 @@ internal fn Director.record_skip(
 
 // Finds an object that a puzzle's shortcut has to wait for, and returns its place in `removes`. The
 // search begins at `start` and wraps around. `values` has the value of every signal.
-internal fn Director.find_awaited(self, puzzle: Int, values: [u8], start: Size = 0) -> Size? {
+internal fn Director.find_kept_object(self, puzzle: Int, values: [u8], start: Size = 0) -> Size? {
   proved require 0 <= puzzle < @chain.links.size and @chain.links[puzzle].plan.role is not :required
   proved require every link in @chain.links { link.plan.solved_when.signal < values.size }
   claim if @is_open(puzzle) { (result is none) == @may_skip(puzzle, values) }

@@ -20,7 +20,7 @@ internal spec fn rehearsal_of(room: Room, script: [Cue]) -> Rehearsal? {
 }
 
 // Whether a game is just as some cues would have left it.
-internal spec fn leads_to(room: Room, script: [Cue], game: Game) -> Bool {
+internal spec fn replays_as(room: Room, script: [Cue], game: Game) -> Bool {
   opaque
   identical(replay(room, script, game.now), some(game))
 }
@@ -38,7 +38,7 @@ internal fn summary(game: Game) -> Rehearsal? { Rehearsal.of(game) }
 
 proof fn clock_starts(room: Room, game: Game) {
   require identical(new_game(room), some(game)), game.is_caught_up()
-  claim leads_to(room, [], game)
+  claim replays_as(room, [], game)
 }
 
 internal proof fn clock_runs_on(
@@ -48,9 +48,9 @@ internal proof fn clock_runs_on(
   time: Duration,
   later: Game,
 ) {
-  require leads_to(room, script, game), game.is_caught_up()
+  require replays_as(room, script, game), game.is_caught_up()
   require identical(game.run_to(time), some(later)), later.now == max(game.now, time)
-  claim leads_to(room, script, later)
+  claim replays_as(room, script, later)
 
   if time >= game.now {
     if script.last() is some(last) {
@@ -65,10 +65,10 @@ internal proof fn clock_runs_on(
 }
 
 internal proof fn cue_is_played(room: Room, script: [Cue], game: Game, cue: Cue, later: Game) {
-  require leads_to(room, script, game), game.now == max(cue.at, 0s)
+  require replays_as(room, script, game), game.now == max(cue.at, 0s)
   require identical(after_action(game, cue.action), some(later))
   require later.now == game.now, later.is_caught_up()
-  claim leads_to(room, script + [cue], later)
+  claim replays_as(room, script + [cue], later)
 
   prove (script + [cue])[..script.size] == script
 }

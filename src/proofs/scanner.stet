@@ -29,6 +29,6 @@ proof fn stop_when_steady(
   require at <= signals.size <= u32.max_value()
   claim if are_steady(signals, values) {
     plain_scan(signals, values, changes, at, scans_left)
-      == Outcome { values, changes, runaway: none }
+      == ScanResult { values, changes, runaway: none }
   }
 }
