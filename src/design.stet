@@ -26,7 +26,8 @@ pub type Design {
   internal readonly lamps: List<Output> = [],
   internal readonly sounds: List<Output> = [],
   internal readonly latches: List<Output> = [],
-  internal readonly chain: Chain = Chain.new(),
+  // A compiled room and the directors of all its games share this.
+  internal readonly chain: Frozen<Chain> = Frozen.of(Chain.new()),
 }
   claim are_sound(@signals)
   claim every link in @chain.links { is_wired_to(@signals, link.plan) }
@@ -100,7 +101,9 @@ pub fn Design.latch(edit self, name: Str, released_when: Condition) -> Latch fai
 
 // Adds something that players carry, such as a key. `home` says where it belongs in a reset room.
 // The team has it from the start, unless a puzzle gives it.
-pub fn Design.object(edit self, name: Str, home: Str) -> Object { @chain.add_object(name, home) }
+pub fn Design.object(edit self, name: Str, home: Str) -> Object {
+  @chain.edit_value(chain => chain.add_object(name, home))
+}
 
 // Add puzzles in an order in which they could be solved.
 pub fn Design.puzzle(edit self, plan: PuzzlePlan) -> Puzzle fails DesignError {
@@ -108,7 +111,7 @@ pub fn Design.puzzle(edit self, plan: PuzzlePlan) -> Puzzle fails DesignError {
   for clue in plan.clues { @check_condition(clue) }
   if plan.role.shortcut() is some(shortcut) { @check_states(shortcut.moves) }
   if plan.role is :bonus(bonus) { @check_states(bonus.opens) }
-  @chain.add_puzzle(plan)
+  @chain.edit_value(chain => chain.add_puzzle(plan))
 }
 
 fn Design.value_of(self, prop: Prop, name: Str) -> u8 fails DesignError {

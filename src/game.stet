@@ -95,7 +95,7 @@ pub fn Game.new(room: Room) -> Game {
   claim never panics
   claim terminates
 
-  var events = List<Event>(), director = Director.new(room.chain)
+  var events = List<Event>(), director = Director.new(room.wiring.design.chain)
   var rig = Rig.new(room.wiring.value, edit events)
   ending = settle(room.wiring.value, edit rig, edit director, 0s, edit events, proof_only([]))
   var game = Game { wiring: room.wiring, rig, director, events }
@@ -569,7 +569,7 @@ spec fn Game.starts_nothing_due(self, earlier: Game) -> Bool {
 }
 
 spec fn are_parts(wiring: Wiring, rig: Rig, director: Director) -> Bool {
-  wiring.is_sound() and rig.fits(wiring) and identical(director.chain.value, wiring.design.chain)
+  wiring.is_sound() and rig.fits(wiring) and identical(director.chain, wiring.design.chain)
 }
 
 // Whether the events keep the rules, and leave the caller knowing what the rig and the director do.

@@ -117,7 +117,7 @@ fn Session.new(room: Room, team: Team) -> Session {
   claim terminates
 
   game = Game.new(room)
-  players = Players.new(team, room.chain.links.size)
+  players = Players.new(team, room.wiring.design.chain.links.size)
   Session { game, players, room: proof_only(room), team: proof_only(team) }
 }
 

@@ -1,5 +1,4 @@
 // A design that has been compiled. It never changes, so any number of games can share it.
-import ./chain { Chain }
 import ./checklist { Chore }
 import ./design { Design, Signal, Timeout, are_sound }
 import ./events { Action, BadAction, Event, Hint, Lamp, Latch, Puzzle, Sound }
@@ -41,8 +40,8 @@ internal data Wiring {
   nodes: List<Node>,
 }
 
-pub type Room { internal readonly wiring: Frozen<Wiring>, internal readonly chain: Frozen<Chain> }
-  claim @wiring.is_sound() and identical(@chain.value, @wiring.design.chain)
+pub type Room { internal readonly wiring: Frozen<Wiring> }
+  claim @wiring.is_sound()
 
 pub fn Room.compile(design: Design, settings: Settings = Settings {}) -> Room fails DesignError {
   claim if succeeds {
@@ -73,7 +72,7 @@ pub fn Room.compile(design: Design, settings: Settings = Settings {}) -> Room fa
 
   wiring = Wiring { design, settings, tables, taps, timeouts, nodes }
   prove wiring.has_right_taps()
-  Room { wiring: Frozen.of(wiring), chain: Frozen.of(design.chain) }
+  Room { wiring: Frozen.of(wiring) }
 }
 
 // These five are for what came from a game in this room.
