@@ -47,7 +47,7 @@ internal type Agenda {
   claim every method { @puzzle_count == old @puzzle_count }
 
 // Has the director make a new forecast, and starts from the first turn.
-internal fn Agenda.new(edit director: Director, now: Duration) -> Agenda {
+internal inline fn Agenda.new(edit director: Director, now: Duration) -> Agenda {
   claim result.suits(director) and result.staleness is :fresh
   claim never panics
   claim terminates

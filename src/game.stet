@@ -464,7 +464,7 @@ fn Game.take_shortcut(edit self, puzzle: Int) {
 }
 
 // Offers a bonus if one fits, and moves its props. The forecast is then good for a hint.
-fn Game.offer_bonus(edit self) {
+inline fn Game.offer_bonus(edit self) {
   proved require @ending is none and @director.knows_total_time()
   claim @starts_nothing_due(old self)
   claim never panics
