@@ -1,15 +1,17 @@
 // A bonus is only offered if it fits beside all that the team has left, at the whole usual times.
 import puzzleroom { Bonus, Event, Puzzle, Shortcut }
 import random
-import ./helpers { Sketch, escape, play, play_team, pull, time_up }
+import ./helpers { play, play_team, pull }
+import ./support/shorthand { escape, time_up }
+import ./support/sketch { Sketch }
 
 test "a bonus isn't offered in the time of a side puzzle that the team hasn't come to" {
-  var room = Sketch {}
+  var room = Sketch()
   lock = room.add(2m)
   _ = room.add(14m, :bonus(Bonus {}))
   riddle = room.add(15m, :optional(Shortcut {}), after: [lock])
   door = room.add(5m, after: [lock])
-  expect room.play() == [
+  expect room.team_events() == [
     Event { at: 2m, what: :solved(lock) },
     Event { at: 17m, what: :solved(riddle) },
     Event { at: 22m, what: :solved(door) },
@@ -21,7 +23,7 @@ test "a bonus isn't offered in the time of a side puzzle that the team hasn't co
 type Attic { room: Sketch, riddle: Puzzle, extra: Puzzle, door: Puzzle }
 
 fn Attic.new() -> Attic {
-  var room = Sketch {}
+  var room = Sketch()
   riddle = room.add(10m, :optional(Shortcut {}))
   extra = room.add(11m, :bonus(Bonus {}))
   door = room.add(10m)
@@ -34,7 +36,7 @@ fn Attic.solve_riddle(self, at: Duration) -> List<Event> {
 
 test "a bonus that doesn't fit isn't offered just because time has passed" {
   attic = Attic.new()
-  expect attic.room.play() == [
+  expect attic.room.team_events() == [
     Event { at: 10m, what: :solved(attic.riddle) },
     Event { at: 20m, what: :solved(attic.door) },
     escape(20m),
@@ -58,7 +60,7 @@ test "one review later, it never fits" {
 }
 
 test "a team that's stuck on a bonus can keep it until there's no time for the door" {
-  var room = Sketch {}
+  var room = Sketch()
   extra = room.add(10m, :bonus(Bonus {}))
   door = room.add(10m)
   room.get_stuck_on(extra)
@@ -75,7 +77,7 @@ test "a team that's stuck on a bonus can keep it until there's no time for the d
 // The way out is one line of puzzles, and the others hang off it, or off each other, or stand
 // alone.
 fn any_unforked_room(edit rng: random.Rng) -> Sketch {
-  var room = Sketch {}, line = List<Puzzle>(), others = List<Puzzle>()
+  var room = Sketch(), line = List<Puzzle>(), others = List<Puzzle>()
   for _ in 0..rng.below(7) {
     takes = 30s * (1 + rng.below(20))
     after = (line + others).filter(_ => rng.chance(0.3))
@@ -94,7 +96,7 @@ fn any_unforked_room(edit rng: random.Rng) -> Sketch {
 test "a team that's on pace and is offered a bonus gets out with the margin to spare" (seed: u32) {
   var rng = random.new(seed)
   for _ in 0..20 {
-    events = any_unforked_room(edit rng).play()
+    events = any_unforked_room(edit rng).team_events()
     if not events.any(event => event.what is :offered(_)) { continue }
     expect events.last() is some(last) and last == escape(last.at) and last.at <= 25m
   }

@@ -1,5 +1,6 @@
 import puzzleroom { Bonus, Design, Event, Game, Hint, PuzzlePlan, Room, Sensor, Settings, Shortcut }
-import ./helpers { add_levers, lever_plan, news }
+import ./helpers { add_levers, lever_plan }
+import ./support/shorthand { news }
 
 fn quiet(lever: Sensor, takes: Duration) -> PuzzlePlan {
   PuzzlePlan { ..lever_plan(lever, takes), hints: [] }

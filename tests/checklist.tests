@@ -1,5 +1,6 @@
 import puzzleroom { Design, Game, PuzzlePlan, Room }
-import ./helpers { lever_plan, news }
+import ./helpers { lever_plan }
+import ./support/shorthand { news }
 
 test "the checklist undoes a game, in an order that works" {
   var design = Design.new()

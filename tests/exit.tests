@@ -1,5 +1,5 @@
 import puzzleroom { Action, Design, Ending, Event, Game, Room, Settings }
-import ./helpers { news }
+import ./support/shorthand { news }
 
 test "an emergency or a power loss releases the exit first, and then the inner doors" {
   var design = Design.new()

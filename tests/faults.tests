@@ -1,5 +1,5 @@
 import puzzleroom { Design, Event, Fault, Game, Lamp, Room, Sensor }
-import ./helpers { news }
+import ./support/shorthand { news }
 
 type Plate { game: Game, sensor: Sensor, lamp: Lamp }
 

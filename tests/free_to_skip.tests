@@ -1,6 +1,7 @@
 // No optional puzzle is skipped to make time for a later one that can be skipped in its turn.
 import puzzleroom { Bonus, Cue, Design, Event, Hint, Puzzle, PuzzlePlan, Sensor, Shortcut }
-import ./helpers { add_levers, optional, play, required, time_up }
+import ./helpers { add_levers, optional, play, required }
+import ./support/shorthand { time_up }
 
 // An optional 1-minute riddle, then an optional maze, then a required 10-minute door.
 type Hall { design: Design, switch: Sensor, riddle: Puzzle, maze: Puzzle }

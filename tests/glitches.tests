@@ -1,7 +1,8 @@
 // A sensor's glitch counts as solving a puzzle, but the team still needs that puzzle's objects.
 import puzzleroom { Bonus, Cue, Design, Event, Game, Object, Puzzle, PuzzlePlan, Role, Room }
 import puzzleroom { Sensor, Settings, Shortcut }
-import ./helpers { add_levers, news, optional, play, required }
+import ./helpers { add_levers, optional, play, required }
+import ./support/shorthand { news }
 
 // A 5-minute plate that needs the lens, then an optional 25-minute maze whose shortcut removes the
 // lens, then a required 10-minute door.

@@ -1,5 +1,6 @@
 import puzzleroom { Design, Event, Game, Hint, Puzzle, PuzzlePlan, Room, Settings }
-import ./helpers { add_levers, lever_plan, news }
+import ./helpers { add_levers, lever_plan }
+import ./support/shorthand { news }
 
 fn hint(at: Duration, puzzle: Puzzle, number: Int) -> Event {
   Event { at, what: :hint(Hint { puzzle, number }) }

@@ -1,5 +1,5 @@
 import puzzleroom { Design, Game, Room, Settings }
-import ./helpers { news }
+import ./support/shorthand { news }
 
 test "lamps and latches follow their conditions, and a sound plays as its condition begins" {
   var design = Design.new()

@@ -1,5 +1,6 @@
 import puzzleroom { Design, Game, PuzzlePlan, Room }
-import ./helpers { add_levers, lever_plan, news }
+import ./helpers { add_levers, lever_plan }
+import ./support/shorthand { news }
 
 test "a solved puzzle gives its objects, and the last one releases the exit" {
   var design = Design.new()

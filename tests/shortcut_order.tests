@@ -2,11 +2,13 @@
 import puzzleroom { Design, Event, Game, Happening, Object, Puzzle, PuzzlePlan, Room, Settings }
 import puzzleroom { Shortcut, State }
 import random
-import ./helpers { Sketch, news, play, required, time_up }
+import ./helpers { play, required }
+import ./support/shorthand { news, time_up }
+import ./support/sketch { Sketch }
 import ./plain_director { Mix, Story, Task, Wires }
 
 test "a riddle isn't skipped for a maze that another shortcut has just brought the team to" {
-  var room = Sketch {}
+  var room = Sketch()
   box = room.design.prop("vault", ["shut", "open"])
   vault =
     room.design.puzzle(PuzzlePlan { name: "vault", solved_when: box.is_in("open"), takes: 2m })
@@ -25,7 +27,7 @@ test "a riddle isn't skipped for a maze that another shortcut has just brought t
 }
 
 test "nor for one whose crank another shortcut has just freed" {
-  var room = Sketch {}
+  var room = Sketch()
   crank = room.design.object("crank", "shelf")
   maze = room.add(25m, :optional(Shortcut { removes: [crank] }))
   orrery = room.add(25m, :optional(Shortcut {}), needs: [crank])
@@ -52,7 +54,7 @@ fn add_slipped_winch(edit room: Sketch, crank: Object) -> Winch {
 }
 
 test "nor for one whose crank is freed as a shortcut makes a solved puzzle's condition hold again" {
-  var room = Sketch {}
+  var room = Sketch()
   crank = room.design.object("crank", "shelf")
   winch = add_slipped_winch(edit room, crank)
   maze = room.add(25m, :optional(Shortcut { removes: [crank] }))
@@ -71,7 +73,7 @@ test "nor for one whose crank is freed as a shortcut makes a solved puzzle's con
 }
 
 test "a shortcut that has waited through several others goes as soon as it can, with the next" {
-  var room = Sketch {}
+  var room = Sketch()
   crank = room.design.object("crank", "shelf")
   winch = add_slipped_winch(edit room, crank)
   maze = room.add(25m, :optional(Shortcut { removes: [crank] }))
@@ -85,7 +87,7 @@ test "a shortcut that has waited through several others goes as soon as it can, 
 }
 
 test "a shortcut doesn't wait for its own puzzle, once the crank's other users are gone" {
-  var room = Sketch {}
+  var room = Sketch()
   crank = room.design.object("crank", "shelf")
   needs = List.filled(each(1, 2), crank)
   maze = room.add(25m, :optional(Shortcut { removes: [crank] }), needs: needs)
@@ -98,7 +100,7 @@ test "a shortcut doesn't wait for its own puzzle, once the crank's other users a
 }
 
 test "nor for a crank that has gone, even if a solved puzzle would now keep it" {
-  var room = Sketch {}
+  var room = Sketch()
   crank = room.design.object("crank", "shelf")
   hatch = room.design.prop("hatch", ["open", "shut"])
   _ = room.design.puzzle(PuzzlePlan {

@@ -1,5 +1,6 @@
 import puzzleroom { Design, Event, Game, PuzzlePlan, Room, Settings, Shortcut }
-import ./helpers { add_levers, lever_plan, news, optional, required }
+import ./helpers { add_levers, lever_plan, optional, required }
+import ./support/shorthand { news }
 
 fn start(design: Design, time_limit: Duration) -> Game {
   Game.new(Room.compile(design, Settings { time_limit }))

@@ -1,8 +1,9 @@
 // The game master skips a puzzle by name.
 import puzzleroom { BadCue, Bonus, Cue, Design, Event, Game, Hint, Latch, Object, Playthrough }
 import puzzleroom { Puzzle, PuzzlePlan, Rehearsal, Room, Sensor, Settings, Shortcut, Team }
-import ./helpers { add_levers, escape, optional, play, play_team, pull, required, skip, solves_in }
-import ./helpers { Sketch, time_up }
+import ./helpers { add_levers, optional, play, play_team, pull, required, solves_in }
+import ./support/shorthand { escape, skip, time_up }
+import ./support/sketch { Sketch }
 
 // The orrery's shortcut removes its crank, and opens the drawer that has the door's key.
 type OrreryRoom {
@@ -229,7 +230,7 @@ test "a skip's moves may solve the last puzzle" {
 }
 
 test "two shortcuts that each remove what the other's puzzle needs both wait, even if asked for" {
-  var room = Sketch {}
+  var room = Sketch()
   crank = room.design.object("crank", "shelf")
   maze = room.add(25m, :optional(Shortcut { removes: [crank] }), needs: [crank])
   orrery = room.add(25m, :optional(Shortcut { removes: [crank] }), needs: [crank])

@@ -1,5 +1,6 @@
 import puzzleroom { Cue, Design, Event, Hint, Playthrough, Puzzle, PuzzlePlan, Sensor, Step, Team }
-import ./helpers { add_levers, escape, lever_plan, optional, play_team, pull, required, solves_in }
+import ./helpers { add_levers, lever_plan, optional, play_team, pull, required, solves_in }
+import ./support/shorthand { escape }
 
 fn hint(at: Duration, puzzle: Puzzle, number: Int) -> Event {
   Event { at, what: :hint(Hint { puzzle, number }) }

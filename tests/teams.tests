@@ -1,6 +1,7 @@
 import puzzleroom { BadCue, BadTeam, Bonus, Cue, Design, Event, Puzzle, PuzzlePlan, Sensor, Team }
-import ./helpers { ChartRoom, add_levers, escape, optional, play_team, pull, required, solves_in }
-import ./helpers { Sketch, time_up }
+import ./helpers { ChartRoom, add_levers, optional, play_team, pull, required, solves_in }
+import ./support/shorthand { escape, time_up }
+import ./support/sketch { Sketch }
 
 // A 5-minute lock gives a key, and a 10-minute door needs it. The team has two groups.
 type Cell { design: Design, levers: List<Sensor>, lock: Puzzle, door: Puzzle, team: Team }
@@ -50,7 +51,7 @@ test "a team that has set a frozen switch is held up until it's repaired" {
 }
 
 test "a team never goes back to a puzzle that a glitch solved" {
-  var room = Sketch {}
+  var room = Sketch()
   plate = room.add(5m)
   switch = room.design.sensor("the door's switch")
   lock = room.design.prop("the door", ["shut", "open"])

@@ -1,13 +1,14 @@
 // A shortcut on the way out doesn't wait for a review that would be too late.
 import puzzleroom { Event, Puzzle, Shortcut }
 import random
-import ./helpers { Sketch, escape, time_up }
+import ./support/shorthand { escape, time_up }
+import ./support/sketch { Sketch }
 
 // An optional puzzle that the team is stuck on, and a door after it.
 type Corridor { room: Sketch, obstacle: Puzzle, door: Puzzle }
 
 fn Corridor.new(obstacle_takes: Duration, door_takes: Duration) -> Corridor {
-  var room = Sketch {}
+  var room = Sketch()
   obstacle = room.add(obstacle_takes, :optional(Shortcut {}))
   door = room.add(door_takes, after: [obstacle])
   room.get_stuck_on(obstacle)
@@ -24,24 +25,26 @@ fn Corridor.events(self, skipped_at: Duration, escaped_at: Duration) -> List<Eve
 
 test "a team that's stuck on a short riddle is left time for the door" {
   corridor = Corridor.new(obstacle_takes: 2m, door_takes: 10m)
-  expect corridor.room.play() == corridor.events(skipped_at: 19m + 30s, escaped_at: 29m + 30s)
+  expect corridor.room.team_events()
+    == corridor.events(skipped_at: 19m + 30s, escaped_at: 29m + 30s)
 }
 
 test "so is one that's stuck on a maze, with a review only every 5 minutes" {
-  corridor = Corridor.new(obstacle_takes: 10m, door_takes: 12m)
-  expect corridor.room.play(review_every: 5m) == corridor.events(skipped_at: 15m, escaped_at: 27m)
+  var corridor = Corridor.new(obstacle_takes: 10m, door_takes: 12m)
+  corridor.room.settings.review_every = 5m
+  expect corridor.room.team_events() == corridor.events(skipped_at: 15m, escaped_at: 27m)
 }
 
 test "with frequent reviews, that maze goes once its chain is late" {
   corridor = Corridor.new(obstacle_takes: 10m, door_takes: 12m)
-  expect corridor.room.play() == corridor.events(skipped_at: 16m, escaped_at: 28m)
+  expect corridor.room.team_events() == corridor.events(skipped_at: 16m, escaped_at: 28m)
 }
 
 test "a team that's on pace loses a maze that's still taken to need a quarter of its time" {
-  var room = Sketch {}
+  var room = Sketch()
   maze = room.add(20m, :optional(Shortcut {}))
   door = room.add(8m, after: [maze])
-  expect room.play() == [
+  expect room.team_events() == [
     Event { at: 17m + 30s, what: :skipped(maze) },
     Event { at: 25m + 30s, what: :solved(door) },
     escape(25m + 30s),
@@ -49,14 +52,14 @@ test "a team that's on pace loses a maze that's still taken to need a quarter of
 }
 
 test "looking ahead allows nothing for the wait at a later riddle" {
-  var room = Sketch {}
+  var room = Sketch()
   first_riddle = room.add(1m, :optional(Shortcut {}))
   first_door = room.add(5m, after: [first_riddle])
   second_riddle = room.add(1m, :optional(Shortcut {}), after: [first_door])
   _ = room.add(5m, after: [second_riddle])
   room.get_stuck_on(first_riddle)
   room.get_stuck_on(second_riddle)
-  expect room.play() == [
+  expect room.team_events() == [
     Event { at: 19m + 30s, what: :skipped(first_riddle) },
     Event { at: 24m + 30s, what: :solved(first_door) },
     Event { at: 25m, what: :skipped(second_riddle) },
@@ -68,7 +71,7 @@ test "looking ahead allows nothing for the wait at a later riddle" {
 test "a stuck team gets out if any review could have got it out" (seed: u32) {
   var rng = random.new(seed)
   for _ in 0..20 {
-    var room = Sketch {}, door_time = 0s
+    var room = Sketch(), door_time = 0s
     lock_time = 10s * (1 + rng.below(60))
     var line: List<Puzzle> = [room.add(lock_time)]
     for _ in 0..=rng.below(3) {
@@ -85,7 +88,8 @@ test "a stuck team gets out if any review could have got it out" (seed: u32) {
     // A review goes before a step of the team's in the same instant.
     review_every = 10s * (1 + rng.below(if rng.chance(0.5) { 6 } else { 120 }))
     first_chance = review_every * (lock_time / review_every + 1)
-    has_escaped = room.play(review_every).any(event => event == escape(event.at))
+    room.settings.review_every = review_every
+    has_escaped = room.team_events().any(event => event == escape(event.at))
     expect has_escaped == (first_chance + door_time < 30m)
   }
 }

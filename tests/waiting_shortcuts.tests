@@ -1,6 +1,8 @@
 // A side puzzle's or a bonus's shortcut keeps its place in a review, even if it has had to wait.
 import puzzleroom { Bonus, Cue, Event, Happening, Object, Prop, Puzzle, PuzzlePlan, Shortcut }
-import ./helpers { Sketch, play, time_up }
+import ./helpers { play }
+import ./support/shorthand { time_up }
+import ./support/sketch { Sketch }
 
 // A puzzle that's solved when its own prop is open.
 type Cabinet { puzzle: Puzzle, prop: Prop }
@@ -24,7 +26,7 @@ fn Cabinet.open_and_shut(self) -> List<Cue> {
 type Study { room: Sketch, lens: Object, drawer: Cabinet, vault: Cabinet }
 
 fn Study.new() -> Study {
-  var room = Sketch {}
+  var room = Sketch()
   lens = room.design.object("lens", "shelf")
   drawer = Cabinet.add(edit room, 2m, needs: [lens])
   vault = Cabinet.add(edit room, 20m)
@@ -106,7 +108,7 @@ test "a maze that goes on waiting doesn't hold up the riddle" {
 }
 
 test "a bonus that waited to be withdrawn keeps its place too" {
-  var room = Sketch {}
+  var room = Sketch()
   lens = room.design.object("lens", "shelf")
   drawer = Cabinet.add(edit room, 2m, needs: [lens])
   _ = room.add(5m)
