@@ -7,7 +7,8 @@ import puzzleroom {
 import puzzleroom { Sensor, Settings, Sound }
 import puzzleroom { State }
 import random
-import ./plain_director { Story, Wires }
+import ./support/plain_director { Story }
+import ./support/random_chain { Wires, add_random_chain }
 
 const time_limit = 50
 const max_scans = 6
@@ -367,7 +368,7 @@ fn Pair.add_puzzles(edit self, count: Size) {
     @model.hookups.push(hookup)
   }
 
-  @model.story = Story.random(edit @rng, edit @design, settings, wires)
+  @model.story = add_random_chain(edit @rng, edit @design, settings, wires)
 }
 
 fn Pair.new(seed: Int, shape: Shape = small) -> Pair {

@@ -3,7 +3,8 @@
 import puzzleroom { Action, Condition, Cue, Design, Event, Fault, Game, Happening, Playthrough }
 import puzzleroom { Rehearsal, Room, Sensor, Settings, Step, Team }
 import random
-import ./plain_director { Story, Wires }
+import ./support/plain_director { Story }
+import ./support/random_chain { Wires, add_random_chain }
 
 const time_limit = 90
 pub const level_count = 3
@@ -38,7 +39,7 @@ pub fn Trial.new(edit rng: random.Rng) -> Trial {
     wire.clues = List.filled_by(rng.below(3), _ => conditions[rng.below(conditions.size)])
   }
 
-  story = Story.random(edit rng, edit design, settings, wires)
+  story = add_random_chain(edit rng, edit design, settings, wires)
   var team = Team {
     groups: 1 + rng.below(3),
     saving: 1s * rng.below(9),

@@ -2,10 +2,10 @@
 import puzzleroom { Design, Event, Game, Happening, Object, Puzzle, PuzzlePlan, Room, Settings }
 import puzzleroom { Shortcut, State }
 import random
-import ./helpers { play, required }
+import ./helpers { play }
 import ./support/shorthand { news, time_up }
 import ./support/sketch { Sketch }
-import ./plain_director { Mix, Story, Task, Wires }
+import ./support/random_chain { Mix, Wires, add_random_chain }
 
 test "a riddle isn't skipped for a maze that another shortcut has just brought the team to" {
   var room = Sketch()
@@ -167,21 +167,6 @@ fn Crowd.on_the_side(edit rng: random.Rng) -> Crowd {
   }
 }
 
-// Adds a required puzzle that's never solved, and that makes the ones before it vital.
-fn add_door(edit design: Design, edit story: Story, follows: List<Int>) {
-  after = follows.map(at => story.tasks[at].puzzle)
-  puzzle = design.puzzle(PuzzlePlan { ..required(design.sensor("lever")), takes: 1m, after })
-  story.tasks.push(Task {
-    puzzle,
-    kind: :required,
-    takes: 1m,
-    follows,
-    needs: [],
-    gives: [],
-    removes: [],
-  })
-}
-
 // Shortcuts open and shut each other's boxes, and a review takes many of them. A box that starts
 // ajar shuts at once, which leaves its puzzle solved but keeping its objects.
 fn play_crowded_room(edit rng: random.Rng, crowd: Crowd) {
@@ -211,13 +196,21 @@ fn play_crowded_room(edit rng: random.Rng, crowd: Crowd) {
 
   // Puzzles take a few minutes each, however rare the reviews are.
   settings = crowd.settings
-  var story = Story.random(edit rng, edit design, Settings { review_every: 1m }, wires, crowd.mix)
+  var story =
+    add_random_chain(edit rng, edit design, Settings { review_every: 1m }, wires, crowd.mix)
   story.settings = settings
   follows = story.all().filter(at => {
     story.tasks[at].kind is not :bonus and crowd.door_after.draw(edit rng, are_ajar[at])
   })
 
-  add_door(edit design, edit story, follows)
+  // The door is never solved, and makes the puzzles before it vital.
+  story.add(edit design, PuzzlePlan {
+    name: "door",
+    solved_when: design.sensor("lever").at(1),
+    takes: 1m,
+    after: follows.map(at => story.tasks[at].puzzle),
+  })
+
   var game = Game.new(Room.compile(design, settings)), expected = List<Happening>()
   for at, is_ajar in are_ajar {
     if is_ajar { expected += story.solve(at) }
