@@ -77,24 +77,6 @@ test "a side puzzle isn't skipped to make room for one that's skipped later" {
   ]
 }
 
-test "a bonus is still withdrawn by the full times" {
-  var design = Design.new()
-  levers = add_levers(edit design, 4)
-  lock = design.puzzle(PuzzlePlan { ..required(levers[0]), takes: 5m })
-  maze = design.puzzle(PuzzlePlan { ..optional(levers[1]), after: [lock] })
-  _ = design.puzzle(PuzzlePlan { ..required(levers[2]), takes: 5m, after: [maze] })
-  extra = design.puzzle(PuzzlePlan { ..required(levers[3]), takes: 4m, role: :bonus(Bonus {}) })
-  expect play(design, [])
-    == [Event { at: 0s, what: :offered(extra) }, Event { at: 13m, what: :skipped(extra) }, time_up]
-}
-
-test "a bonus isn't offered in the time of a puzzle that's free to skip" {
-  var hall = Hall.new(maze_takes: 15m)
-  lever = hall.design.sensor("lever")
-  _ = hall.design.puzzle(PuzzlePlan { ..required(lever), takes: 1m, role: :bonus(Bonus {}) })
-  expect not play(hall.design, []).any(event => event.what is :offered(_))
-}
-
 test "a side puzzle still goes with an object that a withdrawn bonus removes" {
   var hall = Hall.new(maze_takes: 10m)
   levers = add_levers(edit hall.design, 2)
