@@ -1,28 +1,27 @@
 import puzzleroom { Design, Game, PuzzlePlan, Room }
-import ./helpers { lever_plan }
 import ./support/shorthand { news }
+import ./support/sketch { Sketch }
 
 test "the checklist undoes a game, in an order that works" {
-  var design = Design.new()
-  dial = design.sensor("dial", 10, rest: 3)
-  lever = design.sensor("lever")
-  safe = design.prop("safe", ["shut", "open"])
-  _ = design.prop("idle", ["off", "on"])
-  design.rule(safe, "shut", "open", [dial.at(7)])
-  door = design.latch("inner door", lever.at(1))
-  lid = design.latch("safe door", safe.is_in("open"))
-  crown = design.object("crown", "vault")
-  key = design.object("key", "safe")
-  _ = design.puzzle(PuzzlePlan {
+  var room = Sketch()
+  crown = room.object("crown")
+  key = room.object("key")
+  dial = room.design.sensor("dial", 10, rest: 3)
+  safe = room.design.prop("safe", ["shut", "open"])
+  _ = room.design.prop("idle", ["off", "on"])
+  room.design.rule(safe, "shut", "open", [dial.at(7)])
+  _ = room.design.puzzle(PuzzlePlan {
     name: "safe",
     solved_when: safe.is_in("open"),
     takes: 9m,
     gives: [key],
   })
 
-  _ = design.puzzle(PuzzlePlan { ..lever_plan(lever), gives: [crown] })
+  vault = room.add(10m, gives: [crown])
+  door = room.design.latch("inner door", room.levers[vault].at(1))
+  lid = room.design.latch("safe door", safe.is_in("open"))
 
-  var game = Game.new(Room.compile(design))
+  var game = room.start()
   game.apply(:set(dial, 7))
   game.apply(:fault(dial, :stuck(3)))
   game.apply(:emergency)

@@ -1,5 +1,5 @@
 import puzzleroom { BadCue, Cue, Design, Event, PuzzlePlan, Rehearsal, Room, Settings }
-import ./helpers { lever_plan }
+import ./support/sketch { Sketch, two_hints }
 
 test "cues are played in order of time, and ties in the order written" {
   var design = Design.new()
@@ -40,33 +40,32 @@ test "a bad cue is named by its place in the script" {
 }
 
 test "events and chores are put into words" {
-  var design = Design.new()
-  lever = design.sensor("the lever")
-  key = design.object("the key", "on its hook")
-  _ = design.puzzle(PuzzlePlan { ..lever_plan(lever), needs: [key] })
-  room = Room.compile(design)
-  rehearsal = Rehearsal.play(room, [Cue { at: 12m + 3250ms, action: :set(lever, 1) }])
+  var sketch = Sketch()
+  key = sketch.design.object("the key", "on its hook")
+  safe = sketch.add(10m, needs: [key], hints: two_hints, name: "the safe")
+  room = sketch.compile()
+  rehearsal = Rehearsal.play(room, [sketch.pull(12m + 3250ms, safe)])
   expect rehearsal.events.map(event => room.event_text(event)) == [
-    "10:00.000  hint for lever: Look up.",
-    "12:03.250  solved: lever",
+    "10:00.000  hint for the safe: Look up.",
+    "12:03.250  solved: the safe",
     "12:03.250  EXIT RELEASED: the team escaped",
   ]
 
   expect rehearsal.events[0].what is :hint(hint) and room.hint_text(hint) == "Look up."
   expect rehearsal.checklist.map(chore => room.chore_text(chore))
-    == ["put back the key (on its hook)", "set the lever to 0", "lock the exit"]
+    == ["put back the key (on its hook)", "set the safe's lever to 0", "lock the exit"]
 }
 
 test "a game that goes wrong is put into words too" {
-  var design = Design.new()
-  button = design.sensor("the button")
-  relay = design.prop("the relay", ["off", "on"])
-  design.rule(relay, "off", "on", [button.at(1)])
-  design.rule(relay, "on", "off", [])
-  _ = design.latch("the hatch", button.at(0))
-  key = design.object("the key", "in the hatch")
-  _ = design.puzzle(PuzzlePlan { ..lever_plan(design.sensor("the lever")), gives: [key] })
-  room = Room.compile(design, Settings { max_scans: 3 })
+  var sketch = Sketch { settings: Settings { max_scans: 3 } }
+  button = sketch.design.sensor("the button")
+  relay = sketch.design.prop("the relay", ["off", "on"])
+  sketch.design.rule(relay, "off", "on", [button.at(1)])
+  sketch.design.rule(relay, "on", "off", [])
+  _ = sketch.design.latch("the hatch", button.at(0))
+  key = sketch.design.object("the key", "in the hatch")
+  _ = sketch.add(10m, gives: [key])
+  room = sketch.compile()
   rehearsal = Rehearsal.play(room, [
     Cue { at: 1s, action: :fault(button, :stuck(1)) },
     Cue { at: 2s, action: :emergency },

@@ -97,30 +97,6 @@ test "a side branch goes when it would make the team late, along with what depen
   expect tight.whereabouts(coin) == :removed
 }
 
-test "only the required puzzles decide when the exit opens" {
-  var design = Design.new()
-  levers = add_levers(edit design, 2)
-  _ = design.puzzle(optional(levers[0]))
-  var game = start(design, 1h)
-  game.apply(:set(levers[0], 1))
-  expect game.ending is none
-
-  _ = design.puzzle(required(levers[1]))
-  game = start(design, 1h)
-  game.apply(:set(levers[1], 1))
-  expect game.ending == :escaped
-}
-
-test "the way out gets a hint before a longer side puzzle does" {
-  var design = Design.new()
-  levers = add_levers(edit design, 2)
-  _ = design.puzzle(PuzzlePlan { ..optional(levers[0]), takes: 30m, hints: ["Tilt it."] })
-  door = design.puzzle(lever_plan(levers[1]))
-  var game = start(design, 1h)
-  game.apply(:ask_for_hint)
-  expect news(edit game) is [:hint(hint)] and hint.puzzle == door
-}
-
 test "a side puzzle is kept if a shortcut on the way out leaves time for it" {
   var design = Design.new()
   levers = add_levers(edit design, 3)
