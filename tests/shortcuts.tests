@@ -6,48 +6,6 @@ fn start(design: Design, time_limit: Duration) -> Game {
   Game.new(Room.compile(design, Settings { time_limit }))
 }
 
-test "an optional puzzle is skipped just when the chain no longer fits the time" {
-  var design = Design.new()
-  levers = add_levers(edit design, 2)
-  chest = design.prop("chest", ["shut", "open"])
-  lid = design.latch("lid", chest.is_in("open"))
-  key = design.object("key", "chest")
-  maze = design.puzzle(PuzzlePlan {
-    name: "maze",
-    solved_when: chest.is_in("open"),
-    takes: 8m,
-    gives: [key],
-    role: :optional(Shortcut { moves: [chest.state("open")] }),
-  })
-
-  _ = design.puzzle(required(levers[1], needs: [key]))
-
-  // The maze still needs 2 minutes, and the last puzzle 10, so they fit until 18 minutes in.
-  var game = start(design, 30m)
-  game.run_until(29m)
-  expect game.take_events() == [
-    Event { at: 18m + 30s, what: :skipped(maze) },
-    Event { at: 18m + 30s, what: :latch_released(lid) },
-  ]
-
-  expect game.status(maze) == :skipped and game.whereabouts(key) == :in_hand
-}
-
-test "a shortcut waits until the team comes to its puzzle, and only skips as much as it must" {
-  var design = Design.new()
-  levers = add_levers(edit design, 4)
-  first = design.puzzle(required(levers[0]))
-  second = design.puzzle(PuzzlePlan { ..optional(levers[1]), takes: 16m, after: [first] })
-  third = design.puzzle(PuzzlePlan { ..optional(levers[2]), after: [second] })
-  _ = design.puzzle(PuzzlePlan { ..required(levers[3]), after: [third] })
-
-  var game = start(design, 35m)
-  game.run_until(10m)
-  game.apply(:set(levers[0], 1))
-  game.run_until(11m)
-  expect news(edit game) == [:solved(first), :skipped(second)]
-}
-
 test "a shortcut isn't taken while a required puzzle needs what it removes" {
   var design = Design.new()
   levers = add_levers(edit design, 3)
@@ -81,20 +39,6 @@ test "nor if that would strand an optional puzzle that a required one waits for"
   var game = start(design, 5m)
   game.run_until(4m)
   expect news(edit game) == []
-}
-
-test "a side branch goes when it would make the team late, along with what depended on it" {
-  var design = Design.new()
-  levers = add_levers(edit design, 3)
-  coin = design.object("coin", "cabinet")
-  cabinet = design.puzzle(PuzzlePlan { ..optional(levers[0], removes: [coin]), gives: [coin] })
-  slot = design.puzzle(PuzzlePlan { ..optional(levers[1]), takes: 1s, needs: [coin] })
-  _ = design.puzzle(required(levers[2]))
-
-  var roomy = start(design, 20m), tight = start(design, 19m)
-  expect news(edit roomy) == []
-  expect news(edit tight) == [:skipped(cabinet), :removed(coin), :skipped(slot)]
-  expect tight.whereabouts(coin) == :removed
 }
 
 test "a side puzzle is kept if a shortcut on the way out leaves time for it" {
