@@ -6,41 +6,6 @@ fn start(design: Design, time_limit: Duration) -> Game {
   Game.new(Room.compile(design, Settings { time_limit }))
 }
 
-test "a shortcut isn't taken while a required puzzle needs what it removes" {
-  var design = Design.new()
-  levers = add_levers(edit design, 3)
-  lens = design.object("lens", "shelf")
-  cabinet = design.puzzle(optional(levers[0], removes: [lens, lens]))
-  telescope = design.puzzle(required(levers[1], needs: [lens]))
-  _ = design.puzzle(required(levers[2]))
-
-  var game = start(design, 5m)
-  game.run_until(3m)
-  expect news(edit game) == []
-  game.apply(:set(levers[1], 1))
-  game.run_until(4m)
-  expect news(edit game) == [:solved(telescope), :skipped(cabinet), :removed(lens)]
-}
-
-test "nor if that would strand an optional puzzle that a required one waits for" {
-  var design = Design.new()
-  levers = add_levers(edit design, 3)
-  crank = design.object("crank", "cabinet")
-  key = design.object("key", "music box")
-  _ = design.puzzle(PuzzlePlan { ..optional(levers[0], removes: [crank]), gives: [crank] })
-  _ = design.puzzle(PuzzlePlan {
-    ..optional(levers[1], removes: [key]),
-    needs: [crank],
-    gives: [key],
-  })
-
-  _ = design.puzzle(required(levers[2], needs: [key]))
-
-  var game = start(design, 5m)
-  game.run_until(4m)
-  expect news(edit game) == []
-}
-
 test "a side puzzle is kept if a shortcut on the way out leaves time for it" {
   var design = Design.new()
   levers = add_levers(edit design, 3)

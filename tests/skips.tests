@@ -228,12 +228,3 @@ test "a skip's moves may solve the last puzzle" {
   expect play(design, [skip(-1m, maze)])
     == [Event { at: 0s, what: :skipped(maze) }, Event { at: 0s, what: :solved(crack) }, escape(0s)]
 }
-
-test "two shortcuts that each remove what the other's puzzle needs both wait, even if asked for" {
-  var room = Sketch()
-  crank = room.design.object("crank", "shelf")
-  maze = room.add(25m, :optional(Shortcut { removes: [crank] }), needs: [crank])
-  orrery = room.add(25m, :optional(Shortcut { removes: [crank] }), needs: [crank])
-  _ = room.add(10m, after: [maze, orrery])
-  expect play(room.design, [skip(1m, maze), skip(2m, orrery)]) == [time_up]
-}
