@@ -1,15 +1,15 @@
-import puzzleroom { BadTeam, Cue, Design, FaultSurvey, Finding, Outcome, Playthrough, PuzzlePlan }
-import puzzleroom { Room, Settings, Team }
+// Which stuck sensors a survey finds, and how it words them.
+import puzzleroom { BadTeam, Cue, FaultSurvey, Finding, Outcome, Playthrough, PuzzlePlan, Team }
 import random
-import ./helpers { ChartRoom, required, solves_in }
 import ./plain_team { Trial, level_count }
+import ./support/chart_room { ChartRoom }
+import ./support/sketch { Sketch }
 
-fn compile(design: Design) -> Room { Room.compile(design, Settings { time_limit: 30m }) }
+fn survey_of(room: Sketch) -> FaultSurvey { FaultSurvey.run(room.compile(), room.team) }
 
-fn lines(design: Design, team: Team) -> List<Text> {
-  room = compile(design)
-  survey = FaultSurvey.run(room, team)
-  survey.findings.map(finding => room.finding_text(finding))
+fn lines(room: Sketch) -> List<Text> {
+  compiled = room.compile()
+  survey_of(room).findings.map(finding => compiled.finding_text(finding))
 }
 
 fn escape_at(time: Duration) -> Outcome {
@@ -17,68 +17,69 @@ fn escape_at(time: Duration) -> Outcome {
 }
 
 test "the survey lists the faults that change the outcome, and not the spare switch" {
-  room = ChartRoom.new()
-  stranded = Outcome { ending: :time_up, ended_at: 30m, unsolved: [room.chart] }
-  survey = FaultSurvey.run(compile(room.design), room.team)
+  ChartRoom { room, torch, chart } = ChartRoom()
+  lever = room.levers[chart]
+  stranded = Outcome { ending: :time_up, ended_at: 30m, unsolved: [chart] }
+  survey = survey_of(room)
   expect survey.no_fault == escape_at(5m + 45s)
   expect survey.findings == [
-    Finding { sensor: room.torch, low: 0, high: 1, outcome: stranded },
-    Finding { sensor: room.torch, low: 2, high: 3, outcome: escape_at(5m) },
-    Finding { sensor: room.switch, low: 0, high: 0, outcome: stranded },
-    Finding { sensor: room.switch, low: 1, high: 1, outcome: escape_at(0s) },
+    Finding { sensor: torch, low: 0, high: 1, outcome: stranded },
+    Finding { sensor: torch, low: 2, high: 3, outcome: escape_at(5m) },
+    Finding { sensor: lever, low: 0, high: 0, outcome: stranded },
+    Finding { sensor: lever, low: 1, high: 1, outcome: escape_at(0s) },
   ]
 
-  expect lines(room.design, room.team) == [
+  expect lines(room) == [
     "the torch stuck at 0 to 1: time is up at 30:00.000, with the chart unsolved",
     "the torch stuck at 2 to 3: the team escaped at 05:00.000",
-    "the chart's switch stuck at 0: time is up at 30:00.000, with the chart unsolved",
-    "the chart's switch stuck at 1: the team escaped at 00:00.000",
+    "the chart's lever stuck at 0: time is up at 30:00.000, with the chart unsolved",
+    "the chart's lever stuck at 1: the team escaped at 00:00.000",
   ]
 }
 
 test "a harmless level parts two entries, and the last of 256 levels is tried" {
-  var design = Design.new(), team = Team {}
-  dial = design.sensor("the dial", levels: 256)
-  lever = design.sensor("the lever", levels: 1)
-  safe = design.puzzle(PuzzlePlan { ..required(dial), name: "the safe" })
-  door = design.puzzle(PuzzlePlan { ..required(lever), solved_when: lever.at(0), name: "the door" })
-  team.steps[safe] = solves_in(0s, dial)
-  team.steps[door] = []
-  expect lines(design, team) == [
+  var room = Sketch()
+  dial = room.design.sensor("the dial", levels: 256)
+  peg = room.design.sensor("the peg", levels: 1)
+  safe = room.design.puzzle(PuzzlePlan { name: "the safe", solved_when: dial.at(1), takes: 10m })
+  door = room.design.puzzle(PuzzlePlan { name: "the door", solved_when: peg.at(0), takes: 10m })
+  room.team.steps[safe] = [:think(0s), :set(dial, 1)]
+  room.team.steps[door] = []
+  expect lines(room) == [
     "the dial stuck at 0: time is up at 30:00.000, with the safe unsolved",
     "the dial stuck at 2 to 255: time is up at 30:00.000, with the safe unsolved",
   ]
 }
 
 test "an outcome may differ only in its unsolved puzzles, and a fault may trip the watchdog" {
-  var design = Design.new()
-  for name in ["the safe", "the chest", "the door"] {
-    _ = design.puzzle(PuzzlePlan { ..required(design.sensor("{name}'s switch")), name })
-  }
+  var room = Sketch()
+  for name in ["the safe", "the chest", "the door"] { _ = room.add(10m, name: name) }
 
-  button = design.sensor("the button")
-  relay = design.prop("the relay", ["off", "on"])
-  design.rule(relay, "off", "on", [button.at(1)])
-  design.rule(relay, "on", "off", [])
-  expect lines(design, Team {}) == [
-    "the safe's switch stuck at 1: time is up at 30:00.000, with the chest and the door unsolved",
-    "the chest's switch stuck at 1: time is up at 30:00.000, with the safe and the door unsolved",
-    "the door's switch stuck at 1: time is up at 30:00.000, with the safe and the chest unsolved",
+  // This team solves nothing.
+  room.team = Team {}
+  button = room.design.sensor("the button")
+  relay = room.design.prop("the relay", ["off", "on"])
+  room.design.rule(relay, "off", "on", [button.at(1)])
+  room.design.rule(relay, "on", "off", [])
+  expect lines(room) == [
+    "the safe's lever stuck at 1: time is up at 30:00.000, with the chest and the door unsolved",
+    "the chest's lever stuck at 1: time is up at 30:00.000, with the safe and the door unsolved",
+    "the door's lever stuck at 1: time is up at 30:00.000, with the safe and the chest unsolved",
     "the button stuck at 1: the relay never settles at 00:00.000, with the safe, the chest and the door unsolved",
   ]
 }
 
 test "props see a sensor at rest before its fault" {
-  var design = Design.new(), team = Team {}
-  plate = design.sensor("the plate", rest: 1)
-  trap = design.prop("the trap", ["idle", "armed", "open"])
-  design.rule(trap, "idle", "armed", [plate.at(1)])
-  design.rule(trap, "armed", "open", [plate.at(0)])
+  var room = Sketch()
+  plate = room.design.sensor("the plate", rest: 1)
+  trap = room.design.prop("the trap", ["idle", "armed", "open"])
+  room.design.rule(trap, "idle", "armed", [plate.at(1)])
+  room.design.rule(trap, "armed", "open", [plate.at(0)])
   puzzle =
-    design.puzzle(PuzzlePlan { name: "the trap", solved_when: trap.is_in("open"), takes: 5m })
-  team.steps[puzzle] = [:think(5m), :set(plate, 0)]
+    room.design.puzzle(PuzzlePlan { name: "the trap", solved_when: trap.is_in("open"), takes: 5m })
+  room.team.steps[puzzle] = [:think(5m), :set(plate, 0)]
   stranded = Outcome { ending: :time_up, ended_at: 30m, unsolved: [puzzle] }
-  survey = FaultSurvey.run(compile(design), team)
+  survey = survey_of(room)
   expect survey.no_fault == escape_at(5m)
   expect survey.findings == [
     Finding { sensor: plate, low: 0, high: 0, outcome: escape_at(0s) },
@@ -87,7 +88,7 @@ test "props see a sensor at rest before its fault" {
 }
 
 test "a survey refuses a bad team, even in a room with no sensors" {
-  expect FaultSurvey.run(compile(Design.new()), Team { groups: 0 }) fails BadTeam.no_groups
+  expect FaultSurvey.run(Sketch().compile(), Team { groups: 0 }) fails BadTeam.no_groups
 }
 
 fn outcome_of(trial: Trial, script: [Cue]) -> Outcome {

@@ -1,53 +1,46 @@
-import puzzleroom { BadCue, BadTeam, Bonus, Cue, Design, Event, Puzzle, PuzzlePlan, Sensor, Team }
-import ./helpers { ChartRoom, add_levers, optional, play_team, pull, required, solves_in }
-import ./support/shorthand { escape, time_up }
-import ./support/sketch { Sketch }
+// Which puzzles a team's groups take, when their steps end, and which teams are refused.
+import puzzleroom { BadCue, BadTeam, Cue, Event, Puzzle, PuzzlePlan, Team }
+import ./support/chart_room { ChartRoom }
+import ./support/shorthand { escape, offered, request, set, skipped, solved, time_up }
+import ./support/sketch { Sketch, bonus, optional }
 
 // A 5-minute lock gives a key, and a 10-minute door needs it. The team has two groups.
-type Cell { design: Design, levers: List<Sensor>, lock: Puzzle, door: Puzzle, team: Team }
+type Cell { room: Sketch, lock: Puzzle, door: Puzzle }
 
 fn Cell.new() -> Cell {
-  var design = Design.new(), team = Team { groups: 2 }
-  levers = add_levers(edit design, 2)
-  key = design.object("key", "lock")
-  lock = design.puzzle(PuzzlePlan { ..required(levers[0]), name: "lock", takes: 5m, gives: [key] })
-  door = design.puzzle(PuzzlePlan { ..required(levers[1], needs: [key]), name: "door" })
-  team.steps[lock] = solves_in(4m, levers[0])
-  team.steps[door] = solves_in(6m, levers[1])
-  Cell { design, levers, lock, door, team }
+  var room = Sketch()
+  key = room.object("key")
+  lock = room.add(5m, gives: [key], name: "the lock")
+  door = room.add(10m, needs: [key], name: "the door")
+  room.team.groups = 2
+  room.solve_in(4m, lock)
+  room.solve_in(6m, door)
+  Cell { room, lock, door }
 }
 
 test "a second group can't start on the door until the team has the key" {
-  cell = Cell.new()
-  played = play_team(cell.design, cell.team)
-  expect played.rehearsal.events == [
-    Event { at: 4m, what: :solved(cell.lock) },
-    Event { at: 10m, what: :solved(cell.door) },
-    escape(10m),
-  ]
-  expect played.script == [pull(4m, cell.levers[0]), pull(10m, cell.levers[1])]
+  Cell { room, lock, door } = Cell()
+  played = room.play_team()
+  expect played.rehearsal.events == [solved(4m, lock), solved(10m, door), escape(10m)]
+  expect played.script == [room.pull(4m, lock), room.pull(10m, door)]
   expect played.unsolved == []
 }
 
 test "a cue goes before the team, which does nothing once the game has ended" {
-  cell = Cell.new()
+  Cell { room, lock, door } = Cell()
   script = [Cue { at: 4m, action: :emergency }]
-  played = play_team(cell.design, cell.team, script)
+  played = room.play_team(script)
   expect played.rehearsal.events == [Event { at: 4m, what: :exit_released(:emergency) }]
-  expect played.unsolved == [cell.lock, cell.door] and played.script == script
+  expect played.unsolved == [lock, door] and played.script == script
 }
 
-test "a team that has set a frozen switch is held up until it's repaired" {
-  cell = Cell.new()
-  freeze = Cue { at: 1m, action: :fault(cell.levers[0], :frozen) }
-  repair = Cue { at: 9m, action: :repair(cell.levers[0]) }
-  played = play_team(cell.design, cell.team, [repair, freeze])
-  expect played.rehearsal.events == [
-    Event { at: 9m, what: :solved(cell.lock) },
-    Event { at: 15m, what: :solved(cell.door) },
-    escape(15m),
-  ]
-  expect played.script == [freeze, pull(4m, cell.levers[0]), repair, pull(15m, cell.levers[1])]
+test "a team that has pulled a frozen lever is held up until it's repaired" {
+  Cell { room, lock, door } = Cell()
+  freeze = Cue { at: 1m, action: :fault(room.levers[lock], :frozen) }
+  repair = Cue { at: 9m, action: :repair(room.levers[lock]) }
+  played = room.play_team([repair, freeze])
+  expect played.rehearsal.events == [solved(9m, lock), solved(15m, door), escape(15m)]
+  expect played.script == [freeze, room.pull(4m, lock), repair, room.pull(15m, door)]
 }
 
 test "a team never goes back to a puzzle that a glitch solved" {
@@ -63,118 +56,117 @@ test "a team never goes back to a puzzle that a glitch solved" {
     after: [plate],
   })
 
-  room.team.steps[door] = solves_in(5m, switch)
-  glitch: List<Cue> = [
-    Cue { at: 1m + 10s, action: :fault(room.levers[plate], :stuck(1)) },
-    Cue { at: 1m + 20s, action: :repair(room.levers[plate]) },
-  ]
-
-  played = play_team(room.design, room.team, glitch)
-  expect played.rehearsal.events == [Event { at: 1m + 10s, what: :solved(plate) }, time_up]
-  expect played.script == glitch + [pull(6m + 10s, switch)] and played.unsolved == [door]
+  room.team.steps[door] = [:think(5m), :set(switch, 1)]
+  glitch = room.glitch(1m + 10s, plate, lasts: 10s)
+  played = room.play_team(glitch)
+  expect played.rehearsal.events == [solved(1m + 10s, plate), time_up]
+  expect played.script == glitch + [set(6m + 10s, switch, 1)] and played.unsolved == [door]
 }
 
-test "a puzzle that's skipped as its thinking ends never has its switch moved" {
-  var design = Design.new(), team = Team {}
-  levers = add_levers(edit design, 2)
-  maze = design.puzzle(PuzzlePlan { ..optional(levers[0]), takes: 15m })
-  door = design.puzzle(PuzzlePlan { ..required(levers[1]), after: [maze] })
-  team.steps[maze] = solves_in(16m + 30s, levers[0])
-  team.steps[door] = solves_in(8m, levers[1])
-  played = play_team(design, team)
-  expect played.rehearsal.events[0] == Event { at: 16m + 30s, what: :skipped(maze) }
+test "a puzzle that's skipped as its thinking ends never has its lever pulled" {
+  var room = Sketch()
+  maze = room.add(15m, optional())
+  door = room.add(10m, after: [maze])
+  room.solve_in(16m + 30s, maze)
+  room.solve_in(8m, door)
+  played = room.play_team()
+  expect played.rehearsal.events[0] == skipped(16m + 30s, maze)
   expect played.rehearsal.events.last() == escape(24m + 30s)
-  expect played.script == [pull(24m + 30s, levers[1])]
+  expect played.script == [room.pull(24m + 30s, door)]
 }
 
 test "a bonus is only tried once it's offered, and by a group that's free" {
-  var design = Design.new(), team = Team { groups: each(1, 2, Int.max_value()) }
-  levers = add_levers(edit design, 3)
-  lock = design.puzzle(PuzzlePlan { ..required(levers[0]), takes: 15m })
-  door = design.puzzle(PuzzlePlan { ..required(levers[1]), takes: 5m, after: [lock] })
-  extra = design.puzzle(PuzzlePlan { ..required(levers[2]), takes: 8m, role: :bonus(Bonus {}) })
-  team.steps[lock] = solves_in(4m, levers[0])
-  team.steps[door] = solves_in(6m, levers[1])
-  team.steps[extra] = solves_in(2m, levers[2])
-  played = play_team(design, team)
+  var room = Sketch()
+  lock = room.add(15m)
+  door = room.add(5m, after: [lock])
+  extra = room.add(8m, bonus())
+  room.team.groups = each(1, 2, Int.max_value())
+  room.solve_in(4m, lock)
+  room.solve_in(6m, door)
+  room.solve_in(2m, extra)
+  played = room.play_team()
   events = played.rehearsal.events
-  expect events[..2]
-    == [Event { at: 4m, what: :solved(lock) }, Event { at: 4m + 30s, what: :offered(extra) }]
+  expect events[..2] == [solved(4m, lock), offered(4m + 30s, extra)]
   expect events.last() == escape(10m) and played.unsolved == []
-  expect events.has(Event { at: 6m + 30s, what: :solved(extra) }) == (team.groups > 1)
-  expect played.script.any(cue => cue.action == :set(levers[2], 1)) == (team.groups > 1)
+  expect events.has(solved(6m + 30s, extra)) == (room.team.groups > 1)
+  expect played.script.any(cue => cue.action == :set(room.levers[extra], 1))
+    == (room.team.groups > 1)
 }
 
 test "a look lasts until the clue shows, between two reviews" {
-  room = ChartRoom.new()
-  played = play_team(room.design, room.team)
+  ChartRoom { room, torch, chart } = ChartRoom()
+  played = room.play_team()
   expect played.rehearsal.events.last() == escape(5m + 45s)
-  expect played.script == [Cue { at: 2m, action: :set(room.torch, 3) }, pull(5m + 45s, room.switch)]
+  expect played.script == [set(2m, torch, 3), room.pull(5m + 45s, chart)]
 }
 
 test "a look needs every clue at once, and misses one that a cue hides in the same instant" {
-  var design = Design.new(), team = Team {}
-  [switch, left, right] = add_levers(edit design, 3) else panic("there are three")
-  chart = design.puzzle(PuzzlePlan { ..required(switch), clues: [left.at(1), right.at(1)] })
-  team.steps[chart] = [:look, :look, :set(switch, 1)]
-  script = [pull(1m, left), pull(2m, right), Cue { at: 2m, action: :set(left, 0) }, pull(3m, left)]
-  expect play_team(design, team, script).script == script[..] + [pull(3m, switch)]
+  var room = Sketch()
+  left = room.design.sensor("left")
+  right = room.design.sensor("right")
+  chart = room.add(10m, clues: [left.at(1), right.at(1)])
+  room.team.steps[chart] = [:look, :look, :set(room.levers[chart], 1)]
+  script = [set(1m, left, 1), set(2m, right, 1), set(2m, left, 0), set(3m, left, 1)]
+  expect room.play_team(script).script == script[..] + [room.pull(3m, chart)]
 }
 
 test "the earliest-added puzzle's step goes first, and the room reacts before the next" {
-  var design = Design.new(), team = Team { groups: 2 }
-  levers = add_levers(edit design, 4)
-  lock = design.puzzle(required(levers[0]))
-  door = design.puzzle(PuzzlePlan { ..required(levers[1]), after: [lock] })
-  safe = design.puzzle(required(levers[2]))
-  team.steps[safe] = solves_in(1m, levers[2])
-  team.steps[door] = [:look, :set(levers[1], 1)]
-  team.steps[lock] = solves_in(1m, levers[0]) + [:set(levers[3], 1)]
-  expect play_team(design, team).script == levers[..3].map(lever => pull(1m, lever))
+  var room = Sketch()
+  lock = room.add(10m)
+  door = room.add(10m, after: [lock])
+  safe = room.add(10m)
+  spare = room.design.sensor("the spare switch")
+
+  // The team lists its puzzles backward, which mustn't matter.
+  room.team = Team { groups: 2 }
+  room.solve_in(1m, safe)
+  room.team.steps[door] = [:look, :set(room.levers[door], 1)]
+  room.team.steps[lock] = [:think(1m), :set(room.levers[lock], 1), :set(spare, 1)]
+  expect room.play_team().script == [lock, door, safe].map(puzzle => room.pull(1m, puzzle))
 }
 
 test "a bad step is refused, even if it's never reached" {
-  var cell = Cell.new()
+  var cell = Cell()
   script: List<Cue> = each([], [Cue { at: 4m, action: :emergency }])
-  cell.team.steps[cell.door] = [:think(6m), :set(cell.levers[1], 2)]
-  expect play_team(cell.design, cell.team, script) fails BadTeam.bad_step(
-    "door",
+  cell.room.team.steps[cell.door] = [:think(6m), :set(cell.room.levers[cell.door], 2)]
+  expect cell.room.play_team(script) fails BadTeam.bad_step(
+    "the door",
     1,
-    :no_such_level("lever"),
+    :no_such_level("the door's lever"),
   )
 }
 
 fn Cell.refusal(self, team: Team) -> Text {
-  _ = play_team(@design, team) catch e { return "{e}" }
+  _ = Sketch { ..@room, team }.play_team() catch e { return "{e}" }
   "accepted"
 }
 
 test "a team's refusal gives the reason" {
-  var cell = Cell.new(), other = copy cell.design
-  foreign = add_levers(edit other, 2)
-  stray = other.puzzle(required(foreign[0]))
+  var cell = Cell(), other = copy cell.room, team = copy cell.room.team
+  strays = [other.add(10m), other.add(10m)]
+  foreign = strays.map(stray => other.levers[stray])
 
   // The first foreign sensor now has the place of a prop, and the second has no place.
-  _ = cell.design.prop("box", ["shut", "open"])
+  _ = cell.room.design.prop("box", ["shut", "open"])
   expect cell.refusal(Team { groups: each(0, -1) }) == "a team needs at least one group"
   expect cell.refusal(Team { saving: -1us }) == "a team's saving can't be negative"
   expect cell.refusal(Team { patience: each(0s, -1us) })
     == "a team's patience has to be more than zero"
-  expect cell.refusal(Team { steps: Map.of_pairs([(stray, [])]) })
+  expect cell.refusal(Team { steps: Map.of_pairs([(strays[0], [])]) })
     == "a team has steps for a puzzle from another design"
 
-  cell.team.steps[cell.lock] = [:wait(0s), each(:think(-1us), :wait(-1us))]
-  expect cell.refusal(cell.team) == "step 1 for lock: its time is negative"
-  cell.team.steps[cell.lock] = [:set(foreign[each(0, 1)], 0)]
-  expect cell.refusal(cell.team) == "step 0 for lock: its sensor is from another design"
-  cell.team.steps[cell.lock] = [:set(cell.levers[0], 2)]
-  expect cell.refusal(cell.team) == "step 0 for lock: it gives lever a level that it doesn't have"
+  team.steps[cell.lock] = [:wait(0s), each(:think(-1us), :wait(-1us))]
+  expect cell.refusal(team) == "step 1 for the lock: its time is negative"
+  team.steps[cell.lock] = [:set(foreign[each(0, 1)], 0)]
+  expect cell.refusal(team) == "step 0 for the lock: its sensor is from another design"
+  team.steps[cell.lock] = [:set(cell.room.levers[cell.lock], 2)]
+  expect cell.refusal(team)
+    == "step 0 for the lock: it gives the lock's lever a level that it doesn't have"
 }
 
 test "a bad cue is named by its place in my script, and not among the team's moves" {
-  cell = Cell.new()
-  script = [Cue { at: 20m, action: :set(cell.levers[0], 2) }, Cue { at: 5m, action: :ask_for_hint }]
-  expect play_team(cell.design, cell.team, script) fails BadCue {
+  Cell { room, lock, .. } = Cell()
+  expect room.play_team([set(20m, room.levers[lock], 2), request(5m)]) fails BadCue {
     cue: 0,
     problem: :no_such_level(_),
   }
