@@ -5,6 +5,7 @@ import random
 import ./support/harm { watch_for_harm }
 import ./support/plain_director { Story }
 import ./support/random_chain { Wires, add_random_chain }
+import ./support/random_room { Pair, Shape }
 import ./support/shorthand { news }
 
 // Checks that the game has just made these decisions, and that they did no harm.
@@ -90,4 +91,14 @@ test "the director does no harm, and agrees with a plain one" (seed: u32) {
 
 test "a game master's skips do no harm, and agree with the plain director's" (seed: u32) {
   for round in 0..20 { play(Int(seed) * 20 + round, has_skips: true) }
+}
+
+test "the props and the director act on each other as the plain ones do" (seed: u32) {
+  has_skips = each(false, true)
+  for round in 0..10 {
+    var pair = Pair.new(Int(seed) * 10 + round, Shape { parts: 20, values: 8, puzzles: 8 })
+    checklist = pair.play(has_skips: has_skips).checklist()
+    story = pair.model.story
+    expect story.objects.all(object => checklist.has(story.chore_for(object)))
+  }
 }

@@ -1,8 +1,8 @@
 // Which stuck sensors a survey finds, and how it words them.
 import puzzleroom { BadTeam, Cue, FaultSurvey, Finding, Outcome, Playthrough, PuzzlePlan, Team }
 import random
-import ./plain_team { Trial, level_count }
 import ./support/chart_room { ChartRoom }
+import ./support/random_team { Trial, level_count }
 import ./support/sketch { Sketch }
 
 fn survey_of(room: Sketch) -> FaultSurvey { FaultSurvey.run(room.compile(), room.team) }
@@ -37,7 +37,7 @@ test "the survey lists the faults that change the outcome, and not the spare swi
   ]
 }
 
-test "a harmless level parts two entries, and the last of 256 levels is tried" {
+test "a harmless level parts two findings, and the last of 256 levels is tried" {
   var room = Sketch()
   dial = room.design.sensor("the dial", levels: 256)
   peg = room.design.sensor("the peg", levels: 1)
@@ -100,7 +100,7 @@ fn outcome_of(trial: Trial, script: [Cue]) -> Outcome {
   }
 }
 
-test "the entries spell out just the faults that matter, in order, and none could be joined" (
+test "a survey's findings spell out just the faults that matter, in order, and none could be joined" (
   seed: u32,
 ) {
   var rng = random.new(seed), expected = List<Finding>(), spelled_out = List<Finding>()

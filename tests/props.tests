@@ -1,4 +1,5 @@
 import puzzleroom { Design, Game, Room, Settings }
+import ./support/random_room { Pair, Shape }
 import ./support/shorthand { news }
 
 test "lamps and latches follow their conditions, and a sound plays as its condition begins" {
@@ -61,4 +62,14 @@ test "settings have to be positive" {
   expect Room.compile(design, Settings { bonus_margin: 0s }) fails :not_positive("bonus_margin")
   expect Room.compile(design, Settings { max_table_bytes: 0 }) fails :not_positive(_)
   expect Room.compile(design, Settings { max_scans: 0 }) fails :not_positive("max_scans")
+}
+
+test "packed props do just what their rules say" (seed: u32) {
+  var pair = Pair.new(seed)
+  _ = pair.play()
+}
+
+test "many props, of up to 256 values each, do just what their rules say" (seed: u32) {
+  var pair = Pair.new(seed, Shape { parts: 150, values: 256, puzzles: 0 })
+  _ = pair.play()
 }

@@ -56,7 +56,7 @@ test "events and chores are put into words" {
     == ["put back the key (on its hook)", "set the safe's lever to 0", "lock the exit"]
 }
 
-test "a game that goes wrong is put into words too" {
+test "a game that goes wrong is put into words" {
   var sketch = Sketch { settings: Settings { max_scans: 3 } }
   button = sketch.design.sensor("the button")
   relay = sketch.design.prop("the relay", ["off", "on"])

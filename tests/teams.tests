@@ -1,6 +1,9 @@
 // Which puzzles a team's groups take, when their steps end, and which teams are refused.
-import puzzleroom { BadCue, BadTeam, Cue, Event, Puzzle, PuzzlePlan, Team }
+import puzzleroom { BadCue, BadTeam, Cue, Event, Playthrough, Puzzle, PuzzlePlan, Rehearsal, Team }
+import random
 import ./support/chart_room { ChartRoom }
+import ./support/plain_team { PlainTeam }
+import ./support/random_team { Trial, any_cue, any_skips }
 import ./support/shorthand { escape, offered, request, set, skipped, solved, time_up }
 import ./support/sketch { Sketch, bonus, optional }
 
@@ -169,5 +172,26 @@ test "a bad cue is named by its place in my script, and not among the team's mov
   expect room.play_team([set(20m, room.levers[lock], 2), request(5m)]) fails BadCue {
     cue: 0,
     problem: :no_such_level(_),
+  }
+}
+
+test "a team plays as a plain one does, and its script plays the same without it" (seed: u32) {
+  has_skips = each(false, true)
+  for round in 0..10 {
+    var rng = random.new(Int(seed) * 10 + round)
+    trial = Trial.new(edit rng)
+    var script = List.filled_by(rng.below(8), _ => any_cue(edit rng, trial.sensors))
+    if has_skips { script += any_skips(edit rng, trial.story) }
+    played = Playthrough.play(trial.room, trial.team, script)
+    plain = PlainTeam.play(trial, script)
+    expect played.script == plain.script
+    expect played.rehearsal.events == plain.game.events
+    expect played.rehearsal.checklist == plain.game.checklist()
+    expect played.unsolved
+      == trial.story.tasks
+        .filter(task => task.kind is :required and not plain.has_heard(:solved(task.puzzle)))
+        .map(task => task.puzzle)
+
+    expect Rehearsal.play(trial.room, played.script) == played.rehearsal
   }
 }

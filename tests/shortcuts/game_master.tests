@@ -1,5 +1,7 @@
 // The game master skips a puzzle by name.
 import puzzleroom { Cue, Event, Latch, Object, Playthrough, Puzzle, Rehearsal }
+import random
+import ../support/random_team { Trial, any_cue, any_skips }
 import ../support/shorthand {
   escape, hint, offered, removed, request, skip, skipped, solved, time_up,
 }
@@ -171,4 +173,21 @@ test "a skip's moves may solve the last puzzle" {
   vault = room.add_cabinet(5m)
   maze = room.add(10m, optional(moves: [vault.open]))
   expect room.play([skip(-1m, maze)]) == [skipped(0s, maze), solved(0s, vault.puzzle), escape(0s)]
+}
+
+test "a team's game is the same without a skip that isn't taken" (seed: u32) {
+  var rng = random.new(seed)
+  trial = Trial.new(edit rng)
+  cues = List.filled_by(rng.below(8), _ => any_cue(edit rng, trial.sensors))
+  script = cues + any_skips(edit rng, trial.story)
+  played = Playthrough.play(trial.room, trial.team, script)
+  for place, cue in script {
+    :skip(puzzle) = cue.action else continue
+    if played.rehearsal.events.has(skipped(max(cue.at, 0s), puzzle)) { continue }
+
+    without = Playthrough.play(trial.room, trial.team, script[..place] + script[place + 1..])
+    expect without.rehearsal == played.rehearsal
+    expect without.script.filter(other => other != cue)
+      == played.script.filter(other => other != cue)
+  }
 }
