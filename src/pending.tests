@@ -5,7 +5,7 @@ const spots: [u32] = [0, 1, 63, 64, 65, 4031, 4032, 4095, 4096, 4097, 8191]
 
 type Step = add(u8) | take_from(u8) | take_from_end
 
-test "it agrees with a plain list" (steps: List<Step>) {
+test "the set of pending props agrees with a plain list" (steps: List<Step>) {
   var pending = Pending.new(size), model = List<u32>()
   for step in steps {
     match step {

@@ -1,6 +1,6 @@
 import random
 
-test "it agrees with a plain list of deadlines" (seed: u32) {
+test "the timers agree with a plain list of deadlines" (seed: u32) {
   var rng = random.new(seed), timers = Timers.new(20), model = List<Timer>()
   for _ in 0..200 {
     signal = if rng.chance(0.2) and timers.first() is some(first) {
