@@ -17,15 +17,16 @@ fn place_stars(study: Study, at: Duration) -> List<Cue> {
   List.filled_by(study.stars.size, n => set(at + 10s * n, study.stars[n], 1))
 }
 
-fn quick_team(study: Study) -> List<Cue> {
+// A script says what happens and when, whatever the room does.
+fn quick_script(study: Study) -> List<Cue> {
   open_globe(study, 5m)
     + shine_torch(study, 7m)
     + place_stars(study, 14m)
     + [set(17m, study.music_box, 1), set(26m, study.orrery, 9), set(33m, study.eyepiece, 1)]
 }
 
-// They only think of the torch late on, and there's no hint for the chart until they do.
-fn slow_team(study: Study) -> List<Cue> {
+// These players only think of the torch late on, and there's no hint for the chart until they do.
+fn slow_script(study: Study) -> List<Cue> {
   open_globe(study, 21m)
     + shine_torch(study, 39m)
     + place_stars(study, 46m)
@@ -33,7 +34,7 @@ fn slow_team(study: Study) -> List<Cue> {
 }
 
 // A magnet's wire is cut, so the game master has to step in. Then the power fails.
-fn unlucky_team(study: Study) -> List<Cue> {
+fn unlucky_script(study: Study) -> List<Cue> {
   open_globe(study, 11m) + shine_torch(study, 18m) + place_stars(study, 23m) + [
     Cue { at: 2m, action: :fault(study.stars[1], :stuck(0)) },
     Cue { at: 24m, action: :ask_for_hint },
@@ -63,12 +64,11 @@ fn steps(study: Study, pace: Int) -> Map<Puzzle, List<Step>> {
   ])
 }
 
-fn quick_players(study: Study) -> Team {
-  Team { groups: 2, saving: 2m, steps: steps(study, pace: 1) }
-}
+// A team reacts to the room, so hints and shortcuts change its game.
+fn quick_team(study: Study) -> Team { Team { groups: 2, saving: 2m, steps: steps(study, pace: 1) } }
 
 // They stay together, and only get out in time with the director's help.
-fn slow_players(study: Study) -> Team {
+fn slow_team(study: Study) -> Team {
   Team { saving: 4m, patience: 8m, steps: steps(study, pace: 4) }
 }
 
@@ -89,14 +89,14 @@ fn show_survey(study: Study, title: Str, survey: FaultSurvey) {
 fn main() {
   study = Study.new()
   room = study.room
-  show(study, "A quick team", Rehearsal.play(room, quick_team(study)))
-  show(study, "A slow team", Rehearsal.play(room, slow_team(study)))
-  show(study, "An unlucky team", Rehearsal.play(room, unlucky_team(study)))
-  show(study, "A quick team that reacts", Playthrough.play(room, quick_players(study)).rehearsal)
-  show(study, "A slow team that reacts", Playthrough.play(room, slow_players(study)).rehearsal)
+  show(study, "A quick team", Rehearsal.play(room, quick_script(study)))
+  show(study, "A slow team", Rehearsal.play(room, slow_script(study)))
+  show(study, "An unlucky team", Rehearsal.play(room, unlucky_script(study)))
+  show(study, "A quick team that reacts", Playthrough.play(room, quick_team(study)).rehearsal)
+  show(study, "A slow team that reacts", Playthrough.play(room, slow_team(study)).rehearsal)
   show_survey(
     study,
     "The faults that matter to the quick team",
-    FaultSurvey.run(room, quick_players(study)),
+    FaultSurvey.run(room, quick_team(study)),
   )
 }

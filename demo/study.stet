@@ -78,7 +78,7 @@ pub fn Study.new() -> Study {
   key = design.object("the brass key", "in the orrery drawer")
   medal = design.object("the medal", "in the music box")
 
-  first = design.puzzle(PuzzlePlan {
+  globe_puzzle = design.puzzle(PuzzlePlan {
     name: "the globe",
     solved_when: lock.is_in("open"),
     takes: 12m,
@@ -86,7 +86,7 @@ pub fn Study.new() -> Study {
     hints: ["The postcards show two cities.", "Rest the globe on each city's hour."],
   })
 
-  second = design.puzzle(PuzzlePlan {
+  chart_puzzle = design.puzzle(PuzzlePlan {
     name: "the star chart",
     solved_when: chart.is_in("complete"),
     takes: 14m,
@@ -95,7 +95,7 @@ pub fn Study.new() -> Study {
     hints: ["Read the wall through the lens.", "The three stars make a triangle."],
   })
 
-  third = design.puzzle(PuzzlePlan {
+  orrery_puzzle = design.puzzle(PuzzlePlan {
     name: "the orrery",
     solved_when: drawer.is_in("open"),
     takes: 25m,
@@ -105,7 +105,7 @@ pub fn Study.new() -> Study {
     hints: ["The diary gives a date."],
   })
 
-  bonus = design.puzzle(PuzzlePlan {
+  music_box_puzzle = design.puzzle(PuzzlePlan {
     name: "the music box",
     solved_when: tune.is_in("playing"),
     takes: 13m,
@@ -113,26 +113,26 @@ pub fn Study.new() -> Study {
       opens: [tune.state("awake")],
       shortcut: Shortcut { moves: [tune.state("asleep")], removes: [medal] },
     }),
-    after: [first],
+    after: [globe_puzzle],
     gives: [medal],
   })
 
-  last = design.puzzle(PuzzlePlan {
+  telescope_puzzle = design.puzzle(PuzzlePlan {
     name: "the telescope",
     solved_when: eyepiece.at(1),
     takes: 10m,
-    after: [second],
+    after: [chart_puzzle],
     needs: [lens, key],
     hints: ["The lens fits the eyepiece."],
   })
 
   room = Room.compile(design, Settings { time_limit: 1h })
   puzzles = Puzzles {
-    globe: first,
-    chart: second,
-    orrery: third,
-    music_box: bonus,
-    telescope: last,
+    globe: globe_puzzle,
+    chart: chart_puzzle,
+    orrery: orrery_puzzle,
+    music_box: music_box_puzzle,
+    telescope: telescope_puzzle,
   }
 
   Study { room, globe, uv_torch, stars, orrery, music_box, eyepiece, chart, puzzles }
