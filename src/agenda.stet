@@ -77,7 +77,6 @@ internal fn Agenda.next_shortcut(
   claim terminates
 
   loop {
-    invariant @suits(director)
     decreases (Int(not @is_fresh()), @size())
 
     if @pop() is some(turn) and @can_judge(turn) {

@@ -54,6 +54,8 @@ pub fn Rehearsal.play(room: Room, script: [Cue]) -> Rehearsal fails BadCue {
 
   var game = Game.new(room)
   order = order_of(script)
+
+  // The empty script replays as a new game, and each cue then keeps the two in step.
   proof clock_starts(room, game)
   for done, cue in order {
     invariant every earlier in order[..done] {
@@ -74,10 +76,13 @@ pub fn Rehearsal.play(room: Room, script: [Cue]) -> Rehearsal fails BadCue {
     game.run_until(script[cue].at)
     spec reached = game
     game.apply(script[cue].action) catch problem { fail BadCue { cue, problem } }
+
+    // The replay takes the same action.
     prove identical(after_action(reached, script[cue].action), some(game)) by {
       unfold after_action
     }
 
+    // So it runs its clock on to this cue, and then plays it.
     prove if is_in_order(script) { replays_as(room, script[..done + 1], game) } by {
       clock_runs_on(room, script[..done], earlier, script[cue].at, reached)
       cue_is_played(room, script[..done], reached, script[cue], game)

@@ -41,6 +41,7 @@ internal fn Director.update_forecast(edit self, now: Duration) {
   @forecast.exit_estimate_with_skips = 0s
   var exit_usual_time = 0s, side_usual_time = 0s
   for puzzle, link in reverse @chain.links {
+    // A puzzle only leads to later ones, and those are done.
     invariant every later in puzzle..@chain.links.size { @has_safe_forecast_at(later) }
     invariant every later in puzzle..@chain.links.size {
       @is_on_way_out(later) == is_awaited(@chain, @progress, later)
